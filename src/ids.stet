@@ -1,0 +1,8 @@
+// Each kind of id has its own type, so that one can't be passed in place of another.
+import server/row_ids { Id }
+import ./access
+
+pub type SiteId = Id<access.Sites>
+
+// A migration adds this site. Cargo starts there, and so does every flight.
+pub const station = SiteId(1)
