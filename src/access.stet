@@ -1,25 +1,29 @@
 // Who is calling, and which rows they may reach. A statement takes each table from one of these
-// functions, and the library adds the owner's condition, so a handler can't forget it.
+// functions, so a handler can't reach another team's rows by forgetting a condition.
 
+import error
 import json { Json }
 import keys
 import sql { Row }
 import server/auth
-import server/http { MaybeStaff, SignedIn, Staff }
-import server/row_ids { Id }
+import server/db { Tx }
+import server/http { SignedIn, Staff }
+import server/row_ids
 import server/tables
+import server/verbs
+import ./ids { TeamId }
 
 // ## Callers
-// A handler's first parameter is a SignedIn, a Staff or a MaybeStaff. For another check, such as a
-// third role or a customer's own key, give a type a line for `verbs.Caller`
-// (`stet doc ROUTES.own`).
 
-// In order of rank, since the library knows a role by its number.
-pub type Role = member | staff
+// In order of rank, since the library knows a role by its number. An account's role and team never
+// change.
+pub type Role = researcher | leader | pilot | coordinator
 pub Role is Json
 pub Role is Row
 
-// The first migration adds this account, which is staff.
+pub type Coordinator = Staff<Text>
+
+// The first migration adds this account, which is a coordinator.
 const admin_id: Str = "1"
 
 data TokenOwner is Row { id: Int, role: Role }
@@ -31,7 +35,7 @@ pub fn sign_in(request: http.SignInRequest, admin_token: keys.Key) -> auth.SignI
   }
 
   if proof is not none {
-    return auth.by_proof_lookup(proof, _ => :found(copy admin_id, Int(Role.staff)))
+    return auth.by_proof_lookup(proof, _ => :found(copy admin_id, Int(Role.coordinator)))
   }
 
   auth.by_hash(request.bearer(), hash => {
@@ -40,15 +44,53 @@ pub fn sign_in(request: http.SignInRequest, admin_token: keys.Key) -> auth.SignI
   })
 }
 
+fn account_id(caller: SignedIn<Text>) -> Int {
+  caller.id.to_int() else panic("sign_in only gives out numbers")
+}
+
+data InTeam { team: TeamId }
+
+// Another team gets 404, as if it didn't exist. A coordinator may act for any team.
+fn admit_to_team(edit tx: Tx, caller: SignedIn<Text>, team: TeamId) {
+  _ = error.found(
+    if caller.role == Int(Role.coordinator) {
+      tx.one<Int>("select id from {Teams.rows()} where id = {team}")
+    } else {
+      tx.one<Int>(
+        "select id from {Accounts.rows()} where id = {account_id(caller)} and team_id = {team}"
+      )
+    }
+  )
+}
+
+// The leader of the team in the path, or a coordinator.
+pub check Leader { pub team: TeamId }
+
+pub Leader is verbs.Caller<Text> {
+  checks = ["in_team", "leader"]
+  role = Int(Role.leader)
+  fn admit(take by: SignedIn<Text>, given: InTeam, edit tx: Tx) -> Leader {
+    admit_to_team(edit tx, by, given.team)
+    Leader { team: given.team }
+  }
+}
+
 // ## Tables
-// Each has a line that says whose its rows are. Here that's one member's or nobody's. For an
-// organization's, see `stet doc POSTGRES.tables`, and for several parties', `POSTGRES.several`.
 
 pub type Accounts {}
+Accounts is tables.Shared { name = "account" }
 
-Accounts is tables.OfMember {
-  name = "account"
-  member_column = "id"
+pub Accounts is row_ids.Table {
+  Key = Int
+  fn column() -> row_ids.Column { Accounts.whole().ids_in("id") }
+}
+
+pub type Teams {}
+Teams is tables.Shared { name = "team" }
+
+pub Teams is row_ids.Table {
+  Key = Int
+  fn column() -> row_ids.Column { Teams.whole().ids_in("id") }
 }
 
 pub type Sites {}
@@ -59,8 +101,12 @@ pub Sites is row_ids.Table {
   fn column() -> row_ids.Column { Sites.whole().ids_in("id") }
 }
 
-pub fn accounts_for_staff(staff: Staff<Text>) -> sql.Writable<Accounts, sql.Everyone> {
-  Accounts.whole().for_staff(staff)
-}
+// ## Who reaches which rows
+
+pub fn accounts(_: Coordinator) -> sql.Writable<Accounts, sql.Everyone> { Accounts.rows() }
+
+pub fn teams(_: Coordinator) -> sql.Writable<Teams, sql.Everyone> { Teams.rows() }
+
+pub fn Leader.own_team(self) -> sql.Rows<Teams> { Teams.rows().where("id = {@team}").read_only() }
 
 pub fn sites() -> sql.Rows<Sites> { Sites.rows().read_only() }

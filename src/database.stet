@@ -13,14 +13,25 @@ pub Migrations is db.Schema {
     db.app_id("3918d2f3ad8c075b"),
     idempotency_sql.create_table,
     db.step(
+      "create_team",
+      """
+        create table team (
+          id bigserial primary key,
+          name text not null unique,
+          allowance_minutes bigint not null check (allowance_minutes >= 0))
+        """,
+    ),
+    db.step(
       "create_account",
       """
         create table account (
           id bigserial primary key,
           name text not null,
-          role text not null,
-          token_hash bytea unique);
-        insert into account (name, role) values ('admin', 'staff')
+          role text not null check (role in ('researcher', 'leader', 'pilot', 'coordinator')),
+          team_id bigint references team,
+          token_hash bytea unique,
+          check ((role in ('researcher', 'leader')) = (team_id is not null)));
+        insert into account (name, role) values ('admin', 'coordinator')
         """,
     ),
     db.step(

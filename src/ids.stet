@@ -3,6 +3,8 @@ import server/row_ids { Id }
 import ./access
 
 pub type SiteId = Id<access.Sites>
+pub type AccountId = Id<access.Accounts>
+pub type TeamId = Id<access.Teams>
 
 // A migration adds this site. Cargo starts there, and so does every flight.
 pub const station = SiteId(1)

@@ -1,0 +1,44 @@
+// Helpers for the tests that run the real server beside an empty database, on a simulated network
+// and clock.
+import json
+import keys { FakeKeys }
+import server/db { Schema }
+import server/scenarios { Reply, TestClient, as_user }
+import server/test_db
+import ./database
+import ./main as server
+
+const admin_token: Str = "the admin's token for tests"
+
+// The test database accepts any client, so its password is empty.
+pub fn test_keys() -> FakeKeys {
+  FakeKeys.with_keys([("DATABASE_URL", "".bytes), ("ADMIN_TOKEN", admin_token.bytes)])
+}
+
+pub fn with_server(scene: fn()) { test_db.run(server.main, database.Migrations.steps, scene) }
+
+fn with_token(name: Str, token: Str) -> TestClient {
+  as_user(name).with_header("authorization", "Bearer {token}")
+}
+
+pub fn coordinator() -> TestClient { with_token("coordinator", admin_token) }
+
+// A refusal's status and code, as in "409 name_taken".
+pub fn refusal(reply: Reply) -> Text { "{reply.status()} {reply.text_at("code")}" }
+
+pub data Person { id: Int, client: TestClient }
+
+pub fn new_person(name: Str, role: Str, team_id: Int? = none) -> Person {
+  body = json.object().put("name", name).put("role", role).put("team_id", team_id).finish()
+  id = coordinator().post("/accounts", body).int_at("id")
+  token = coordinator().post("/accounts/{id}/token", "").text_at("token")
+  Person { id, client: with_token(name, token) }
+}
+
+pub data Team { id: Int, leader: TestClient }
+
+pub fn new_team(name: Str, allowance_minutes: Int = 600) -> Team {
+  body = json.object().put("name", name).put("allowance_minutes", allowance_minutes).finish()
+  id = coordinator().post("/teams", body).int_at("id")
+  Team { id, leader: new_person("{name} leader", "leader", id).client }
+}
