@@ -101,6 +101,9 @@ pub Sites is row_ids.Table {
   fn column() -> row_ids.Column { Sites.whole().ids_in("id") }
 }
 
+pub type FlightTimes {}
+FlightTimes is tables.Shared { name = "flight_time" }
+
 // ## Who reaches which rows
 
 pub fn accounts(_: Coordinator) -> sql.Writable<Accounts, sql.Everyone> { Accounts.rows() }
@@ -110,3 +113,11 @@ pub fn teams(_: Coordinator) -> sql.Writable<Teams, sql.Everyone> { Teams.rows()
 pub fn Leader.own_team(self) -> sql.Rows<Teams> { Teams.rows().where("id = {@team}").read_only() }
 
 pub fn sites() -> sql.Rows<Sites> { Sites.rows().read_only() }
+
+pub fn sites_to_edit(_: Coordinator) -> sql.Writable<Sites, sql.Everyone> { Sites.rows() }
+
+pub fn flight_times() -> sql.Rows<FlightTimes> { FlightTimes.rows().read_only() }
+
+pub fn flight_times_to_edit(_: Coordinator) -> sql.Writable<FlightTimes, sql.Everyone> {
+  FlightTimes.rows()
+}

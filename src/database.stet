@@ -1,5 +1,6 @@
 // The tables, and the rules that the database checks before every commit.
 import server/db
+import server/db_rules
 import server/idempotency_sql
 
 pub type Migrations {}
@@ -44,6 +45,23 @@ pub Migrations is db.Schema {
           check ((kind = 'station') = (id = 1)));
         insert into site (name, kind) values ('Station', 'station')
         """,
+    ),
+    db.step(
+      "create_flight_time",
+      """
+        create table flight_time (
+          site_a bigint not null references site,
+          site_b bigint not null references site,
+          minutes bigint not null check (minutes between 1 and 1440),
+          primary key (site_a, site_b),
+          check (site_a < site_b));
+        create index on flight_time (site_b)
+        """,
+    ),
+    db_rules.always(
+      "site_has_time_from_station",
+      "site",
+      "id = 1 or exists (select 1 from flight_time where site_b = site.id and site_a = 1)",
     ),
   ]
 }

@@ -42,3 +42,16 @@ pub fn new_team(name: Str, allowance_minutes: Int = 600) -> Team {
   id = coordinator().post("/teams", body).int_at("id")
   Team { id, leader: new_person("{name} leader", "leader", id).client }
 }
+
+pub fn new_site(name: Str, kind: Str, minutes_from_station: Int) -> Int {
+  body = json.object()
+    .put("name", name)
+    .put("kind", kind)
+    .put("minutes_from_station", minutes_from_station)
+  coordinator().post("/sites", body.finish()).int_at("id")
+}
+
+pub fn put_time(site_a: Int, site_b: Int, minutes: Int) -> Reply {
+  body = json.object().put("site_a", site_a).put("site_b", site_b).put("minutes", minutes)
+  coordinator().put("/flight-times", body.finish())
+}
