@@ -1,0 +1,120 @@
+// Where each unit of a request line is. Every change to cargo goes through a Tally.
+import ./ids { SiteId, station }
+
+pub const max_quantity = 1_000_000
+
+pub type Quantity = Int where 0 <= it <= max_quantity
+pub type Count = Int where 1 <= it <= max_quantity
+
+// Some units of one line, at one site.
+pub data Pile { site_id: SiteId, quantity: Count }
+
+pub type Tally {
+  pub readonly camp: SiteId,
+  pub readonly requested: Quantity,
+  pub readonly delivered: Int,
+  pub readonly booked: Int,                // on flights that are still planned
+  pub readonly waiting: Map<SiteId, Int>,  // open for booking, by where it lies
+}
+  // Nothing is lost or counted twice.
+  claim @requested == @delivered + @booked + @waiting.values().sum()
+  claim @delivered >= 0 and @booked >= 0
+  claim every _, quantity in @waiting { quantity >= 0 }
+
+  // What has reached its camp is never offered for another flight.
+  claim not @waiting.has(@camp)
+
+// There's less at that site than was asked for.
+pub data Shortage { waiting: Int }
+
+// Rebuilds a stored tally. Returns none if it breaks the rules above.
+pub fn Tally.restore(
+  camp: SiteId,
+  requested: Quantity,
+  delivered: Quantity,
+  booked: Quantity,
+  piles: [Pile],
+) -> Tally? {
+  var waiting = Map<SiteId, Int>()
+  for pile in piles { waiting[pile.site_id] = pile.quantity }
+  if waiting.has(camp) or requested != delivered + booked + waiting.values().sum() { return none }
+  Tally { camp, requested, delivered, booked, waiting }
+}
+
+pub fn Tally.waiting_at(self, site: SiteId) -> Int { @waiting.get(site) else 0 }
+
+// Sets cargo aside for a flight that will pick it up at `from`.
+pub fn Tally.book(edit self, from: SiteId, quantity: Count) {
+  claim fails == ((old self).waiting_at(from) < quantity)
+  claim if fails { identical(self, old self) }
+  claim @delivered == old @delivered and @requested == old @requested and @camp == old @camp
+  claim if succeeds { @booked == old @booked + quantity }
+  claim every site: SiteId {
+    site == from or @waiting_at(site) == (old self).waiting_at(site)
+  }
+
+  waiting = @waiting_at(from)
+  if waiting < quantity { fail Shortage { waiting } }
+  @waiting[from] = waiting - quantity
+  @booked += quantity
+}
+
+spec fn left_at(drops: [Pile], site: SiteId) -> Int {
+  drops.sum(drop => if drop.site_id == site { drop.quantity } else { 0 })
+}
+
+// Ends a booking, because its flight was flown or called off. `drops` is what the pilot left at
+// each stop. The rest never moved, so it reopens at `from`.
+pub fn Tally.end_booking(edit self, from: SiteId, quantity: Count, drops: [Pile]) {
+  require from != @camp and drops.sum(drop => drop.quantity) <= quantity <= @booked
+
+  // Only what was left at the requested camp is delivered.
+  claim @delivered == old @delivered + left_at(drops, @camp)
+
+  // All the rest is open again, at the site where it now lies.
+  spec unmoved = quantity - drops.sum(drop => drop.quantity)
+  claim every site: SiteId {
+    if site != @camp {
+      @waiting_at(site) - (old self).waiting_at(site)
+        == left_at(drops, site) + if site == from { unmoved } else { 0 }
+    }
+  }
+
+  claim @booked == old @booked - quantity and @requested == old @requested and @camp == old @camp
+
+  var rest: Int = quantity
+  for at, drop in drops {
+    invariant every site: SiteId {
+      site == @camp or @waiting_at(site) == (old self).waiting_at(site) + left_at(drops[..at], site)
+    }
+
+    @unload(drop.site_id, drop.quantity)
+    rest -= drop.quantity
+  }
+
+  @unload(from, rest)
+}
+
+fn Tally.unload(edit self, site: SiteId, quantity: Int) {
+  require 0 <= quantity <= @booked
+
+  if site == @camp { @delivered += quantity } else { @waiting[site] = @waiting_at(site) + quantity }
+  @booked -= quantity
+}
+
+// Changes how much is requested. Only what's still open at the station can be withdrawn.
+pub fn Tally.resize(edit self, requested: Quantity) {
+  require @camp != station
+
+  claim fails == (old @requested - requested > (old self).waiting_at(station))
+  claim if fails { identical(self, old self) } else { @requested == requested }
+  claim @delivered == old @delivered and @booked == old @booked and @camp == old @camp
+  claim every site: SiteId {
+    site == station or @waiting_at(site) == (old self).waiting_at(site)
+  }
+
+  waiting = @waiting_at(station)
+  if @requested - requested > waiting { fail Shortage { waiting } }
+  @waiting[station] = waiting + requested - @requested
+  @requested = requested
+}
