@@ -11,7 +11,7 @@ import server/http { SignedIn, Staff }
 import server/row_ids
 import server/tables
 import server/verbs
-import ./ids { TeamId }
+import ./ids { AccountId, TeamId }
 
 // ## Callers
 
@@ -44,8 +44,8 @@ pub fn sign_in(request: http.SignInRequest, admin_token: keys.Key) -> auth.SignI
   })
 }
 
-fn account_id(caller: SignedIn<Text>) -> Int {
-  caller.id.to_int() else panic("sign_in only gives out numbers")
+fn account_id(caller: SignedIn<Text>) -> AccountId {
+  AccountId(caller.id.to_int() else panic("sign_in only gives out numbers"))
 }
 
 data InTeam { team: TeamId }
@@ -61,6 +61,17 @@ fn admit_to_team(edit tx: Tx, caller: SignedIn<Text>, team: TeamId) {
       )
     }
   )
+}
+
+// Anyone on the team in the path, or a coordinator.
+pub check Member { pub team: TeamId, pub account: AccountId }
+
+pub Member is verbs.Caller<Text> {
+  checks = ["in_team"]
+  fn admit(take by: SignedIn<Text>, given: InTeam, edit tx: Tx) -> Member {
+    admit_to_team(edit tx, by, given.team)
+    Member { team: given.team, account: account_id(by) }
+  }
 }
 
 // The leader of the team in the path, or a coordinator.
@@ -104,6 +115,25 @@ pub Sites is row_ids.Table {
 pub type FlightTimes {}
 FlightTimes is tables.Shared { name = "flight_time" }
 
+pub type Requests {}
+Requests is tables.Shared { name = "request" }
+
+pub Requests is row_ids.Table {
+  Key = Int
+  fn column() -> row_ids.Column { Requests.whole().ids_in("id") }
+}
+
+pub type Lines {}
+Lines is tables.Shared { name = "line" }
+
+pub Lines is row_ids.Table {
+  Key = Int
+  fn column() -> row_ids.Column { Lines.whole().ids_in("id") }
+}
+
+pub type Waiting {}
+Waiting is tables.Shared { name = "waiting" }
+
 // ## Who reaches which rows
 
 pub fn accounts(_: Coordinator) -> sql.Writable<Accounts, sql.Everyone> { Accounts.rows() }
@@ -121,3 +151,24 @@ pub fn flight_times() -> sql.Rows<FlightTimes> { FlightTimes.rows().read_only() 
 pub fn flight_times_to_edit(_: Coordinator) -> sql.Writable<FlightTimes, sql.Everyone> {
   FlightTimes.rows()
 }
+
+pub fn Member.requests(self) -> sql.Writable<Requests, sql.Everyone> {
+  Requests.rows().restrict_to("team_id = {@team}")
+}
+
+// Some request lines. Whoever has them also reaches their requests, and where they're waiting.
+pub type LineRows { pub readonly lines: sql.Writable<Lines, sql.Everyone> }
+
+pub fn LineRows.requests(self) -> sql.Rows<Requests> {
+  Requests.rows().where("id in (select line.request_id from {@lines})").read_only()
+}
+
+pub fn LineRows.waiting(self) -> sql.Writable<Waiting, sql.Everyone> {
+  Waiting.rows().where("line_id in (select line.id from {@lines})")
+}
+
+pub fn Member.cargo(self) -> LineRows {
+  LineRows { lines: Lines.rows().restrict_to("team_id = {@team}") }
+}
+
+pub fn all_cargo(_: Coordinator) -> LineRows { LineRows { lines: Lines.rows() } }

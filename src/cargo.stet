@@ -1,13 +1,21 @@
 // Where each unit of a request line is. Every change to cargo goes through a Tally.
+import json { Json }
+import sql { Row }
 import ./ids { SiteId, station }
+
+pub type Kind = people | fuel | instruments
+pub Kind is Json
+pub Kind is Row
 
 pub const max_quantity = 1_000_000
 
 pub type Quantity = Int where 0 <= it <= max_quantity
 pub type Count = Int where 1 <= it <= max_quantity
+pub type UnitKg = Int where 1 <= it <= 100_000
 
 // Some units of one line, at one site.
 pub data Pile { site_id: SiteId, quantity: Count }
+pub Pile is Json
 
 pub type Tally {
   pub readonly camp: SiteId,

@@ -63,5 +63,44 @@ pub Migrations is db.Schema {
       "site",
       "id = 1 or exists (select 1 from flight_time where site_b = site.id and site_a = 1)",
     ),
+    db.step(
+      "create_request",
+      """
+        create table request (
+          id bigserial primary key,
+          team_id bigint not null references team,
+          camp_id bigint not null references site,
+          needed_by date,
+          requested_by bigint not null references account,
+          unique (team_id, id));
+        create table line (
+          id bigserial primary key,
+          request_id bigint not null,
+          team_id bigint not null,
+          kind text not null check (kind in ('people', 'fuel', 'instruments')),
+          description text not null,
+          unit_kg bigint not null check (unit_kg > 0),
+          requested bigint not null,
+          delivered bigint not null default 0 check (delivered >= 0),
+          booked bigint not null default 0 check (booked >= 0),
+          remaining bigint not null generated always as (requested - delivered) stored,
+          foreign key (team_id, request_id) references request (team_id, id));
+        create index on line (request_id);
+        create index on line (team_id, id);
+        create table waiting (
+          line_id bigint not null references line,
+          site_id bigint not null references site,
+          quantity bigint not null check (quantity > 0),
+          primary key (line_id, site_id))
+        """,
+    ),
+    db_rules.always(
+      "line_adds_up",
+      "line",
+      """
+        requested = delivered + booked
+          + (select coalesce(sum(quantity), 0) from waiting where line_id = line.id)
+        """,
+    ),
   ]
 }

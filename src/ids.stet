@@ -5,6 +5,8 @@ import ./access
 pub type SiteId = Id<access.Sites>
 pub type AccountId = Id<access.Accounts>
 pub type TeamId = Id<access.Teams>
+pub type RequestId = Id<access.Requests>
+pub type LineId = Id<access.Lines>
 
 // A migration adds this site. Cargo starts there, and so does every flight.
 pub const station = SiteId(1)

@@ -1,6 +1,6 @@
 // Helpers for the tests that run the real server beside an empty database, on a simulated network
 // and clock.
-import json
+import json { Json }
 import keys { FakeKeys }
 import server/db { Schema }
 import server/scenarios { Reply, TestClient, as_user }
@@ -54,4 +54,13 @@ pub fn new_site(name: Str, kind: Str, minutes_from_station: Int) -> Int {
 pub fn put_time(site_a: Int, site_b: Int, minutes: Int) -> Reply {
   body = json.object().put("site_a", site_a).put("site_b", site_b).put("minutes", minutes)
   coordinator().put("/flight-times", body.finish())
+}
+
+data RequestLine is Json { kind: Text, description: Text, quantity: Int, unit_kg: Int }
+
+// Asks for one line of cargo, whose units weigh 100 kg.
+pub fn post_request(team: Team, camp: Int, quantity: Int, kind: Str = "fuel") -> Reply {
+  line = RequestLine { kind, description: "supplies", quantity, unit_kg: 100 }
+  body = json.object().put("camp_id", camp).put("lines", [line])
+  team.leader.post("/teams/{team.id}/requests", body.finish())
 }

@@ -1,0 +1,77 @@
+// Request lines as they're stored. Their quantities only change through `change_tally`.
+import error
+import json { Json }
+import sql { Row }
+import time { Date }
+import server/db { Tx }
+import ./access { LineRows }
+import ./cargo { Kind, Pile, Quantity, Shortage, Tally }
+import ./ids { LineId, RequestId, SiteId, TeamId }
+
+pub data Line {
+  id: LineId,
+  request_id: RequestId,
+  team_id: TeamId,
+  camp_id: SiteId,
+  needed_by: Date?,
+  kind: Kind,
+  description: Text,
+  unit_kg: cargo.UnitKg,
+  requested: Quantity,
+  delivered: Quantity,
+  remaining: Quantity,  // which is either booked or waiting
+  booked: Quantity,
+  waiting: json.AsText<List<Pile>>,
+}
+
+pub Line is Json
+pub Line is Row
+
+// Joins each line to its request, and to the places where it's waiting.
+pub fn described(rows: LineRows) -> sql.Rows<Line> {
+  """
+    select line.id, request_id, line.team_id, camp_id, needed_by, kind, description, unit_kg,
+      requested, delivered, remaining, booked,
+      coalesce((
+        select json_agg(json_build_object('site_id', site_id, 'quantity', quantity) order by site_id)
+        from {rows.waiting()} where waiting.line_id = line.id), '[]') as waiting
+    from {rows.lines} join {rows.requests()} on request.id = line.request_id
+    """
+}
+
+pub fn find(edit tx: Tx, rows: LineRows, id: LineId) -> Line? { tx.find<Line>(described(rows), id) }
+
+// `line` has to be as it's now stored, so read it again after each change.
+pub fn change_tally(
+  edit tx: Tx,
+  rows: LineRows,
+  line: Line,
+  change: fn(edit Tally) fails Shortage,
+) {
+  before = Tally.restore(
+    line.camp_id, line.requested, line.delivered, line.booked, line.waiting.value,
+  ) else panic("the database keeps each line adding up")
+
+  var tally = copy before
+  change(edit tally) catch shortage {
+    fail error.conflict("Only {shortage.waiting} are open at that site.", code: "not_enough_open")
+  }
+
+  tx.must_change("""
+    update {rows.lines}
+    set requested = {tally.requested}, delivered = {tally.delivered}, booked = {tally.booked}
+    where id = {line.id}
+    """)
+
+  for site, quantity in tally.waiting {
+    if quantity == before.waiting_at(site) { continue }
+    tx.execute("delete from {rows.waiting()} where line_id = {line.id} and site_id = {site}")
+    if quantity > 0 { add_pile(edit tx, rows, line.id, site, quantity) }
+  }
+}
+
+pub fn add_pile(edit tx: Tx, rows: LineRows, line: LineId, site: SiteId, quantity: Int) {
+  tx.execute("""
+    insert into {rows.waiting()} (line_id, site_id, quantity) values ({line}, {site}, {quantity})
+    """)
+}

@@ -1,0 +1,81 @@
+// Researchers ask for cargo to be flown to a camp, and see what remains of it.
+import error
+import json { Json }
+import time { Date }
+import server/db { Page, Tx }
+import server/http { Created }
+import server/row
+import server/verbs { Verbs }
+import ./access { Coordinator, LineRows, Member }
+import ./cargo { Count, Kind, Quantity, UnitKg }
+import ./ids { LineId, RequestId, SiteId, station }
+import ./inputs { Name, Paging }
+import ./lines { Line }
+import ./sites
+
+pub fn add_routes(edit router: http.Router<Text>) {
+  router.change("POST /teams/:team/requests", add_request)
+  router.query("GET /teams/:team/cargo", list_team_cargo)
+  router.change("PUT /teams/:team/cargo/:id/quantity", set_quantity)
+  router.query("GET /cargo", list_all_cargo)
+}
+
+data NewLine is Json { kind: Kind, description: Name, quantity: Count, unit_kg: UnitKg }
+type NewLines = List<NewLine> where 1 <= it.size <= 100
+data NewRequest is Json { camp_id: SiteId, needed_by: Date? = none, lines: NewLines }
+data Request is Json { id: RequestId, lines: List<Line> }
+
+fn add_request(member: Member, edit tx: Tx, new: NewRequest) -> Created<Request> {
+  is_camp = sites.kind_of(edit tx, new.camp_id) == :camp
+  error.check(is_camp, "Cargo can only be requested for a camp.", code: "not_a_camp")
+
+  id = row.required(tx.execute_one<RequestId>("""
+    insert into {member.requests()} (team_id, camp_id, needed_by, requested_by)
+    values ({member.team}, {new.camp_id}, {new.needed_by}, {member.account}) returning id
+    """))
+
+  rows = member.cargo()
+  for line in new.lines {
+    line_id = row.required(tx.execute_one<LineId>("""
+      insert into {rows.lines} (request_id, team_id, kind, description, unit_kg, requested)
+      values ({id}, {member.team}, {line.kind}, {line.description}, {line.unit_kg}, {line.quantity})
+      returning id
+      """))
+    lines.add_pile(edit tx, rows, line_id, station, line.quantity)
+  }
+
+  added = tx.all<Line>("select * from {lines.described(rows)} where request_id = {id} order by id")
+  Created(Request { id, lines: added })
+}
+
+// Without `all=true`, a list has only the lines of which something remains.
+data Filter is http.Query { all: Bool = false, camp_id: SiteId? = none }
+
+fn list_cargo(edit tx: Tx, rows: LineRows, filter: Filter, paging: Paging) -> Page<Line> {
+  var listed = lines.described(rows)
+  if not filter.all { listed = listed.where("remaining > 0") }
+  if filter.camp_id is some(camp) { listed = listed.where("camp_id = {camp}") }
+  tx.page<Line>(listed, "id", paging.page())
+}
+
+fn list_team_cargo(member: Member, edit tx: Tx, filter: Filter, paging: Paging) -> Page<Line> {
+  list_cargo(edit tx, member.cargo(), filter, paging)
+}
+
+fn list_all_cargo(
+  coordinator: Coordinator,
+  edit tx: Tx,
+  filter: Filter,
+  paging: Paging,
+) -> Page<Line> {
+  list_cargo(edit tx, access.all_cargo(coordinator), filter, paging)
+}
+
+data NewQuantity is Json { quantity: Quantity }
+
+fn set_quantity(member: Member, edit tx: Tx, id: LineId, new: NewQuantity) -> Line {
+  rows = member.cargo()
+  line = error.found(lines.find(edit tx, rows, id))
+  lines.change_tally(edit tx, rows, line, tally => tally.resize(new.quantity))
+  row.required(lines.find(edit tx, rows, id))
+}

@@ -1,0 +1,59 @@
+import keys { KeyChecks }
+import server/scenarios
+import ./scenes {
+  coordinator, new_person, new_site, new_team, post_request, refusal, test_keys, with_server,
+}
+
+with scenarios
+with Keys, KeyChecks = test_keys()
+
+test "a researcher's request waits at the station, where the leader and coordinators see it" {
+  with_server(() => {
+    (ice, camp) = (new_team("ice"), new_site("Ridge", "camp", 60))
+    ann = new_person("ann", "researcher", ice.id).client
+    body = `
+      {"camp_id":2,"needed_by":"2027-03-09","lines":[
+        {"kind":"people","description":"Drillers","quantity":2,"unit_kg":100},
+        {"kind":"instruments","description":"Radar","quantity":1,"unit_kg":40}]}
+      `
+    expect ann.post("/teams/{ice.id}/requests", body).int_at("lines.size") == 2
+
+    listed = ice.leader.get("/teams/{ice.id}/cargo")
+    expect listed.int_at("items.0.remaining") == 2
+    expect listed.text_at("items.0.needed_by") == "2027-03-09"
+    expect listed.json_at("items.1.waiting") == `[{"site_id":1,"quantity":1}]`
+    expect coordinator().get("/cargo?camp_id={camp}").int_at("items.size") == 2
+    expect coordinator().get("/cargo?camp_id=99").int_at("items.size") == 0
+  })
+}
+
+test "a request is for a camp, and for one's own team" {
+  with_server(() => {
+    (ice, rock) = (new_team("ice"), new_team("rock"))
+    (camp, depot) = (new_site("Ridge", "camp", 60), new_site("Cache", "depot", 30))
+    expect refusal(post_request(ice, depot, 1)) == "400 not_a_camp"
+    expect refusal(post_request(ice, 1, 1)) == "400 not_a_camp"
+    expect refusal(post_request(ice, 99, 1)) == "400 unknown_site"
+    expect post_request(ice, camp, 0).status() == 400
+    expect post_request(scenes.Team { ..ice, leader: rock.leader }, camp, 1).status() == 404
+
+    line = post_request(ice, camp, 1).int_at("lines.0.id")
+    expect rock.leader.get("/teams/{rock.id}/cargo").int_at("items.size") == 0
+    stolen = rock.leader.put("/teams/{rock.id}/cargo/{line}/quantity", `{"quantity":0}`)
+    expect stolen.status() == 404
+  })
+}
+
+test "a line can be raised, or withdrawn" {
+  with_server(() => {
+    ice = new_team("ice")
+    line = post_request(ice, new_site("Ridge", "camp", 60), 4).int_at("lines.0.id")
+    path = "/teams/{ice.id}/cargo"
+    raised = ice.leader.put("{path}/{line}/quantity", `{"quantity":6}`)
+    expect raised.json_at("waiting") == `[{"site_id":1,"quantity":6}]`
+
+    expect ice.leader.put("{path}/{line}/quantity", `{"quantity":0}`).json_at("waiting") == "[]"
+    expect ice.leader.get(path).int_at("items.size") == 0
+    expect ice.leader.get("{path}?all=true").int_at("items.size") == 1
+  })
+}
