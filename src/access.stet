@@ -48,6 +48,17 @@ fn account_id(caller: SignedIn<Text>) -> AccountId {
   AccountId(caller.id.to_int() else panic("sign_in only gives out numbers"))
 }
 
+// A pilot, or a coordinator, who may act for any pilot.
+pub check Crew { account: AccountId, is_coordinator: Bool }
+
+pub Crew is verbs.Caller<Text> {
+  checks = ["crew"]
+  role = Int(Role.pilot)
+  fn admit(take by: SignedIn<Text>, _given: (), edit _tx: verbs.NoDatabase) -> Crew {
+    Crew { account: account_id(by), is_coordinator: by.role == Int(Role.coordinator) }
+  }
+}
+
 data InTeam { team: TeamId }
 
 // Another team gets 404, as if it didn't exist. A coordinator may act for any team.
@@ -134,6 +145,14 @@ pub Lines is row_ids.Table {
 pub type Waiting {}
 Waiting is tables.Shared { name = "waiting" }
 
+pub type Flights {}
+Flights is tables.Shared { name = "flight" }
+
+pub Flights is row_ids.Table {
+  Key = Int
+  fn column() -> row_ids.Column { Flights.whole().ids_in("id") }
+}
+
 // ## Who reaches which rows
 
 pub fn accounts(_: Coordinator) -> sql.Writable<Accounts, sql.Everyone> { Accounts.rows() }
@@ -172,3 +191,11 @@ pub fn Member.cargo(self) -> LineRows {
 }
 
 pub fn all_cargo(_: Coordinator) -> LineRows { LineRows { lines: Lines.rows() } }
+
+pub type FlightRows = sql.Writable<Flights, sql.Everyone>
+
+pub fn all_flights(_: Coordinator) -> FlightRows { Flights.rows() }
+
+pub fn Crew.flights(self) -> FlightRows {
+  if @is_coordinator { Flights.rows() } else { Flights.rows().where("pilot_id = {@account}") }
+}

@@ -102,5 +102,21 @@ pub Migrations is db.Schema {
           + (select coalesce(sum(quantity), 0) from waiting where line_id = line.id)
         """,
     ),
+    db.step(
+      "create_flight",
+      """
+        create table flight (
+          id bigserial primary key,
+          status text not null default 'planned' check (status in ('planned', 'flown', 'canceled')),
+          day date not null,
+          pilot_id bigint not null references account,
+          stops bigint[] not null,
+          payload_kg bigint not null,
+          seats bigint not null);
+        create index on flight (day, id);
+        create index on flight (pilot_id, day, id)
+        """,
+    ),
+    db_rules.on_update("closed_flight_is_final", "flight", "old.status = 'planned'"),
   ]
 }

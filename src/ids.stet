@@ -7,6 +7,7 @@ pub type AccountId = Id<access.Accounts>
 pub type TeamId = Id<access.Teams>
 pub type RequestId = Id<access.Requests>
 pub type LineId = Id<access.Lines>
+pub type FlightId = Id<access.Flights>
 
 // A migration adds this site. Cargo starts there, and so does every flight.
 pub const station = SiteId(1)

@@ -64,3 +64,17 @@ pub fn post_request(team: Team, camp: Int, quantity: Int, kind: Str = "fuel") ->
   body = json.object().put("camp_id", camp).put("lines", [line])
   team.leader.post("/teams/{team.id}/requests", body.finish())
 }
+
+pub fn flight_body(pilot: Person, stops: [Int], payload_kg: Int = 1000) -> Text {
+  json.object()
+    .put("day", "2027-03-02")
+    .put("pilot_id", pilot.id)
+    .put("stops", stops)
+    .put("payload_kg", payload_kg)
+    .put("seats", 2)
+    .finish()
+}
+
+pub fn new_flight(pilot: Person, stops: [Int]) -> Int {
+  coordinator().post("/flights", flight_body(pilot, stops)).int_at("id")
+}
