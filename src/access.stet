@@ -11,7 +11,7 @@ import server/http { SignedIn, Staff }
 import server/row_ids
 import server/tables
 import server/verbs
-import ./ids { AccountId, TeamId }
+import ./ids { AccountId, FlightId, TeamId }
 
 // ## Callers
 
@@ -54,10 +54,29 @@ pub check Crew { account: AccountId, is_coordinator: Bool }
 pub Crew is verbs.Caller<Text> {
   checks = ["crew"]
   role = Int(Role.pilot)
-  fn admit(take by: SignedIn<Text>, _given: (), edit _tx: verbs.NoDatabase) -> Crew {
-    Crew { account: account_id(by), is_coordinator: by.role == Int(Role.coordinator) }
+  fn admit(take by: SignedIn<Text>, _given: (), edit _tx: verbs.NoDatabase) -> Crew { Crew.of(by) }
+}
+
+fn Crew.of(caller: SignedIn<Text>) -> Crew {
+  Crew { account: account_id(caller), is_coordinator: caller.role == Int(Role.coordinator) }
+}
+
+data InFlight { flight: FlightId }
+
+// The pilot of the flight in the path, or a coordinator. Another pilot gets 404.
+pub check OnFlight { pub flight: FlightId }
+
+pub OnFlight is verbs.Caller<Text> {
+  checks = ["crew", "on_flight"]
+  role = Int(Role.pilot)
+  fn admit(take by: SignedIn<Text>, given: InFlight, edit tx: Tx) -> OnFlight {
+    rows = Crew.of(by).flights()
+    _ = error.found(tx.one<Int>("select id from {rows} where id = {given.flight}"))
+    OnFlight { flight: given.flight }
   }
 }
+
+pub fn on_flight(_: Coordinator, flight: FlightId) -> OnFlight { OnFlight { flight } }
 
 data InTeam { team: TeamId }
 
@@ -153,6 +172,14 @@ pub Flights is row_ids.Table {
   fn column() -> row_ids.Column { Flights.whole().ids_in("id") }
 }
 
+pub type Loads {}
+Loads is tables.Shared { name = "load" }
+
+pub Loads is row_ids.Table {
+  Key = Int
+  fn column() -> row_ids.Column { Loads.whole().ids_in("id") }
+}
+
 // ## Who reaches which rows
 
 pub fn accounts(_: Coordinator) -> sql.Writable<Accounts, sql.Everyone> { Accounts.rows() }
@@ -192,10 +219,29 @@ pub fn Member.cargo(self) -> LineRows {
 
 pub fn all_cargo(_: Coordinator) -> LineRows { LineRows { lines: Lines.rows() } }
 
-pub type FlightRows = sql.Writable<Flights, sql.Everyone>
+pub fn all_flights(_: Coordinator) -> sql.Writable<Flights, sql.Everyone> { Flights.rows() }
 
-pub fn all_flights(_: Coordinator) -> FlightRows { Flights.rows() }
+pub fn Crew.flights(self) -> sql.Rows<Flights> {
+  all = Flights.rows().read_only()
+  if @is_coordinator { all } else { all.where("pilot_id = {@account}") }
+}
 
-pub fn Crew.flights(self) -> FlightRows {
-  if @is_coordinator { Flights.rows() } else { Flights.rows().where("pilot_id = {@account}") }
+pub fn OnFlight.own_flight(self) -> sql.Writable<Flights, sql.Everyone> {
+  Flights.rows().where("id = {@flight}")
+}
+
+pub fn OnFlight.loads(self) -> sql.Writable<Loads, sql.Everyone> {
+  Loads.rows().restrict_to("flight_id = {@flight}")
+}
+
+pub fn OnFlight.cargo(self) -> LineRows {
+  LineRows { lines: Lines.rows().where("id in (select load.line_id from {@loads()})") }
+}
+
+pub fn Member.loads(self) -> sql.Rows<Loads> {
+  Loads.rows().where("line_id in (select line.id from {@cargo().lines})").read_only()
+}
+
+pub fn Member.flights(self) -> sql.Rows<Flights> {
+  Flights.rows().where("id in (select load.flight_id from {@loads()})").read_only()
 }

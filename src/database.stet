@@ -118,5 +118,29 @@ pub Migrations is db.Schema {
         """,
     ),
     db_rules.on_update("closed_flight_is_final", "flight", "old.status = 'planned'"),
+    db.step(
+      "create_load",
+      """
+        create table load (
+          id bigserial primary key,
+          flight_id bigint not null references flight,
+          line_id bigint not null references line,
+          quantity bigint not null check (quantity > 0),
+          from_site_id bigint not null references site,
+          to_site_id bigint not null references site,
+          unique (flight_id, id));
+        create index on load (line_id)
+        """,
+    ),
+    db_rules.always(
+      "booked_is_on_planned_flights",
+      "line",
+      """
+        booked = (
+          select coalesce(sum(load.quantity), 0)
+          from load join flight on flight.id = load.flight_id
+          where load.line_id = line.id and flight.status = 'planned')
+        """,
+    ),
   ]
 }

@@ -7,18 +7,19 @@ import server/db { Page, Tx }
 import server/http { Created }
 import server/row
 import server/verbs { Verbs }
-import ./access { Coordinator, Crew, FlightRows, Role }
+import ./access { Coordinator, Crew, OnFlight, Role }
 import ./ids { AccountId, FlightId }
 import ./inputs { Paging }
-import ./plan { PayloadKg, Seats, Stops }
+import ./manifest
+import ./plan { PayloadKg, Plan, Seats, Stops }
 import ./sites
 
 pub fn add_routes(edit router: http.Router<Text>) {
   router.read("GET /flights", list_flights)
   router.change("POST /flights", add_flight)
-  router.query("GET /flights/:id", show_flight)
-  router.change("PUT /flights/:id", replan)
-  router.change("POST /flights/:id/cancel", cancel)
+  router.query("GET /flights/:flight", show_flight)
+  router.change("PUT /flights/:flight", replan)
+  router.change("POST /flights/:flight/cancel", cancel)
 }
 
 pub type Status = planned | flown | canceled
@@ -38,11 +39,15 @@ pub data Flight {
 pub Flight is Json
 pub Flight is Row
 
+pub fn Flight.plan(self) -> Plan {
+  Plan { stops: @stops, payload_kg: @payload_kg, seats: @seats }
+}
+
 // Every change to a flight starts here, since one that's flown or canceled is final.
-pub fn find_planned(edit tx: Tx, rows: FlightRows, id: FlightId) -> Flight {
+pub fn find_planned(edit tx: Tx, on: OnFlight) -> Flight {
   claim if succeeds { result.status == :planned }
 
-  flight = error.found(tx.find_for_update<Flight>(rows, id))
+  flight = error.found(tx.find_for_update<Flight>(on.own_flight(), on.flight))
   if flight.status != :planned {
     fail error.conflict("That flight is already {flight.status}.", code: "not_planned")
   }
@@ -58,8 +63,8 @@ fn list_flights(crew: Crew, filter: Filter, paging: Paging) -> Page<Flight> {
   db.page<Flight>(rows, "day, id", paging.page())
 }
 
-fn show_flight(crew: Crew, edit tx: Tx, id: FlightId) -> Flight {
-  error.found(tx.find<Flight>(crew.flights(), id))
+fn show_flight(on: OnFlight, edit tx: Tx) -> Flight {
+  error.found(tx.find<Flight>(on.own_flight(), on.flight))
 }
 
 data NewFlight is Json {
@@ -91,19 +96,21 @@ fn add_flight(coordinator: Coordinator, edit tx: Tx, new: NewFlight) -> Created<
     """)))
 }
 
-fn replan(coordinator: Coordinator, edit tx: Tx, id: FlightId, new: NewFlight) -> Flight {
-  rows = access.all_flights(coordinator)
-  flight = find_planned(edit tx, rows, id)
+fn replan(coordinator: Coordinator, edit tx: Tx, flight: FlightId, new: NewFlight) -> Flight {
+  on = access.on_flight(coordinator, flight)
+  planned = find_planned(edit tx, on)
   check_pilot_and_stops(coordinator, edit tx, new)
 
   NewFlight { day, pilot_id, stops, payload_kg, seats } = new
-  changed = Flight { id, status: :planned, day, pilot_id, stops, payload_kg, seats }
-  tx.save(rows, flight, changed)
+  changed = Flight { id: flight, status: :planned, day, pilot_id, stops, payload_kg, seats }
+  manifest.check_fit(changed.plan(), manifest.read(edit tx, on))
+  tx.save(on.own_flight(), planned, changed)
   changed
 }
 
-fn cancel(coordinator: Coordinator, edit tx: Tx, id: FlightId) {
-  rows = access.all_flights(coordinator)
-  flight = find_planned(edit tx, rows, id)
-  tx.save(rows, flight, Flight { ..copy flight, status: :canceled })
+fn cancel(coordinator: Coordinator, edit tx: Tx, flight: FlightId) {
+  on = access.on_flight(coordinator, flight)
+  planned = find_planned(edit tx, on)
+  for load in manifest.read(edit tx, on) { manifest.end_booking(edit tx, on, load, []) }
+  tx.save(on.own_flight(), planned, Flight { ..copy planned, status: :canceled })
 }

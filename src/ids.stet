@@ -8,6 +8,7 @@ pub type TeamId = Id<access.Teams>
 pub type RequestId = Id<access.Requests>
 pub type LineId = Id<access.Lines>
 pub type FlightId = Id<access.Flights>
+pub type LoadId = Id<access.Loads>
 
 // A migration adds this site. Cargo starts there, and so does every flight.
 pub const station = SiteId(1)

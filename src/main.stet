@@ -12,6 +12,7 @@ import ./access { Role }
 import ./accounts
 import ./database
 import ./flights
+import ./loads
 import ./requests
 import ./sites
 import ./teams
@@ -22,6 +23,7 @@ fn add_routes(edit router: http.Router<Text>) {
   teams.add_routes(edit router)
   requests.add_routes(edit router)
   flights.add_routes(edit router)
+  loads.add_routes(edit router)
   router.health("/healthz", () => true)
 }
 

@@ -78,3 +78,41 @@ pub fn flight_body(pilot: Person, stops: [Int], payload_kg: Int = 1000) -> Text 
 pub fn new_flight(pilot: Person, stops: [Int]) -> Int {
   coordinator().post("/flights", flight_body(pilot, stops)).int_at("id")
 }
+
+pub fn new_line(team: Team, camp: Int, quantity: Int, kind: Str = "fuel") -> Int {
+  post_request(team, camp, quantity, kind).int_at("lines.0.id")
+}
+
+pub fn post_load(flight: Int, line: Int, quantity: Int, from: Int = 1, to: Int? = none) -> Reply {
+  body = json.object()
+    .put("line_id", line)
+    .put("quantity", quantity)
+    .put("from_site_id", from)
+    .put("to_site_id", to)
+  coordinator().post("/flights/{flight}/loads", body.finish())
+}
+
+// Where a line's cargo is, as in "4 delivered, 0 booked, 6 at 1". Lines are numbered from 1.
+pub fn tally_of(line: Int) -> Text {
+  (listed, item) = (coordinator().get("/cargo?all=true"), "items.{line - 1}")
+  var text =
+    "{listed.int_at("{item}.delivered")} delivered, {listed.int_at("{item}.booked")} booked"
+  for at in 0..listed.int_at("{item}.waiting.size") {
+    pile = "{item}.waiting.{at}"
+    text.add(", {listed.int_at("{pile}.quantity")} at {listed.int_at("{pile}.site_id")}")
+  }
+
+  text
+}
+
+pub data Season { ice: Team, rock: Team, pilot: Person, near: Int, far: Int, depot: Int }
+
+// The near camp is 30 minutes out, the far one 60 and the depot 40.
+pub fn new_season() -> Season {
+  near = new_site("Near", "camp", 30)
+  far = new_site("Far", "camp", 60)
+  depot = new_site("Depot", "depot", 40)
+  expect put_time(near, far, 45).status() == 204 and put_time(depot, far, 25).status() == 204
+  pilot = new_person("pat", "pilot")
+  Season { ice: new_team("ice"), rock: new_team("rock"), pilot, near, far, depot }
+}

@@ -1,0 +1,106 @@
+// Coordinators assign request lines to flights.
+import error
+import json { Json }
+import sql { Row }
+import time { Date }
+import server/db { Page, Tx }
+import server/http { Created }
+import server/row
+import server/verbs { Verbs }
+import ./access { Coordinator, Member, OnFlight }
+import ./cargo { Count }
+import ./flights
+import ./ids { FlightId, LineId, LoadId, SiteId, station }
+import ./inputs { Paging }
+import ./lines
+import ./manifest { Load }
+import ./sites
+
+pub fn add_routes(edit router: http.Router<Text>) {
+  router.query("GET /flights/:flight/loads", list_loads)
+  router.change("POST /flights/:flight/loads", add_load)
+  router.change("DELETE /flights/:flight/loads/:id", remove_load)
+  router.query("GET /teams/:team/bookings", list_bookings)
+}
+
+// A flight's report settles all of its loads in one transaction.
+const max_loads = 200
+
+data Loads is Json { items: List<Load> }
+
+fn list_loads(on: OnFlight, edit tx: Tx) -> Loads { Loads { items: manifest.read(edit tx, on) } }
+
+data NewLoad {
+  line_id: LineId,
+  quantity: Count,
+  from_site_id: SiteId = station,
+  to_site_id: SiteId? = none,  // the line's camp, unless it's given
+}
+
+NewLoad is Json
+
+fn add_load(
+  coordinator: Coordinator,
+  edit tx: Tx,
+  flight: FlightId,
+  new: NewLoad,
+) -> Created<Load> {
+  on = access.on_flight(coordinator, flight)
+  planned = flights.find_planned(edit tx, on)
+  rows = access.all_cargo(coordinator)
+  line = lines.find(edit tx, rows, new.line_id)
+    else fail error.bad_request("There's no such request line.", code: "unknown_line")
+
+  to = new.to_site_id else line.camp_id
+  error.check(
+    to == line.camp_id or sites.kind_of(edit tx, to) == :depot,
+    "A load goes to its requested camp, or to a depot.",
+    code: "wrong_destination",
+  )
+
+  lines.change_tally(edit tx, rows, line, tally => tally.book(new.from_site_id, new.quantity))
+  id = row.required(tx.execute_one<LoadId>("""
+    insert into {on.loads()} (flight_id, line_id, quantity, from_site_id, to_site_id)
+    values ({flight}, {line.id}, {new.quantity}, {new.from_site_id}, {to}) returning id
+    """))
+
+  // A refusal from here on rolls the booking back.
+  loads = manifest.read(edit tx, on)
+  if loads.size > max_loads {
+    fail error.conflict("A flight has at most {max_loads} loads.", code: "too_many_loads")
+  }
+
+  manifest.check_fit(planned.plan(), loads)
+  Created(loads.first_where(load => load.id == id) else panic("the load was just added"))
+}
+
+fn remove_load(coordinator: Coordinator, edit tx: Tx, flight: FlightId, id: LoadId) {
+  on = access.on_flight(coordinator, flight)
+  _ = flights.find_planned(edit tx, on)
+  loads = manifest.read(edit tx, on)
+  manifest.end_booking(edit tx, on, error.found(loads.first_where(load => load.id == id)), [])
+  tx.must_change("delete from {on.loads()} where id = {id}")
+}
+
+data Booking {
+  id: LoadId,
+  flight_id: FlightId,
+  day: Date,
+  line_id: LineId,
+  quantity: Int,
+  from_site_id: SiteId,
+  to_site_id: SiteId,
+}
+
+Booking is Json
+Booking is Row
+
+// When a team's cargo is to fly.
+fn list_bookings(member: Member, edit tx: Tx, paging: Paging) -> Page<Booking> {
+  rows: sql.Rows<Booking> = """
+    select load.id, flight_id, day, line_id, quantity, from_site_id, to_site_id
+    from {member.loads()} join {member.flights()} on flight.id = load.flight_id
+    where status = 'planned'
+    """
+  tx.page<Booking>(rows, "day, id", paging.page())
+}

@@ -1,0 +1,83 @@
+import keys { KeyChecks }
+import tasks
+import server/scenarios
+import ./scenes {
+  coordinator, flight_body, new_flight, new_line, new_season, post_load, refusal, tally_of,
+  test_keys, with_server,
+}
+
+with scenarios
+with Keys, KeyChecks = test_keys()
+
+test "a line is split across flights, and reopens when a load or a flight is dropped" {
+  with_server(() => {
+    season = new_season()
+    (ice, camp) = (season.ice, season.near)
+    line = new_line(ice, camp, 12)
+    (first, second) = (new_flight(season.pilot, [camp]), new_flight(season.pilot, [camp]))
+    load = post_load(first, line, 7).int_at("id")
+    expect refusal(post_load(second, line, 6)) == "409 not_enough_open"
+    expect post_load(second, line, 4).status() == 201
+    expect tally_of(line) == "0 delivered, 11 booked, 1 at 1"
+    expect season.pilot.client.get("/flights/{first}/loads").int_at("items.0.quantity") == 7
+
+    shrunk = ice.leader.put("/teams/{ice.id}/cargo/{line}/quantity", `{"quantity":10}`)
+    expect refusal(shrunk) == "409 not_enough_open"
+
+    expect coordinator().delete("/flights/{second}/loads/{load}").status() == 404
+    expect coordinator().delete("/flights/{first}/loads/{load}").status() == 204
+    expect tally_of(line) == "0 delivered, 4 booked, 8 at 1"
+    expect ice.leader.get("/teams/{ice.id}/bookings").int_at("items.0.flight_id") == second
+    expect season.rock.leader.get("/teams/{season.rock.id}/bookings").int_at("items.size") == 0
+
+    expect coordinator().post("/flights/{second}/cancel", "").status() == 204
+    expect tally_of(line) == "0 delivered, 0 booked, 12 at 1"
+    expect ice.leader.get("/teams/{ice.id}/bookings").int_at("items.size") == 0
+    expect refusal(post_load(second, line, 1)) == "409 not_planned"
+  })
+}
+
+test "a load that doesn't fit is refused, and books nothing" {
+  with_server(() => {
+    season = new_season()
+    fuel = new_line(season.ice, season.near, 20)
+    people = new_line(season.rock, season.near, 3, "people")
+    flight = new_flight(season.pilot, [season.near, season.far])
+    expect refusal(post_load(flight, fuel, 11)) == "409 too_heavy"
+    expect refusal(post_load(flight, people, 3)) == "409 too_few_seats"
+    expect refusal(post_load(flight, fuel, 1, to: season.depot)) == "409 off_route"
+    expect refusal(post_load(flight, fuel, 1, to: season.far)) == "400 wrong_destination"
+    expect refusal(post_load(flight, fuel, 1, from: season.far)) == "409 not_enough_open"
+    expect refusal(post_load(flight, 99, 1)) == "400 unknown_line"
+    expect tally_of(fuel) == "0 delivered, 0 booked, 20 at 1"
+    expect coordinator().get("/flights/{flight}/loads").int_at("items.size") == 0
+  })
+}
+
+test "a changed plan still has to fit its loads" {
+  with_server(() => {
+    season = new_season()
+    flight = new_flight(season.pilot, [season.near])
+    expect post_load(flight, new_line(season.ice, season.near, 5), 5).status() == 201
+    for (body, expected) in [
+      (flight_body(season.pilot, [season.far]), "409 off_route"),
+      (flight_body(season.pilot, [season.near], payload_kg: 499), "409 too_heavy"),
+    ] {
+      expect refusal(coordinator().put("/flights/{flight}", body)) == expected
+    }
+  })
+}
+
+test "bookings at the same time can't share the same cargo, or the same room" {
+  with_server(() => {
+    season = new_season()
+    planned = List.filled_by(3, _ => new_flight(season.pilot, [season.near]))
+    line = new_line(season.ice, season.near, 1)
+    expect tasks.map_index(3, i => post_load(planned[i], line, 1).status()).sorted()
+      == [201, 409, 409]
+
+    heavy = List.filled_by(3, _ => new_line(season.rock, season.near, 6))
+    expect tasks.map_index(3, i => post_load(planned[0], heavy[i], 6).status()).sorted()
+      == [201, 409, 409]
+  })
+}

@@ -1,0 +1,67 @@
+// The loads that are booked on a flight.
+import error
+import json { Json }
+import sql { Row }
+import server/db { Tx }
+import server/row
+import ./access { OnFlight }
+import ./cargo { Count, Kind, Pile, UnitKg }
+import ./ids { LineId, LoadId, SiteId, TeamId }
+import ./lines
+import ./plan { Carried, Plan }
+
+// Part of a request line, to be picked up at one site and left at another.
+pub data Load {
+  id: LoadId,
+  line_id: LineId,
+  team_id: TeamId,
+  camp_id: SiteId,  // where the team asked for it
+  kind: Kind,
+  description: Text,
+  unit_kg: UnitKg,
+  quantity: Count,
+  from_site_id: SiteId,
+  to_site_id: SiteId,  // the camp, or a depot on the way
+}
+
+pub Load is Json
+pub Load is Row
+
+pub fn read(edit tx: Tx, on: OnFlight) -> List<Load> {
+  rows = on.cargo()
+  tx.all<Load>("""
+    select load.id, line_id, line.team_id, camp_id, kind, description, unit_kg, quantity,
+      from_site_id, to_site_id
+    from {on.loads()}
+      join {rows.lines} on line.id = load.line_id
+      join {rows.requests()} on request.id = line.request_id
+    order by load.id
+    """)
+}
+
+pub fn check_fit(flight_plan: Plan, loads: [Load]) {
+  carried = loads.map(load => Carried {
+    from: load.from_site_id,
+    to: load.to_site_id,
+    kind: load.kind,
+    quantity: load.quantity,
+    unit_kg: load.unit_kg,
+  })
+
+  fail match flight_plan.misfit(carried) else return {
+    :off_route =>
+      error.conflict("The plane has to call at a load's sites in order.", code: "off_route")
+    :too_heavy => error.conflict("A leg would be over the payload.", code: "too_heavy")
+    :too_few_seats =>
+      error.conflict("A leg would have more people than seats.", code: "too_few_seats")
+  }
+}
+
+// Moves `drops` to where they were left, and reopens the rest of the load.
+pub fn end_booking(edit tx: Tx, on: OnFlight, load: Load, drops: [Pile]) {
+  rows = on.cargo()
+  line = row.required(lines.find(edit tx, rows, load.line_id))
+  lines.change_tally(edit tx, rows, line, tally => {
+    tally.end_booking(load.from_site_id, load.quantity, drops)
+  })
+}
