@@ -13,7 +13,7 @@ import ./flights
 import ./ids { FlightId, LineId, LoadId, SiteId, station }
 import ./inputs { Paging }
 import ./lines
-import ./manifest { Load }
+import ./manifest { Load, max_loads }
 import ./sites
 
 pub fn add_routes(edit router: http.Router<Text>) {
@@ -22,9 +22,6 @@ pub fn add_routes(edit router: http.Router<Text>) {
   router.change("DELETE /flights/:flight/loads/:id", remove_load)
   router.query("GET /teams/:team/bookings", list_bookings)
 }
-
-// A flight's report settles all of its loads in one transaction.
-const max_loads = 200
 
 data Loads is Json { items: List<Load> }
 

@@ -10,6 +10,9 @@ import ./ids { LineId, LoadId, SiteId, TeamId }
 import ./lines
 import ./plan { Carried, Plan }
 
+// A flight's report settles all of its loads in one transaction.
+pub const max_loads = 200
+
 // Part of a request line, to be picked up at one site and left at another.
 pub data Load {
   id: LoadId,

@@ -1,0 +1,39 @@
+// Loads and legs for the tests that need no server.
+import ./cargo { Count }
+import ./chart { LegMinutes }
+import ./ids { LineId, LoadId, SiteId, TeamId, station }
+import ./manifest { Load }
+import ./trip { Drop, Leg }
+
+pub const near = SiteId(2)
+pub const far = SiteId(3)
+pub const depot = SiteId(4)
+
+// Ten drums.
+pub fn load(id: Int, team: Int, camp: SiteId, from: SiteId = station, to: SiteId? = none) -> Load {
+  Load {
+    id: LoadId(id),
+    line_id: LineId(id),
+    team_id: TeamId(team),
+    camp_id: camp,
+    kind: :fuel,
+    description: "drums",
+    unit_kg: 10,
+    quantity: 10,
+    from_site_id: from,
+    to_site_id: to else camp,
+  }
+}
+
+// `left` has each load's id and quantity.
+pub fn leg(landed_at: SiteId, minutes: LegMinutes, left: [(Int, Count)] = []) -> Leg {
+  Leg {
+    landed_at,
+    minutes,
+    left: left.map(((id, quantity)) => Drop { load_id: LoadId(id), quantity }),
+  }
+}
+
+pub fn turnback(landed_at: SiteId, minutes: LegMinutes, left: [(Int, Count)] = []) -> Leg {
+  Leg { ..leg(landed_at, minutes, left), turned_back: true }
+}
