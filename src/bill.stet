@@ -1,0 +1,204 @@
+// Divides the minutes of one flight between the teams that it served and the station.
+import json { Json }
+import sql { Row }
+import ./chart { Chart }
+import ./ids { SiteId, TeamId, station }
+import ./manifest { Load }
+import ./trip { Leg }
+
+pub data Share { team_id: TeamId, solo_minutes: Int, minutes: Int }
+pub Share is Json
+pub Share is Row
+
+pub data Bill { station_minutes: Int, shares: List<Share> }
+
+pub fn minutes_flown(legs: [Leg]) -> Int { legs.sum(leg => leg.minutes) }
+
+pub fn turnback_minutes(legs: [Leg]) -> Int {
+  legs.sum(leg => if leg.turned_back { leg.minutes } else { 0 })
+}
+
+// Cargo that the pilot had to leave anywhere else still has to be flown on, at the team's cost. So
+// the team doesn't pay for this flight too.
+fn is_served(load: Load, leg: Leg) -> Bool {
+  leg.landed_at != station
+    and (leg.landed_at == load.to_site_id or leg.landed_at == load.camp_id)
+    and leg.leaves(load)
+}
+
+spec fn was_served(team: TeamId, legs: [Leg], loads: [Load]) -> Bool {
+  any load in loads {
+    load.team_id == team and any leg in legs { is_served(load, leg) }
+  }
+}
+
+spec fn went_smoothly(legs: [Leg], loads: [Load]) -> Bool {
+  every leg in legs {
+    not leg.turned_back and (leg.landed_at == station or any load in loads { is_served(load, leg) })
+  }
+}
+
+// The positions of the legs whose landing a team needed, to have a load served or picked up for
+// that.
+fn landings_for(team: TeamId, legs: [Leg], loads: [Load]) -> Set<Int> {
+  claim every at, leg in legs {
+    every load in loads {
+      if load.team_id == team and is_served(load, leg) { result.has(at) }
+    }
+  }
+
+  var landings = Set<Int>()
+  for load in loads {
+    if load.team_id != team { continue }
+    for at, leg in legs {
+      if not is_served(load, leg) { continue }
+      landings.add(at)
+      if load.from_site_id == station { continue }
+      pickup = legs[..at].find_last_where(earlier => earlier.landed_at == load.from_site_id)
+      landings.add(pickup else panic("a report is checked before it's billed"))
+    }
+  }
+
+  landings
+}
+
+// The standard time of a trip that makes only these landings, in the order that they were flown.
+fn trip_minutes(chart: Chart, legs: [Leg], landings: Set<Int>) -> Int {
+  var stops = List<SiteId>()
+  for at, leg in legs {
+    if landings.has(at) { stops.push(leg.landed_at) }
+  }
+
+  chart.round_trip(stops)
+}
+
+data SoloTrip { team_id: TeamId, minutes: Int }
+
+// What a flight did for the teams.
+data Service {
+  solo_trips: List<SoloTrip>,  // one for each team that was served
+  joint_minutes: Int,          // the standard time of one trip for all of them
+  has_idle_stop: Bool,         // whether it made a stop that no team needed
+}
+
+fn served_teams(legs: [Leg], loads: [Load]) -> List<TeamId> {
+  claim every team: TeamId { result.has(team) == was_served(team, legs, loads) }
+
+  var teams = List<TeamId>()
+  for at, load in loads {
+    invariant every team: TeamId { teams.has(team) == was_served(team, legs, loads[..at]) }
+
+    if legs.any(leg => is_served(load, leg)) { teams.push_unique(load.team_id) }
+  }
+
+  teams.sorted()
+}
+
+fn service_of(teams: [TeamId], legs: [Leg], loads: [Load], chart: Chart) -> Service {
+  claim result.solo_trips.size == teams.size
+  claim every at in 0..teams.size { result.solo_trips[at].team_id == teams[at] }
+
+  spec has_every_team = every load in loads {
+    teams.has(load.team_id) or not any leg in legs { is_served(load, leg) }
+  }
+
+  claim if has_every_team and went_smoothly(legs, loads) { not result.has_idle_stop }
+
+  var solo_trips = List<SoloTrip>(), needed = Set<Int>()
+  for done, team in teams {
+    invariant every at, leg in legs {
+      every load in loads {
+        if teams[..done].has(load.team_id) and is_served(load, leg) { needed.has(at) }
+      }
+    }
+
+    landings = landings_for(team, legs, loads)
+    solo_trips.push(SoloTrip { team_id: team, minutes: trip_minutes(chart, legs, landings) })
+    needed.add_all(landings)
+  }
+
+  Service {
+    solo_trips,
+    joint_minutes: trip_minutes(chart, legs, needed),
+    has_idle_stop: has_other_stop(legs, needed),
+  }
+}
+
+fn has_other_stop(legs: [Leg], landings: Set<Int>) -> Bool {
+  for at, leg in legs {
+    if leg.landed_at != station and not landings.has(at) { return true }
+  }
+
+  false
+}
+
+// The minutes that the teams pay between them. Leaving out a turnback's own leg isn't enough, since
+// the plane may have flown far to get there, and may have a long way home.
+fn minutes_for_teams(legs: [Leg], service: Service) -> Int {
+  landed = minutes_flown(legs) - turnback_minutes(legs)
+  if not legs.any(leg => leg.turned_back) and not service.has_idle_stop { return landed }
+  min(landed, min(service.joint_minutes, service.solo_trips.sum(solo => solo.minutes)))
+}
+
+spec fn is_proportional(share: Share, charged: Int, all_alone: Int) -> Bool {
+  (share.minutes - 1) * all_alone < charged * share.solo_minutes < (share.minutes + 1) * all_alone
+}
+
+type WholeMinutes = Decimal(0)
+
+// Minutes that are left over from rounding go to the shares that lost the most by it.
+fn split(minutes: Int, trips: [SoloTrip]) -> List<Share> {
+  spec all_alone = trips.sum(solo => solo.minutes)
+  claim result.size == trips.size
+  claim every at in 0..trips.size { result[at].team_id == trips[at].team_id }
+  claim result.sum(share => share.minutes) == minutes
+  claim result.sum(share => share.solo_minutes) == all_alone
+  claim every share in result { is_proportional(share, minutes, all_alone) }
+  claim every share in result { minutes < 0 or share.minutes >= 0 }
+  claim every share in result {
+    not 0 <= minutes <= all_alone or share.minutes <= share.solo_minutes
+  }
+
+  parts = WholeMinutes.units(minutes).split_by_weights(trips.map(solo => solo.minutes))
+    else panic("a trip away from the station takes some time")
+  List.filled_by(trips.size, at => Share {
+    team_id: trips[at].team_id,
+    solo_minutes: trips[at].minutes,
+    minutes: parts[at].units,
+  })
+}
+
+pub fn divide(legs: [Leg], loads: [Load], chart: Chart) -> Bill {
+  spec charged = result.shares.sum(share => share.minutes)
+  spec all_alone = result.shares.sum(share => share.solo_minutes)
+
+  // The shares add up exactly, and nobody is paid to fly.
+  claim result.station_minutes + charged == legs.sum(leg => leg.minutes)
+  claim result.station_minutes >= 0 and result.shares.all(share => share.minutes >= 0)
+
+  // Each share is less than a minute from its exact proportion.
+  claim every share in result.shares { is_proportional(share, charged, all_alone) }
+
+  // The station pays for all turnbacks, and they can't make sharing worse than flying alone.
+  claim charged <= legs.sum(leg => if leg.turned_back { 0 } else { leg.minutes })
+  claim if legs.any(leg => leg.turned_back) {
+    every share in result.shares { share.minutes <= share.solo_minutes }
+  }
+
+  // If nothing turned back and some cargo was served at every stop, the teams pay for all of it.
+  claim if not result.shares.is_empty() and went_smoothly(legs, loads) {
+    result.station_minutes == 0
+  }
+
+  // A team has a share just when some of its cargo got where it was meant to go.
+  claim every team: TeamId {
+    result.shares.any(share => share.team_id == team) == was_served(team, legs, loads)
+  }
+
+  service = service_of(served_teams(legs, loads), legs, loads, chart)
+  flown = minutes_flown(legs)
+  if service.solo_trips.is_empty() { return Bill { station_minutes: flown, shares: [] } }
+
+  for_teams = minutes_for_teams(legs, service)
+  Bill { station_minutes: flown - for_teams, shares: split(for_teams, service.solo_trips) }
+}

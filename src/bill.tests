@@ -1,0 +1,96 @@
+import ./chart { FlightTime }
+import ./samples { depot, far, leg, load, near, turnback }
+
+fn sample_chart() -> Chart {
+  Chart([
+    FlightTime { site_a: station, site_b: near, minutes: 30 },
+    FlightTime { site_a: station, site_b: far, minutes: 60 },
+    FlightTime { site_a: station, site_b: depot, minutes: 40 },
+    FlightTime { site_a: near, site_b: far, minutes: 45 },
+    FlightTime { site_a: far, site_b: depot, minutes: 25 },
+  ])
+}
+
+// Each share is shown as "team: minutes of solo minutes".
+fn billed(loads: [Load], legs: [Leg]) -> Text {
+  bill = divide(legs, loads, sample_chart())
+  shares = bill.shares.map(it => ", {it.team_id.value}: {it.minutes} of {it.solo_minutes}")
+  "station {bill.station_minutes}{shares.join("")}"
+}
+
+fn two_camps() -> List<Load> { [load(1, 1, near), load(2, 2, far)] }
+
+test "teams share all of a smooth flight, by what each trip would have cost alone" {
+  legs = [leg(near, 30, [(1, 10)]), leg(far, 45, [(2, 1)]), leg(station, 60)]
+  expect billed(two_camps(), legs) == "station 0, 1: 45 of 60, 2: 90 of 120"
+
+  // A headwind would have slowed the team's own trip too.
+  expect billed(two_camps(), [leg(near, 40, [(1, 10)]), leg(station, 35)])
+    == "station 0, 1: 75 of 60"
+}
+
+test "an odd minute goes to the share that rounding cost the most, or else to the older team" {
+  legs = [leg(near, 31, [(1, 10)]), leg(far, 45, [(2, 10)]), leg(station, 60)]
+  expect billed(two_camps(), legs) == "station 0, 1: 45 of 60, 2: 91 of 120"
+
+  tied = [leg(near, 31, [(1, 10), (2, 10)]), leg(station, 30)]
+  expect billed([load(1, 2, near), load(2, 1, near)], tied) == "station 0, 1: 31 of 60, 2: 30 of 60"
+}
+
+test "a team with two camps is priced for one trip to both" {
+  legs = [leg(near, 30, [(1, 10), (3, 10)]), leg(far, 45, [(2, 10)]), leg(station, 120)]
+  expect billed(two_camps() + [load(3, 2, near)], legs) == "station 0, 1: 60 of 60, 2: 135 of 135"
+}
+
+test "the station pays for a flight that served nobody" {
+  expect billed(two_camps(), [turnback(station, 50)]) == "station 50"
+  expect billed(two_camps(), [leg(depot, 40), turnback(depot, 20), leg(station, 40)])
+    == "station 100"
+  expect billed([], [leg(near, 30), leg(station, 30)]) == "station 60"
+}
+
+test "a second try costs the team only the trip that got through" {
+  legs = [turnback(station, 50), leg(near, 30, [(1, 10)]), leg(station, 30)]
+  expect billed(two_camps(), legs) == "station 50, 1: 60 of 60"
+}
+
+test "teams that were served don't pay for the way to another team's turnback" {
+  legs = [leg(near, 30, [(1, 10), (3, 10)]), leg(depot, 70), turnback(depot, 30), leg(station, 40)]
+  expect billed(two_camps() + [load(3, 3, near)], legs) == "station 110, 1: 30 of 60, 3: 30 of 60"
+}
+
+test "a team doesn't pay for a stop that nobody needed" {
+  legs = [leg(near, 30, [(1, 10)]), leg(far, 45), leg(station, 60)]
+  expect billed(two_camps(), legs) == "station 75, 1: 60 of 60"
+}
+
+test "leaving cargo at a depot is free unless it was planned" {
+  legs = [leg(depot, 40, [(1, 10)]), turnback(station, 70)]
+  expect billed([load(1, 1, far)], legs) == "station 110"
+
+  staged = [leg(depot, 40, [(1, 10)]), leg(station, 40)]
+  expect billed([load(1, 1, far)], staged) == "station 80"
+  expect billed([load(1, 1, far, to: depot)], staged) == "station 0, 1: 80 of 80"
+}
+
+test "a trip alone includes the call at the depot where the cargo lay" {
+  legs = [leg(depot, 40), leg(far, 25, [(1, 10)]), leg(station, 60)]
+  expect billed([load(1, 1, far, from: depot)], legs) == "station 0, 1: 125 of 125"
+}
+
+type Place = Int where 1 <= it <= 4
+type SmallId = Int where 1 <= it <= 4
+data Hop { to: Place, minutes: chart.LegMinutes, turned_back: Bool, left: SmallId? }
+type Hops = List<Hop> where it.size <= 8
+
+test "a longer turnback costs only the station" (hops: Hops, longer: chart.LegMinutes) {
+  loads = two_camps() + [load(3, 3, far, to: depot), load(4, 2, near)]
+  legs = hops.map(hop => Leg {
+    ..leg(SiteId(hop.to), hop.minutes, if hop.left is some(id) { [(id, 1)] } else { [] }),
+    turned_back: hop.turned_back,
+  })
+
+  changed =
+    legs.map(it => Leg { ..copy it, minutes: if it.turned_back { longer } else { it.minutes } })
+  expect divide(changed, loads, sample_chart()).shares == divide(legs, loads, sample_chart()).shares
+}
