@@ -180,6 +180,15 @@ pub Loads is row_ids.Table {
   fn column() -> row_ids.Column { Loads.whole().ids_in("id") }
 }
 
+pub type Legs {}
+Legs is tables.Shared { name = "leg" }
+
+pub type Drops {}
+Drops is tables.Shared { name = "load_drop" }
+
+pub type Shares {}
+Shares is tables.Shared { name = "share" }
+
 // ## Who reaches which rows
 
 pub fn accounts(_: Coordinator) -> sql.Writable<Accounts, sql.Everyone> { Accounts.rows() }
@@ -232,6 +241,18 @@ pub fn OnFlight.own_flight(self) -> sql.Writable<Flights, sql.Everyone> {
 
 pub fn OnFlight.loads(self) -> sql.Writable<Loads, sql.Everyone> {
   Loads.rows().restrict_to("flight_id = {@flight}")
+}
+
+pub fn OnFlight.legs(self) -> sql.Writable<Legs, sql.Everyone> {
+  Legs.rows().restrict_to("flight_id = {@flight}")
+}
+
+pub fn OnFlight.drops(self) -> sql.Writable<Drops, sql.Everyone> {
+  Drops.rows().restrict_to("flight_id = {@flight}")
+}
+
+pub fn OnFlight.shares(self) -> sql.Writable<Shares, sql.Everyone> {
+  Shares.rows().restrict_to("flight_id = {@flight}")
 }
 
 pub fn OnFlight.cargo(self) -> LineRows {

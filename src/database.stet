@@ -142,5 +142,63 @@ pub Migrations is db.Schema {
           where load.line_id = line.id and flight.status = 'planned')
         """,
     ),
+    db.step(
+      "create_report",
+      """
+        alter table flight add station_minutes bigint not null default 0;
+        create table leg (
+          flight_id bigint not null references flight,
+          number bigint not null,
+          landed_at bigint not null references site,
+          minutes bigint not null check (minutes > 0),
+          turned_back boolean not null,
+          primary key (flight_id, number));
+        create table load_drop (
+          flight_id bigint not null,
+          leg_number bigint not null,
+          load_id bigint not null,
+          quantity bigint not null check (quantity > 0),
+          primary key (flight_id, leg_number, load_id),
+          foreign key (flight_id, leg_number) references leg,
+          foreign key (flight_id, load_id) references load (flight_id, id));
+        create index on load_drop (load_id);
+        create table share (
+          flight_id bigint not null references flight,
+          team_id bigint not null references team,
+          solo_minutes bigint not null check (solo_minutes > 0),
+          minutes bigint not null check (minutes >= 0),
+          primary key (flight_id, team_id));
+        create index on share (team_id, flight_id)
+        """,
+    ),
+    db_rules.always(
+      "delivered_only_at_camp",
+      "line",
+      """
+        delivered = (
+          select coalesce(sum(load_drop.quantity), 0)
+          from load
+            join load_drop on load_drop.load_id = load.id
+            join leg on leg.flight_id = load_drop.flight_id and leg.number = load_drop.leg_number
+            join request on request.id = line.request_id
+          where load.line_id = line.id and leg.landed_at = request.camp_id)
+        """,
+    ),
+    db_rules.always(
+      "bill_adds_up",
+      "flight",
+      """
+        station_minutes + (select coalesce(sum(minutes), 0) from share where flight_id = flight.id)
+          = (select coalesce(sum(minutes), 0) from leg where flight_id = flight.id)
+        """,
+    ),
+    db_rules.always(
+      "station_pays_for_turnbacks",
+      "flight",
+      """
+        station_minutes
+          >= (select coalesce(sum(minutes), 0) from leg where flight_id = flight.id and turned_back)
+        """,
+    ),
   ]
 }

@@ -13,6 +13,7 @@ import ./accounts
 import ./database
 import ./flights
 import ./loads
+import ./reports
 import ./requests
 import ./sites
 import ./teams
@@ -24,6 +25,7 @@ fn add_routes(edit router: http.Router<Text>) {
   requests.add_routes(edit router)
   flights.add_routes(edit router)
   loads.add_routes(edit router)
+  reports.add_routes(edit router)
   router.health("/healthz", () => true)
 }
 

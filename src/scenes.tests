@@ -7,6 +7,7 @@ import server/scenarios { Reply, TestClient, as_user }
 import server/test_db
 import ./database
 import ./main as server
+import ./trip { Leg }
 
 const admin_token: Str = "the admin's token for tests"
 
@@ -92,6 +93,10 @@ pub fn post_load(flight: Int, line: Int, quantity: Int, from: Int = 1, to: Int? 
   coordinator().post("/flights/{flight}/loads", body.finish())
 }
 
+pub fn post_report(client: TestClient, flight: Int, legs: [Leg]) -> Reply {
+  client.post("/flights/{flight}/report", json.object().put("legs", legs).finish())
+}
+
 // Where a line's cargo is, as in "4 delivered, 0 booked, 6 at 1". Lines are numbered from 1.
 pub fn tally_of(line: Int) -> Text {
   (listed, item) = (coordinator().get("/cargo?all=true"), "items.{line - 1}")
@@ -107,7 +112,8 @@ pub fn tally_of(line: Int) -> Text {
 
 pub data Season { ice: Team, rock: Team, pilot: Person, near: Int, far: Int, depot: Int }
 
-// The near camp is 30 minutes out, the far one 60 and the depot 40.
+// The near camp is 30 minutes out, the far one 60 and the depot 40. Their ids are as in
+// samples.tests.
 pub fn new_season() -> Season {
   near = new_site("Near", "camp", 30)
   far = new_site("Far", "camp", 60)

@@ -6,7 +6,7 @@ import server/db { Page, Tx }
 import server/http { Created, SignedIn }
 import server/verbs { Verbs }
 import ./access { Coordinator }
-import ./chart { FlightTime, LegMinutes }
+import ./chart { Chart, FlightTime, LegMinutes }
 import ./ids { SiteId, station }
 import ./inputs { Name, Paging }
 
@@ -27,6 +27,15 @@ data Site is Json, Row { id: SiteId, name: Text, kind: Kind }
 pub fn kind_of(edit tx: Tx, id: SiteId) -> Kind {
   tx.one<Kind>("select kind from {access.sites()} where id = {id}")
     else fail error.bad_request("There's no such site.", code: "unknown_site")
+}
+
+// The flying times between these sites and the station.
+pub fn chart_of(edit tx: Tx, sites: [SiteId]) -> Chart {
+  for site in sites { _ = kind_of(edit tx, site) }
+  Chart(tx.all<FlightTime>("""
+    select * from {access.flight_times()}
+    where (site_a = {station} or site_a = any({sites})) and site_b = any({sites})
+    """))
 }
 
 fn list_sites(_: SignedIn<Text>, paging: Paging) -> Page<Site> {

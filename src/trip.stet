@@ -30,6 +30,7 @@ pub table Fault    | message: Literal {
   not_home         | "The last leg has to land at the station."
   went_nowhere     | "A leg can only land where it took off if it turned back."
   unknown_load     | "That load isn't on this flight."
+  repeated_load    | "A stop lists each load once."
   more_than_booked | "More of a load was left than was booked."
   not_picked_up    | "A load was left before the plane called where it lay."
 }
@@ -55,6 +56,7 @@ pub fn fault(legs: Legs, loads: [Load]) -> Fault? {
   for leg in legs {
     if leg.landed_at == here and not leg.turned_back { return :went_nowhere }
     if not leg.left.all(drop => loads.any(load => load.id == drop.load_id)) { return :unknown_load }
+    if Set.of(leg.left.map(drop => drop.load_id)).size < leg.left.size { return :repeated_load }
     here = leg.landed_at
   }
 

@@ -12,7 +12,8 @@ expect fault_of([leg(near, 30, [(1, 10)])]) == :not_home
 expect fault_of([home()]) == :went_nowhere
 expect fault_of([leg(near, 30), leg(near, 5), home()]) == :went_nowhere
 expect fault_of([leg(near, 30, [(3, 1)]), home()]) == :unknown_load
-expect fault_of([leg(near, 30, [(1, 6), (1, 5)]), home()]) == :more_than_booked
+expect fault_of([leg(near, 30, [(1, 6), (1, 5)]), home()]) == :repeated_load
+expect fault_of([leg(near, 30, [(1, 11)]), home()]) == :more_than_booked
 expect fault_of([leg(near, 30, [(1, 6)]), leg(far, 45, [(1, 5)]), home()]) == :more_than_booked
 
 // The second load lies at the depot.

@@ -1,0 +1,112 @@
+import keys { KeyChecks }
+import tasks
+import server/scenarios
+import ./ids { station }
+import ./samples { depot, far, leg, near, turnback }
+import ./scenes {
+  Season, coordinator, new_flight, new_line, new_person, new_season, post_load, post_report,
+  refusal, tally_of, test_keys, with_server,
+}
+
+with scenarios
+with Keys, KeyChecks = test_keys()
+
+// Line and load 1 are the ice team's, for the near camp. Number 2 are the rock team's, for the far
+// one.
+fn shared_flight(season: Season) -> Int {
+  flight = new_flight(season.pilot, [season.near, season.far])
+  expect post_load(flight, new_line(season.ice, season.near, 6), 4).int_at("id") == 1
+  expect post_load(flight, new_line(season.rock, season.far, 5), 5).int_at("id") == 2
+  flight
+}
+
+fn smooth_legs() -> List<Leg> {
+  [leg(near, 30, [(1, 4)]), leg(far, 45, [(2, 3)]), leg(station, 60)]
+}
+
+test "a report delivers what was left, reopens the rest, and divides the bill" {
+  with_server(() => {
+    season = new_season()
+    flight = shared_flight(season)
+    expect coordinator().get("/flights/{flight}/report").status() == 404
+
+    report = post_report(season.pilot.client, flight, smooth_legs())
+    expect report.int_at("minutes_flown") == 135 and report.int_at("station_minutes") == 0
+    expect report.json_at("shares.0") == `{"team_id":1,"solo_minutes":60,"minutes":45}`
+    expect report.json_at("shares.1") == `{"team_id":2,"solo_minutes":120,"minutes":90}`
+    expect coordinator().get("/flights/{flight}/report").body == report.body
+    expect tally_of(1) == "4 delivered, 0 booked, 2 at 1"
+    expect tally_of(2) == "3 delivered, 0 booked, 2 at 1"
+  })
+}
+
+test "cargo that weather leaves at a depot is free, and is delivered only by a later flight" {
+  with_server(() => {
+    season = new_season()
+    pilot = season.pilot.client
+    legs = [leg(near, 30, [(1, 4)]), turnback(depot, 80, [(2, 4)]), leg(station, 40, [(2, 1)])]
+    first = post_report(pilot, shared_flight(season), legs)
+    expect first.int_at("turnback_minutes") == 80 and first.int_at("station_minutes") == 90
+    expect first.json_at("shares") == `[{"team_id":1,"solo_minutes":60,"minutes":60}]`
+    expect tally_of(2) == "0 delivered, 0 booked, 1 at 1, 4 at {season.depot}"
+
+    flight = new_flight(season.pilot, [season.depot, season.far])
+    load = post_load(flight, 2, 4, from: season.depot).int_at("id")
+    second =
+      post_report(pilot, flight, [leg(depot, 40), leg(far, 25, [(load, 3)]), leg(station, 60)])
+    expect second.json_at("shares") == `[{"team_id":2,"solo_minutes":125,"minutes":125}]`
+    expect tally_of(2) == "3 delivered, 0 booked, 1 at 1, 1 at {season.depot}"
+  })
+}
+
+test "a report that can't be true, or isn't the pilot's, changes nothing" {
+  with_server(() => {
+    season = new_season()
+    (flight, pilot) = (shared_flight(season), season.pilot.client)
+    home = leg(station, 30)
+    expect refusal(post_report(pilot, flight, [leg(near, 30)])) == "400 not_home"
+    expect refusal(post_report(pilot, flight, [leg(SiteId(99), 5), home])) == "400 unknown_site"
+    expect refusal(post_report(pilot, flight, [leg(near, 5, [(1, 5)]), home]))
+      == "400 more_than_booked"
+    twice = [leg(near, 5, [(1, 1), (1, 1)]), home]
+    expect refusal(post_report(pilot, flight, twice)) == "400 repeated_load"
+    expect post_report(pilot, flight, []).status() == 400
+    expect post_report(new_person("quin", "pilot").client, flight, smooth_legs()).status() == 404
+    expect post_report(season.ice.leader, flight, smooth_legs()).status() == 403
+    expect tally_of(1) == "0 delivered, 4 booked, 2 at 1"
+  })
+}
+
+test "of two reports and a cancellation at the same time, only one counts" {
+  with_server(() => {
+    season = new_season()
+    flight = shared_flight(season)
+    statuses = tasks.map_index(3, i => match i {
+      0 => post_report(season.pilot.client, flight, smooth_legs()).status()
+      1 => post_report(coordinator(), flight, smooth_legs()).status()
+      else => coordinator().post("/flights/{flight}/cancel", "").status()
+    })
+
+    expect statuses.count(status => status == 409) == 2
+    expect tally_of(1)
+      == if statuses.has(201) {
+        "4 delivered, 0 booked, 2 at 1"
+      } else {
+        "0 delivered, 0 booked, 6 at 1"
+      }
+
+    expect refusal(coordinator().delete("/flights/{flight}/loads/1")) == "409 not_planned"
+  })
+}
+
+test "a report that's sent again after a failure counts once" {
+  with_server(() => {
+    season = new_season()
+    (flight, pilot) =
+      (shared_flight(season), season.pilot.client.with_header("idempotency-key", "k"))
+    _ = simulate(() => post_report(pilot, flight, smooth_legs()))
+    expect post_report(pilot, flight, smooth_legs()).status() == 201
+    expect tally_of(1) == "4 delivered, 0 booked, 2 at 1"
+    expect pilot.get("/flights/{flight}/report").int_at("shares.size") == 2
+  })
+}
