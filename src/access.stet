@@ -197,6 +197,14 @@ pub fn teams(_: Coordinator) -> sql.Writable<Teams, sql.Everyone> { Teams.rows()
 
 pub fn Leader.own_team(self) -> sql.Rows<Teams> { Teams.rows().where("id = {@team}").read_only() }
 
+pub fn shares_of(rows: sql.Rows<Teams>) -> sql.Rows<Shares> {
+  Shares.rows().where("team_id in (select team.id from {rows})").read_only()
+}
+
+pub fn Leader.billed_flights(self) -> sql.Rows<Flights> {
+  Flights.rows().where("id in (select share.flight_id from {shares_of(@own_team())})").read_only()
+}
+
 pub fn sites() -> sql.Rows<Sites> { Sites.rows().read_only() }
 
 pub fn sites_to_edit(_: Coordinator) -> sql.Writable<Sites, sql.Everyone> { Sites.rows() }

@@ -15,6 +15,7 @@ import ./inputs { Paging }
 import ./lines
 import ./manifest { Load, max_loads }
 import ./sites
+import ./teams
 
 pub fn add_routes(edit router: http.Router<Text>) {
   router.query("GET /flights/:flight/loads", list_loads)
@@ -55,6 +56,7 @@ fn add_load(
     code: "wrong_destination",
   )
 
+  teams.check_has_time_left(coordinator, edit tx, line.team_id)
   lines.change_tally(edit tx, rows, line, tally => tally.book(new.from_site_id, new.quantity))
   id = row.required(tx.execute_one<LoadId>("""
     insert into {on.loads()} (flight_id, line_id, quantity, from_site_id, to_site_id)

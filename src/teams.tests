@@ -1,6 +1,12 @@
 import keys { KeyChecks }
 import server/scenarios
-import ./scenes { coordinator, new_person, new_team, refusal, test_keys, with_server }
+import ./ids { station }
+import ./samples { leg, near, turnback }
+import ./scenes {
+  coordinator, new_flight, new_line, new_person, new_season, new_team, post_load, post_report,
+  refusal, test_keys, with_server,
+}
+import ./trip { Leg }
 
 with scenarios
 with Keys, KeyChecks = test_keys()
@@ -33,5 +39,51 @@ test "two teams can't have one name" {
     _ = new_team("ice")
     again = coordinator().post("/teams", `{"name":"ice","allowance_minutes":1}`)
     expect refusal(again) == "409 name_taken"
+  })
+}
+
+test "a leader's hours go down by the team's shares, and not by turnbacks" {
+  with_server(() => {
+    season = new_season()
+    (ice, rock, pilot) = (season.ice, season.rock, season.pilot)
+    line = new_line(ice, season.near, 5)
+    tries: [(List<Leg>, Int)] = [
+      ([turnback(station, 55)], 600),
+      ([leg(near, 35, [(2, 5)]), leg(station, 35)], 530),
+    ]
+    for (legs, remaining) in tries {
+      flight = new_flight(pilot, [season.near])
+      expect post_load(flight, line, 5).status() == 201
+      expect post_report(pilot.client, flight, legs).status() == 201
+      expect ice.leader.get("/teams/{ice.id}").int_at("remaining_minutes") == remaining
+    }
+
+    expect ice.leader.get("/teams/{ice.id}").json_at("remaining_hours") == "8.83"
+    expect ice.leader.get("/teams/{ice.id}/cargo").int_at("items.size") == 0
+    expect ice.leader.get("/teams/{ice.id}/charges").json_at("items")
+      == `[{"flight_id":2,"day":"2027-03-02","solo_minutes":60,"minutes":70}]`
+    expect rock.leader.get("/teams/{rock.id}").int_at("used_minutes") == 0
+    expect rock.leader.get("/teams/{rock.id}/charges").int_at("items.size") == 0
+  })
+}
+
+test "a report can overdraw a team, which then books nothing until it has time again" {
+  with_server(() => {
+    season = new_season()
+    small = new_team("small", allowance_minutes: 10)
+    line = new_line(small, season.near, 5)
+    (first, second) =
+      (new_flight(season.pilot, [season.near]), new_flight(season.pilot, [season.near]))
+    load = post_load(first, line, 1).int_at("id")
+    legs = [leg(near, 30, [(load, 1)]), leg(station, 30)]
+    expect post_report(season.pilot.client, first, legs).status() == 201
+    expect small.leader.get("/teams/{small.id}").int_at("remaining_minutes") == -50
+
+    path = "/teams/{small.id}/allowance"
+    expect refusal(post_load(second, line, 1)) == "409 allowance_used_up"
+    expect coordinator().put(path, `{"allowance_minutes":60}`).status() == 204
+    expect refusal(post_load(second, line, 1)) == "409 allowance_used_up"
+    expect coordinator().put(path, `{"allowance_minutes":61}`).status() == 204
+    expect post_load(second, line, 1).status() == 201
   })
 }
