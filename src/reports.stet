@@ -17,7 +17,11 @@ import ./sites
 import ./trip { Leg, Legs }
 
 pub fn add_routes(edit router: http.Router<Text>) {
-  router.change("POST /flights/:flight/report", add_report)
+  // The largest report has 200 drops after each of 60 legs.
+  router.with(http.Options { max_body: 1 << 20 }, group => {
+    group.change("POST /flights/:flight/report", add_report)
+  })
+
   router.query("GET /flights/:flight/report", show_report)
 }
 

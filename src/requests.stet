@@ -14,7 +14,11 @@ import ./lines { Line }
 import ./sites
 
 pub fn add_routes(edit router: http.Router<Text>) {
-  router.change("POST /teams/:team/requests", add_request)
+  // The largest request has 100 descriptions, whose characters may all be sent as escapes.
+  router.with(http.Options { max_body: 256 << 10 }, group => {
+    group.change("POST /teams/:team/requests", add_request)
+  })
+
   router.query("GET /teams/:team/cargo", list_team_cargo)
   router.change("PUT /teams/:team/cargo/:id/quantity", set_quantity)
   router.query("GET /cargo", list_all_cargo)

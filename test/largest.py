@@ -1,0 +1,138 @@
+#!/usr/bin/env python3
+"""Runs two copies of the built server on one database. Sends them the largest flight that the
+limits allow, and then has them race to book the same cargo and to bill the same teams."""
+import json
+import os
+import subprocess
+import time
+import urllib.error
+import urllib.request
+from concurrent.futures import ThreadPoolExecutor
+
+TOKEN = "the-admin-token-for-this-script"
+PORTS = [int(os.environ["PORT"]), int(os.environ["PORT"]) + 1]
+STATION, STOPS, LEGS, LINES, LOADS, MINUTES = 1, 30, 60, 100, 200, 1440
+
+
+def send(method, path, body=None, copy=0):
+    request = urllib.request.Request(
+        f"http://127.0.0.1:{PORTS[copy]}{path}",
+        data=None if body is None else json.dumps(body).encode(),
+        headers={"authorization": f"Bearer {TOKEN}", "content-type": "application/json"},
+        method=method,
+    )
+    try:
+        with urllib.request.urlopen(request, timeout=60) as reply:
+            return reply.status, json.loads(reply.read() or "null")
+    except urllib.error.HTTPError as refusal:
+        return refusal.code, json.loads(refusal.read())
+
+
+def call(method, path, body=None, copy=0):
+    began = time.monotonic()
+    status, reply = send(method, path, body, copy)
+    assert status < 300, (method, path, status, reply)
+    if time.monotonic() - began > 0.5:
+        print(f"{method} {path} took {time.monotonic() - began:.1f} s")
+    return reply
+
+
+def wait_until_serving(copy):
+    for _ in range(600):
+        try:
+            return call("GET", "/sites", copy=copy)
+        except OSError:
+            time.sleep(0.1)
+    raise SystemExit("the server didn't start")
+
+
+def new_team(name):
+    return call("POST", "/teams", {"name": name, "allowance_minutes": 10_000_000})["id"]
+
+
+def new_lines(team, camp, count, quantity):
+    line = {"kind": "fuel", "description": "🧊" * 100, "quantity": quantity, "unit_kg": 1}
+    request = call("POST", f"/teams/{team}/requests", {"camp_id": camp, "lines": [line] * count})
+    return [added["id"] for added in request["lines"]]
+
+
+def plan(pilot, stops):
+    return {"day": "2027-03-02", "pilot_id": pilot, "stops": stops, "payload_kg": 100_000, "seats": 100}
+
+
+def fill(flight, lines):
+    loads = f"/flights/{flight}/loads"
+    return [call("POST", loads, {"line_id": line, "quantity": 500})["id"] for line in lines]
+
+
+def largest_flight(pilot, camps):
+    """Each load is another team's, and part of each is left after every leg."""
+    teams = [new_team(f"team {i}") for i in range(LOADS)]
+    lines = [new_lines(team, camps[i % STOPS], 1, 1_000_000)[0] for i, team in enumerate(teams)]
+    flight = call("POST", "/flights", plan(pilot, camps))["id"]
+    loads = fill(flight, lines)
+    status, refusal = send("POST", f"/flights/{flight}/loads", {"line_id": lines[0], "quantity": 1})
+    assert (status, refusal["code"]) == (409, "too_many_loads")
+    call("PUT", f"/flights/{flight}", plan(pilot, camps[::-1]))
+
+    left = [{"load_id": load, "quantity": 2} for load in loads]
+    landings = (camps * 2)[: LEGS - 1] + [STATION]
+    legs = [{"landed_at": site, "minutes": MINUTES, "left": left} for site in landings]
+    report = call("POST", f"/flights/{flight}/report", {"legs": legs})
+    assert len(report["shares"]) == LOADS and report["station_minutes"] == 0
+    assert sum(share["minutes"] for share in report["shares"]) == LEGS * MINUTES
+    assert call("GET", f"/flights/{flight}/report", copy=1) == report
+    for line in call("GET", "/cargo")["items"]:
+        assert line["delivered"] == 2 * landings.count(line["camp_id"])
+        assert sum(pile["quantity"] for pile in line["waiting"]) == line["remaining"]
+
+    canceled = call("POST", "/flights", plan(pilot, camps))["id"]
+    fill(canceled, new_lines(teams[0], camps[0], LINES, 500) + lines[LINES:])
+    call("POST", f"/flights/{canceled}/cancel")
+
+
+def race(pilot, camp):
+    team = new_team("racers")
+    [line] = new_lines(team, camp, 1, 5)
+    flights = [call("POST", "/flights", plan(pilot, [camp]))["id"] for _ in range(8)]
+
+    def book(i):
+        return send("POST", f"/flights/{flights[i]}/loads", {"line_id": line, "quantity": 1}, i % 2)
+
+    def report(job):
+        flight, load, copy = job
+        out = {"landed_at": camp, "minutes": 10, "left": [{"load_id": load, "quantity": 1}]}
+        legs = [out, {"landed_at": STATION, "minutes": 10}]
+        return send("POST", f"/flights/{flight}/report", {"legs": legs}, copy)[0]
+
+    with ThreadPoolExecutor(10) as pool:
+        booked = list(pool.map(book, range(8)))
+        assert sorted(status for status, _ in booked) == [201] * 5 + [409] * 3, booked
+        loads = [(flights[i], load["id"]) for i, (status, load) in enumerate(booked) if status == 201]
+        statuses = list(pool.map(report, [(*load, copy) for load in loads for copy in (0, 1)]))
+        assert sorted(statuses) == [201] * 5 + [409] * 5, statuses
+
+    assert call("GET", f"/teams/{team}")["used_minutes"] == 100
+    assert call("GET", f"/teams/{team}/cargo")["items"] == []
+
+
+def main():
+    servers = [
+        subprocess.Popen([os.environ["PROGRAM"]], env={**os.environ, "PORT": str(port), "ADMIN_TOKEN": TOKEN})
+        for port in PORTS
+    ]
+    try:
+        for copy in range(len(servers)):
+            wait_until_serving(copy)
+        pilot = call("POST", "/accounts", {"name": "pat", "role": "pilot"})["id"]
+        site = {"kind": "camp", "minutes_from_station": MINUTES}
+        camps = [call("POST", "/sites", {**site, "name": f"camp {i}"})["id"] for i in range(STOPS)]
+        largest_flight(pilot, camps)
+        race(pilot, camps[0])
+    finally:
+        for server in servers:
+            server.terminate()
+            server.wait()
+
+
+main()
