@@ -23,3 +23,28 @@
 5. Weather turnbacks never use up a team's allowance.
 6. No flight is planned with more weight or more people than the plane can take.
 7. A team sees and changes only its own cargo and hours, and a pilot only their own flights.
+
+## Other rules
+- A team is *served* when some of a load is left at its requested camp or at its planned depot. How
+  much was left doesn't change its share.
+- A team's trip alone goes from the station to each stop that served it, or where that cargo was
+  picked up, in the order flown, and home. It's priced by the flying times when the report arrives.
+- Two sites with no flying time of their own are priced by way of the station.
+- If a flight turned back, or made a stop that no team needed, the teams pay the least of: the legs
+  that didn't turn back, the standard time for just their stops, and the total of their solo times.
+  Otherwise they pay all of its minutes, even if it was slower than the standard times.
+- Shares are whole minutes. Odd minutes go to those that lost most by rounding, then to older teams.
+- Only reports use up an allowance. Bookings hold none of it, and it doesn't reset by itself.
+- A report covers the whole trip and ends at the station, but needn't follow the plan. A turnback is
+  one leg from takeoff to landing, wherever that was.
+- Cargo that a report doesn't mention reopens where it lay before. So a pilot who brings depot cargo
+  back has to report it as left at the station.
+- A pilot can't report more than was booked. A coordinator has to add the extra load first.
+- Cargo can be left at any site, and booked from there once the report is in. It can only be planned
+  to its camp or to a depot, and any team may ask for any camp.
+- A line can only shrink by what's still open at the station.
+- People count toward both the seats and the payload. Flights' days aren't checked against each other.
+- An account's role and team never change.
+- Sizes: a request has up to 100 lines of up to 1,000,000 units. A flight has up to 30 stops, 200
+  loads, 100 seats and 100,000 kg. A report has up to 60 legs of up to 1,440 minutes. A name has up to
+  100 characters, and an allowance up to 10,000,000 minutes.

@@ -1,4 +1,95 @@
 # Shared Antarctic Flights
 
-A field station's HTTP service, on Postgres. It fills research teams' cargo requests across shared
-flights, and divides the flying bill. SPEC.md is the brief, and NOTES.md has the rules.
+A field station's HTTP service, on Postgres. Researchers request people, fuel and instruments for a
+camp, coordinators assign those lines to shared flights, and pilots report what they flew and left.
+The service reopens what wasn't delivered, and divides the minutes flown in proportion to what each
+team's trip would have cost alone. NOTES.md has the rules, and the open questions about SPEC.md.
+
+## Running it
+Postgres 14 or later has to be installed.
+
+    export ADMIN_TOKEN=$(openssl rand -hex 16)
+    stet run        # serves http://127.0.0.1:8080, on a development database
+
+`stet release` writes a build to out/, which uses the database in `DATABASE_URL`. It also reads
+`ADMIN_TOKEN`, `HOST`, `PORT` and `HOSTS`. Any number of copies can share a database.
+
+`ADMIN_TOKEN` signs in the first coordinator, who may also act for any team or pilot. In another
+shell that has it, this flies two teams' fuel on a new database, and turns back before the second camp:
+
+    api() { curl -s -X "$1" "127.0.0.1:8080$2" -H "Authorization: Bearer $ADMIN_TOKEN" ${3:+--json "$3"}; echo; }
+    api POST /sites '{"name":"Near","kind":"camp","minutes_from_station":30}'    # site 2
+    api POST /sites '{"name":"Far","kind":"camp","minutes_from_station":60}'     # site 3
+    api POST /sites '{"name":"Cache","kind":"depot","minutes_from_station":40}'  # site 4
+    api PUT /flight-times '{"site_a":2,"site_b":3,"minutes":45}'
+    api POST /teams '{"name":"Ice","allowance_minutes":600}'
+    api POST /teams '{"name":"Rock","allowance_minutes":600}'
+    api POST /accounts '{"name":"Pat","role":"pilot"}'                           # account 2
+    api POST /teams/1/requests '{"camp_id":2,"lines":[{"kind":"fuel","description":"Drums","quantity":2,"unit_kg":180}]}'
+    api POST /teams/2/requests '{"camp_id":3,"lines":[{"kind":"fuel","description":"Drums","quantity":3,"unit_kg":180}]}'
+    api POST /flights '{"day":"2027-01-12","pilot_id":2,"stops":[2,3],"payload_kg":1000,"seats":4}'
+    api POST /flights/1/loads '{"line_id":1,"quantity":2}'
+    api POST /flights/1/loads '{"line_id":2,"quantity":3}'
+    api POST /flights/1/report '{"legs":[
+      {"landed_at":2,"minutes":30,"left":[{"load_id":1,"quantity":2}]},
+      {"landed_at":4,"minutes":70,"turned_back":true,"left":[{"load_id":2,"quantity":3}]},
+      {"landed_at":1,"minutes":40}]}'   # Ice pays 60 minutes, the station 80 and Rock none
+    api GET /teams/1                    # 9 hours remain
+    api GET /teams/2/cargo              # 3 drums remain, and are waiting at site 4
+
+## Routes
+Send `Authorization: Bearer TOKEN`. A coordinator may call every route. Site 1 is the station, and
+`?` marks an optional field.
+
+| Route | Also open to | Body or query |
+|-|-|-|
+| `GET`, `POST /accounts` | | `name`, `role` (researcher, leader, pilot or coordinator), and `team_id` for the first two |
+| `POST`, `DELETE /accounts/:id/token` | | Gives out a new token, or revokes it |
+| `GET /sites`, `GET /flight-times` | any account | |
+| `POST /sites` | | `name`, `kind` (camp or depot), `minutes_from_station` |
+| `PUT /flight-times` | | `site_a`, `site_b`, `minutes` |
+| `GET`, `POST /teams` | | `name`, `allowance_minutes` |
+| `PUT /teams/:team/allowance` | | `allowance_minutes` |
+| `GET /teams/:team` | its leader | Shows the used and the remaining flying time |
+| `GET /teams/:team/charges` | its leader | Shows its share of each flight |
+| `POST /teams/:team/requests` | the team | `camp_id`, `needed_by?`, and `lines` of `kind` (people, fuel or instruments), `description`, `quantity`, `unit_kg` |
+| `GET /teams/:team/cargo` | the team | Shows what remains, and where it is. Takes `?all=true` and `?camp_id=` |
+| `PUT /teams/:team/cargo/:id/quantity` | the team | `quantity`, which is 0 to withdraw the line |
+| `GET /teams/:team/bookings` | the team | Shows its loads on planned flights |
+| `GET /cargo` | | Shows every team's cargo, with the same filters |
+| `POST /flights`, `PUT /flights/:flight` | | `day`, `pilot_id`, `stops`, `payload_kg`, `seats` |
+| `POST /flights/:flight/cancel` | | Reopens its loads |
+| `GET /flights` | pilots, for their own | Takes `?status=` planned, flown or canceled |
+| `GET /flights/:flight`, `…/loads`, `…/report` | its pilot | |
+| `POST /flights/:flight/loads` | | `line_id`, `quantity`, `from_site_id?` (the station), `to_site_id?` (the line's camp) |
+| `DELETE /flights/:flight/loads/:id` | | Reopens that load |
+| `POST /flights/:flight/report` | its pilot | `legs` of `landed_at`, `minutes`, `turned_back?`, and `left?` of `load_id`, `quantity` |
+
+A list is `{"items": […], "next": "…"}`, with up to 100 items, and `?after=` takes `next`. A flight's
+loads all come at once. A refusal is `{"error": "…"}`, with a `code` if it broke one of the service's
+rules. A write that's repeated with the same `Idempotency-Key` header is done only once.
+
+## What's proved, checked and tested
+**Proved,** for every call of these functions that returns:
+- A line's delivered, booked and waiting units always add up to what was requested. When a booking
+  ends, only what was left at the requested camp is delivered, and the rest is open where it lies
+  (src/cargo.stet).
+- The teams' shares and the station's add up exactly to the minutes flown, and none is negative.
+  Each team's is less than a minute from its exact proportion, by the solo times (src/bill.stet).
+- Teams never pay more in all than the legs that didn't turn back, and after a turnback none pays
+  more than its solo time. A team has a share just when it was served, meaning that some of its cargo
+  was left at its camp or its planned depot. If nothing turned back and a team was served at every
+  stop, the teams pay for the whole flight.
+- A flight's loads pass the capacity check just when they're all on its route, and no leg is over the
+  payload or the seats (src/plan.stet).
+
+**Checked by the database** before every commit: each line adds up, its booked units are those on
+planned flights, and its delivered units are those that pilots left at its camp. Each bill adds up,
+the station's share covers the turnbacks, and a flown or canceled flight can't change its status or
+its plan.
+
+**Only tested:** working out the solo times, which landings serve a team, which loads are on a route
+or aboard on a leg, whether a report could be true, the allowance, who may see and change what, and
+that the routes call the proved functions and save their answers. The tests include generated
+seasons against a model, races, crashes, and the largest flight on two real servers
+(test/largest.py).
