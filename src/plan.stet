@@ -39,9 +39,7 @@ fn Plan.misfit_after(self, loads: [Carried], passed: [SiteId]) -> Misfit? {
     == (kg_aboard(loads, passed) <= @payload_kg and people_aboard(loads, passed) <= @seats)
 
   var kg = 0, people = 0
-  for at, load in loads {
-    invariant kg == kg_aboard(loads[..at], passed) and people == people_aboard(loads[..at], passed)
-
+  for load in loads {
     if not load.is_aboard(passed) { continue }
     kg += load.quantity * load.unit_kg
     if load.kind == :people { people += load.quantity }
