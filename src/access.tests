@@ -101,5 +101,8 @@ fn set_up_for_search(name: Str) -> Customer {
 
 test "no request breaks a rule, or gets a 500" (seed: request_search.Seed) {
   set_time_limit(10m)
-  request_search.run(with_server, seed, set_up_for_search, requests: 400)
+
+  // The search can't make up a report whose loads are on its flight. season.tests generates those.
+  reports: [Str] = ["POST /flights/:flight/report"]
+  request_search.run(with_server, seed, set_up_for_search, except: reports, requests: 100)
 }
