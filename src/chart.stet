@@ -15,6 +15,14 @@ pub type Chart { times: Map<(SiteId, SiteId), LegMinutes> }
 
 // `times` has to include the time from the station to each site that the chart is asked about.
 pub fn Chart.new(times: [FlightTime]) -> Chart {
+  // The chart has a time for just the pairs that were listed, and it's one that was listed.
+  claim every time in times { result.times.has((time.site_a, time.site_b)) }
+  claim every pair, minutes in result.times {
+    any time in times {
+      (time.site_a, time.site_b) == pair and time.minutes == minutes
+    }
+  }
+
   Chart { times: Map.of(times, time => ((time.site_a, time.site_b), time.minutes)) }
 }
 
@@ -29,15 +37,39 @@ fn Chart.between(self, a: SiteId, b: SiteId) -> Int {
   @times.get((a, b)) else @times.get((b, a)) else (@from_station(a) + @from_station(b))
 }
 
+// The spec functions say the rules again for the claims. They mustn't call the code above, or one
+// slip would change both.
+
+spec fn Chart.listed(self, a: SiteId, b: SiteId) -> Int? {
+  if a == b { return 0 }
+  if @times.has((a, b)) { return @times[(a, b)] }
+  if @times.has((b, a)) { return @times[(b, a)] }
+  none
+}
+
+spec fn Chart.hop(self, a: SiteId, b: SiteId) -> Int {
+  @listed(a, b) else ((@listed(station, a) else 0) + (@listed(station, b) else 0))
+}
+
+pub spec fn Chart.standard_time(self, stops: [SiteId]) -> Int {
+  route = [station] + stops + [station]
+  range_list(0, stops.size + 1).sum(at => @hop(route[at], route[at + 1]))
+}
+
 // The minutes to fly from the station to each stop in turn, and home.
 pub fn Chart.round_trip(self, stops: [SiteId]) -> Int {
+  claim result == @standard_time(stops)
   claim result >= 0
 
   // So no team that's served can ride for nothing.
   claim if stops.any(stop => stop != station) { result > 0 }
 
   var minutes = 0, here = station
-  for stop in stops {
+  spec route = [station] + stops + [station]
+  for done, stop in stops {
+    invariant here == route[done]
+    invariant minutes == range_list(0, done).sum(at => @hop(route[at], route[at + 1]))
+
     minutes += @between(here, stop)
     here = stop
   }

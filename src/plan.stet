@@ -17,6 +17,8 @@ pub type Misfit = off_route | too_heavy | too_few_seats
 
 // Whether the plane calls at `to`, and at `from` before that.
 fn Carried.is_on(self, stops: [SiteId]) -> Bool {
+  claim result == gets_there(self, stops)
+
   leaves = stops.find(@to) else return false
   @from == station or stops[..leaves].has(@from)
 }
@@ -26,21 +28,47 @@ fn Carried.is_aboard(self, passed: [SiteId]) -> Bool {
   (@from == station or passed.has(@from)) and not passed.has(@to)
 }
 
-spec fn kg_aboard(loads: [Carried], passed: [SiteId]) -> Int {
-  loads.sum(load => if load.is_aboard(passed) { load.quantity * load.unit_kg } else { 0 })
+// The spec functions say the rules again for the claims. They mustn't call the code above, or one
+// slip would change both.
+
+// Whether a load has been picked up once the plane has made this many stops.
+spec fn has_boarded(load: Carried, stops: [SiteId], made: Int) -> Bool {
+  load.from == station or any at, stop in stops { at < made and stop == load.from }
 }
 
-spec fn people_aboard(loads: [Carried], passed: [SiteId]) -> Int {
-  loads.sum(load => if load.is_aboard(passed) and load.kind == :people { load.quantity } else { 0 })
+spec fn has_left(load: Carried, stops: [SiteId], made: Int) -> Bool {
+  any at, stop in stops { at < made and stop == load.to }
 }
 
-fn Plan.misfit_after(self, loads: [Carried], passed: [SiteId]) -> Misfit? {
-  claim (result is none)
-    == (kg_aboard(loads, passed) <= @payload_kg and people_aboard(loads, passed) <= @seats)
+// The plane calls at the load's destination, and never before it has picked the load up.
+spec fn gets_there(load: Carried, stops: [SiteId]) -> Bool {
+  stops.has(load.to) and every at, stop in stops { stop != load.to or has_boarded(load, stops, at) }
+}
+
+// Legs are numbered from 0, which is the one from the station to the first stop.
+spec fn rides(load: Carried, stops: [SiteId], leg: Int) -> Bool {
+  has_boarded(load, stops, leg) and not has_left(load, stops, leg)
+}
+
+spec fn kg_of(load: Carried) -> Int { load.quantity * load.unit_kg }
+
+spec fn people_of(load: Carried) -> Int {
+  if load.kind == :people { load.quantity } else { 0 }
+}
+
+spec fn Plan.has_room(self, loads: [Carried], leg: Int) -> Bool {
+  loads.sum(load => if rides(load, @stops, leg) { kg_of(load) } else { 0 }) <= @payload_kg
+    and loads.sum(load => if rides(load, @stops, leg) { people_of(load) } else { 0 }) <= @seats
+}
+
+fn Plan.misfit_on(self, loads: [Carried], leg: Size) -> Misfit? {
+  require leg < @stops.size
+
+  claim (result is none) == @has_room(loads, leg)
 
   var kg = 0, people = 0
   for load in loads {
-    if not load.is_aboard(passed) { continue }
+    if not load.is_aboard(@stops[..leg]) { continue }
     kg += load.quantity * load.unit_kg
     if load.kind == :people { people += load.quantity }
   }
@@ -50,22 +78,40 @@ fn Plan.misfit_after(self, loads: [Carried], passed: [SiteId]) -> Misfit? {
 
 // Each leg is checked by itself, so room that's freed at one stop can be used from there on.
 pub fn Plan.misfit(self, loads: [Carried]) -> Misfit? {
-  spec has_room = every leg in 0..@stops.size {
-    kg_aboard(loads, @stops[..leg]) <= @payload_kg and people_aboard(loads, @stops[..leg]) <= @seats
-  }
-
-  claim (result is none) == (loads.all(load => load.is_on(@stops)) and has_room)
+  spec is_on_route = every load in loads { gets_there(load, @stops) }
+  claim (result is none) == (is_on_route and every leg in 0..@stops.size { @has_room(loads, leg) })
 
   // The plane can always take off with all that's loaded at the station.
   claim if result is none {
-    loads.sum(load => if load.from == station { load.quantity * load.unit_kg } else { 0 })
-      <= @payload_kg
+    loads.sum(load => if load.from == station { kg_of(load) } else { 0 }) <= @payload_kg
+      and loads.sum(load => if load.from == station { people_of(load) } else { 0 }) <= @seats
+  }
+
+  // No load goes uncounted, wherever it's picked up.
+  claim if result is none {
+    every load in loads { kg_of(load) <= @payload_kg and people_of(load) <= @seats }
   }
 
   if not loads.all(load => load.is_on(@stops)) { return :off_route }
   for leg in 0..@stops.size {
-    if @misfit_after(loads, @stops[..leg]) is some(misfit) { return misfit }
+    if @misfit_on(loads, leg) is some(misfit) { return misfit }
+  }
+
+  prove every load in loads { kg_of(load) <= @payload_kg and people_of(load) <= @seats } by {
+    is_counted(self, loads, load)
   }
 
   none
+}
+
+// A load is aboard on the leg that takes it to its destination.
+proof fn is_counted(plan: Plan, loads: [Carried], load: Carried) {
+  require loads.has(load) and gets_there(load, plan.stops)
+  require every leg in 0..plan.stops.size { plan.has_room(loads, leg) }
+
+  claim kg_of(load) <= plan.payload_kg and people_of(load) <= plan.seats
+
+  if plan.stops.find(load.to) is some(leg) {
+    prove rides(load, plan.stops, leg) and plan.has_room(loads, leg)
+  }
 }
