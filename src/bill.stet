@@ -1,6 +1,7 @@
 // Divides the minutes of one flight between the teams that it served and the station.
 import json { Json }
 import sql { Row }
+import ./bill_rules as rules { serves, was_served }
 import ./chart { Chart }
 import ./ids { SiteId, TeamId, station }
 import ./manifest { Load }
@@ -21,52 +22,75 @@ pub fn turnback_minutes(legs: [Leg]) -> Int {
 // Cargo that the pilot had to leave anywhere else still has to be flown on, at the team's cost. So
 // the team doesn't pay for this flight too.
 fn is_served(load: Load, leg: Leg) -> Bool {
+  claim result == serves(leg, load)
+
   leg.landed_at != station
     and (leg.landed_at == load.to_site_id or leg.landed_at == load.camp_id)
     and leg.leaves(load)
 }
 
-spec fn was_served(team: TeamId, legs: [Leg], loads: [Load]) -> Bool {
-  any load in loads {
-    load.team_id == team and any leg in legs { is_served(load, leg) }
-  }
-}
-
 spec fn went_smoothly(legs: [Leg], loads: [Load]) -> Bool {
   every leg in legs {
-    not leg.turned_back and (leg.landed_at == station or any load in loads { is_served(load, leg) })
+    not leg.turned_back and (leg.landed_at == station or any load in loads { serves(leg, load) })
   }
 }
 
 // The positions of the legs whose landing a team needed, to have a load served or picked up for
 // that.
 fn landings_for(team: TeamId, legs: [Leg], loads: [Load]) -> Set<Int> {
-  claim every at, leg in legs {
-    every load in loads {
-      if load.team_id == team and is_served(load, leg) { result.has(at) }
-    }
-  }
+  claim every at: Int { result.has(at) == rules.team_needs(team, legs, loads, at) }
 
   var landings = Set<Int>()
-  for load in loads {
-    if load.team_id != team { continue }
-    for at, leg in legs {
-      if not is_served(load, leg) { continue }
-      landings.add(at)
-      if load.from_site_id == station { continue }
-      pickup = legs[..at].find_last_where(earlier => earlier.landed_at == load.from_site_id)
-      landings.add(pickup else panic("a report is checked before it's billed"))
+  for done, load in loads {
+    invariant every at: Int {
+      landings.has(at) == rules.team_needs(team, legs, loads[..done], at)
     }
+
+    if load.team_id == team { add_landings(edit landings, legs, load) }
   }
 
   landings
 }
 
+fn add_landings(edit landings: Set<Int>, legs: [Leg], load: Load) {
+  claim every at: Int {
+    landings.has(at) == ((old landings).has(at) or rules.load_needs(load, legs, at))
+  }
+
+  for done, leg in legs {
+    invariant every at: Int {
+      landings.has(at)
+        == ((old landings).has(at) or any left in 0..done {
+          serves(legs[left], load) and (at == left or rules.is_pickup(legs, load, at, left))
+        })
+    }
+
+    if not is_served(load, leg) { continue }
+    landings.add(done)
+    if load.from_site_id != station { landings.add(pickup_of(load, legs, done)) }
+  }
+}
+
+fn pickup_of(load: Load, legs: [Leg], left: Size) -> Int {
+  require left < legs.size and load.from_site_id != station
+
+  claim every at: Int { rules.is_pickup(legs, load, at, left) == (at == result) }
+
+  legs[..left + 1].find_last_where(leg => leg.landed_at == load.from_site_id)
+    else panic("a report is checked before it's billed")
+}
+
 // The standard time of a trip that makes only these landings, in the order that they were flown.
 fn trip_minutes(chart: Chart, legs: [Leg], landings: Set<Int>) -> Int {
+  spec made = range_list(0, legs.size).filter(at => landings.has(at))
+  claim result == chart.standard_time(rules.stops_at(legs, made))
+  claim result >= 0
+
   var stops = List<SiteId>()
-  for at, leg in legs {
-    if landings.has(at) { stops.push(leg.landed_at) }
+  for done, leg in legs {
+    invariant stops == rules.stops_at(legs, range_list(0, done).filter(at => landings.has(at)))
+
+    if landings.has(done) { stops.push(leg.landed_at) }
   }
 
   chart.round_trip(stops)
@@ -83,10 +107,12 @@ data Service {
 
 fn served_teams(legs: [Leg], loads: [Load]) -> List<TeamId> {
   claim every team: TeamId { result.has(team) == was_served(team, legs, loads) }
+  claim every at in 1..result.size { result[at - 1] < result[at] }
 
   var teams = List<TeamId>()
   for at, load in loads {
     invariant every team: TeamId { teams.has(team) == was_served(team, legs, loads[..at]) }
+    invariant teams.all_distinct(team => team)
 
     if legs.any(leg => is_served(load, leg)) { teams.push_unique(load.team_id) }
   }
@@ -97,9 +123,12 @@ fn served_teams(legs: [Leg], loads: [Load]) -> List<TeamId> {
 fn service_of(teams: [TeamId], legs: [Leg], loads: [Load], chart: Chart) -> Service {
   claim result.solo_trips.size == teams.size
   claim every at in 0..teams.size { result.solo_trips[at].team_id == teams[at] }
+  claim every solo in result.solo_trips {
+    solo.minutes == rules.solo_minutes(solo.team_id, legs, loads, chart)
+  }
 
   spec has_every_team = every load in loads {
-    teams.has(load.team_id) or not any leg in legs { is_served(load, leg) }
+    teams.has(load.team_id) or not any leg in legs { serves(leg, load) }
   }
 
   claim if has_every_team and went_smoothly(legs, loads) { not result.has_idle_stop }
@@ -108,11 +137,16 @@ fn service_of(teams: [TeamId], legs: [Leg], loads: [Load], chart: Chart) -> Serv
   for done, team in teams {
     invariant every at, leg in legs {
       every load in loads {
-        if teams[..done].has(load.team_id) and is_served(load, leg) { needed.has(at) }
+        if teams[..done].has(load.team_id) and serves(leg, load) { needed.has(at) }
       }
     }
 
     landings = landings_for(team, legs, loads)
+    proof filter_same(
+      range_list(0, legs.size),
+      at => landings.has(at),
+      at => rules.team_needs(team, legs, loads, at),
+    )
     solo_trips.push(SoloTrip { team_id: team, minutes: trip_minutes(chart, legs, landings) })
     needed.add_all(landings)
   }
@@ -151,6 +185,7 @@ fn split(minutes: Int, trips: [SoloTrip]) -> List<Share> {
   spec all_alone = trips.sum(solo => solo.minutes)
   claim result.size == trips.size
   claim every at in 0..trips.size { result[at].team_id == trips[at].team_id }
+  claim every at in 0..trips.size { result[at].solo_minutes == trips[at].minutes }
   claim result.sum(share => share.minutes) == minutes
   claim result.sum(share => share.solo_minutes) == all_alone
   claim every share in result { is_proportional(share, minutes, all_alone) }
@@ -176,7 +211,11 @@ pub fn divide(legs: [Leg], loads: [Load], chart: Chart) -> Bill {
   claim result.station_minutes + charged == legs.sum(leg => leg.minutes)
   claim result.station_minutes >= 0 and result.shares.all(share => share.minutes >= 0)
 
-  // Each share is less than a minute from its exact proportion.
+  // Each share is less than a minute from its exact proportion, by what each trip would cost alone.
+  claim every share in result.shares {
+    share.solo_minutes == rules.solo_minutes(share.team_id, legs, loads, chart)
+  }
+
   claim every share in result.shares { is_proportional(share, charged, all_alone) }
 
   // The station pays for all turnbacks, and they can't make sharing worse than flying alone.
@@ -193,6 +232,11 @@ pub fn divide(legs: [Leg], loads: [Load], chart: Chart) -> Bill {
   // A team has a share just when some of its cargo got where it was meant to go.
   claim every team: TeamId {
     result.shares.any(share => share.team_id == team) == was_served(team, legs, loads)
+  }
+
+  // No team has two shares, and older teams come first.
+  claim every at in 1..result.shares.size {
+    result.shares[at - 1].team_id < result.shares[at].team_id
   }
 
   service = service_of(served_teams(legs, loads), legs, loads, chart)

@@ -1,0 +1,49 @@
+// The rules of a bill, as NOTES.md gives them, for the claims in bill.stet. None of this runs. It
+// mustn't call the code that it checks, or one slip would change both.
+import ./chart { Chart }
+import ./ids { SiteId, TeamId, station }
+import ./manifest { Load }
+import ./trip { Leg }
+
+// Some of the load was left at its requested camp or at its planned depot.
+pub spec fn serves(leg: Leg, load: Load) -> Bool {
+  leg.landed_at != station
+    and (leg.landed_at == load.camp_id or leg.landed_at == load.to_site_id)
+    and any drop in leg.left { drop.load_id == load.id }
+}
+
+pub spec fn was_served(team: TeamId, legs: [Leg], loads: [Load]) -> Bool {
+  any load in loads {
+    load.team_id == team and any leg in legs { serves(leg, load) }
+  }
+}
+
+// A load that lay away from the station is picked up on the last call there before it's left.
+// `pickup` and `left` are positions of legs.
+pub spec fn is_pickup(legs: [Leg], load: Load, pickup: Int, left: Int) -> Bool {
+  load.from_site_id != station
+    and 0 <= pickup <= left < legs.size
+    and legs[pickup].landed_at == load.from_site_id
+    and every later in pickup + 1..left + 1 { legs[later].landed_at != load.from_site_id }
+}
+
+pub spec fn load_needs(load: Load, legs: [Leg], landing: Int) -> Bool {
+  any left, leg in legs {
+    serves(leg, load) and (landing == left or is_pickup(legs, load, landing, left))
+  }
+}
+
+pub spec fn team_needs(team: TeamId, legs: [Leg], loads: [Load], landing: Int) -> Bool {
+  any load in loads { load.team_id == team and load_needs(load, legs, landing) }
+}
+
+// Where the legs at these positions landed.
+pub spec fn stops_at(legs: [Leg], landings: [Int]) -> [SiteId] {
+  landings.map(at => if 0 <= at < legs.size { legs[at].landed_at } else { station })
+}
+
+// The standard time of a trip with only the landings that the team needed, in the order flown.
+pub spec fn solo_minutes(team: TeamId, legs: [Leg], loads: [Load], chart: Chart) -> Int {
+  needed = range_list(0, legs.size).filter(at => team_needs(team, legs, loads, at))
+  chart.standard_time(stops_at(legs, needed))
+}
