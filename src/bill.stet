@@ -85,10 +85,12 @@ fn trip_minutes(chart: Chart, legs: [Leg], landings: Set<Int>) -> Int {
   spec made = range_list(0, legs.size).filter(at => landings.has(at))
   claim result == chart.standard_time(rules.stops_at(legs, made))
   claim result >= 0
+  claim if any at, leg in legs { landings.has(at) and leg.landed_at != station } { result > 0 }
 
   var stops = List<SiteId>()
   for done, leg in legs {
     invariant stops == rules.stops_at(legs, range_list(0, done).filter(at => landings.has(at)))
+    invariant every at in 0..done { not landings.has(at) or stops.has(legs[at].landed_at) }
 
     if landings.has(done) { stops.push(leg.landed_at) }
   }
@@ -121,24 +123,23 @@ fn served_teams(legs: [Leg], loads: [Load]) -> List<TeamId> {
 }
 
 fn service_of(teams: [TeamId], legs: [Leg], loads: [Load], chart: Chart) -> Service {
+  proved require every team: TeamId { teams.has(team) == was_served(team, legs, loads) }
+
   claim result.solo_trips.size == teams.size
   claim every at in 0..teams.size { result.solo_trips[at].team_id == teams[at] }
   claim every solo in result.solo_trips {
     solo.minutes == rules.solo_minutes(solo.team_id, legs, loads, chart)
   }
 
-  spec has_every_team = every load in loads {
-    teams.has(load.team_id) or not any leg in legs { serves(leg, load) }
-  }
-
-  claim if has_every_team and went_smoothly(legs, loads) { not result.has_idle_stop }
+  claim every solo in result.solo_trips { solo.minutes > 0 }
+  claim teams.is_empty() or result.joint_minutes > 0
+  claim result.joint_minutes == rules.joint_minutes(legs, loads, chart)
+  claim result.has_idle_stop == rules.has_idle_stop(legs, loads)
 
   var solo_trips = List<SoloTrip>(), needed = Set<Int>()
   for done, team in teams {
-    invariant every at, leg in legs {
-      every load in loads {
-        if teams[..done].has(load.team_id) and serves(leg, load) { needed.has(at) }
-      }
+    invariant every at: Int {
+      needed.has(at) == any earlier in teams[..done] { rules.team_needs(earlier, legs, loads, at) }
     }
 
     landings = landings_for(team, legs, loads)
@@ -151,6 +152,12 @@ fn service_of(teams: [TeamId], legs: [Leg], loads: [Load], chart: Chart) -> Serv
     needed.add_all(landings)
   }
 
+  prove every at: Int { needed.has(at) == rules.is_needed(legs, loads, at) }
+  proof filter_same(
+    range_list(0, legs.size),
+    at => needed.has(at),
+    at => rules.is_needed(legs, loads, at),
+  )
   Service {
     solo_trips,
     joint_minutes: trip_minutes(chart, legs, needed),
@@ -169,6 +176,15 @@ fn has_other_stop(legs: [Leg], landings: Set<Int>) -> Bool {
 // The minutes that the teams pay between them. Leaving out a turnback's own leg isn't enough, since
 // the plane may have flown far to get there, and may have a long way home.
 fn minutes_for_teams(legs: [Leg], service: Service) -> Int {
+  spec got_through = legs.sum(leg => if leg.turned_back { 0 } else { leg.minutes })
+  spec all_alone = service.solo_trips.sum(solo => solo.minutes)
+  claim result
+    == if legs.any(leg => leg.turned_back) or service.has_idle_stop {
+      min(got_through, min(service.joint_minutes, all_alone))
+    } else {
+      legs.sum(leg => leg.minutes)
+    }
+
   landed = minutes_flown(legs) - turnback_minutes(legs)
   if not legs.any(leg => leg.turned_back) and not service.has_idle_stop { return landed }
   min(landed, min(service.joint_minutes, service.solo_trips.sum(solo => solo.minutes)))
@@ -218,11 +234,20 @@ pub fn divide(legs: [Leg], loads: [Load], chart: Chart) -> Bill {
 
   claim every share in result.shares { is_proportional(share, charged, all_alone) }
 
+  // The teams pay for the whole flight, unless it turned back or made a stop that nobody needed.
+  // Then they pay the least of three amounts.
+  claim if not result.shares.is_empty() {
+    charged == rules.teams_pay(legs, loads, chart, all_alone)
+  }
+
   // The station pays for all turnbacks, and they can't make sharing worse than flying alone.
   claim charged <= legs.sum(leg => if leg.turned_back { 0 } else { leg.minutes })
   claim if legs.any(leg => leg.turned_back) {
     every share in result.shares { share.minutes <= share.solo_minutes }
   }
+
+  // Bad weather doesn't make the flying free, if a team was served and any leg got through.
+  claim if not result.shares.is_empty() and legs.any(leg => not leg.turned_back) { charged > 0 }
 
   // If nothing turned back and some cargo was served at every stop, the teams pay for all of it.
   claim if not result.shares.is_empty() and went_smoothly(legs, loads) {
@@ -244,5 +269,9 @@ pub fn divide(legs: [Leg], loads: [Load], chart: Chart) -> Bill {
   if service.solo_trips.is_empty() { return Bill { station_minutes: flown, shares: [] } }
 
   for_teams = minutes_for_teams(legs, service)
+  spec solo_total = service.solo_trips.sum(solo => solo.minutes)
+  prove solo_total > 0
+  prove for_teams == rules.teams_pay(legs, loads, chart, solo_total)
+  prove if legs.any(leg => not leg.turned_back) { for_teams > 0 }
   Bill { station_minutes: flown - for_teams, shares: split(for_teams, service.solo_trips) }
 }

@@ -47,3 +47,27 @@ pub spec fn solo_minutes(team: TeamId, legs: [Leg], loads: [Load], chart: Chart)
   needed = range_list(0, legs.size).filter(at => team_needs(team, legs, loads, at))
   chart.standard_time(stops_at(legs, needed))
 }
+
+pub spec fn is_needed(legs: [Leg], loads: [Load], landing: Int) -> Bool {
+  any load in loads { load_needs(load, legs, landing) }
+}
+
+// The standard time of one trip for all of the teams, with only the landings that they needed.
+pub spec fn joint_minutes(legs: [Leg], loads: [Load], chart: Chart) -> Int {
+  needed = range_list(0, legs.size).filter(at => is_needed(legs, loads, at))
+  chart.standard_time(stops_at(legs, needed))
+}
+
+pub spec fn has_idle_stop(legs: [Leg], loads: [Load]) -> Bool {
+  any at, leg in legs { leg.landed_at != station and not is_needed(legs, loads, at) }
+}
+
+// What the teams pay between them, if any was served. `all_alone` is the total of their solo times.
+pub spec fn teams_pay(legs: [Leg], loads: [Load], chart: Chart, all_alone: Int) -> Int {
+  if not legs.any(leg => leg.turned_back) and not has_idle_stop(legs, loads) {
+    return legs.sum(leg => leg.minutes)
+  }
+
+  got_through = legs.sum(leg => if leg.turned_back { 0 } else { leg.minutes })
+  min(got_through, min(joint_minutes(legs, loads, chart), all_alone))
+}
