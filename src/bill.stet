@@ -2,10 +2,10 @@
 import json { Json }
 import sql { Row }
 import ./bill_rules as rules { serves, was_served }
-import ./chart { Chart }
+import ./chart { Chart, longest_trip }
 import ./ids { SiteId, TeamId, station }
-import ./manifest { Load }
-import ./trip { Leg }
+import ./manifest { Load, max_loads }
+import ./trip { Leg, max_legs }
 
 pub data Share { team_id: TeamId, solo_minutes: Int, minutes: Int }
 pub Share is Json
@@ -38,6 +38,12 @@ spec fn went_smoothly(legs: [Leg], loads: [Load]) -> Bool {
 // The positions of the legs whose landing a team needed, to have a load served or picked up for
 // that.
 fn landings_for(team: TeamId, legs: [Leg], loads: [Load]) -> Set<Int> {
+  proved require every load in loads { trip.is_aboard_when_left(legs, load) }
+
+  claim if was_served(team, legs, loads) {
+    any at, leg in legs { result.has(at) and leg.landed_at != station }
+  }
+
   claim every at: Int { result.has(at) == rules.team_needs(team, legs, loads, at) }
 
   var landings = Set<Int>()
@@ -53,6 +59,8 @@ fn landings_for(team: TeamId, legs: [Leg], loads: [Load]) -> Set<Int> {
 }
 
 fn add_landings(edit landings: Set<Int>, legs: [Leg], load: Load) {
+  proved require trip.is_aboard_when_left(legs, load)
+
   claim every at: Int {
     landings.has(at) == ((old landings).has(at) or rules.load_needs(load, legs, at))
   }
@@ -73,7 +81,9 @@ fn add_landings(edit landings: Set<Int>, legs: [Leg], load: Load) {
 
 fn pickup_of(load: Load, legs: [Leg], left: Size) -> Int {
   require left < legs.size and load.from_site_id != station
+  proved require serves(legs[left], load) and trip.is_aboard_when_left(legs, load)
 
+  claim never panics
   claim every at: Int { rules.is_pickup(legs, load, at, left) == (at == result) }
 
   legs[..left + 1].find_last_where(leg => leg.landed_at == load.from_site_id)
@@ -82,9 +92,11 @@ fn pickup_of(load: Load, legs: [Leg], left: Size) -> Int {
 
 // The standard time of a trip that makes only these landings, in the order that they were flown.
 fn trip_minutes(chart: Chart, legs: [Leg], landings: Set<Int>) -> Int {
+  proved require every leg in legs { chart.covers(leg.landed_at) }
+
   spec made = range_list(0, legs.size).filter(at => landings.has(at))
   claim result == chart.standard_time(rules.stops_at(legs, made))
-  claim result >= 0
+  claim 0 <= result <= longest_trip(legs.size)
   claim if any at, leg in legs { landings.has(at) and leg.landed_at != station } { result > 0 }
 
   var stops = List<SiteId>()
@@ -110,6 +122,7 @@ data Service {
 fn served_teams(legs: [Leg], loads: [Load]) -> List<TeamId> {
   claim every team: TeamId { result.has(team) == was_served(team, legs, loads) }
   claim every at in 1..result.size { result[at - 1] < result[at] }
+  claim result.size <= loads.size
 
   var teams = List<TeamId>()
   for at, load in loads {
@@ -123,6 +136,8 @@ fn served_teams(legs: [Leg], loads: [Load]) -> List<TeamId> {
 }
 
 fn service_of(teams: [TeamId], legs: [Leg], loads: [Load], chart: Chart) -> Service {
+  proved require every leg in legs { chart.covers(leg.landed_at) }
+  proved require every load in loads { trip.is_aboard_when_left(legs, load) }
   proved require every team: TeamId { teams.has(team) == was_served(team, legs, loads) }
 
   claim result.solo_trips.size == teams.size
@@ -131,7 +146,7 @@ fn service_of(teams: [TeamId], legs: [Leg], loads: [Load], chart: Chart) -> Serv
     solo.minutes == rules.solo_minutes(solo.team_id, legs, loads, chart)
   }
 
-  claim every solo in result.solo_trips { solo.minutes > 0 }
+  claim every solo in result.solo_trips { 0 < solo.minutes <= longest_trip(legs.size) }
   claim teams.is_empty() or result.joint_minutes > 0
   claim result.joint_minutes == rules.joint_minutes(legs, loads, chart)
   claim result.has_idle_stop == rules.has_idle_stop(legs, loads)
@@ -176,6 +191,11 @@ fn has_other_stop(legs: [Leg], landings: Set<Int>) -> Bool {
 // The minutes that the teams pay between them. Leaving out a turnback's own leg isn't enough, since
 // the plane may have flown far to get there, and may have a long way home.
 fn minutes_for_teams(legs: [Leg], service: Service) -> Int {
+  proved require legs.size <= max_legs and service.solo_trips.size <= max_loads
+  proved require every solo in service.solo_trips { 0 < solo.minutes <= longest_trip(legs.size) }
+
+  claim never panics
+
   spec got_through = legs.sum(leg => if leg.turned_back { 0 } else { leg.minutes })
   spec all_alone = service.solo_trips.sum(solo => solo.minutes)
   claim result
@@ -198,7 +218,10 @@ type WholeMinutes = Decimal(0)
 
 // Minutes that are left over from rounding go to the shares that lost the most by it.
 fn split(minutes: Int, trips: [SoloTrip]) -> List<Share> {
+  proved require not trips.is_empty() and every solo in trips { solo.minutes > 0 }
+
   spec all_alone = trips.sum(solo => solo.minutes)
+  claim never panics
   claim result.size == trips.size
   claim every at in 0..trips.size { result[at].team_id == trips[at].team_id }
   claim every at in 0..trips.size { result[at].solo_minutes == trips[at].minutes }
@@ -220,6 +243,12 @@ fn split(minutes: Int, trips: [SoloTrip]) -> List<Share> {
 }
 
 pub fn divide(legs: [Leg], loads: [Load], chart: Chart) -> Bill {
+  proved require legs.size <= max_legs and trip.could_be_true(legs, loads)
+  require loads.size <= max_loads and legs.all(leg => chart.covers(leg.landed_at))
+
+  // Any report that's accepted can be billed.
+  claim never panics
+
   spec charged = result.shares.sum(share => share.minutes)
   spec all_alone = result.shares.sum(share => share.solo_minutes)
 
@@ -268,9 +297,12 @@ pub fn divide(legs: [Leg], loads: [Load], chart: Chart) -> Bill {
   flown = minutes_flown(legs)
   if service.solo_trips.is_empty() { return Bill { station_minutes: flown, shares: [] } }
 
+  prove every solo in service.solo_trips { 0 < solo.minutes <= longest_trip(legs.size) }
+  prove service.solo_trips.size <= max_loads
   for_teams = minutes_for_teams(legs, service)
   spec solo_total = service.solo_trips.sum(solo => solo.minutes)
   prove solo_total > 0
+  prove 0 <= for_teams <= flown
   prove for_teams == rules.teams_pay(legs, loads, chart, solo_total)
   prove if legs.any(leg => not leg.turned_back) { for_teams > 0 }
   Bill { station_minutes: flown - for_teams, shares: split(for_teams, service.solo_trips) }

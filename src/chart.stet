@@ -26,6 +26,8 @@ pub fn Chart.new(times: [FlightTime]) -> Chart {
   Chart { times: Map.of(times, time => ((time.site_a, time.site_b), time.minutes)) }
 }
 
+pub fn Chart.covers(self, site: SiteId) -> Bool { site == station or @times.has((station, site)) }
+
 fn Chart.from_station(self, site: SiteId) -> Int {
   if site == station { return 0 }
   @times.get((station, site)) else panic("every site has a time from the station")
@@ -56,10 +58,16 @@ pub spec fn Chart.standard_time(self, stops: [SiteId]) -> Int {
   range_list(0, stops.size + 1).sum(at => @hop(route[at], route[at + 1]))
 }
 
+// Each hop is at most two legs of a day.
+pub spec fn longest_trip(stop_count: Int) -> Int { (stop_count + 1) * 2 * 1440 }
+
 // The minutes to fly from the station to each stop in turn, and home.
 pub fn Chart.round_trip(self, stops: [SiteId]) -> Int {
+  proved require every stop in stops { @covers(stop) }
+
+  claim never panics
   claim result == @standard_time(stops)
-  claim result >= 0
+  claim 0 <= result <= longest_trip(stops.size)
 
   // So no team that's served can ride for nothing.
   claim if stops.any(stop => stop != station) { result > 0 }
@@ -67,7 +75,7 @@ pub fn Chart.round_trip(self, stops: [SiteId]) -> Int {
   var minutes = 0, here = station
   spec route = [station] + stops + [station]
   for done, stop in stops {
-    invariant here == route[done]
+    invariant here == route[done] and minutes <= done * 2 * 1440
     invariant minutes == range_list(0, done).sum(at => @hop(route[at], route[at + 1]))
 
     minutes += @between(here, stop)

@@ -13,7 +13,9 @@ pub type Drops = List<Drop> where it.size <= manifest.max_loads
 pub data Leg { landed_at: SiteId, minutes: LegMinutes, turned_back: Bool = false, left: Drops = [] }
 pub Leg is Json
 
-pub type Legs = List<Leg> where 1 <= it.size <= 60
+pub const max_legs = 60
+
+pub type Legs = List<Leg> where 1 <= it.size <= max_legs
 
 pub fn Leg.leaves(self, load: Load) -> Bool { @left.any(drop => drop.load_id == load.id) }
 
@@ -59,6 +61,7 @@ pub spec fn could_be_true(legs: [Leg], loads: [Load]) -> Bool {
 
 // Where the parts of a load were left.
 pub fn drops_of(legs: [Leg], load: Load) -> List<Pile> {
+  claim result.size <= legs.size * manifest.max_loads
   claim result.sum(pile => pile.quantity) == legs.sum(leg => units_left(leg, load))
 
   // Each site gets just what the pilot left there.
@@ -94,6 +97,7 @@ fn is_picked_up(legs: [Leg], load: Load) -> Bool {
 // Says why a report can't be true. It needn't follow the plan, since weather may change the route.
 pub fn fault(legs: Legs, loads: [Load]) -> Fault? {
   // Every report that could be true is accepted, and no other.
+  claim never panics
   claim (result is none) == could_be_true(legs, loads)
 
   // Nothing is left that wasn't on board.
