@@ -200,5 +200,41 @@ pub Migrations is db.Schema {
           >= (select coalesce(sum(minutes), 0) from leg where flight_id = flight.id and turned_back)
         """,
     ),
+
+    // These three only look at planned flights, so they don't slow down as a line's history grows.
+    db_rules.always(
+      "loads_are_on_route",
+      "flight",
+      """
+        status <> 'planned' or not exists (
+          select 1 from load
+          where load.flight_id = flight.id and (
+            case when load.from_site_id = 1 then 0
+              else array_position(flight.stops, load.from_site_id) end
+            < array_position(flight.stops, load.to_site_id)) is not true)
+        """,
+    ),
+    db_rules.always(
+      "every_leg_has_room",
+      "flight",
+      """
+        status <> 'planned' or not exists (
+          select 1
+          from load
+            join line on line.id = load.line_id
+            cross join generate_series(
+              coalesce(array_position(flight.stops, load.from_site_id), 0) + 1,
+              array_position(flight.stops, load.to_site_id)) as hop (number)
+          where load.flight_id = flight.id
+          group by hop.number
+          having sum(load.quantity * line.unit_kg) > flight.payload_kg
+            or sum(case when line.kind = 'people' then load.quantity else 0 end) > flight.seats)
+        """,
+    ),
+    db_rules.always(
+      "at_most_200_loads",
+      "flight",
+      "status <> 'planned' or (select count(*) from load where flight_id = flight.id) <= 200",
+    ),
   ]
 }

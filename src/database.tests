@@ -42,3 +42,57 @@ test "the database refuses a write that breaks a rule" {
     expect failure_of(["delete from flight_time"]).contains("site_has_time_from_station")
   })
 }
+
+test "the database refuses a plan that doesn't fit, and takes one that just does" {
+  with_server(() => {
+    season = new_season()
+    (fuel, people) =
+      (new_line(season.ice, season.far, 20), new_line(season.rock, season.far, 2, "people"))
+    staging = new_flight(season.pilot, [season.depot])
+    _ = post_load(staging, fuel, 8, to: season.depot)
+    _ = post_report(season.pilot.client, staging, [leg(depot, 40, [(1, 8)]), leg(station, 40)])
+
+    // The first leg has 700 kg. At the depot, 500 kg is left and 800 kg is picked up.
+    flight = new_flight(season.pilot, [season.depot, season.far])
+    expect post_load(flight, people, 2).status() == 201
+    expect post_load(flight, fuel, 5, to: season.depot).status() == 201
+    expect post_load(flight, fuel, 8, from: season.depot).status() == 201
+
+    writes: [(Sql, Str)] = [
+      ("update flight set payload_kg = 1000, seats = 2 where id = 2", "none"),
+      ("update flight set payload_kg = 999 where id = 2", "every_leg_has_room"),
+      ("update flight set seats = 1 where id = 2", "every_leg_has_room"),
+      ("update line set unit_kg = 101 where id = 2", "every_leg_has_room"),
+      ("update line set kind = 'people' where id = 1", "every_leg_has_room"),
+      ("update load set to_site_id = 3 where id = 3", "every_leg_has_room"),
+      ("update load set from_site_id = 1 where id = 4", "every_leg_has_room"),
+      ("update load set to_site_id = 2 where id = 2", "loads_are_on_route"),
+      ("update load set to_site_id = 4 where id = 4", "loads_are_on_route"),
+      ("update flight set stops = array[3, 4] where id = 2", "loads_are_on_route"),
+      ("update flight set stops = array[3], payload_kg = 9999 where id = 2", "loads_are_on_route"),
+    ]
+    for (write, expected) in writes { expect failure_of([write]).contains(expected) }
+  })
+}
+
+test "the database refuses a flight's 201st load" {
+  with_server(() => {
+    season = new_season()
+    flight = new_flight(season.pilot, [season.near])
+    _ = post_load(flight, new_line(season.ice, season.near, 300), 1)
+    fill: [Sql] = [
+      "update flight set payload_kg = 100000",
+      "insert into load select n, 1, 1, 1, 1, 2 from generate_series(2, 200) as n",
+      "update line set booked = 200",
+      "update waiting set quantity = 100",
+    ]
+    expect failure_of(fill) == "none"
+
+    one_more: [Sql] = [
+      "insert into load values (201, 1, 1, 1, 1, 2)",
+      "update line set booked = 201",
+      "update waiting set quantity = 99",
+    ]
+    expect failure_of(one_more).contains("at_most_200_loads")
+  })
+}
