@@ -1,4 +1,6 @@
+import ./cargo
 import ./chart { FlightTime }
+import ./plain_bill { Landing }
 import ./samples { depot, far, leg, load, near, turnback }
 
 fn sample_chart() -> Chart {
@@ -93,4 +95,21 @@ test "a longer turnback costs only the station" (hops: Hops, longer: chart.LegMi
   changed =
     legs.map(it => Leg { ..copy it, minutes: if it.turned_back { longer } else { it.minutes } })
   expect divide(changed, loads, sample_chart()).shares == divide(legs, loads, sample_chart()).shares
+}
+
+type Camps = List<Camp> where 1 <= it.size <= 8
+type Camp = Int where 2 <= it <= 4
+
+// Team n has load n. The loads are listed newest team first, so their order can't settle a tie.
+test "odd minutes go where a plain model puts them" (camps: Camps, minutes: chart.LegMinutes) {
+  loads = List.filled_by(camps.size, at => load(at + 1, at + 1, SiteId(camps[at]))).reversed()
+  var legs = List<Leg>(), landings = List<Landing>()
+  for site in [2, 3, 4, 1] {
+    teams = loads.filter(it => it.camp_id.value == site).map(it => it.team_id.value)
+    legs.push(leg(SiteId(site), minutes, teams.map(team => (team, cargo.Count(1)))))
+    landings.push(Landing { site, minutes, turned_back: false, needed_by: Set.of(teams) })
+  }
+
+  shares = divide(legs, loads, sample_chart()).shares
+  expect json.encode(shares) == json.encode(plain_bill.charges(landings, plain_bill.sample_times()))
 }

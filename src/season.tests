@@ -1,8 +1,10 @@
 // Flies generated seasons on the server, and compares it with a model that follows each drum.
+import json
 import keys { KeyChecks }
 import server/scenarios
 import ./cargo
 import ./ids { SiteId }
+import ./plain_bill { Landing }
 import ./samples
 import ./scenes {
   Season, coordinator, new_flight, new_line, new_season, post_load, post_report, tally_of,
@@ -27,7 +29,16 @@ data Sortie { wishes: [Wish; 2], hops: Hops, is_canceled: Bool }
 type Sorties = List<Sortie> where 1 <= it.size <= 4
 
 data Drum { line: Int, at: Int }
-data Booking { load: Int, line: Int, from: Int, to: Int, is_aboard: Bool, drums_left: Int }
+
+data Booking {
+  load: Int,
+  line: Int,
+  from: Int,
+  to: Int,
+  is_aboard: Bool,
+  pickup: Int? = none,
+  drums_left: Int,
+}
 
 fn camp_of(line: Int) -> Int { line + 1 }
 
@@ -64,13 +75,18 @@ fn book(flight: Int, sortie: Sortie, drums: [Drum]) -> List<Booking> {
   bookings
 }
 
-// Moves the model's drums, and returns the legs to report and the teams that were served.
-fn fly(hops: [Hop], take bookings: List<Booking>, edit drums: List<Drum>) -> (List<Leg>, Set<Int>) {
-  var legs = List<Leg>(), served = Set<Int>(), here = 1, open = bookings
-  for hop in hops {
+// Moves the model's drums, and returns the legs to report and who needed each landing.
+fn fly(
+  hops: [Hop],
+  take bookings: List<Booking>,
+  edit drums: List<Drum>,
+) -> (List<Leg>, List<Landing>) {
+  var legs = List<Leg>(), needs = List.filled(hops.size + 1, Set<Int>()), here = 1, open = bookings
+  for number, hop in hops {
     var left = List<(Int, cargo.Count)>()
     for edit booking in open {
       if hop.to == booking.from { booking.is_aboard = true }
+      if hop.to == booking.from and hop.to != 1 { booking.pickup = number }
       if not (hop.leaves[booking.line - 1] and booking.is_aboard and booking.drums_left > 0) {
         continue
       }
@@ -79,7 +95,10 @@ fn fly(hops: [Hop], take bookings: List<Booking>, edit drums: List<Drum>) -> (Li
       drums[at].at = hop.to
       booking.drums_left -= 1
       left.push((booking.load, 1))
-      if hop.to == booking.to or hop.to == camp_of(booking.line) { served.add(booking.line) }
+      if hop.to == booking.to or hop.to == camp_of(booking.line) {
+        needs[number].add(booking.line)
+        if booking.pickup is some(pickup) { needs[pickup].add(booking.line) }
+      }
     }
 
     leg = samples.leg(SiteId(hop.to), Int(hop.minutes) + 1, left)
@@ -91,7 +110,14 @@ fn fly(hops: [Hop], take bookings: List<Booking>, edit drums: List<Drum>) -> (Li
     legs.push(Leg { ..samples.leg(SiteId(1), 30), turned_back: here == 1 })
   }
 
-  (legs, served)
+  landings = List.filled_by(legs.size, at => Landing {
+    site: legs[at].landed_at.value,
+    minutes: legs[at].minutes,
+    turned_back: legs[at].turned_back,
+    needed_by: needs[at],
+  })
+
+  (legs, landings)
 }
 
 fn used_minutes() -> List<Int> {
@@ -108,19 +134,24 @@ fn run_sortie(season: Season, sortie: Sortie, edit drums: List<Drum>) {
     return
   }
 
-  (legs, served) = fly(sortie.hops, bookings, edit drums)
+  (legs, landings) = fly(sortie.hops, bookings, edit drums)
   report = post_report(season.pilot.client, flight, legs)
   after = used_minutes()
   charged = after.sum() - before.sum()
   expect charged + report.int_at("station_minutes") == legs.sum(leg => leg.minutes)
   expect charged <= legs.filter(leg => not leg.turned_back).sum(leg => leg.minutes)
-  expect report.int_at("shares.size") == served.size
+
+  charges = plain_bill.charges(landings, plain_bill.sample_times())
+  expect report.json_at("shares") == json.encode(charges)
   for team in line_ids {
-    expect served.has(team) or after[team - 1] == before[team - 1]
+    expect after[team - 1] - before[team - 1]
+      == charges.filter(it => it.team_id == team).sum(it => it.minutes)
   }
 }
 
-test "the server agrees with a model of where each drum is, and of who pays" (sorties: Sorties) {
+test "the server agrees with a model of where each drum is, and of what each team pays" (
+  sorties: Sorties,
+) {
   set_time_limit(5m)
   with_server(() => {
     season = new_season()

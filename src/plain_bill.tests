@@ -1,0 +1,57 @@
+// A slow model of a flight's bill, written from NOTES.md. It uses none of the program's code.
+import json { Json }
+
+// The station is site 1. Each time is listed with the lower site first.
+pub type Times = Map<(Int, Int), Int>
+
+// The times that scenes.tests and bill.tests use. Sites 2 and 4 have none of their own.
+pub fn sample_times() -> Times {
+  Map.of_pairs([((1, 2), 30), ((1, 3), 60), ((1, 4), 40), ((2, 3), 45), ((3, 4), 25)])
+}
+
+// `needed_by` has the teams whose cargo was served here, or picked up here and served later.
+pub data Landing { site: Int, minutes: Int, turned_back: Bool, needed_by: Set<Int> }
+
+pub data Charge { team_id: Int, solo_minutes: Int, minutes: Int }
+pub Charge is Json
+
+fn time_between(times: Times, a: Int, b: Int) -> Int {
+  if a == b { return 0 }
+  times.get((min(a, b), max(a, b))) else (times[(1, a)] + times[(1, b)])
+}
+
+fn trip_for(teams: [Int], landings: [Landing], times: Times) -> Int {
+  var route: List<Int> = [1]
+  for landing in landings {
+    if teams.any(team => landing.needed_by.has(team)) { route.push(landing.site) }
+  }
+
+  route.push(1)
+  List.filled_by(route.size - 1, at => time_between(times, route[at], route[at + 1])).sum()
+}
+
+pub fn charges(landings: [Landing], times: Times) -> List<Charge> {
+  teams = Set.of(landings.flat_map(it => it.needed_by.keys())).keys().sorted()
+  solo_times = teams.map(team => trip_for([team], landings, times))
+  all_alone = solo_times.sum()
+  if teams.is_empty() { return [] }
+
+  var total = landings.filter(it => not it.turned_back).sum(it => it.minutes)
+  if landings.any(it => it.turned_back or (it.site != 1 and it.needed_by.is_empty())) {
+    total = min(total, min(trip_for(teams, landings, times), all_alone))
+  }
+
+  // Hands out one minute at a time, to the oldest of the teams that are furthest below their share.
+  var paid = List.filled(teams.size, 0)
+  for at, solo in solo_times { paid[at] = total * solo / all_alone }
+  while paid.sum() < total {
+    shortfalls = List.filled_by(teams.size, at => total * solo_times[at] - paid[at] * all_alone)
+    paid[shortfalls.find(shortfalls.max() else 0) else panic("there's a team")] += 1
+  }
+
+  List.filled_by(teams.size, at => Charge {
+    team_id: teams[at],
+    solo_minutes: solo_times[at],
+    minutes: paid[at],
+  })
+}
