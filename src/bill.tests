@@ -80,6 +80,18 @@ test "a trip alone includes the call at the depot where the cargo lay" {
   expect billed([load(1, 1, far, from: depot)], legs) == "station 0, 1: 125 of 125"
 }
 
+test "cargo is picked up on the last call before it's left" {
+  legs = [
+    leg(depot, 40),
+    leg(near, 20, [(1, 10)]),
+    leg(depot, 20),
+    leg(far, 25, [(2, 10)]),
+    leg(station, 60),
+  ]
+  expect billed([load(1, 1, near), load(2, 1, far, from: depot)], legs)
+    == "station 0, 1: 165 of 185"
+}
+
 type Place = Int where 1 <= it <= 4
 type SmallId = Int where 1 <= it <= 4
 data Hop { to: Place, minutes: chart.LegMinutes, turned_back: Bool, left: SmallId? }

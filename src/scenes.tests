@@ -59,20 +59,26 @@ pub fn put_time(site_a: Int, site_b: Int, minutes: Int) -> Reply {
 
 data RequestLine is Json { kind: Text, description: Text, quantity: Int, unit_kg: Int }
 
-// Asks for one line of cargo, whose units weigh 100 kg.
-pub fn post_request(team: Team, camp: Int, quantity: Int, kind: Str = "fuel") -> Reply {
-  line = RequestLine { kind, description: "supplies", quantity, unit_kg: 100 }
+// Asks for one line of cargo.
+pub fn post_request(
+  team: Team,
+  camp: Int,
+  quantity: Int,
+  kind: Str = "fuel",
+  unit_kg: Int = 100,
+) -> Reply {
+  line = RequestLine { kind, description: "supplies", quantity, unit_kg }
   body = json.object().put("camp_id", camp).put("lines", [line])
   team.leader.post("/teams/{team.id}/requests", body.finish())
 }
 
-pub fn flight_body(pilot: Person, stops: [Int], payload_kg: Int = 1000) -> Text {
+pub fn flight_body(pilot: Person, stops: [Int], payload_kg: Int = 1000, seats: Int = 2) -> Text {
   json.object()
     .put("day", "2027-03-02")
     .put("pilot_id", pilot.id)
     .put("stops", stops)
     .put("payload_kg", payload_kg)
-    .put("seats", 2)
+    .put("seats", seats)
     .finish()
 }
 

@@ -1,171 +1,228 @@
-// Flies generated seasons on the server, and compares it with a model that follows each drum.
+// Flies generated seasons on the server, and compares each answer with plain_station's.
 import json
 import keys { KeyChecks }
-import server/scenarios
+import server/scenarios { Reply }
 import ./cargo
 import ./ids { SiteId }
-import ./plain_bill { Landing }
+import ./plain_bill
+import ./plain_station { Flight, Hop, Hours, Leave, Line, Load, Station, depot, station }
 import ./samples
 import ./scenes {
-  Season, coordinator, new_flight, new_line, new_season, post_load, post_report, tally_of,
-  test_keys, with_server,
+  Person, Team, coordinator, flight_body, new_season, new_team, post_load, post_report,
+  post_request, put_time, tally_of, test_keys, with_server,
 }
 import ./trip { Leg }
 
 with scenarios
 with Keys, KeyChecks = test_keys()
 
-// The station is site 1, the camps are 2 and 3, and the depot is 4.
 type Site = Int where 1 <= it <= 4
+type Few = Int where 1 <= it <= 3
+type Requested = Int where 0 <= it <= 8
 
-// Line 1 is team 1's, for camp 2. Line 2 is team 2's, for camp 3.
-const line_ids = [1, 2]
-const drums_per_line = 3
+// Two flights are always planned, so that they can compete for cargo and hours.
+type Slot = Int where 0 <= it <= 1
 
-type Wish = skip | to_camp | to_depot | from_depot
-data Hop { to: Site, minutes: u8, turned_back: Bool, leaves: [Bool; 2] }
-type Hops = List<Hop> where it.size <= 4
-data Sortie { wishes: [Wish; 2], hops: Hops, is_canceled: Bool }
-type Sorties = List<Sortie> where 1 <= it.size <= 4
-
-data Drum { line: Int, at: Int }
-
-data Booking {
-  load: Int,
-  line: Int,
-  from: Int,
-  to: Int,
-  is_aboard: Bool,
-  pickup: Int? = none,
-  drums_left: Int,
+// A new limit is set close to what's in use, where a slip would show.
+table Margin | extra: Int {
+  plenty     | 1000
+  exact      | 0
+  short      | -1
+  spare      | 1
 }
 
-fn camp_of(line: Int) -> Int { line + 1 }
+type Path = to_camp | to_depot | from_depot | from_where_left | between(Site, Site)
+data Wish { line: Line, quantity: Few, path: Path }
 
-fn expected_tally(drums: [Drum], line: Int) -> Text {
-  var text = "{drums.count(it => it.line == line and it.at == camp_of(line))} delivered, 0 booked"
-  for site in 1..=4 {
-    here = drums.count(it => it.line == line and it.at == site)
-    if here > 0 and site != camp_of(line) { text.add(", {here} at {site}") }
+type Change =
+  | book(Slot, Wish)
+  | remove_load(Slot, Few)
+  | replan(Slot, [Site; 4], Margin, Margin)
+  | resize(Line, Requested)
+  | allow(Line, Margin)
+  | set_time(Site, Site, u8)
+
+data Turn { to: Site, minutes: u8, turned_back: Bool, leaves: [Leave; 4] }
+type Turns = List<Turn> where it.size <= 6
+type Ending = as_planned(u8) | diverted(Turns) | delayed(u8, Turn) | canceled
+
+// The sizes are fixed, since a short season seldom comes near a limit.
+data Sortie { slot: Slot, wishes: [Wish; 4], changes: [Change; 4], ending: Ending }
+
+data Scene { pilot: Person, teams: List<Team>, model: Station }
+
+fn expect_answer(reply: Reply, success: Int, refusal: Text?) {
+  if refusal is some(code) {
+    expect reply.text_at("code") == code
+    expect reply.status() == if code == "wrong_destination" { 400 } else { 409 }
+  } else {
+    expect reply.status() == success
+  }
+}
+
+fn new_flight(pilot: Person) -> Flight {
+  flight = Flight { id: 0, stops: [depot, 2, 3], payload_kg: 800, seats: 3 }
+  body = flight_body(pilot, flight.stops, flight.payload_kg, flight.seats)
+  Flight { ..flight, id: coordinator().post("/flights", body).int_at("id") }
+}
+
+fn Scene.new() -> Scene {
+  season = new_season()
+  teams: List<Team> = [season.ice, season.rock, new_team("snow", allowance_minutes: 60)]
+  var model = Station {
+    units: [],
+    flights: [new_flight(season.pilot), new_flight(season.pilot)],
+    teams: Map.of(
+      teams,
+      team => (team.id, Hours { allowance: if team.id == 3 { 60 } else { 600 } }),
+    ),
+    times: plain_bill.sample_times(),
   }
 
-  text
+  for line in Line.all {
+    reply = post_request(teams[line.team - 1], line.camp, 8, line.kind, line.unit_kg)
+    expect reply.int_at("lines.0.id") == line.id and model.resize(line, 8) is none
+  }
+
+  Scene { pilot: season.pilot, teams, model }
 }
 
-// Books two drums from the station or one from the depot, which works just when they lie there.
-fn book(flight: Int, sortie: Sortie, drums: [Drum]) -> List<Booking> {
-  var bookings = List<Booking>()
-  for line in line_ids {
-    (from, to) = match sortie.wishes[line - 1] {
-      :skip => continue
-      :to_camp => (1, camp_of(line))
-      :to_depot => (1, 4)
-      :from_depot => (4, camp_of(line))
+fn Scene.book(edit self, slot: Slot, wish: Wish) {
+  Wish { line, quantity, path } = wish
+  (from, to): (Int, Int) = match path {
+    :to_camp => (station, line.camp)
+    :to_depot => (station, depot)
+    :from_depot => (depot, line.camp)
+    :from_where_left =>
+      ([2, 3, depot].first_where(site => @model.open_at(line, site) > 0) else station, line.camp)
+    :between(a, b) => (a, b)
+  }
+
+  reply = post_load(@model.flights[slot].id, line.id, quantity, from, to)
+  id = if reply.status() == 201 { reply.int_at("id") } else { 0 }
+  expect_answer(reply, 201, @model.book(slot, Load { id, line, quantity, from, to }))
+}
+
+fn Scene.replan(edit self, slot: Slot, sites: [Site], payload: Margin, seats: Margin) {
+  // Sites that aren't named go last, unless the station is named first.
+  var flight = copy @model.flights[slot]
+  named = sites.map(site => Int(site)) + if sites[0] == station { [2] } else { [depot, 2, 3] }
+  flight.stops = Set.of(named).keys().filter(site => site != station)
+
+  burdens = flight.burdens() else []
+  flight.payload_kg = max((burdens.map(it => it.kg).max() else 0) + payload.extra, 0)
+  flight.seats = ((burdens.map(it => it.people).max() else 0) + seats.extra).clamp(0, 100)
+  body = flight_body(@pilot, flight.stops, flight.payload_kg, flight.seats)
+  expect_answer(coordinator().put("/flights/{flight.id}", body), 200, @model.replan(slot, flight))
+}
+
+fn Scene.change(edit self, change: Change) {
+  match change {
+    :book(slot, wish) => @book(slot, wish)
+    :replan(slot, sites, payload, seats) => @replan(slot, sites, payload, seats)
+    :remove_load(slot, number) => {
+      flight = @model.flights[slot]
+      load = flight.loads.first_items(number).last() else return
+      expect coordinator().delete("/flights/{flight.id}/loads/{load.id}").status() == 204
+      @model.remove_load(slot, load.id)
     }
-
-    quantity = if from == 1 { 2 } else { 1 }
-    reply = post_load(flight, line, quantity, from, to)
-    is_there = drums.count(it => it.line == line and it.at == from) >= quantity
-    expect reply.status() == if is_there { 201 } else { 409 }
-    if not is_there { continue }
-    load = reply.int_at("id")
-    bookings.push(Booking { load, line, from, to, is_aboard: from == 1, drums_left: quantity })
+    :resize(line, quantity) => {
+      path = "/teams/{line.team}/cargo/{line.id}/quantity"
+      reply =
+        @teams[line.team - 1].leader.put(path, json.object().put("quantity", quantity).finish())
+      expect_answer(reply, 200, @model.resize(line, quantity))
+    }
+    :allow(line, margin) => {
+      edit hours = @model.teams[line.team]
+      hours.allowance = max(hours.used + margin.extra, 0)
+      body = json.object().put("allowance_minutes", hours.allowance).finish()
+      expect coordinator().put("/teams/{line.team}/allowance", body).status() == 204
+    }
+    :set_time(a, b, minutes) => {
+      expect put_time(a, b, Int(minutes) + 1).status() == if a == b { 400 } else { 204 }
+      if a != b { @model.times[(min(a, b), max(a, b))] = Int(minutes) + 1 }
+    }
   }
-
-  bookings
 }
 
-// Moves the model's drums, and returns the legs to report and who needed each landing.
-fn fly(
-  hops: [Hop],
-  take bookings: List<Booking>,
-  edit drums: List<Drum>,
-) -> (List<Leg>, List<Landing>) {
-  var legs = List<Leg>(), needs = List.filled(hops.size + 1, Set<Int>()), here = 1, open = bookings
-  for number, hop in hops {
-    var left = List<(Int, cargo.Count)>()
-    for edit booking in open {
-      if hop.to == booking.from { booking.is_aboard = true }
-      if hop.to == booking.from and hop.to != 1 { booking.pickup = number }
-      if not (hop.leaves[booking.line - 1] and booking.is_aboard and booking.drums_left > 0) {
-        continue
-      }
+// Makes the turns into a trip that could be true.
+fn round_trip(turns: [Turn]) -> List<Hop> {
+  var hops = List<Hop>(), here = station
+  for turn in turns {
+    Turn { to, minutes, turned_back, leaves } = turn
+    hops.push(Hop { to, minutes: Int(minutes) + 1, turned_back: turned_back or to == here, leaves })
+    here = to
+  }
 
-      at = drums.find(Drum { line: booking.line, at: booking.from }) else panic("it was booked")
-      drums[at].at = hop.to
-      booking.drums_left -= 1
-      left.push((booking.load, 1))
-      if hop.to == booking.to or hop.to == camp_of(booking.line) {
-        needs[number].add(booking.line)
-        if booking.pickup is some(pickup) { needs[pickup].add(booking.line) }
-      }
+  if here != station or hops.is_empty() {
+    hops.push(Hop { to: station, minutes: 30, turned_back: here == station, leaves: [:nothing; 4] })
+  }
+
+  hops
+}
+
+fn planned_turns(flight: Flight, minutes: u8) -> List<Turn> {
+  flight.stops.map(to => Turn { to, minutes, turned_back: false, leaves: [:all_if_due; 4] })
+}
+
+fn Scene.fly(edit self, slot: Slot, turns: [Turn]) {
+  (flight, hops) = (@model.flights[slot].id, round_trip(turns))
+  flown = @model.fly(slot, hops)
+  legs = List.filled_by(hops.size, at => {
+    left = flown.left[at].map(((load, quantity)) => (load, cargo.Count(quantity)))
+    Leg {
+      ..samples.leg(SiteId(hops[at].to), hops[at].minutes, left),
+      turned_back: hops[at].turned_back,
     }
-
-    leg = samples.leg(SiteId(hop.to), Int(hop.minutes) + 1, left)
-    legs.push(Leg { ..leg, turned_back: hop.turned_back or hop.to == here })
-    here = hop.to
-  }
-
-  if here != 1 or legs.is_empty() {
-    legs.push(Leg { ..samples.leg(SiteId(1), 30), turned_back: here == 1 })
-  }
-
-  landings = List.filled_by(legs.size, at => Landing {
-    site: legs[at].landed_at.value,
-    minutes: legs[at].minutes,
-    turned_back: legs[at].turned_back,
-    needed_by: needs[at],
   })
 
-  (legs, landings)
+  report = post_report(@pilot.client, flight, legs)
+  expect report.json_at("shares") == json.encode(flown.charges)
+  charged = flown.charges.sum(it => it.minutes)
+  expect charged + report.int_at("station_minutes") == hops.sum(hop => hop.minutes)
+  expect charged <= hops.filter(hop => not hop.turned_back).sum(hop => hop.minutes)
+  expect @pilot.client.get("/flights/{flight}/report").body == report.body
 }
 
-fn used_minutes() -> List<Int> {
-  teams = coordinator().get("/teams")
-  [teams.int_at("items.0.used_minutes"), teams.int_at("items.1.used_minutes")]
-}
-
-fn run_sortie(season: Season, sortie: Sortie, edit drums: List<Drum>) {
-  flight = new_flight(season.pilot, [season.depot, season.near, season.far])
-  (bookings, before) = (book(flight, sortie, drums), used_minutes())
-  if sortie.is_canceled {
-    expect coordinator().post("/flights/{flight}/cancel", "").status() == 204
-    expect used_minutes() == before
-    return
+fn Scene.end(edit self, slot: Slot, ending: Ending) {
+  flight = @model.flights[slot]
+  match ending {
+    :as_planned(minutes) => @fly(slot, planned_turns(flight, minutes))
+    :diverted(turns) => @fly(slot, turns)
+    :delayed(minutes, first) => @fly(slot, [first] + planned_turns(flight, minutes))
+    :canceled => {
+      expect coordinator().post("/flights/{flight.id}/cancel", "").status() == 204
+      @model.close(slot)
+    }
   }
 
-  (legs, landings) = fly(sortie.hops, bookings, edit drums)
-  report = post_report(season.pilot.client, flight, legs)
-  after = used_minutes()
-  charged = after.sum() - before.sum()
-  expect charged + report.int_at("station_minutes") == legs.sum(leg => leg.minutes)
-  expect charged <= legs.filter(leg => not leg.turned_back).sum(leg => leg.minutes)
+  @model.flights[slot] = new_flight(@pilot)
+}
 
-  charges = plain_bill.charges(landings, plain_bill.sample_times())
-  expect report.json_at("shares") == json.encode(charges)
-  for team in line_ids {
-    expect after[team - 1] - before[team - 1]
-      == charges.filter(it => it.team_id == team).sum(it => it.minutes)
+fn Scene.compare(self) {
+  for line in Line.all { expect tally_of(line.id) == @model.tally(line) }
+  for team in @teams {
+    (shown, hours) = (team.leader.get("/teams/{team.id}"), @model.teams[team.id])
+    expect shown.int_at("used_minutes") == hours.used
+    expect shown.int_at("remaining_minutes") == hours.allowance - hours.used
+
+    loads = @model.flights.flat_map(it => it.loads.filter(load => load.line.team == team.id))
+    listed = team.leader.get("/teams/{team.id}/bookings")
+    expect List.filled_by(listed.int_at("items.size"), at => listed.int_at("items.{at}.id"))
+      == loads.map(load => load.id).sorted()
   }
 }
 
-test "the server agrees with a model of where each drum is, and of what each team pays" (
-  sorties: Sorties,
-) {
+test "the server agrees with a model of the cargo, the room and the hours" (sorties: [Sortie; 5]) {
   set_time_limit(5m)
   with_server(() => {
-    season = new_season()
-    var drums = List<Drum>()
-    for line, team in [season.ice, season.rock] {
-      // The allowance isn't what this tests.
-      _ = coordinator().put("/teams/{team.id}/allowance", `{"allowance_minutes":100000}`)
-      expect new_line(team, camp_of(line + 1), drums_per_line) == line + 1
-      drums.grow_by(drums_per_line, Drum { line: line + 1, at: 1 })
-    }
-
+    var scene = Scene()
     for sortie in sorties {
-      run_sortie(season, sortie, edit drums)
-      for line in line_ids { expect tally_of(line) == expected_tally(drums, line) }
+      for wish in sortie.wishes { scene.book(sortie.slot, wish) }
+      for change in sortie.changes { scene.change(change) }
+      scene.compare()
+      scene.end(sortie.slot, sortie.ending)
+      scene.compare()
     }
   })
 }

@@ -1,0 +1,159 @@
+// A slow model of the station, written from NOTES.md, which follows each drum and each person. It
+// uses none of the program's code. A change returns the code of its refusal, if it's refused.
+import ./plain_bill { Charge, Landing, Times }
+
+// The camps are sites 2 and 3.
+pub const station = 1
+pub const depot = 4
+
+pub table Line | id: Int | team: Int | camp: Int | kind: Str | unit_kg: Int {
+  ice_fuel     | 1       | 1         | 2         | "fuel"    | 100
+  rock_fuel    | 2       | 2         | 3         | "fuel"    | 200
+  ice_people   | 3       | 1         | 3         | "people"  | 100
+  snow_people  | 4       | 3         | 2         | "people"  | 50
+}
+
+// A unit that's booked has its load's id.
+pub data Unit { line: Line, at: Int, load: Int? = none }
+pub data Load { id: Int, line: Line, quantity: Int, from: Int, to: Int }
+pub data Flight { id: Int, stops: List<Int>, payload_kg: Int, seats: Int, loads: List<Load> = [] }
+pub data Hours { allowance: Int, used: Int = 0 }
+
+// `flights` has only those that are planned, and `teams` is by id.
+pub data Station { units: List<Unit>, flights: List<Flight>, teams: Map<Int, Hours>, times: Times }
+
+pub data Burden { kg: Int, people: Int }
+
+// Follows the plane along its route, and says what's aboard on the way to each stop. Returns none
+// if a load doesn't get to its destination.
+pub fn Flight.burdens(self) -> List<Burden>? {
+  var aboard = @loads.filter(load => load.from == station), arrived = 0, burdens = List<Burden>()
+  for stop in @stops {
+    burdens.push(Burden {
+      kg: aboard.sum(load => load.quantity * load.line.unit_kg),
+      people: aboard.filter(load => load.line.kind == "people").sum(load => load.quantity),
+    })
+
+    arrived += aboard.count(load => load.to == stop)
+    aboard = aboard.filter(load => load.to != stop) + @loads.filter(load => load.from == stop)
+  }
+
+  if arrived == @loads.size { burdens } else { none }
+}
+
+fn Flight.refusal(self) -> Text? {
+  burdens = @burdens() else return "off_route"
+  for burden in burdens {
+    if burden.kg > @payload_kg { return "too_heavy" }
+    if burden.people > @seats { return "too_few_seats" }
+  }
+
+  none
+}
+
+pub fn Station.open_at(self, line: Line, site: Int) -> Int {
+  if site == line.camp { 0 } else { @units.count(unit => unit == Unit { line, at: site }) }
+}
+
+// As `scenes.tally_of` words it.
+pub fn Station.tally(self, line: Line) -> Text {
+  units = @units.filter(unit => unit.line == line)
+  var text = "{units.count(unit => unit.at == line.camp)} delivered"
+  text.add(", {units.count(unit => unit.load is not none)} booked")
+  for site in station..=depot {
+    if @open_at(line, site) > 0 { text.add(", {@open_at(line, site)} at {site}") }
+  }
+
+  text
+}
+
+fn Station.find_unit(self, unit: Unit) -> Int { @units.find(unit) else panic("it was counted") }
+
+pub fn Station.book(edit self, flight: Int, load: Load) -> Text? {
+  (line, hours) = (load.line, @teams[load.line.team])
+  if load.to != line.camp and load.to != depot { return "wrong_destination" }
+  if hours.used >= hours.allowance { return "allowance_used_up" }
+  if @open_at(line, load.from) < load.quantity { return "not_enough_open" }
+  loaded = Flight { ..copy @flights[flight], loads: @flights[flight].loads + [load] }
+  if @replan(flight, loaded) is some(code) { return code }
+  for _ in 0..load.quantity {
+    @units[@find_unit(Unit { line, at: load.from })].load = load.id
+  }
+
+  none
+}
+
+pub fn Station.replan(edit self, flight: Int, changed: Flight) -> Text? {
+  if changed.refusal() is some(code) { return code }
+  @flights[flight] = changed
+  none
+}
+
+pub fn Station.remove_load(edit self, flight: Int, id: Int) {
+  @flights[flight].loads.retain(load => load.id != id)
+  for edit unit in @units {
+    if unit.load == id { unit.load = none }
+  }
+}
+
+pub fn Station.resize(edit self, line: Line, quantity: Int) -> Text? {
+  (requested, spare) = (@units.count(unit => unit.line == line), Unit { line, at: station })
+  if requested - quantity > @open_at(line, station) { return "not_enough_open" }
+  for _ in quantity..requested { _ = @units.remove(@find_unit(spare)) }
+  for _ in requested..quantity { @units.push(spare) }
+  none
+}
+
+// Reopens all that's still booked on a flight.
+pub fn Station.close(edit self, flight: Int) {
+  for load in copy @flights[flight].loads { @remove_load(flight, load.id) }
+}
+
+// How much the pilot leaves of each of a line's loads that's aboard.
+pub type Leave = nothing | all_if_due | one | all
+
+pub data Hop { to: Int, minutes: Int, turned_back: Bool, leaves: [Leave; 4] }
+
+// `left` has the load ids and quantities that were left after each hop.
+pub data Flown { left: List<List<(Int, Int)>>, charges: List<Charge> }
+
+pub fn Station.fly(edit self, flight: Int, hops: [Hop]) -> Flown {
+  var landings = List<Landing>(), left = List<List<(Int, Int)>>(), last_call = Map<Int, Int>()
+  for number, hop in hops {
+    Hop { to, minutes, turned_back, leaves } = hop
+    landings.push(Landing { site: to, minutes, turned_back, needed_by: Set() })
+    left.push([])
+    last_call[to] = number
+    for load in copy @flights[flight].loads {
+      if load.from != station and not last_call.has(load.from) { continue }
+      quantity = @unload(load, to, leaves[Int(load.line)])
+      if quantity == 0 { continue }
+      left[number].push((load.id, quantity))
+      if to != load.to and to != load.line.camp { continue }
+      landings[number].needed_by.add(load.line.team)
+      if load.from != station { landings[last_call[load.from]].needed_by.add(load.line.team) }
+    }
+  }
+
+  @close(flight)
+  charges = plain_bill.charges(landings, @times)
+  for charge in charges { @teams[charge.team_id].used += charge.minutes }
+  Flown { left, charges }
+}
+
+fn Station.unload(edit self, load: Load, site: Int, leave: Leave) -> Int {
+  booked = Unit { line: load.line, at: load.from, load: load.id }
+  aboard = @units.count(unit => unit == booked)
+  quantity = match leave {
+    :nothing => 0
+    :all_if_due => if site == load.to { aboard } else { 0 }
+    :one => min(aboard, 1)
+    :all => aboard
+  }
+
+  for _ in 0..quantity {
+    @units[@find_unit(booked)] = Unit { line: load.line, at: site }
+  }
+
+  quantity
+}
