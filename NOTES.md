@@ -1,16 +1,20 @@
 # Notes
 
 ## Open questions about the spec
-1. **Who pays for the rest of a flight that turned back?** The station pays for the leg that turned
+1. **May a team tell how busy the others are?** Requests, lines, loads and flights are numbered across
+   the whole station, so the gaps in one's own ids show how many everyone else has added, though not
+   whose they are or what's in them. If rule 7 is meant to hide that too, ids have to be random or
+   numbered for each team, which changes them for every client, along with the order of the lists.
+2. **Who pays for the rest of a flight that turned back?** The station pays for the leg that turned
    back, and for any flying that served no team. A team that was served on the same flight still
    pays for that, but never more than its trip would have cost alone.
-2. **Does a team pay to move cargo to a depot?** Only if the coordinator planned to leave it there.
+3. **Does a team pay to move cargo to a depot?** Only if the coordinator planned to leave it there.
    If the pilot had to leave it short of the plan, that's free, or weather would make it pay twice.
-3. **What does an allowance stop?** Only new bookings, once it's used up. A report is never refused
+4. **What does an allowance stop?** Only new bookings, once it's used up. A report is never refused
    over it, since the flying has happened, so a team can be overdrawn.
-4. **Can a report be corrected?** The spec doesn't say, so a report is final. A coordinator can make
+5. **Can a report be corrected?** The spec doesn't say, so a report is final. A coordinator can make
    up for wrong minutes by changing the allowance, and for wrong loads only by a new request.
-5. **How do people and samples come home?** The spec only has cargo going to camps, so every request
+6. **How do people and samples come home?** The spec only has cargo going to camps, so every request
    starts at the station and ends at a camp.
 
 ## Rules that must always hold
@@ -29,6 +33,7 @@
   much was left doesn't change its share.
 - A team's trip alone goes from the station to each stop that served it, or where that cargo was
   picked up, in the order flown, and home. It's priced by the flying times when the report arrives.
+  If the plane called more than once where the cargo lay, the last call before it was left counts.
 - Two sites with no flying time of their own are priced by way of the station.
 - If a flight turned back, or made a stop that no team needed, the teams pay the least of: the legs
   that didn't turn back, the standard time for just their stops, and the total of their solo times.
