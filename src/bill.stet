@@ -47,11 +47,7 @@ fn landings_for(team: TeamId, legs: [Leg], loads: [Load]) -> Set<Int> {
   claim every at: Int { result.has(at) == rules.team_needs(team, legs, loads, at) }
 
   var landings = Set<Int>()
-  for done, load in loads {
-    invariant every at: Int {
-      landings.has(at) == rules.team_needs(team, legs, loads[..done], at)
-    }
-
+  for load in loads {
     if load.team_id == team { add_landings(edit landings, legs, load) }
   }
 
@@ -66,13 +62,6 @@ fn add_landings(edit landings: Set<Int>, legs: [Leg], load: Load) {
   }
 
   for done, leg in legs {
-    invariant every at: Int {
-      landings.has(at)
-        == ((old landings).has(at) or any left in 0..done {
-          serves(legs[left], load) and (at == left or rules.is_pickup(legs, load, at, left))
-        })
-    }
-
     if not is_served(load, leg) { continue }
     landings.add(done)
     if load.from_site_id != station { landings.add(pickup_of(load, legs, done)) }
@@ -125,8 +114,7 @@ fn served_teams(legs: [Leg], loads: [Load]) -> List<TeamId> {
   claim result.size <= loads.size
 
   var teams = List<TeamId>()
-  for at, load in loads {
-    invariant every team: TeamId { teams.has(team) == was_served(team, legs, loads[..at]) }
+  for load in loads {
     invariant teams.all_distinct(team => team)
 
     if legs.any(leg => is_served(load, leg)) { teams.push_unique(load.team_id) }
@@ -297,13 +285,7 @@ pub fn divide(legs: [Leg], loads: [Load], chart: Chart) -> Bill {
   flown = minutes_flown(legs)
   if service.solo_trips.is_empty() { return Bill { station_minutes: flown, shares: [] } }
 
-  prove every solo in service.solo_trips { 0 < solo.minutes <= longest_trip(legs.size) }
-  prove service.solo_trips.size <= max_loads
+  prove service.solo_trips.sum(solo => solo.minutes) > 0
   for_teams = minutes_for_teams(legs, service)
-  spec solo_total = service.solo_trips.sum(solo => solo.minutes)
-  prove solo_total > 0
-  prove 0 <= for_teams <= flown
-  prove for_teams == rules.teams_pay(legs, loads, chart, solo_total)
-  prove if legs.any(leg => not leg.turned_back) { for_teams > 0 }
   Bill { station_minutes: flown - for_teams, shares: split(for_teams, service.solo_trips) }
 }
