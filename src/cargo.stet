@@ -43,13 +43,29 @@ pub fn Tally.restore(
   booked: Quantity,
   piles: [Pile],
 ) -> Tally? {
+  claim if result is some(tally) {
+    tally.camp == camp
+      and tally.requested == requested
+      and tally.delivered == delivered
+      and tally.booked == booked
+  }
+
+  claim if result is some(tally) and piles.all_distinct(pile => pile.site_id) {
+    every pile in piles { tally.waiting_at(pile.site_id) == pile.quantity }
+  }
+
   var waiting = Map<SiteId, Int>()
   for pile in piles { waiting[pile.site_id] = pile.quantity }
   if waiting.has(camp) or requested != delivered + booked + waiting.values().sum() { return none }
   Tally { camp, requested, delivered, booked, waiting }
 }
 
-pub fn Tally.waiting_at(self, site: SiteId) -> Int { @waiting.get(site) else 0 }
+pub fn Tally.waiting_at(self, site: SiteId) -> Int {
+  // The claims below call this, as the code does.
+  claim result == if @waiting.has(site) { @waiting[site] } else { 0 }
+
+  @waiting.get(site) else 0
+}
 
 // Sets cargo aside for a flight that will pick it up at `from`.
 pub fn Tally.book(edit self, from: SiteId, quantity: Count) {
