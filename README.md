@@ -70,26 +70,51 @@ loads all come at once. A refusal is `{"error": "…"}`, with a `code` if it bro
 rules. A write that's repeated with the same `Idempotency-Key` header is done only once.
 
 ## What's proved, checked and tested
-**Proved,** for every call of these functions that returns:
+**Proved,** for every call of these functions that returns. The claims state the rules by
+themselves, and not through the code's helpers.
 - A line's delivered, booked and waiting units always add up to what was requested. When a booking
   ends, only what was left at the requested camp is delivered, and the rest is open where it lies
   (src/cargo.stet).
-- The teams' shares and the station's add up exactly to the minutes flown, and none is negative.
-  Each team's is less than a minute from its exact proportion, by the solo times (src/bill.stet).
-- Teams never pay more in all than the legs that didn't turn back, and after a turnback none pays
-  more than its solo time. A team has a share just when it was served, meaning that some of its cargo
-  was left at its camp or its planned depot. If nothing turned back and a team was served at every
-  stop, the teams pay for the whole flight.
 - A flight's loads pass the capacity check just when they're all on its route, and no leg is over the
   payload or the seats (src/plan.stet).
+- A report passes its check just when it could be true. That means that it ends at the station, only
+  a turnback lands where it took off, each stop lists only this flight's loads and each once, and
+  nothing is left beyond what was booked or before the plane has been where it lay. Each site gets
+  just what the pilot left there (src/trip.stet).
+- A team has one share if it was served, meaning that some of its cargo was left at its camp or its
+  planned depot, and otherwise has none. Its solo time is the standard time for just the landings
+  that it needed (src/bill.stet, whose rules are in src/bill_rules.stet and src/chart.stet).
+- The teams' shares and the station's add up exactly to the minutes flown, and none is negative.
+  Each team's is less than a minute from its exact proportion, by the solo times.
+- If any team was served, the teams pay for the whole flight, unless it turned back or made a stop
+  that nobody needed. Then they pay exactly the least of the three amounts in NOTES.md. They never
+  pay more in all than the legs that didn't turn back, and after a turnback none pays more than its
+  solo time.
 
-**Checked by the database** before every commit: each line adds up, its booked units are those on
-planned flights, and its delivered units are those that pilots left at its camp. Each bill adds up,
-the station's share covers the turnbacks, and a flown or canceled flight can't change its status or
-its plan.
+It's also proved that no bill is worked out for a report that hasn't passed its check, and that
+neither the check nor the bill can panic.
 
-**Only tested:** working out the solo times, which landings serve a team, which loads are on a route
-or aboard on a leg, whether a report could be true, the allowance, who may see and change what, and
-that the routes call the proved functions and save their answers. The tests include generated
-seasons against a model, races, crashes, and the largest flight on two real servers
-(test/largest.py).
+**Where the proofs stop:** they don't see SQL, so they say nothing of what a route reads, saves or
+shows. These are checked on every call, and would fail it with a 500: that a flight being billed has
+at most 200 loads and a flying time for each site, that a stored line adds up, and that a booking
+being ended is counted in its line and didn't start at its camp.
+
+**Checked by the database** before every commit:
+- Each line adds up, its booked units are those on planned flights, and its delivered units are those
+  that pilots left at its camp.
+- A planned flight has at most 200 loads, all on its route, and no leg is over the payload or the
+  seats.
+- Each bill adds up, the station's share covers the turnbacks, and a flown or canceled flight can't
+  change its status or its plan.
+- Each site has a flying time from the station.
+
+**Only tested:**
+- Who gets a bill's odd minutes, the allowance, which code a refusal has, and that the routes pass the
+  right rows to the proved functions and save their answers. Generated seasons compare these with a
+  plain model, up to the limits of the payload, the seats and the hours (src/season.tests).
+- Who may see and change what (src/access.tests).
+- That a team's replies and refusals don't depend on another team's cargo, apart from its own share of
+  a flight that they both used, and that a pilot's don't depend on another's flights
+  (src/privacy.tests). **Ids are the exception,** since their gaps count other teams' rows: see the
+  first question in NOTES.md. How long a reply takes isn't tested.
+- Races, crashes, and the largest flight on two real servers (test/largest.py).
