@@ -1,4 +1,5 @@
 import keys { KeyChecks }
+import tasks
 import server/scenarios { anonymous }
 import ./scenes { coordinator, new_person, new_team, refusal, test_keys, with_server }
 
@@ -20,6 +21,23 @@ test "a revoked token stops working" {
     pat = new_person("pat", "pilot")
     expect coordinator().delete("/accounts/{pat.id}/token").status() == 204
     expect pat.client.get("/sites").status() == 401
+  })
+}
+
+test "a coordinator can't undo a revocation with a request that was already on its way" {
+  with_server(() => {
+    cy = new_person("cy", "coordinator")
+    path = "/accounts/{cy.id}/token"
+    statuses = tasks.map_index(2, i => {
+      if i == 0 {
+        return cy.client.with_slow_body(1s).post(path, "\{}").status()
+      }
+
+      scenarios.wait(100ms)
+      coordinator().delete(path).status()
+    })
+
+    expect statuses == [401, 204]
   })
 }
 
