@@ -1,7 +1,10 @@
 import keys { KeyChecks }
 import tasks
 import server/scenarios { anonymous }
-import ./scenes { coordinator, new_person, new_team, refusal, test_keys, with_server }
+import ./scenes {
+  Person, coordinator, new_flight, new_person, new_season, new_team, refusal, test_keys,
+  with_server,
+}
 
 with scenarios
 with Keys, KeyChecks = test_keys()
@@ -24,20 +27,44 @@ test "a revoked token stops working" {
   })
 }
 
+// Sends a request slowly, and has the admin end its token on the way, by a POST or a DELETE.
+fn status_when_overtaken(person: Person, method: Str, path: Str, ending: Str) -> Int {
+  (status, ended) = tasks.all(
+    () => person.client.with_slow_body(1s).call(method, path, "\{}").status(),
+    () => {
+      scenarios.wait(100ms)
+      coordinator().call(ending, "/accounts/{person.id}/token", "").status()
+    },
+  )
+
+  expect ended == if ending == "POST" { 201 } else { 204 }
+  status
+}
+
 test "a coordinator can't undo a revocation with a request that was already on its way" {
   with_server(() => {
     cy = new_person("cy", "coordinator")
-    path = "/accounts/{cy.id}/token"
-    statuses = tasks.map_index(2, i => {
-      if i == 0 {
-        return cy.client.with_slow_body(1s).post(path, "\{}").status()
+    expect status_when_overtaken(cy, "POST", "/accounts/{cy.id}/token", "DELETE") == 401
+  })
+}
+
+test "no route takes a write whose token ended on the way" {
+  ending = each("POST", "DELETE")
+  with_server(() => {
+    season = new_season()
+    expect season.ice.id == 1 and new_flight(season.pilot, [season.near]) == 1
+
+    // A coordinator may call every route.
+    var let_in = List<Text>()
+    for (method, pattern) in scenarios.served_routes() {
+      if method == "GET" { continue }
+      path = scenarios.fill_in_path(pattern, ["1"])[0]
+      if status_when_overtaken(new_person("cy", "coordinator"), method, path, ending) != 401 {
+        let_in.push("{method} {pattern}")
       }
+    }
 
-      scenarios.wait(100ms)
-      coordinator().delete(path).status()
-    })
-
-    expect statuses == [401, 204]
+    expect let_in == []
   })
 }
 
