@@ -27,6 +27,7 @@
 5. Weather turnbacks never use up a team's allowance.
 6. No flight is planned with more weight or more people than the plane can take.
 7. A team sees and changes only its own cargo and hours, and a pilot only their own flights.
+8. A token that's been revoked or replaced stops working, and can't be used to get another.
 
 ## Other rules
 - A team is *served* when some of a load is left at its requested camp or at its planned depot. How
@@ -50,6 +51,8 @@
 - A line can only shrink by what's still open at the station.
 - People count toward both the seats and the payload. Flights' days aren't checked against each other.
 - An account's role and team never change.
+- A write that's still being sent when its token ends is refused. One that the database has already
+  begun may finish, and counts as coming first.
 - Sizes: a request has up to 100 lines of up to 1,000,000 units. A flight has up to 30 stops, 200
   loads, 100 seats and 100,000 kg. A report has up to 60 legs of up to 1,440 minutes. A name has up to
   100 characters, and an allowance up to 10,000,000 minutes.

@@ -112,7 +112,8 @@ being ended is counted in its line and didn't start at its camp.
 - Who gets a bill's odd minutes, the allowance, which code a refusal has, and that the routes pass the
   right rows to the proved functions and save their answers. Generated seasons compare these with a
   plain model, up to the limits of the payload, the seats and the hours (src/season.tests).
-- Who may see and change what (src/access.tests).
+- Who may see and change what (src/access.tests), and that a token stops working once it's revoked
+  or replaced (src/accounts.tests).
 - That a team's replies and refusals don't depend on another team's cargo, apart from its own share of
   a flight that they both used, and that a pilot's don't depend on another's flights
   (src/privacy.tests). **Ids are the exception,** since their gaps count other teams' rows: see the

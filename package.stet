@@ -8,3 +8,6 @@ limits src/main.stet
   // One file says which rows a statement can reach. Plain SQL can reach any.
   only src/access may use server/tables
   nobody may use db.unchecked
+
+  // Every route takes its caller from that file too, where a write checks that its token is live.
+  nobody may use http.SignedIn.admit, http.Staff.admit, http.MaybeStaff.admit

@@ -21,44 +21,82 @@ pub type Role = researcher | leader | pilot | coordinator
 pub Role is Json
 pub Role is Row
 
-pub type Coordinator = Staff<Text>
-
 // The first migration adds this account, which is a coordinator.
-const admin_id: Str = "1"
+const admin = AccountId(1)
 
-data TokenOwner is Row { id: Int, role: Role }
+// An account, and the token that it signed in with. The admin's token is a setting, and has no
+// hash. Every other is stored, as its hash.
+pub type Identity { account: AccountId, token_hash: [u8; 32]? }
 
-// The admin's token is a setting. Every other is stored, as its hash.
-pub fn sign_in(request: http.SignInRequest, admin_token: keys.Key) -> auth.SignIn<Text> {
+fn Identity.name(self) -> Text { "{@account.value}" }
+
+data TokenOwner is Row { id: AccountId, role: Role }
+
+pub fn sign_in(request: http.SignInRequest, admin_token: keys.Key) -> auth.SignIn<Identity> {
   proof = auth.verify_key("ADMIN_TOKEN", request.bearer(), admin_token) catch e {
     return auth.key_unavailable(e)
   }
 
   if proof is not none {
-    return auth.by_proof_lookup(proof, _ => :found(copy admin_id, Int(Role.coordinator)))
+    return auth.by_proof_lookup_with_id(
+      proof,
+      _ => :found(Identity { account: admin, token_hash: none }, Int(Role.coordinator)),
+      identity => identity.name(),
+    )
   }
 
-  auth.by_hash(request.bearer(), hash => {
-    owner = Accounts.whole().find_by_token<TokenOwner>("token_hash", hash) else return :unknown
-    :found("{owner.id}", Int(owner.role))
-  })
+  auth.by_hash_with_id(request.bearer(), find_owner, identity => identity.name())
 }
 
-fn account_id(caller: SignedIn<Text>) -> AccountId {
-  AccountId(caller.id.to_int() else panic("sign_in only gives out numbers"))
+fn find_owner(take hash: [u8; 32]) -> auth.LookupResult<Identity> {
+  owner = Accounts.whole().find_by_token<TokenOwner>("token_hash", hash) else return :unknown
+  :found(Identity { account: owner.id, token_hash: hash }, Int(owner.role))
+}
+
+// A token may have ended since it was looked up, so every caller that can write starts here. This
+// is in the write's own transaction, which then counts as coming before any revocation.
+fn check_token(edit tx: Tx, caller: Identity) {
+  hash = caller.token_hash else return
+  if tx.one<Int>("select id from {Accounts.rows()} where token_hash = {hash[..]}") is none {
+    fail error.new(401, "That token no longer works.", code: "token_ended")
+  }
+}
+
+// Whoever is signed in. Like Crew, it doesn't call `check_token`, so it's only for reading.
+pub check AnyAccount {}
+
+pub AnyAccount is verbs.Caller<Identity> {
+  checks = []
+  may_write = false
+  fn admit(take _by: SignedIn<Identity>, _given: (), edit _tx: verbs.NoDatabase) -> AnyAccount {
+    AnyAccount {}
+  }
+}
+
+pub check Coordinator {}
+
+pub Coordinator is verbs.Caller<Identity> {
+  checks = ["coordinator"]
+  fn admit(take by: Staff<Identity>, _given: (), edit tx: Tx) -> Coordinator {
+    check_token(edit tx, by.id)
+    Coordinator {}
+  }
 }
 
 // A pilot, or a coordinator, who may act for any pilot.
 pub check Crew { account: AccountId, is_coordinator: Bool }
 
-pub Crew is verbs.Caller<Text> {
+pub Crew is verbs.Caller<Identity> {
   checks = ["crew"]
   role = Int(Role.pilot)
-  fn admit(take by: SignedIn<Text>, _given: (), edit _tx: verbs.NoDatabase) -> Crew { Crew.of(by) }
+  may_write = false
+  fn admit(take by: SignedIn<Identity>, _given: (), edit _tx: verbs.NoDatabase) -> Crew {
+    Crew.of(by)
+  }
 }
 
-fn Crew.of(caller: SignedIn<Text>) -> Crew {
-  Crew { account: account_id(caller), is_coordinator: caller.role == Int(Role.coordinator) }
+fn Crew.of(caller: SignedIn<Identity>) -> Crew {
+  Crew { account: caller.id.account, is_coordinator: caller.role == Int(Role.coordinator) }
 }
 
 data InFlight { flight: FlightId }
@@ -66,10 +104,11 @@ data InFlight { flight: FlightId }
 // The pilot of the flight in the path, or a coordinator. Another pilot gets 404.
 pub check OnFlight { pub flight: FlightId }
 
-pub OnFlight is verbs.Caller<Text> {
+pub OnFlight is verbs.Caller<Identity> {
   checks = ["crew", "on_flight"]
   role = Int(Role.pilot)
-  fn admit(take by: SignedIn<Text>, given: InFlight, edit tx: Tx) -> OnFlight {
+  fn admit(take by: SignedIn<Identity>, given: InFlight, edit tx: Tx) -> OnFlight {
+    check_token(edit tx, by.id)
     rows = Crew.of(by).flights()
     _ = error.found(tx.one<Int>("select id from {rows} where id = {given.flight}"))
     OnFlight { flight: given.flight }
@@ -81,13 +120,13 @@ pub fn on_flight(_: Coordinator, flight: FlightId) -> OnFlight { OnFlight { flig
 data InTeam { team: TeamId }
 
 // Another team gets 404, as if it didn't exist. A coordinator may act for any team.
-fn admit_to_team(edit tx: Tx, caller: SignedIn<Text>, team: TeamId) {
+fn admit_to_team(edit tx: Tx, caller: SignedIn<Identity>, team: TeamId) {
   _ = error.found(
     if caller.role == Int(Role.coordinator) {
       tx.one<Int>("select id from {Teams.rows()} where id = {team}")
     } else {
       tx.one<Int>(
-        "select id from {Accounts.rows()} where id = {account_id(caller)} and team_id = {team}"
+        "select id from {Accounts.rows()} where id = {caller.id.account} and team_id = {team}"
       )
     }
   )
@@ -96,21 +135,23 @@ fn admit_to_team(edit tx: Tx, caller: SignedIn<Text>, team: TeamId) {
 // Anyone on the team in the path, or a coordinator.
 pub check Member { pub team: TeamId, pub account: AccountId }
 
-pub Member is verbs.Caller<Text> {
+pub Member is verbs.Caller<Identity> {
   checks = ["in_team"]
-  fn admit(take by: SignedIn<Text>, given: InTeam, edit tx: Tx) -> Member {
+  fn admit(take by: SignedIn<Identity>, given: InTeam, edit tx: Tx) -> Member {
+    check_token(edit tx, by.id)
     admit_to_team(edit tx, by, given.team)
-    Member { team: given.team, account: account_id(by) }
+    Member { team: given.team, account: by.id.account }
   }
 }
 
 // The leader of the team in the path, or a coordinator.
 pub check Leader { pub team: TeamId }
 
-pub Leader is verbs.Caller<Text> {
+pub Leader is verbs.Caller<Identity> {
   checks = ["in_team", "leader"]
   role = Int(Role.leader)
-  fn admit(take by: SignedIn<Text>, given: InTeam, edit tx: Tx) -> Leader {
+  fn admit(take by: SignedIn<Identity>, given: InTeam, edit tx: Tx) -> Leader {
+    check_token(edit tx, by.id)
     admit_to_team(edit tx, by, given.team)
     Leader { team: given.team }
   }

@@ -11,7 +11,7 @@ import ./access { Coordinator, Role }
 import ./ids { AccountId, TeamId }
 import ./inputs { Name, Paging }
 
-pub fn add_routes(edit router: http.Router<Text>) {
+pub fn add_routes(edit router: http.Router<access.Identity>) {
   router.read("GET /accounts", list_accounts)
   router.change("POST /accounts", add_account)
 

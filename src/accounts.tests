@@ -68,6 +68,20 @@ test "no route takes a write whose token ended on the way" {
   })
 }
 
+test "of two coordinators who revoke each other at the same time, one is left" {
+  with_server(() => {
+    (cy, di) = (new_person("cy", "coordinator"), new_person("di", "coordinator"))
+    (by_cy, by_di) = tasks.all(
+      () => cy.client.delete("/accounts/{di.id}/token").status(),
+      () => di.client.delete("/accounts/{cy.id}/token").status(),
+    )
+
+    expect [by_cy, by_di].sorted() == [204, 401]
+    expect cy.client.get("/sites").status() == if by_cy == 204 { 200 } else { 401 }
+    expect di.client.get("/sites").status() == if by_di == 204 { 200 } else { 401 }
+  })
+}
+
 test "researchers and leaders have a team, and nobody else does" {
   with_server(() => {
     _ = new_team("ice")

@@ -14,7 +14,7 @@ import ./manifest
 import ./plan { PayloadKg, Plan, Seats, Stops }
 import ./sites
 
-pub fn add_routes(edit router: http.Router<Text>) {
+pub fn add_routes(edit router: http.Router<access.Identity>) {
   router.read("GET /flights", list_flights)
   router.change("POST /flights", add_flight)
   router.query("GET /flights/:flight", show_flight)

@@ -17,7 +17,7 @@ import ./manifest { Load, max_loads }
 import ./sites
 import ./teams
 
-pub fn add_routes(edit router: http.Router<Text>) {
+pub fn add_routes(edit router: http.Router<access.Identity>) {
   router.query("GET /flights/:flight/loads", list_loads)
   router.change("POST /flights/:flight/loads", add_load)
   router.change("DELETE /flights/:flight/loads/:id", remove_load)

@@ -18,7 +18,7 @@ import ./requests
 import ./sites
 import ./teams
 
-fn add_routes(edit router: http.Router<Text>) {
+fn add_routes(edit router: http.Router<access.Identity>) {
   accounts.add_routes(edit router)
   sites.add_routes(edit router)
   teams.add_routes(edit router)

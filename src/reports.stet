@@ -16,7 +16,7 @@ import ./manifest
 import ./sites
 import ./trip { Leg, Legs }
 
-pub fn add_routes(edit router: http.Router<Text>) {
+pub fn add_routes(edit router: http.Router<access.Identity>) {
   // The largest report has 200 drops after each of 60 legs.
   router.with(http.Options { max_body: 1 << 20 }, group => {
     group.change("POST /flights/:flight/report", add_report)

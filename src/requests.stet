@@ -13,7 +13,7 @@ import ./inputs { Name, Paging }
 import ./lines { Line }
 import ./sites
 
-pub fn add_routes(edit router: http.Router<Text>) {
+pub fn add_routes(edit router: http.Router<access.Identity>) {
   // The largest request has 100 descriptions, whose characters may all be sent as escapes.
   router.with(http.Options { max_body: 256 << 10 }, group => {
     group.change("POST /teams/:team/requests", add_request)

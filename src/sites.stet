@@ -3,14 +3,14 @@ import error
 import json { Json }
 import sql { Row }
 import server/db { Page, Tx }
-import server/http { Created, SignedIn }
+import server/http { Created }
 import server/verbs { Verbs }
-import ./access { Coordinator }
+import ./access { AnyAccount, Coordinator }
 import ./chart { Chart, FlightTime, LegMinutes }
 import ./ids { SiteId, station }
 import ./inputs { Name, Paging }
 
-pub fn add_routes(edit router: http.Router<Text>) {
+pub fn add_routes(edit router: http.Router<access.Identity>) {
   router.read("GET /sites", list_sites)
   router.change("POST /sites", add_site)
   router.read("GET /flight-times", list_times)
@@ -38,7 +38,7 @@ pub fn chart_of(edit tx: Tx, sites: [SiteId]) -> Chart {
     """))
 }
 
-fn list_sites(_: SignedIn<Text>, paging: Paging) -> Page<Site> {
+fn list_sites(_: AnyAccount, paging: Paging) -> Page<Site> {
   db.page<Site>(access.sites(), "id", paging.page())
 }
 
@@ -57,7 +57,7 @@ fn add_site(coordinator: Coordinator, edit tx: Tx, new: NewSite) -> Created<Site
   Created(site)
 }
 
-fn list_times(_: SignedIn<Text>, paging: Paging) -> Page<FlightTime> {
+fn list_times(_: AnyAccount, paging: Paging) -> Page<FlightTime> {
   db.page<FlightTime>(access.flight_times(), "site_a, site_b", paging.page())
 }
 

@@ -11,7 +11,7 @@ import ./access { Coordinator, Leader }
 import ./ids { FlightId, TeamId }
 import ./inputs { Name, Paging }
 
-pub fn add_routes(edit router: http.Router<Text>) {
+pub fn add_routes(edit router: http.Router<access.Identity>) {
   router.read("GET /teams", list_teams)
   router.change("POST /teams", add_team)
   router.query("GET /teams/:team", show_team)
