@@ -27,6 +27,15 @@ test "a revoked token stops working" {
   })
 }
 
+test "nobody is told that the admin's token has ended, since only its setting can end it" {
+  with_server(() => {
+    cy = new_person("cy", "coordinator").client
+    expect cy.delete("/accounts/1/token").status() == 409
+    expect cy.post("/accounts/1/token", "").status() == 409
+    expect coordinator().get("/accounts").status() == 200
+  })
+}
+
 // Sends a request slowly, and has the admin end its token on the way, by a POST or a DELETE.
 fn status_when_overtaken(person: Person, method: Str, path: Str, ending: Str) -> Int {
   (status, ended) = tasks.all(
