@@ -1,9 +1,9 @@
 import keys { KeyChecks }
 import tasks
-import server/scenarios { anonymous }
+import server/scenarios { TestClient, anonymous }
 import ./scenes {
   Person, coordinator, new_flight, new_person, new_season, new_team, refusal, test_keys,
-  with_server,
+  with_server, with_token,
 }
 
 with scenarios
@@ -33,6 +33,48 @@ test "nobody is told that the admin's token has ended, since only its setting ca
     expect cy.delete("/accounts/1/token").status() == 409
     expect cy.post("/accounts/1/token", "").status() == 409
     expect coordinator().get("/accounts").status() == 200
+  })
+}
+
+// Account 1 is the admin's, and there's then one for each role.
+type AccountNumber = Int where 1 <= it <= 5
+data TokenChange { account: AccountNumber, is_revocation: Bool }
+data Token { account: Int, client: TestClient, should_work: Bool = true }
+
+test "a token works until someone is told that it has ended" (changes: [TokenChange; 8]) {
+  with_server(() => {
+    ice = new_team("ice")
+    var tokens: List<Token> = [
+      Token { account: 1, client: coordinator() },
+      Token { account: 2, client: ice.leader },
+    ]
+    for person in [
+      new_person("ann", "researcher", ice.id),
+      new_person("pat", "pilot"),
+      new_person("cy", "coordinator"),
+    ] {
+      tokens.push(Token { account: person.id, client: person.client })
+    }
+
+    keeper = new_person("keeper", "coordinator").client
+    for change in changes {
+      TokenChange { account, is_revocation } = change
+      reply =
+        keeper.call(if is_revocation { "DELETE" } else { "POST" }, "/accounts/{account}/token", "")
+      is_done = reply.status() == if is_revocation { 204 } else { 201 }
+      expect is_done or (account == 1 and reply.status() == 409)
+      for edit token in tokens {
+        if is_done and token.account == account { token.should_work = false }
+      }
+
+      if is_done and not is_revocation {
+        tokens.push(Token { account, client: with_token("new", reply.text_at("token")) })
+      }
+
+      for token in tokens {
+        expect token.client.get("/sites").status() == if token.should_work { 200 } else { 401 }
+      }
+    }
   })
 }
 
