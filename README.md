@@ -14,8 +14,11 @@ Postgres 14 or later has to be installed.
 `stet release` writes a build to out/, which uses the database in `DATABASE_URL`. It also reads
 `ADMIN_TOKEN`, `HOST`, `PORT` and `HOSTS`. Any number of copies can share a database.
 
-`ADMIN_TOKEN` signs in the first coordinator, who may also act for any team or pilot. In another
-shell that has it, this flies two teams' fuel on a new database, and turns back before the second camp:
+`ADMIN_TOKEN` signs in the first coordinator, who may also act for any team or pilot. That's account
+1, which has no other token. No route can end this one, so if it leaks, change it and restart.
+
+In another shell that has it, this flies two teams' fuel on a new database, and turns back before the
+second camp:
 
     api() { curl -s -X "$1" "127.0.0.1:8080$2" -H "Authorization: Bearer $ADMIN_TOKEN" ${3:+--json "$3"}; echo; }
     api POST /sites '{"name":"Near","kind":"camp","minutes_from_station":30}'    # site 2
@@ -44,7 +47,7 @@ Send `Authorization: Bearer TOKEN`. A coordinator may call every route. Site 1 i
 | Route | Also open to | Body or query |
 |-|-|-|
 | `GET`, `POST /accounts` | | `name`, `role` (researcher, leader, pilot or coordinator), and `team_id` for the first two |
-| `POST`, `DELETE /accounts/:id/token` | | Gives out a new token, or revokes it |
+| `POST`, `DELETE /accounts/:id/token` | | Gives out a new token, or revokes it. Either ends the last one |
 | `GET /sites`, `GET /flight-times` | any account | |
 | `POST /sites` | | `name`, `kind` (camp or depot), `minutes_from_station` |
 | `PUT /flight-times` | | `site_a`, `site_b`, `minutes` |

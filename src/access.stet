@@ -22,7 +22,7 @@ pub Role is Json
 pub Role is Row
 
 // The first migration adds this account, which is a coordinator.
-const admin = AccountId(1)
+pub const admin = AccountId(1)
 
 // An account, and the token that it signed in with. The admin's token is a setting, and has no
 // hash. Every other is stored, as its hash.

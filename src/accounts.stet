@@ -46,8 +46,18 @@ fn add_account(coordinator: Coordinator, edit tx: Tx, new: NewAccount) -> Create
     """)))
 }
 
+fn check_token_is_stored(id: AccountId) {
+  if id == access.admin {
+    fail error.conflict(
+      "The admin's token is the setting ADMIN_TOKEN. To end it, change that and restart.",
+      code: "admin_token",
+    )
+  }
+}
+
 // The account's last token stops working. `must_change` fails with 404 if no row matches.
 fn replace_token(coordinator: Coordinator, edit tx: Tx, id: AccountId) -> http.Response {
+  check_token_is_stored(id)
   token = auth.new_token()
   tx.must_change(
     "update {access.accounts(coordinator)} set token_hash = {token.hash} where id = {id}"
@@ -56,5 +66,6 @@ fn replace_token(coordinator: Coordinator, edit tx: Tx, id: AccountId) -> http.R
 }
 
 fn revoke_token(coordinator: Coordinator, edit tx: Tx, id: AccountId) {
+  check_token_is_stored(id)
   tx.must_change("update {access.accounts(coordinator)} set token_hash = null where id = {id}")
 }

@@ -236,5 +236,15 @@ pub Migrations is db.Schema {
       "flight",
       "status <> 'planned' or (select count(*) from load where flight_id = flight.id) <= 200",
     ),
+
+    // The admin signs in by ADMIN_TOKEN alone. No route could end a second token.
+    db.step(
+      "admin_has_no_stored_token",
+      """
+        update account set token_hash = null where id = 1;
+        alter table account
+          add constraint admin_has_no_stored_token check (id <> 1 or token_hash is null)
+        """,
+    ),
   ]
 }

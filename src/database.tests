@@ -1,11 +1,14 @@
 import keys { KeyChecks }
 import sql
-import server/db { Tx }
+import server/db { Schema, Tx }
 import server/scenarios
 import server/test_db
 import ./ids { station }
+import ./main as server
 import ./samples { depot, leg, turnback }
-import ./scenes { new_flight, new_line, new_season, post_load, post_report, test_keys, with_server }
+import ./scenes {
+  new_flight, new_line, new_season, post_load, post_report, test_keys, with_server, with_token,
+}
 
 with scenarios
 with Keys, KeyChecks = test_keys()
@@ -94,5 +97,20 @@ test "the database refuses a flight's 201st load" {
       "update waiting set quantity = 99",
     ]
     expect failure_of(one_more).contains("at_most_200_loads")
+  })
+}
+
+test "an upgrade ends a token that was stored for the admin, and keeps the others" {
+  inserts: [Sql] = [
+    "update account set token_hash = sha256('the second token of the admin')",
+    "insert into account (name, role, token_hash) values ('pat', 'pilot', sha256('the token of a pilot'))",
+  ]
+  test_db.run(server.main, Migrations.steps[..20], inserts: inserts, () => {
+    expect with_token("admin", "the second token of the admin").get("/sites").status() == 401
+    expect with_token("pat", "the token of a pilot").get("/sites").status() == 200
+
+    // A constraint's failure doesn't have its name.
+    expect failure_of(["update account set token_hash = 'x' where id = 1"]) == "a value is invalid"
+    expect failure_of(["update account set token_hash = 'x' where id = 2"]) == "none"
   })
 }
