@@ -70,7 +70,9 @@ Send `Authorization: Bearer TOKEN`. A coordinator may call every route. Site 1 i
 
 A list is `{"items": […], "next": "…"}`, with up to 100 items, and `?after=` takes `next`. A flight's
 loads all come at once. A refusal is `{"error": "…"}`, with a `code` if it broke one of the service's
-rules. A write that's repeated with the same `Idempotency-Key` header is done only once.
+rules. A write that's repeated within a day, with the same `Idempotency-Key` header, is done only
+once. After that it's a new write, so look before sending it again. A request for a token always
+makes a new one.
 
 ## What's proved, checked and tested
 **Proved,** for every call of these functions that returns. The claims state the rules by

@@ -57,3 +57,15 @@ test "a line can be raised, or withdrawn" {
     expect ice.leader.get("{path}?all=true").int_at("items.size") == 1
   })
 }
+
+test "a request that's sent again under its key is added once, for a day" {
+  with_server(() => {
+    (ice, camp) = (new_team("ice"), new_site("Ridge", "camp", 60))
+    keyed = scenes.Team { ..ice, leader: ice.leader.with_header("idempotency-key", "k") }
+    first = post_request(keyed, camp, 4).int_at("id")
+    scenarios.move_clock(23h)
+    expect post_request(keyed, camp, 4).int_at("id") == first
+    scenarios.move_clock(2h)
+    expect post_request(keyed, camp, 4).int_at("id") != first
+  })
+}
