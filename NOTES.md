@@ -5,17 +5,30 @@
    the whole station, so the gaps in one's own ids show how many everyone else has added, though not
    whose they are or what's in them. If rule 7 is meant to hide that too, ids have to be random or
    numbered for each team, which changes them for every client, along with the order of the lists.
-2. **Who pays for the rest of a flight that turned back?** The station pays for the leg that turned
-   back, and for any flying that served no team. A team that was served on the same flight still
-   pays for that, but never more than its trip would have cost alone.
-3. **Does a team pay to move cargo to a depot?** Only if the coordinator planned to leave it there.
+2. **How far does "turnbacks never use up an allowance" go?** The station pays for the leg that turned
+   back, and for any flying that served no team. But weather can still cost a team minutes, in two ways:
+   - A team that was served on the same flight pays for that, up to its trip alone. So in README.md's
+     example, Ice pays 60 minutes, and would have paid 45 if Rock's leg had got through.
+   - The flight that fetches cargo from where weather left it is billed as any other, detour included.
+     If that takes 190 minutes, and a direct trip 120, the team pays 190.
+
+   The other reading has the station pay both differences. The first needs a price for the flight as
+   it was planned, and the second a record of why cargo lies where it does.
+3. **Who pays when the plane goes back to the station for more?** A trip alone leaves out those calls.
+   So if one report has three 60-minute runs for one team and a 120-minute run for another, they pay
+   100 and 200, and not 180 and 120. Planning each run as a flight avoids that. Counting the calls
+   would too, but would have to leave out those that weather caused.
+4. **Does a team pay to move cargo to a depot?** Only if the coordinator planned to leave it there.
    If the pilot had to leave it short of the plan, that's free, or weather would make it pay twice.
-4. **What does an allowance stop?** Only new bookings, once it's used up. A report is never refused
-   over it, since the flying has happened, so a team can be overdrawn.
-5. **Can a report be corrected?** The spec doesn't say, so a report is final. A coordinator can make
-   up for wrong minutes by changing the allowance, and for wrong loads only by a new request.
-6. **How do people and samples come home?** The spec only has cargo going to camps, so every request
-   starts at the station and ends at a camp.
+5. **What does an allowance stop?** Only new bookings, once it's used up. That includes people whom
+   weather left at a depot, until a coordinator raises it. A report is never refused over it, since
+   the flying has happened, so a team can be overdrawn.
+6. **Can a report be corrected?** The spec doesn't say, so a report is final, even one with 300 minutes
+   for 30, or for a flight whose day hasn't come. A coordinator can make up for wrong minutes by
+   changing the allowance, and for wrong loads only by a new request.
+7. **How do people and samples come home?** The spec only has cargo going to camps, so every request
+   starts at the station and ends at a camp. What was left on the way can't be planned back to the
+   station or withdrawn, so it stays on its team's list until a report moves it.
 
 ## Rules that must always hold
 1. Cargo counts as delivered only at its requested camp, even if it was left at a depot on the way.
@@ -35,6 +48,7 @@
 - A team's trip alone goes from the station to each stop that served it, or where that cargo was
   picked up, in the order flown, and home. It's priced by the flying times when the report arrives.
   If the plane called more than once where the cargo lay, the last call before it was left counts.
+  Calls at the station along the way never count.
 - Two sites with no flying time of their own are priced by way of the station.
 - If a flight turned back, or made a stop that no team needed, the teams pay the least of: the legs
   that didn't turn back, the standard time for just their stops, and the total of their solo times.

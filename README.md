@@ -85,7 +85,8 @@ themselves, and not through the code's helpers.
 - A report passes its check just when it could be true. That means that it ends at the station, only
   a turnback lands where it took off, each stop lists only this flight's loads and each once, and
   nothing is left beyond what was booked or before the plane has been where it lay. Each site gets
-  just what the pilot left there (src/trip.stet).
+  just what the pilot left there (src/trip.stet). The check doesn't judge the minutes, or the weight
+  on a route that wasn't planned.
 - A team has one share if it was served, meaning that some of its cargo was left at its camp or its
   planned depot, and otherwise has none. Its solo time is the standard time for just the landings
   that it needed (src/bill.stet, whose rules are in src/bill_rules.stet and src/chart.stet).
@@ -94,7 +95,7 @@ themselves, and not through the code's helpers.
 - If any team was served, the teams pay for the whole flight, unless it turned back or made a stop
   that nobody needed. Then they pay exactly the least of the three amounts in NOTES.md. They never
   pay more in all than the legs that didn't turn back, and after a turnback none pays more than its
-  solo time.
+  solo time. That doesn't mean that weather costs a team nothing: see question 2 in NOTES.md.
 
 It's also proved that no bill is worked out for a report that hasn't passed its check, and that
 neither the check nor the bill can panic.
@@ -111,7 +112,7 @@ being ended is counted in its line and didn't start at its camp.
   seats.
 - Each bill adds up, the station's share covers the turnbacks, and a flown or canceled flight can't
   change its status or its plan.
-- Each site has a flying time from the station.
+- Each site has a flying time from the station, and the admin has no stored token.
 
 **Only tested:**
 - Who gets a bill's odd minutes, the allowance, which code a refusal has, and that the routes pass the

@@ -44,6 +44,12 @@ test "a team with two camps is priced for one trip to both" {
   expect billed(two_camps() + [load(3, 2, near)], legs) == "station 0, 1: 60 of 60, 2: 135 of 135"
 }
 
+test "a trip alone doesn't go back to the station between its stops" {
+  run: List<Leg> = [leg(near, 30, [(1, 3)]), leg(station, 30)]
+  legs = run + run + run + [leg(far, 60, [(2, 10)]), leg(station, 60)]
+  expect billed(two_camps(), legs) == "station 0, 1: 100 of 60, 2: 200 of 120"
+}
+
 test "the station pays for a flight that served nobody" {
   expect billed(two_camps(), [turnback(station, 50)]) == "station 50"
   expect billed(two_camps(), [leg(depot, 40), turnback(depot, 20), leg(station, 40)])
