@@ -103,6 +103,18 @@ pub fn post_report(client: TestClient, flight: Int, legs: [Leg]) -> Reply {
   client.post("/flights/{flight}/report", json.object().put("legs", legs).finish())
 }
 
+// A report's bill, as in "station 0, 1: 45 of 60". Each share is "team: minutes of solo minutes".
+pub fn bill_of(report: Reply) -> Text {
+  var text = "station {report.int_at("station_minutes")}"
+  for at in 0..report.int_at("shares.size") {
+    share = "shares.{at}"
+    text.add(", {report.int_at("{share}.team_id")}: {report.int_at("{share}.minutes")}")
+    text.add(" of {report.int_at("{share}.solo_minutes")}")
+  }
+
+  text
+}
+
 // Where a line's cargo is, as in "4 delivered, 0 booked, 6 at 1". Lines are numbered from 1.
 pub fn tally_of(line: Int) -> Text {
   (listed, item) = (coordinator().get("/cargo?all=true"), "items.{line - 1}")

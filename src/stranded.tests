@@ -1,0 +1,186 @@
+// What a team pays to fetch cargo that a pilot had to leave on the way.
+import keys { KeyChecks }
+import sql
+import server/db { Schema }
+import server/scenarios
+import server/test_db
+import ./cargo { Count }
+import ./database { Migrations }
+import ./ids { station }
+import ./main as server
+import ./samples { depot, far, leg, near, turnback }
+import ./scenes {
+  Person, Season, bill_of, coordinator, new_flight, new_line, new_season, post_load, post_report,
+  put_time, refusal, tally_of, test_keys, with_server,
+}
+import ./trip { Leg }
+
+with scenarios
+with Keys, KeyChecks = test_keys()
+
+// The depot is 70 minutes out, and 90 from the far camp, so a call there is a long detour.
+fn season_with_detour() -> Season {
+  season = new_season()
+  expect put_time(station.value, season.depot, 70).status() == 204
+  expect put_time(season.depot, season.far, 90).status() == 204
+  season
+}
+
+// Books a load for the far camp, which weather leaves at the depot.
+fn strand(season: Season, line: Int, quantity: Count) {
+  flight = new_flight(season.pilot, [season.far])
+  load = post_load(flight, line, quantity).int_at("id")
+  legs = [turnback(depot, 110, [(load, quantity)]), leg(station, 70)]
+  expect bill_of(post_report(season.pilot.client, flight, legs)) == "station 180"
+}
+
+// Takes one of the rock team's loads to the depot on purpose.
+fn stage(season: Season, line: Int, quantity: Count) {
+  flight = new_flight(season.pilot, [season.depot])
+  load = post_load(flight, line, quantity, to: season.depot).int_at("id")
+  legs = [leg(depot, 70, [(load, quantity)]), leg(station, 70)]
+  expect bill_of(post_report(season.pilot.client, flight, legs)) == "station 0, 2: 140 of 140"
+}
+
+data Fetch { flight: Int, legs: List<Leg> }
+
+// Books these quantities of these lines from the depot to the far camp.
+fn plan_fetch(season: Season, wanted: [(Int, Count)]) -> Fetch {
+  flight = new_flight(season.pilot, [season.depot, season.far])
+  left = wanted.map(((line, quantity)) => {
+    (post_load(flight, line, quantity, from: season.depot).int_at("id"), quantity)
+  })
+
+  Fetch { flight, legs: [leg(depot, 70), leg(far, 90, left), leg(station, 60)] }
+}
+
+fn Fetch.fly(self) -> Text { bill_of(post_report(coordinator(), @flight, @legs)) }
+
+test "the station pays for the detour to fetch stranded cargo" {
+  with_server(() => {
+    season = season_with_detour()
+    line = new_line(season.rock, season.far, 4)
+    strand(season, line, 4)
+    expect plan_fetch(season, [(line, 4)]).fly() == "station 100, 2: 120 of 120"
+    expect tally_of(line) == "4 delivered, 0 booked"
+    expect season.rock.leader.get("/teams/{season.rock.id}").int_at("used_minutes") == 120
+  })
+}
+
+test "a stranding that an older version stored counts, and its bills stay as they were" {
+  // Four of the eight drums have been fetched already, for all 220 minutes. It's one statement,
+  // since the database checks its rules after each.
+  inserts: [Sql] = [
+    """
+      do $$ begin
+      insert into team (name, allowance_minutes) values ('ice', 600), ('rock', 600);
+      insert into account (name, role) values ('pat', 'pilot');
+      insert into site (name, kind) values ('Near', 'camp'), ('Far', 'camp'), ('Side', 'depot');
+      insert into flight_time values (1, 2, 30), (1, 3, 60), (1, 4, 70), (2, 3, 45), (3, 4, 90);
+      insert into request (team_id, camp_id, requested_by) values (2, 3, 1);
+      insert into line (request_id, team_id, kind, description, unit_kg, requested, delivered)
+        values (1, 2, 'fuel', 'drums', 100, 8, 4);
+      insert into waiting values (1, 4, 4);
+      insert into flight (status, day, pilot_id, stops, payload_kg, seats, station_minutes) values
+        ('flown', '2027-01-02', 2, array[3], 1000, 2, 180),
+        ('flown', '2027-01-03', 2, array[4, 3], 1000, 2, 0);
+      insert into load (flight_id, line_id, quantity, from_site_id, to_site_id)
+        values (1, 1, 8, 1, 3), (2, 1, 4, 4, 3);
+      insert into leg values (1, 0, 4, 110, true), (1, 1, 1, 70, false),
+        (2, 0, 4, 70, false), (2, 1, 3, 90, false), (2, 2, 1, 60, false);
+      insert into load_drop values (1, 0, 1, 8), (2, 1, 2, 4);
+      insert into share values (2, 2, 220, 220);
+      end $$
+      """,
+  ]
+  test_db.run(server.main, Migrations.steps[..21], inserts: inserts, () => {
+    flight = new_flight(Person { id: 2, client: coordinator() }, [4, 3])
+    load = post_load(flight, 1, 4, from: 4).int_at("id")
+    legs = [leg(depot, 70), leg(far, 90, [(load, 4)]), leg(station, 60)]
+    expect bill_of(post_report(coordinator(), flight, legs)) == "station 100, 2: 120 of 120"
+    expect tally_of(1) == "8 delivered, 0 booked"
+    expect bill_of(coordinator().get("/flights/2/report")) == "station 0, 2: 220 of 220"
+  })
+}
+
+test "cargo that's put back where it was booked from isn't stranded" {
+  with_server(() => {
+    season = season_with_detour()
+    line = new_line(season.rock, season.far, 4)
+    stage(season, line, 4)
+
+    flight = new_flight(season.pilot, [season.depot, season.far])
+    load = post_load(flight, line, 4, from: season.depot).int_at("id")
+    legs = [leg(depot, 70), turnback(depot, 40, [(load, 4)]), leg(station, 70)]
+    expect bill_of(post_report(season.pilot.client, flight, legs)) == "station 180"
+    expect plan_fetch(season, [(line, 4)]).fly() == "station 0, 2: 220 of 220"
+  })
+}
+
+test "cargo that's stranded at another team's camp is priced from the station" {
+  with_server(() => {
+    season = season_with_detour()
+    (line, pilot) = (new_line(season.rock, season.far, 4), season.pilot.client)
+    first = new_flight(season.pilot, [season.far])
+    load = post_load(first, line, 4).int_at("id")
+    expect bill_of(post_report(pilot, first, [turnback(near, 70, [(load, 4)]), leg(station, 30)]))
+      == "station 100"
+
+    second = new_flight(season.pilot, [season.near, season.far])
+    rock = post_load(second, line, 4, from: season.near).int_at("id")
+    ice = post_load(second, new_line(season.ice, season.near, 1), 1).int_at("id")
+    legs = [leg(near, 30, [(ice, 1)]), leg(far, 45, [(rock, 4)]), leg(station, 60)]
+    expect bill_of(post_report(pilot, second, legs)) == "station 0, 1: 45 of 60, 2: 90 of 120"
+  })
+}
+
+test "a whole line is stranded at a site, and no other line is" {
+  with_server(() => {
+    season = season_with_detour()
+    (a, b) = (new_line(season.rock, season.far, 4), new_line(season.rock, season.far, 4))
+    strand(season, a, 2)
+    stage(season, a, 2)
+    stage(season, b, 4)
+    expect plan_fetch(season, [(a, 3)]).fly() == "station 100, 2: 120 of 120"
+    expect plan_fetch(season, [(a, 1), (b, 4)]).fly() == "station 0, 2: 220 of 220"
+  })
+}
+
+test "a stranding counts if it's reported before the fetch is, whenever that was booked" {
+  with_server(() => {
+    season = season_with_detour()
+    line = new_line(season.rock, season.far, 4)
+    stage(season, line, 2)
+    (early, late) = (plan_fetch(season, [(line, 1)]), plan_fetch(season, [(line, 1)]))
+
+    // The early fetch itself strands a drum, with no turnback, which is too late for its own bill.
+    load = post_load(early.flight, line, 1).int_at("id")
+    stranding = Fetch { ..copy early, legs: [leg(depot, 70, [(load, 1)])] + early.legs[1..] }
+    expect stranding.fly() == "station 0, 2: 220 of 220"
+    expect late.fly() == "station 100, 2: 120 of 120"
+    expect bill_of(coordinator().get("/flights/{early.flight}/report"))
+      == "station 0, 2: 220 of 220"
+  })
+}
+
+test "a recovery still starts where it lies, for the plan and for the check of a report" {
+  with_server(() => {
+    season = season_with_detour()
+    line = new_line(season.rock, season.far, 8)
+    strand(season, line, 8)
+    direct = new_flight(season.pilot, [season.far])
+    expect refusal(post_load(direct, line, 8, from: season.depot)) == "409 off_route"
+
+    // The plane is full as far as the depot.
+    fetch = plan_fetch(season, [(line, 8)])
+    full = post_load(fetch.flight, new_line(season.ice, season.near, 10), 10, to: season.depot)
+    expect full.status() == 201
+    expect coordinator().get("/flights/{fetch.flight}/loads").int_at("items.0.from_site_id")
+      == season.depot
+
+    expect refusal(post_report(coordinator(), fetch.flight, copy fetch.legs[1..]))
+      == "400 not_picked_up"
+    expect post_report(coordinator(), fetch.flight, [turnback(station, 20)]).status() == 201
+    expect tally_of(line) == "0 delivered, 0 booked, 8 at {season.depot}"
+  })
+}
