@@ -19,8 +19,13 @@ pub data Load { id: Int, line: Line, quantity: Int, from: Int, to: Int }
 pub data Flight { id: Int, stops: List<Int>, payload_kg: Int, seats: Int, loads: List<Load> = [] }
 pub data Hours { allowance: Int, used: Int = 0 }
 
-// `flights` has only those that are planned, and `teams` is by id.
-pub data Station { units: List<Unit>, flights: List<Flight>, teams: Map<Int, Hours>, times: Times }
+pub data Station {
+  units: List<Unit>,
+  flights: List<Flight>,   // only those that are planned
+  teams: Map<Int, Hours>,  // by id
+  times: Times,
+  stranded: List<(Line, Int)> = [],  // each site where a line has ever been stranded
+}
 
 pub data Burden { kg: Int, people: Int }
 
@@ -119,6 +124,7 @@ pub data Flown { left: List<List<(Int, Int)>>, charges: List<Charge> }
 
 pub fn Station.fly(edit self, flight: Int, hops: [Hop]) -> Flown {
   var landings = List<Landing>(), left = List<List<(Int, Int)>>(), last_call = Map<Int, Int>()
+  stranded_before = copy @stranded
   for number, hop in hops {
     Hop { to, minutes, turned_back, leaves } = hop
     landings.push(Landing { site: to, minutes, turned_back, needed_by: Set() })
@@ -129,9 +135,14 @@ pub fn Station.fly(edit self, flight: Int, hops: [Hop]) -> Flown {
       quantity = @unload(load, to, leaves[Int(load.line)])
       if quantity == 0 { continue }
       left[number].push((load.id, quantity))
+      if not [station, load.line.camp, load.from, load.to].has(to) {
+        @stranded.push((load.line, to))
+      }
+
       if to != load.to and to != load.line.camp { continue }
       landings[number].needed_by.add(load.line.team)
-      if load.from != station { landings[last_call[load.from]].needed_by.add(load.line.team) }
+      if load.from == station or stranded_before.has((load.line, load.from)) { continue }
+      landings[last_call[load.from]].needed_by.add(load.line.team)
     }
   }
 

@@ -6,7 +6,7 @@ import server/scenarios
 import server/test_db
 import ./cargo { Count }
 import ./database { Migrations }
-import ./ids { station }
+import ./ids { SiteId, station }
 import ./main as server
 import ./samples { depot, far, leg, near, turnback }
 import ./scenes {
@@ -182,5 +182,72 @@ test "a recovery still starts where it lies, for the plan and for the check of a
       == "400 not_picked_up"
     expect post_report(coordinator(), fetch.flight, [turnback(station, 20)]).status() == 201
     expect tally_of(line) == "0 delivered, 0 booked, 8 at {season.depot}"
+  })
+}
+
+type Site = Int where 1 <= it <= 4
+data Call { site: Site, minutes: u8, turned_back: Bool, leaves_rock: Bool, leaves_ice: Bool }
+type Calls = List<Call> where it.size <= 3
+
+// Flies one load of the rock team's, and one of the ice team's. The plane makes the calls in
+// `before`, lands where the rock team's cargo was stranded, and makes those in `after`. Then it
+// leaves a drum at the far camp, and flies home.
+fn fly_with_ice(
+  season: Season,
+  rock_line: Int,
+  from: SiteId,
+  stranded_at: SiteId,
+  before: Calls,
+  after: Calls,
+) -> Text {
+  flight = new_flight(season.pilot, [season.depot, season.near, season.far])
+  rock = post_load(flight, rock_line, 4, from.value).int_at("id")
+  ice = post_load(flight, new_line(season.ice, season.near, 6), 6).int_at("id")
+
+  var legs = List<Leg>()
+  for call in before { add_call(edit legs, call, none, ice) }
+  add_leg(edit legs, leg(stranded_at, 70))
+  for call in after { add_call(edit legs, call, rock, ice) }
+  add_leg(edit legs, leg(far, 90, [(rock, 1)]))
+  add_leg(edit legs, leg(station, 60))
+  bill_of(post_report(season.pilot.client, flight, legs))
+}
+
+fn add_call(edit legs: List<Leg>, call: Call, rock: Int?, ice: Int) {
+  var left = List<(Int, Count)>()
+  if rock is some(load) and call.leaves_rock { left.push((load, 1)) }
+  if call.leaves_ice { left.push((ice, 1)) }
+  flown = leg(SiteId(call.site), Int(call.minutes) + 1, left)
+  add_leg(edit legs, Leg { ..flown, turned_back: call.turned_back })
+}
+
+// A leg that lands where it took off has turned back.
+fn add_leg(edit legs: List<Leg>, take next: Leg) {
+  if next.landed_at == (legs.last()?.landed_at else station) { next.turned_back = true }
+  legs.push(next)
+}
+
+test "any flight that fetches stranded cargo is billed as if it had boarded at the station" (
+  is_at_camp: Bool,
+  was_weather: Bool,
+  before: Calls,
+  after: Calls,
+) {
+  set_time_limit(2m)
+  with_server(() => {
+    season = season_with_detour()
+    (line, site) = (new_line(season.rock, season.far, 8), if is_at_camp { near } else { depot })
+    first = new_flight(season.pilot, [season.far])
+    out = leg(site, 110, [(post_load(first, line, 4).int_at("id"), 4)])
+    legs = [Leg { ..out, turned_back: was_weather }, leg(station, 70)]
+    expect bill_of(post_report(season.pilot.client, first, legs)) == "station 180"
+
+    for team in [season.ice, season.rock] {
+      ample = `{"allowance_minutes":10000}`
+      expect coordinator().put("/teams/{team.id}/allowance", ample).status() == 204
+    }
+
+    expect fly_with_ice(season, line, from: site, site, before, after)
+      == fly_with_ice(season, line, from: station, site, before, after)
   })
 }
