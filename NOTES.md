@@ -6,14 +6,10 @@
    whose they are or what's in them. If rule 7 is meant to hide that too, ids have to be random or
    numbered for each team, which changes them for every client, along with the order of the lists.
 2. **How far does "turnbacks never use up an allowance" go?** The station pays for the leg that turned
-   back, and for any flying that served no team. But weather can still cost a team minutes, in two ways:
-   - A team that was served on the same flight pays for that, up to its trip alone. So in README.md's
-     example, Ice pays 60 minutes, and would have paid 45 if Rock's leg had got through.
-   - The flight that fetches cargo from where weather left it is billed as any other, detour included.
-     If that takes 190 minutes, and a direct trip 120, the team pays 190.
-
-   The other reading has the station pay both differences. The first needs a price for the flight as
-   it was planned, and the second a record of why cargo lies where it does.
+   back, and for any flying that served no team. But a team that was served on the same
+   flight pays for that, up to its trip alone. So in README.md's example, Ice pays 60 minutes, and
+   would have paid 45 if Rock's leg had got through. The other reading has the station pay the
+   difference, which needs a price for the flight as it was planned.
 3. **Who pays when the plane goes back to the station for more?** A trip alone leaves out those calls.
    So if one report has three 60-minute runs for one team and a 120-minute run for another, they pay
    100 and 200, and not 180 and 120. Planning each run as a flight avoids that. Counting the calls
@@ -35,9 +31,11 @@
 2. No cargo is lost or counted twice. All that a team asked for is delivered, booked on a flight, or
    open for booking at the place where it lies.
 3. The teams' shares and the station's share add up exactly to the minutes flown, and no flight is
-   billed twice.
+   billed twice. A bill that's been made never changes.
 4. Teams share a bill in proportion to what each one's trip would have cost alone.
-5. Weather turnbacks never use up a team's allowance.
+5. Weather turnbacks never use up a team's allowance. No team pays for a leg that turned back, and
+   fetching stranded cargo costs a team just what it would pay if that cargo had boarded at the
+   station, on the same flight.
 6. No flight is planned with more weight or more people than the plane can take.
 7. A team sees and changes only its own cargo and hours, and a pilot only their own flights.
 8. A token that's been revoked or replaced stops working, and can't be used to get another.
@@ -49,6 +47,13 @@
   picked up, in the order flown, and home. It's priced by the flying times when the report arrives.
   If the plane called more than once where the cargo lay, the last call before it was left counts.
   Calls at the station along the way never count.
+- A line is *stranded* at a site once a report leaves some of one of its loads there, and that site
+  isn't the station, the line's camp, where that load was booked from or where it was planned to go.
+  No turnback is needed.
+- A load is a *recovery* if it's booked from a site where an earlier report stranded its line. What
+  counts is the reports that are in when its own arrives, however old, and not when it was booked.
+- A recovery is billed exactly as if it had been booked from the station, so no team needs the landing
+  where it's picked up, unless for another load. In all else it still starts where it lies.
 - Two sites with no flying time of their own are priced by way of the station.
 - If a flight turned back, or made a stop that no team needed, the teams pay the least of: the legs
   that didn't turn back, the standard time for just their stops, and the total of their solo times.

@@ -40,6 +40,10 @@ second camp:
     api GET /teams/1                    # 9 hours remain
     api GET /teams/2/cargo              # 3 drums remain, and are waiting at site 4
 
+Those drums are now *stranded* at site 4, and the flight that fetches them is billed as if they had
+boarded at the station. **Units of a line can't be told apart,** so a line that was once stranded at a
+site stays so, even for units that are taken there on purpose.
+
 ## Routes
 Send `Authorization: Bearer TOKEN`. A coordinator may call every route. Site 1 is the station, and
 `?` marks an optional field.
@@ -96,6 +100,9 @@ themselves, and not through the code's helpers.
   that nobody needed. Then they pay exactly the least of the three amounts in NOTES.md. They never
   pay more in all than the legs that didn't turn back, and after a turnback none pays more than its
   solo time. That doesn't mean that weather costs a team nothing: see question 2 in NOTES.md.
+- A flight with recoveries has exactly the bill that it would have if they had been booked from the
+  station, and the three points above are about that bill. Finding which loads are recoveries is only
+  tested.
 
 It's also proved that no bill is worked out for a report that hasn't passed its check, and that
 neither the check nor the bill can panic.
@@ -118,10 +125,13 @@ being ended is counted in its line and didn't start at its camp.
 - Who gets a bill's odd minutes, the allowance, which code a refusal has, and that the routes pass the
   right rows to the proved functions and save their answers. Generated seasons compare these with a
   plain model, up to the limits of the payload, the seats and the hours (src/season.tests).
+- Which loads are recoveries, including after a stranding that an older version stored
+  (src/stranded.tests, and the generated seasons).
 - Who may see and change what (src/access.tests), and that a token stops working once it's revoked
   or replaced (src/accounts.tests).
 - That a team's replies and refusals don't depend on another team's cargo, apart from its own share of
   a flight that they both used, and that a pilot's don't depend on another's flights
-  (src/privacy.tests). **Ids are the exception,** since their gaps count other teams' rows: see the
-  first question in NOTES.md. How long a reply takes isn't tested.
+  (src/privacy.tests). **Ids are an exception,** since their gaps count other teams' rows: see the
+  first question in NOTES.md. A pilot can also tell from a bill that an earlier flight, which may be
+  another's, stranded a line that they fetched. How long a reply takes isn't tested.
 - Races, crashes, and the largest flight on two real servers (test/largest.py).

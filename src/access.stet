@@ -260,7 +260,8 @@ pub fn Member.requests(self) -> sql.Writable<Requests, sql.Everyone> {
   Requests.rows().restrict_to("team_id = {@team}")
 }
 
-// Some request lines. Whoever has them also reaches their requests, and where they're waiting.
+// Some request lines. Whoever has them also reaches their requests, where they're waiting, and how
+// they got there, on any flight.
 pub type LineRows { pub readonly lines: sql.Writable<Lines, sql.Everyone> }
 
 pub fn LineRows.requests(self) -> sql.Rows<Requests> {
@@ -269,6 +270,18 @@ pub fn LineRows.requests(self) -> sql.Rows<Requests> {
 
 pub fn LineRows.waiting(self) -> sql.Writable<Waiting, sql.Everyone> {
   Waiting.rows().where("line_id in (select line.id from {@lines})")
+}
+
+pub fn LineRows.loads(self) -> sql.Rows<Loads> {
+  Loads.rows().where("line_id in (select line.id from {@lines})").read_only()
+}
+
+pub fn LineRows.drops(self) -> sql.Rows<Drops> {
+  Drops.rows().where("load_id in (select load.id from {@loads()})").read_only()
+}
+
+pub fn LineRows.legs(self) -> sql.Rows<Legs> {
+  Legs.rows().where("flight_id in (select load.flight_id from {@loads()})").read_only()
 }
 
 pub fn Member.cargo(self) -> LineRows {
@@ -308,9 +321,7 @@ pub fn OnFlight.cargo(self) -> LineRows {
   LineRows { lines: Lines.rows().where("id in (select load.line_id from {@loads()})") }
 }
 
-pub fn Member.loads(self) -> sql.Rows<Loads> {
-  Loads.rows().where("line_id in (select line.id from {@cargo().lines})").read_only()
-}
+pub fn Member.loads(self) -> sql.Rows<Loads> { @cargo().loads() }
 
 pub fn Member.flights(self) -> sql.Rows<Flights> {
   Flights.rows().where("id in (select load.flight_id from {@loads()})").read_only()

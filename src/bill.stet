@@ -3,7 +3,7 @@ import json { Json }
 import sql { Row }
 import ./bill_rules as rules { serves, was_served }
 import ./chart { Chart, longest_trip }
-import ./ids { SiteId, TeamId, station }
+import ./ids { LoadId, SiteId, TeamId, station }
 import ./manifest { Load, max_loads }
 import ./trip { Leg, max_legs }
 
@@ -230,7 +230,7 @@ fn split(minutes: Int, trips: [SoloTrip]) -> List<Share> {
   })
 }
 
-pub fn divide(legs: [Leg], loads: [Load], chart: Chart) -> Bill {
+fn divide(legs: [Leg], loads: [Load], chart: Chart) -> Bill {
   proved require legs.size <= max_legs and trip.could_be_true(legs, loads)
   require loads.size <= max_loads and legs.all(leg => chart.covers(leg.landed_at))
 
@@ -288,4 +288,32 @@ pub fn divide(legs: [Leg], loads: [Load], chart: Chart) -> Bill {
   prove service.solo_trips.sum(solo => solo.minutes) > 0
   for_teams = minutes_for_teams(legs, service)
   Bill { station_minutes: flown - for_teams, shares: split(for_teams, service.solo_trips) }
+}
+
+// `recoveries` has the loads that fetch stranded cargo. It isn't the team's doing that they lie
+// away from the station, so it doesn't pay for that.
+pub fn for_report(legs: [Leg], loads: [Load], recoveries: Set<LoadId>, chart: Chart) -> Bill {
+  proved require legs.size <= max_legs and trip.could_be_true(legs, loads)
+  require loads.size <= max_loads and legs.all(leg => chart.covers(leg.landed_at))
+
+  claim never panics
+
+  // The bill is that of the same flight, had the recoveries boarded at the station.
+  claim every boarded: List<Load> {
+    if rules.recoveries_board_at_station(loads, recoveries, boarded) {
+      result == divide(legs, boarded, chart)
+    }
+  }
+
+  // Whatever is recovered, the shares add up exactly, and no team pays for a leg that turned back.
+  spec charged = result.shares.sum(share => share.minutes)
+  claim result.station_minutes + charged == legs.sum(leg => leg.minutes)
+  claim charged <= legs.sum(leg => if leg.turned_back { 0 } else { leg.minutes })
+
+  as_billed = loads.map(load => Load {
+    ..copy load,
+    from_site_id: if recoveries.has(load.id) { station } else { load.from_site_id },
+  })
+
+  divide(legs, as_billed, chart)
 }

@@ -1,7 +1,7 @@
 // The rules of a bill, as NOTES.md gives them, for the claims in bill.stet. None of this runs. It
 // mustn't call the code that it checks, or one slip would change both.
 import ./chart { Chart }
-import ./ids { SiteId, TeamId, station }
+import ./ids { LoadId, SiteId, TeamId, station }
 import ./manifest { Load }
 import ./trip { Leg }
 
@@ -70,4 +70,16 @@ pub spec fn teams_pay(legs: [Leg], loads: [Load], chart: Chart, all_alone: Int) 
 
   got_through = legs.sum(leg => if leg.turned_back { 0 } else { leg.minutes })
   min(got_through, min(joint_minutes(legs, loads, chart), all_alone))
+}
+
+// `boarded` has the same loads, but the recoveries among them are booked from the station.
+pub spec fn recoveries_board_at_station(
+  loads: [Load],
+  recoveries: Set<LoadId>,
+  boarded: [Load],
+) -> Bool {
+  boarded.size == loads.size and every at, load in loads {
+    boarded[at]
+      == if recoveries.has(load.id) { Load { ..load, from_site_id: station } } else { load }
+  }
 }

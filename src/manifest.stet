@@ -6,7 +6,7 @@ import server/db { Tx }
 import server/row
 import ./access { OnFlight }
 import ./cargo { Count, Kind, Pile, UnitKg }
-import ./ids { LineId, LoadId, SiteId, TeamId }
+import ./ids { LineId, LoadId, SiteId, TeamId, station }
 import ./lines
 import ./plan { Carried, Plan }
 
@@ -40,6 +40,26 @@ pub fn read(edit tx: Tx, on: OnFlight) -> List<Load> {
       join {rows.requests()} on request.id = line.request_id
     order by load.id
     """)
+}
+
+// Which of the flight's loads are booked from a site where a stored report stranded their line, by
+// leaving some of a load where it neither started nor was planned to go. No load is booked from its
+// own camp, so a delivery never counts.
+pub fn recoveries(edit tx: Tx, on: OnFlight, loads: [Load]) -> Set<LoadId> {
+  // Most flights pick nothing up on the way, and needn't read their lines' history.
+  if loads.all(load => load.from_site_id == station) { return Set() }
+
+  rows = on.cargo()
+  Set.of(tx.all<LoadId>("""
+    select id from (select id, line_id, from_site_id from {on.loads()}) booked
+    where booked.from_site_id <> {station} and exists (
+      select 1
+      from {rows.loads()}
+        join {rows.drops()} on load_drop.load_id = load.id
+        join {rows.legs()} on leg.flight_id = load.flight_id and leg.number = load_drop.leg_number
+      where load.line_id = booked.line_id and leg.landed_at = booked.from_site_id
+        and leg.landed_at not in (load.from_site_id, load.to_site_id))
+    """))
 }
 
 pub fn check_fit(flight_plan: Plan, loads: [Load]) {

@@ -59,7 +59,9 @@ fn add_report(on: OnFlight, edit tx: Tx, new: NewReport) -> Created<Report> {
     manifest.end_booking(edit tx, on, load, trip.drops_of(new.legs, load))
   }
 
-  divided = bill.divide(new.legs, loads, times)
+  // This comes before the legs are saved, since only earlier reports make a load a recovery.
+  recoveries = manifest.recoveries(edit tx, on, loads)
+  divided = bill.for_report(new.legs, loads, recoveries, times)
   save_legs(edit tx, on, new.legs)
   _ = tx.insert_all(
     on.shares(),

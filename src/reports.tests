@@ -54,7 +54,8 @@ test "cargo that weather leaves at a depot is free, and is delivered only by a l
     load = post_load(flight, 2, 4, from: season.depot).int_at("id")
     second =
       post_report(pilot, flight, [leg(depot, 40), leg(far, 25, [(load, 3)]), leg(station, 60)])
-    expect second.json_at("shares") == `[{"team_id":2,"solo_minutes":125,"minutes":125}]`
+    expect second.json_at("shares") == `[{"team_id":2,"solo_minutes":120,"minutes":120}]`
+    expect second.int_at("station_minutes") == 5
     expect tally_of(2) == "3 delivered, 0 booked, 1 at 1, 1 at {season.depot}"
   })
 }

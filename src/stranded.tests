@@ -1,6 +1,7 @@
 // What a team pays to fetch cargo that a pilot had to leave on the way.
 import keys { KeyChecks }
 import sql
+import tasks
 import server/db { Schema }
 import server/scenarios
 import server/test_db
@@ -52,6 +53,12 @@ fn plan_fetch(season: Season, wanted: [(Int, Count)]) -> Fetch {
   })
 
   Fetch { flight, legs: [leg(depot, 70), leg(far, 90, left), leg(station, 60)] }
+}
+
+// Adds a drum from the station, which is left at the depot with no turnback.
+fn Fetch.also_stranding(self, line: Int) -> Fetch {
+  load = post_load(@flight, line, 1).int_at("id")
+  Fetch { flight: @flight, legs: [leg(depot, 70, [(load, 1)])] + @legs[1..] }
 }
 
 fn Fetch.fly(self) -> Text { bill_of(post_report(coordinator(), @flight, @legs)) }
@@ -153,13 +160,22 @@ test "a stranding counts if it's reported before the fetch is, whenever that was
     stage(season, line, 2)
     (early, late) = (plan_fetch(season, [(line, 1)]), plan_fetch(season, [(line, 1)]))
 
-    // The early fetch itself strands a drum, with no turnback, which is too late for its own bill.
-    load = post_load(early.flight, line, 1).int_at("id")
-    stranding = Fetch { ..copy early, legs: [leg(depot, 70, [(load, 1)])] + early.legs[1..] }
-    expect stranding.fly() == "station 0, 2: 220 of 220"
+    // What a flight strands itself comes too late for its own bill.
+    expect early.also_stranding(line).fly() == "station 0, 2: 220 of 220"
     expect late.fly() == "station 100, 2: 120 of 120"
     expect bill_of(coordinator().get("/flights/{early.flight}/report"))
       == "station 0, 2: 220 of 220"
+  })
+}
+
+test "of two fetches that strand a line and are reported at the same time, one is a recovery" {
+  with_server(() => {
+    season = season_with_detour()
+    line = new_line(season.rock, season.far, 4)
+    stage(season, line, 2)
+    fetches = List.filled_by(2, _ => plan_fetch(season, [(line, 1)]).also_stranding(line))
+    expect tasks.map_index(2, i => fetches[i].fly()).sorted()
+      == ["station 0, 2: 220 of 220", "station 100, 2: 120 of 120"]
   })
 }
 
