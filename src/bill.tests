@@ -44,10 +44,46 @@ test "a team with two camps is priced for one trip to both" {
   expect billed(two_camps() + [load(3, 2, near)], legs) == "station 0, 1: 60 of 60, 2: 135 of 135"
 }
 
-test "a trip alone doesn't go back to the station between its stops" {
-  run: List<Leg> = [leg(near, 30, [(1, 3)]), leg(station, 30)]
+test "a team pays for its own runs, and not for another's" {
+  run: List<Leg> = [leg(near, 30, [(1, 1)]), leg(station, 30)]
   legs = run + run + run + [leg(far, 60, [(2, 10)]), leg(station, 60)]
-  expect billed(two_camps(), legs) == "station 0, 1: 100 of 60, 2: 200 of 120"
+  expect billed([Load { ..load(1, 1, near), quantity: 3 }, load(2, 2, far)], legs)
+    == "station 0, 1: 180 of 180, 2: 120 of 120"
+}
+
+test "a turnback between two runs doesn't make them one" {
+  run: List<Leg> = [leg(near, 30, [(1, 2)]), leg(station, 30)]
+  legs = run + [turnback(station, 20)] + run
+  expect billed([Load { ..load(1, 1, near), quantity: 4 }], legs) == "station 20, 1: 120 of 120"
+}
+
+test "one trip for all the teams goes back to the station after each run too" {
+  legs = [
+    leg(near, 30, [(1, 10)]),
+    leg(station, 30),
+    turnback(station, 20),
+    leg(far, 60, [(2, 10)]),
+    leg(station, 60),
+  ]
+  expect billed(two_camps(), legs) == "station 20, 1: 60 of 60, 2: 120 of 120"
+}
+
+test "after a run that turned back, a trip alone goes straight on to its next stop" {
+  loads: List<Load> = [load(1, 1, near), load(2, 1, far), load(3, 2, near)]
+  (out, second_run): (Leg, List<Leg>) =
+    (leg(near, 30, [(1, 10)]), [leg(far, 60, [(2, 10)]), leg(station, 60)])
+  expect billed(loads, [out, turnback(depot, 80), leg(station, 70)] + second_run)
+    == "station 165, 1: 135 of 135"
+
+  // The turnback may be the run's first leg, or its last.
+  expect billed(loads, [turnback(depot, 80), out, leg(station, 30)] + second_run)
+    == "station 125, 1: 135 of 135"
+  expect billed(loads, [out, turnback(station, 80)] + second_run) == "station 95, 1: 135 of 135"
+
+  // Another team's run in between doesn't send it back to the station.
+  between: List<Leg> = [leg(near, 30, [(3, 10)]), leg(station, 30)]
+  expect billed(loads, [out, turnback(station, 80)] + between + second_run)
+    == "station 110, 1: 125 of 135, 2: 55 of 60"
 }
 
 test "the station pays for a flight that served nobody" {
