@@ -167,3 +167,23 @@ test "odd minutes go where a plain model puts them" (camps: Camps, minutes: char
   shares = divide(legs, loads, sample_chart()).shares
   expect json.encode(shares) == json.encode(plain_bill.charges(landings, plain_bill.sample_times()))
 }
+
+// A run serves one team's camp. Before it, a try may have turned back to the station.
+data Run { team: SmallId, camp: Camp, failed_try: chart.LegMinutes? }
+type Runs = List<Run> where 1 <= it.size <= 12
+
+test "teams that share no run pay for just their own, if those take the standard time" (
+  runs: Runs,
+) {
+  var loads = List<Load>(), legs = List<Leg>(), own_minutes = Map<Int, Int>()
+  for at, run in runs {
+    each_way = plain_bill.sample_times()[(1, run.camp)]
+    loads.push(load(at + 1, run.team, SiteId(run.camp)))
+    if run.failed_try is some(minutes) { legs.push(turnback(station, minutes)) }
+    legs.extend([leg(SiteId(run.camp), each_way, [(at + 1, 10)]), leg(station, each_way)])
+    own_minutes.get_or_insert(run.team, 0) += 2 * each_way
+  }
+
+  shares = divide(legs, loads, sample_chart()).shares
+  expect Map.of(shares, share => (share.team_id.value, share.minutes)) == own_minutes
+}

@@ -42,20 +42,41 @@ pub spec fn stops_at(legs: [Leg], landings: [Int]) -> [SiteId] {
   landings.map(at => if 0 <= at < legs.size { legs[at].landed_at } else { station })
 }
 
-// The standard time of a trip with only the landings that the team needed, in the order flown.
+// A run goes from a takeoff at the station to the next landing there. `at` and `end` are positions
+// of legs, and `end` is the run's last.
+pub spec fn is_in_run(legs: [Leg], at: Int, end: Int) -> Bool {
+  0 <= at <= end < legs.size
+    and legs[end].landed_at == station
+    and every between in at..end { legs[between].landed_at != station }
+}
+
+// The leg at `end` ends a run that had one of these landings, and no turnback.
+pub spec fn goes_home(legs: [Leg], needed: [Int], end: Int) -> Bool {
+  (any at in needed { is_in_run(legs, at, end) })
+    and not any at, leg in legs { is_in_run(legs, at, end) and leg.turned_back }
+}
+
+// The standard time of a trip that makes just these landings, in the order flown, and goes home
+// after their runs.
+pub spec fn trip_minutes(legs: [Leg], needed: [Int], chart: Chart) -> Int {
+  made = range_list(0, legs.size).filter(at => needed.has(at) or goes_home(legs, needed, at))
+  chart.standard_time(stops_at(legs, made))
+}
+
+// The standard time of a trip for the landings that the team needed.
 pub spec fn solo_minutes(team: TeamId, legs: [Leg], loads: [Load], chart: Chart) -> Int {
   needed = range_list(0, legs.size).filter(at => team_needs(team, legs, loads, at))
-  chart.standard_time(stops_at(legs, needed))
+  trip_minutes(legs, needed, chart)
 }
 
 pub spec fn is_needed(legs: [Leg], loads: [Load], landing: Int) -> Bool {
   any load in loads { load_needs(load, legs, landing) }
 }
 
-// The standard time of one trip for all of the teams, with only the landings that they needed.
+// The standard time of one trip for all of the teams, for the landings that they needed.
 pub spec fn joint_minutes(legs: [Leg], loads: [Load], chart: Chart) -> Int {
   needed = range_list(0, legs.size).filter(at => is_needed(legs, loads, at))
-  chart.standard_time(stops_at(legs, needed))
+  trip_minutes(legs, needed, chart)
 }
 
 pub spec fn has_idle_stop(legs: [Leg], loads: [Load]) -> Bool {

@@ -21,10 +21,18 @@ fn time_between(times: Times, a: Int, b: Int) -> Int {
   times.get((min(a, b), max(a, b))) else (times[(1, a)] + times[(1, b)])
 }
 
+// Cuts the flight after each landing at the station.
+fn runs_of(landings: [Landing]) -> List<List<Landing>> {
+  last = landings.find_where(it => it.site == 1) else return []
+  [copy landings[..last + 1]] + runs_of(landings[last + 1..])
+}
+
 fn trip_for(teams: [Int], landings: [Landing], times: Times) -> Int {
   var route: List<Int> = [1]
-  for landing in landings {
-    if teams.any(team => landing.needed_by.has(team)) { route.push(landing.site) }
+  for run in runs_of(landings) {
+    needed = run.filter(landing => teams.any(team => landing.needed_by.has(team)))
+    route.append(needed.map(landing => landing.site))
+    if not needed.is_empty() and run.all(landing => not landing.turned_back) { route.push(1) }
   }
 
   route.push(1)
