@@ -10,19 +10,15 @@
    flight pays for that, up to its trip alone. So in README.md's example, Ice pays 60 minutes, and
    would have paid 45 if Rock's leg had got through. The other reading has the station pay the
    difference, which needs a price for the flight as it was planned.
-3. **Who pays when the plane goes back to the station for more?** A trip alone leaves out those calls.
-   So if one report has three 60-minute runs for one team and a 120-minute run for another, they pay
-   100 and 200, and not 180 and 120. Planning each run as a flight avoids that. Counting the calls
-   would too, but would have to leave out those that weather caused.
-4. **Does a team pay to move cargo to a depot?** Only if the coordinator planned to leave it there.
+3. **Does a team pay to move cargo to a depot?** Only if the coordinator planned to leave it there.
    If the pilot had to leave it short of the plan, that's free, or weather would make it pay twice.
-5. **What does an allowance stop?** Only new bookings, once it's used up. That includes people whom
+4. **What does an allowance stop?** Only new bookings, once it's used up. That includes people whom
    weather left at a depot, until a coordinator raises it. A report is never refused over it, since
    the flying has happened, so a team can be overdrawn.
-6. **Can a report be corrected?** The spec doesn't say, so a report is final, even one with 300 minutes
+5. **Can a report be corrected?** The spec doesn't say, so a report is final, even one with 300 minutes
    for 30, or for a flight whose day hasn't come. A coordinator can make up for wrong minutes by
    changing the allowance, and for wrong loads only by a new request.
-7. **How do people and samples come home?** The spec only has cargo going to camps, so every request
+6. **How do people and samples come home?** The spec only has cargo going to camps, so every request
    starts at the station and ends at a camp. What was left on the way can't be planned back to the
    station or withdrawn, so it stays on its team's list until a report moves it.
 
@@ -46,7 +42,9 @@
 - A team's trip alone goes from the station to each stop that served it, or where that cargo was
   picked up, in the order flown, and home. It's priced by the flying times when the report arrives.
   If the plane called more than once where the cargo lay, the last call before it was left counts.
-  Calls at the station along the way never count.
+- A *run* goes from a takeoff at the station to the next landing there. A trip alone goes back to the
+  station at the end of each run in which the team needed a landing, unless some leg of that run
+  turned back. Then it goes straight on to its next stop. A report has one bill for all of its runs.
 - A line is *stranded* at a site once a report leaves some of one of its loads there, and that site
   isn't the station, the line's camp, where that load was booked from or where it was planned to go.
   No turnback is needed.
@@ -56,8 +54,9 @@
   where it's picked up, unless for another load. In all else it still starts where it lies.
 - Two sites with no flying time of their own are priced by way of the station.
 - If a flight turned back, or made a stop that no team needed, the teams pay the least of: the legs
-  that didn't turn back, the standard time for just their stops, and the total of their solo times.
-  Otherwise they pay all of its minutes, even if it was slower than the standard times.
+  that didn't turn back, the standard time of one trip for all of them, and the total of their solo
+  times. That one trip follows the rules of a trip alone, including its runs. Otherwise they pay all
+  of the flight's minutes, even if it was slower than the standard times.
 - Shares are whole minutes. Odd minutes go to those that lost most by rounding, then to older teams.
 - Only reports use up an allowance. Bookings hold none of it, and it doesn't reset by itself.
 - A report covers the whole trip and ends at the station, but needn't follow the plan. A turnback is

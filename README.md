@@ -93,7 +93,8 @@ themselves, and not through the code's helpers.
   on a route that wasn't planned.
 - A team has one share if it was served, meaning that some of its cargo was left at its camp or its
   planned depot, and otherwise has none. Its solo time is the standard time for just the landings
-  that it needed (src/bill.stet, whose rules are in src/bill_rules.stet and src/chart.stet).
+  that it needed, going back to the station after each run that had one and didn't turn back
+  (src/bill.stet, whose rules are in src/bill_rules.stet and src/chart.stet).
 - The teams' shares and the station's add up exactly to the minutes flown, and none is negative.
   Each team's is less than a minute from its exact proportion, by the solo times.
 - If any team was served, the teams pay for the whole flight, unless it turned back or made a stop
@@ -125,6 +126,8 @@ being ended is counted in its line and didn't start at its camp.
 - Who gets a bill's odd minutes, the allowance, which code a refusal has, and that the routes pass the
   right rows to the proved functions and save their answers. Generated seasons compare these with a
   plain model, up to the limits of the payload, the seats and the hours (src/season.tests).
+- That teams which share no run pay for just their own, if those take the standard time
+  (src/bill.tests).
 - Which loads are recoveries, including after a stranding that an older version stored
   (src/stranded.tests, and the generated seasons).
 - Who may see and change what (src/access.tests), and that a token stops working once it's revoked

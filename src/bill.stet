@@ -79,23 +79,44 @@ fn pickup_of(load: Load, legs: [Leg], left: Size) -> Int {
     else panic("a report is checked before it's billed")
 }
 
-// The standard time of a trip that makes only these landings, in the order that they were flown.
+spec fn in_order(legs: [Leg], landings: Set<Int>) -> [Int] {
+  claim every at: Int { result.has(at) == (0 <= at < legs.size and landings.has(at)) }
+
+  range_list(0, legs.size).filter(at => landings.has(at))
+}
+
+// Whether a trip for these landings goes back to the station with the leg at `end`. It doesn't
+// after a run that turned back, since weather may be why the plane did.
+fn goes_home(legs: [Leg], landings: Set<Int>, end: Size) -> Bool {
+  require end < legs.size
+
+  claim result == rules.goes_home(legs, in_order(legs, landings), end)
+
+  if legs[end].landed_at != station { return false }
+  last_call = legs[..end].find_last_where(leg => leg.landed_at == station)
+  start = if last_call is some(call) { call + 1 } else { 0 }
+  prove every at: Int { rules.is_in_run(legs, at, end) == (start <= at <= end) }
+  landings.any(at => start <= at <= end) and not legs[start..end + 1].any(leg => leg.turned_back)
+}
+
+// The standard time of a trip that makes these landings, in the order that they were flown.
 fn trip_minutes(chart: Chart, legs: [Leg], landings: Set<Int>) -> Int {
   proved require every leg in legs { chart.covers(leg.landed_at) }
 
-  spec made = range_list(0, legs.size).filter(at => landings.has(at))
-  claim result == chart.standard_time(rules.stops_at(legs, made))
+  spec needed = in_order(legs, landings)
+  claim result == rules.trip_minutes(legs, needed, chart)
   claim 0 <= result <= longest_trip(legs.size)
   claim if any at, leg in legs { landings.has(at) and leg.landed_at != station } { result > 0 }
 
-  var stops = List<SiteId>()
-  for done, leg in legs {
-    invariant stops == rules.stops_at(legs, range_list(0, done).filter(at => landings.has(at)))
-    invariant every at in 0..done { not landings.has(at) or stops.has(legs[at].landed_at) }
+  var made = List<Size>()
+  for done in 0..legs.size {
+    invariant made
+      == range_list(0, done).filter(at => needed.has(at) or rules.goes_home(legs, needed, at))
 
-    if landings.has(done) { stops.push(leg.landed_at) }
+    if landings.has(done) or goes_home(legs, landings, done) { made.push(done) }
   }
 
+  stops = made.map(at => legs[at].landed_at)
   chart.round_trip(stops)
 }
 
