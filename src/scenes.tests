@@ -44,6 +44,11 @@ pub fn new_team(name: Str, allowance_minutes: Int = 600) -> Team {
   Team { id, leader: new_person("{name} leader", "leader", id).client }
 }
 
+pub fn set_allowance(team: Team, minutes: Int) {
+  body = json.object().put("allowance_minutes", minutes).finish()
+  expect coordinator().put("/teams/{team.id}/allowance", body).status() == 204
+}
+
 pub fn new_site(name: Str, kind: Str, minutes_from_station: Int) -> Int {
   body = json.object()
     .put("name", name)

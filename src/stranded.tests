@@ -1,4 +1,4 @@
-// What a team pays to fetch cargo that a pilot had to leave on the way.
+// Fetching cargo that a pilot had to leave on the way, and what its team pays for that.
 import keys { KeyChecks }
 import sql
 import tasks
@@ -12,7 +12,7 @@ import ./main as server
 import ./samples { depot, far, leg, near, turnback }
 import ./scenes {
   Person, Season, bill_of, coordinator, new_flight, new_line, new_season, post_load, post_report,
-  put_time, refusal, tally_of, test_keys, with_server,
+  put_time, refusal, set_allowance, tally_of, test_keys, with_server,
 }
 import ./trip { Leg }
 
@@ -201,6 +201,19 @@ test "a recovery still starts where it lies, for the plan and for the check of a
   })
 }
 
+test "stranded people can be fetched when their team's hours have run out" {
+  with_server(() => {
+    season = season_with_detour()
+    line = new_line(season.rock, season.far, 3, "people")
+    strand(season, line, 2)
+    set_allowance(season.rock, 0)
+    flight = new_flight(season.pilot, [season.depot, season.far])
+    expect post_load(flight, line, 2, from: season.depot).status() == 201
+    expect refusal(post_load(new_flight(season.pilot, [season.far]), line, 1))
+      == "409 allowance_used_up"
+  })
+}
+
 type Site = Int where 1 <= it <= 4
 data Call { site: Site, minutes: u8, turned_back: Bool, leaves_rock: Bool, leaves_ice: Bool }
 type Calls = List<Call> where it.size <= 3
@@ -258,11 +271,7 @@ test "any flight that fetches stranded cargo is billed as if it had boarded at t
     legs = [Leg { ..out, turned_back: was_weather }, leg(station, 70)]
     expect bill_of(post_report(season.pilot.client, first, legs)) == "station 180"
 
-    for team in [season.ice, season.rock] {
-      ample = `{"allowance_minutes":10000}`
-      expect coordinator().put("/teams/{team.id}/allowance", ample).status() == 204
-    }
-
+    for team in [season.ice, season.rock] { set_allowance(team, 10_000) }
     expect fly_with_ice(season, line, from: site, site, before, after)
       == fly_with_ice(season, line, from: station, site, before, after)
   })
