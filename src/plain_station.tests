@@ -77,7 +77,7 @@ fn Station.find_unit(self, unit: Unit) -> Int { @units.find(unit) else panic("it
 pub fn Station.book(edit self, flight: Int, load: Load) -> Text? {
   (line, hours) = (load.line, @teams[load.line.team])
   if load.to != line.camp and load.to != depot { return "wrong_destination" }
-  if hours.used >= hours.allowance { return "allowance_used_up" }
+  if load.from == station and hours.used >= hours.allowance { return "allowance_used_up" }
   if @open_at(line, load.from) < load.quantity { return "not_enough_open" }
   loaded = Flight { ..copy @flights[flight], loads: @flights[flight].loads + [load] }
   if @replan(flight, loaded) is some(code) { return code }

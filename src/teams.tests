@@ -1,7 +1,8 @@
 import keys { KeyChecks }
 import server/scenarios
-import ./ids { station }
-import ./samples { leg, near, turnback }
+import ./cargo
+import ./ids { SiteId, station }
+import ./samples { depot, far, leg, near, turnback }
 import ./scenes {
   coordinator, new_flight, new_line, new_person, new_season, new_team, post_load, post_report,
   refusal, test_keys, with_server,
@@ -85,5 +86,51 @@ test "a report can overdraw a team, which then books nothing until it has time a
     expect refusal(post_load(second, line, 1)) == "409 allowance_used_up"
     expect coordinator().put(path, `{"allowance_minutes":61}`).status() == 204
     expect post_load(second, line, 1).status() == 201
+  })
+}
+
+// How a unit for the far camp comes to lie away from the station, and where it's booked to next.
+table Errand           | planned_to: SiteId | left_at: SiteId | next: SiteId {
+  staged               | depot              | depot           | far
+  stranded_at_depot    | far                | depot           | far
+  stranded_at_camp     | far                | near            | far
+  from_camp_to_a_depot | far                | near            | depot
+}
+
+test "no cargo is kept in the field by an allowance, and its flight is billed as usual" {
+  (kind, errand, is_overdrawn) = (each(cargo.Kind.all), each(Errand.all), each(false, true))
+  with_server(() => {
+    season = new_season()
+    (rock, pilot, route) = (season.rock, season.pilot, [season.near, season.depot, season.far])
+    line = new_line(rock, season.far, 3, kind.name)
+    (out, onward) = (new_flight(pilot, route), new_flight(pilot, route))
+    delivered = post_load(out, line, 1).int_at("id")
+    left = post_load(out, line, 1, to: errand.planned_to.value).int_at("id")
+    legs = [leg(errand.left_at, 40, [(left, 1)]), leg(far, 25, [(delivered, 1)]), leg(station, 60)]
+    used = post_report(pilot.client, out, legs).int_at("shares.0.minutes")
+    allowance = if is_overdrawn { 0 } else { used }
+    scenes.set_allowance(rock, allowance)
+
+    expect refusal(post_load(onward, line, 1)) == "409 allowance_used_up"
+    booking = post_load(onward, line, 1, errand.left_at.value, errand.next.value)
+    expect booking.status() == 201
+
+    // Naming another site doesn't get the last unit out of the station.
+    expect refusal(post_load(onward, line, 1, errand.left_at.value)) == "409 not_enough_open"
+
+    fetch = [
+      leg(errand.left_at, 40),
+      leg(errand.next, 25, [(booking.int_at("id"), 1)]),
+      leg(station, 60),
+    ]
+    charged = post_report(pilot.client, onward, fetch).int_at("shares.0.minutes")
+    expect charged == match errand {
+      :staged => 125
+      :stranded_at_depot | :stranded_at_camp => 120
+      :from_camp_to_a_depot => 80
+    }
+
+    expect rock.leader.get("/teams/{rock.id}").int_at("remaining_minutes")
+      == allowance - used - charged
   })
 }
