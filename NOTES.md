@@ -12,13 +12,10 @@
    difference, which needs a price for the flight as it was planned.
 3. **Does a team pay to move cargo to a depot?** Only if the coordinator planned to leave it there.
    If the pilot had to leave it short of the plan, that's free, or weather would make it pay twice.
-4. **What does an allowance stop?** Only new bookings, once it's used up. That includes people whom
-   weather left at a depot, until a coordinator raises it. A report is never refused over it, since
-   the flying has happened, so a team can be overdrawn.
-5. **Can a report be corrected?** The spec doesn't say, so a report is final, even one with 300 minutes
+4. **Can a report be corrected?** The spec doesn't say, so a report is final, even one with 300 minutes
    for 30, or for a flight whose day hasn't come. A coordinator can make up for wrong minutes by
    changing the allowance, and for wrong loads only by a new request.
-6. **How do people and samples come home?** The spec only has cargo going to camps, so every request
+5. **How do people and samples come home?** The spec only has cargo going to camps, so every request
    starts at the station and ends at a camp. What was left on the way can't be planned back to the
    station or withdrawn, so it stays on its team's list until a report moves it.
 
@@ -35,6 +32,7 @@
 6. No flight is planned with more weight or more people than the plane can take.
 7. A team sees and changes only its own cargo and hours, and a pilot only their own flights.
 8. A token that's been revoked or replaced stops working, and can't be used to get another.
+9. A booking from any site but the station is never refused over the allowance, for any cargo.
 
 ## Other rules
 - A team is *served* when some of a load is left at its requested camp or at its planned depot. How
@@ -59,6 +57,8 @@
   of the flight's minutes, even if it was slower than the standard times.
 - Shares are whole minutes. Odd minutes go to those that lost most by rounding, then to older teams.
 - Only reports use up an allowance. Bookings hold none of it, and it doesn't reset by itself.
+- Once an allowance is used up, bookings from the station are refused. A report never is, and cargo
+  from any other site is billed as usual, so a team can be overdrawn.
 - A report covers the whole trip and ends at the station, but needn't follow the plan. A turnback is
   one leg from takeoff to landing, wherever that was.
 - Cargo that a report doesn't mention reopens where it lay before. So a pilot who brings depot cargo

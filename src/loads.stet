@@ -56,7 +56,11 @@ fn add_load(
     code: "wrong_destination",
   )
 
-  teams.check_has_time_left(coordinator, edit tx, line.team_id)
+  // What's already in the field can always be fetched, even if that overdraws its team.
+  if new.from_site_id == station {
+    teams.check_has_time_left(coordinator, edit tx, line.team_id)
+  }
+
   lines.change_tally(edit tx, rows, line, tally => tally.book(new.from_site_id, new.quantity))
   id = row.required(tx.execute_one<LoadId>("""
     insert into {on.loads()} (flight_id, line_id, quantity, from_site_id, to_site_id)

@@ -68,7 +68,7 @@ test "a leader's hours go down by the team's shares, and not by turnbacks" {
   })
 }
 
-test "a report can overdraw a team, which then books nothing until it has time again" {
+test "a report can overdraw a team, which then books nothing from the station until it has time" {
   with_server(() => {
     season = new_season()
     small = new_team("small", allowance_minutes: 10)
