@@ -137,4 +137,4 @@ being ended is counted in its line and didn't start at its camp.
   (src/privacy.tests). **Ids are an exception,** since their gaps count other teams' rows: see the
   first question in NOTES.md. A pilot can also tell from a bill that an earlier flight, which may be
   another's, stranded a line that they fetched. How long a reply takes isn't tested.
-- Races, crashes, and the largest flight on two real servers (test/largest.py).
+- Races, crashes, and the largest flight and fetch on two real servers (test/largest.py).

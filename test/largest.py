@@ -1,6 +1,7 @@
 #!/usr/bin/env python3
 """Runs two copies of the built server on one database. Sends them the largest flight that the
-limits allow, and then has them race to book the same cargo and to bill the same teams."""
+limits allow, fetches what that stranded, and then has them race to book the same cargo and to
+bill the same teams."""
 import json
 import os
 import subprocess
@@ -86,9 +87,33 @@ def largest_flight(pilot, camps):
         assert line["delivered"] == 2 * landings.count(line["camp_id"])
         assert sum(pile["quantity"] for pile in line["waiting"]) == line["remaining"]
 
+    # Each line is now stranded at every camp but its own.
+    largest_fetch(pilot, camps, [line for i, line in enumerate(lines) if i % STOPS > 0])
+
     canceled = call("POST", "/flights", plan(pilot, camps))["id"]
     fill(canceled, new_lines(teams[0], camps[0], LINES, 500) + lines[LINES:])
     call("POST", f"/flights/{canceled}/cancel")
+
+
+def largest_fetch(pilot, camps, lines):
+    """Every load is a recovery from the first camp. Each other camp is served in a run of its own."""
+    flight = call("POST", "/flights", plan(pilot, camps))["id"]
+    recovery = {"quantity": 1, "from_site_id": camps[0]}
+    loads = [
+        call("POST", f"/flights/{flight}/loads", {**recovery, "line_id": line})
+        for line in (lines * 2)[:LOADS]
+    ]
+
+    legs = []
+    for camp in camps:
+        left = [{"load_id": load["id"], "quantity": 1} for load in loads if load["camp_id"] == camp]
+        legs.append({"landed_at": camp, "minutes": MINUTES, "left": left})
+        legs.append({"landed_at": STATION, "minutes": MINUTES})
+
+    # The station pays for the run that only picked the cargo up.
+    report = call("POST", f"/flights/{flight}/report", {"legs": legs}, copy=1)
+    assert len(legs) == LEGS and report["station_minutes"] == 2 * MINUTES
+    assert [share["solo_minutes"] for share in report["shares"]] == [2 * MINUTES] * len(lines)
 
 
 def race(pilot, camp):
