@@ -1,23 +1,7 @@
 # Notes
 
 ## Open questions about the spec
-1. **May a team tell how busy the others are?** Requests, lines, loads and flights are numbered across
-   the whole station, so the gaps in one's own ids show how many everyone else has added, though not
-   whose they are or what's in them. If rule 7 is meant to hide that too, ids have to be random or
-   numbered for each team, which changes them for every client, along with the order of the lists.
-2. **How far does "turnbacks never use up an allowance" go?** The station pays for the leg that turned
-   back, and for any flying that served no team. But a team that was served on the same
-   flight pays for that, up to its trip alone. So in README.md's example, Ice pays 60 minutes, and
-   would have paid 45 if Rock's leg had got through. The other reading has the station pay the
-   difference, which needs a price for the flight as it was planned.
-3. **Does a team pay to move cargo to a depot?** Only if the coordinator planned to leave it there.
-   If the pilot had to leave it short of the plan, that's free, or weather would make it pay twice.
-4. **Can a report be corrected?** The spec doesn't say, so a report is final, even one with 300 minutes
-   for 30, or for a flight whose day hasn't come. A coordinator can make up for wrong minutes by
-   changing the allowance, and for wrong loads only by a new request.
-5. **How do people and samples come home?** The spec only has cargo going to camps, so every request
-   starts at the station and ends at a camp. What was left on the way can't be planned back to the
-   station or withdrawn, so it stays on its team's list until a report moves it.
+None.
 
 ## Rules that must always hold
 1. Cargo counts as delivered only at its requested camp, even if it was left at a depot on the way.
@@ -55,19 +39,28 @@
   that didn't turn back, the standard time of one trip for all of them, and the total of their solo
   times. That one trip follows the rules of a trip alone, including its runs. Otherwise they pay all
   of the flight's minutes, even if it was slower than the standard times.
+- After a turnback, a team that was served still pays, up to its trip alone, even with nobody left to
+  share with. So in README.md's example Ice pays 60 minutes, and not the 45 of a smooth flight.
+- A team pays for a move to a depot only if it was planned.
 - Shares are whole minutes. Odd minutes go to those that lost most by rounding, then to older teams.
 - Only reports use up an allowance. Bookings hold none of it, and it doesn't reset by itself.
 - Once an allowance is used up, bookings from the station are refused. A report never is, and cargo
   from any other site is billed as usual, so a team can be overdrawn.
 - A report covers the whole trip and ends at the station, but needn't follow the plan. A turnback is
   one leg from takeoff to landing, wherever that was.
+- A report is final, even one with a typo or for a flight whose day hasn't come. A coordinator can
+  make up for wrong minutes by changing the allowance, and for wrong loads only by a new request.
 - Cargo that a report doesn't mention reopens where it lay before. So a pilot who brings depot cargo
   back has to report it as left at the station.
 - A pilot can't report more than was booked. A coordinator has to add the extra load first.
 - Cargo can be left at any site, and booked from there once the report is in. It can only be planned
   to its camp or to a depot, and any team may ask for any camp.
+- Every request goes from the station to a camp. What was left on the way can't be planned back to the
+  station or withdrawn, so it stays on its team's list until a report moves it.
 - A line can only shrink by what's still open at the station.
 - People count toward both the seats and the payload. Flights' days aren't checked against each other.
+- Gaps in ids may show how busy the station is. Requests, lines, loads and flights are numbered across
+  all teams, so a team can count the others' rows, though not see whose they are or what's in them.
 - An account's role and team never change.
 - A write that's still being sent when its token ends is refused. One that the database has already
   begun may finish, and counts as coming first.

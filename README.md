@@ -3,7 +3,7 @@
 A field station's HTTP service, on Postgres. Researchers request people, fuel and instruments for a
 camp, coordinators assign those lines to shared flights, and pilots report what they flew and left.
 The service reopens what wasn't delivered, and divides the minutes flown in proportion to what each
-team's trip would have cost alone. NOTES.md has the rules, and the open questions about SPEC.md.
+team's trip would have cost alone. NOTES.md has the rules.
 
 ## Running it
 Postgres 14 or later has to be installed.
@@ -100,7 +100,7 @@ themselves, and not through the code's helpers.
 - If any team was served, the teams pay for the whole flight, unless it turned back or made a stop
   that nobody needed. Then they pay exactly the least of the three amounts in NOTES.md. They never
   pay more in all than the legs that didn't turn back, and after a turnback none pays more than its
-  solo time. That doesn't mean that weather costs a team nothing: see question 2 in NOTES.md.
+  solo time. That may still be more than its share of a smooth flight would have been.
 - A flight with recoveries has exactly the bill that it would have if they had been booked from the
   station, and the three points above are about that bill. Finding which loads are recoveries is only
   tested.
@@ -134,7 +134,7 @@ being ended is counted in its line and didn't start at its camp.
   or replaced (src/accounts.tests).
 - That a team's replies and refusals don't depend on another team's cargo, apart from its own share of
   a flight that they both used, and that a pilot's don't depend on another's flights
-  (src/privacy.tests). **Ids are an exception,** since their gaps count other teams' rows: see the
-  first question in NOTES.md. A pilot can also tell from a bill that an earlier flight, which may be
-  another's, stranded a line that they fetched. How long a reply takes isn't tested.
+  (src/privacy.tests). **There are two exceptions.** The gaps in ids count other teams' rows, as
+  NOTES.md allows. And a pilot can tell from a bill that a line which they fetched was stranded,
+  perhaps by another's flight. How long a reply takes isn't tested.
 - Races, crashes, and the largest flight and fetch on two real servers (test/largest.py).
