@@ -79,6 +79,7 @@ fn pickup_of(load: Load, legs: [Leg], left: Size) -> Int {
     else panic("a report is checked before it's billed")
 }
 
+// The landings as the rules take them.
 spec fn in_order(legs: [Leg], landings: Set<Int>) -> [Int] {
   claim every at: Int { result.has(at) == (0 <= at < legs.size and landings.has(at)) }
 
@@ -95,6 +96,8 @@ fn goes_home(legs: [Leg], landings: Set<Int>, end: Size) -> Bool {
   if legs[end].landed_at != station { return false }
   last_call = legs[..end].find_last_where(leg => leg.landed_at == station)
   start = if last_call is some(call) { call + 1 } else { 0 }
+
+  // These are just the legs of the run.
   prove every at: Int { rules.is_in_run(legs, at, end) == (start <= at <= end) }
   landings.any(at => start <= at <= end) and not legs[start..end + 1].any(leg => leg.turned_back)
 }
@@ -167,21 +170,11 @@ fn service_of(teams: [TeamId], legs: [Leg], loads: [Load], chart: Chart) -> Serv
     }
 
     landings = landings_for(team, legs, loads)
-    proof filter_same(
-      range_list(0, legs.size),
-      at => landings.has(at),
-      at => rules.team_needs(team, legs, loads, at),
-    )
     solo_trips.push(SoloTrip { team_id: team, minutes: trip_minutes(chart, legs, landings) })
     needed.add_all(landings)
   }
 
   prove every at: Int { needed.has(at) == rules.is_needed(legs, loads, at) }
-  proof filter_same(
-    range_list(0, legs.size),
-    at => needed.has(at),
-    at => rules.is_needed(legs, loads, at),
-  )
   Service {
     solo_trips,
     joint_minutes: trip_minutes(chart, legs, needed),
