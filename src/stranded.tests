@@ -153,6 +153,20 @@ test "a whole line is stranded at a site, and no other line is" {
   })
 }
 
+test "a line is only stranded where it was left, and not wherever that flight landed" {
+  with_server(() => {
+    season = season_with_detour()
+    line = new_line(season.rock, season.far, 4)
+    flight = new_flight(season.pilot, [season.far])
+    load = post_load(flight, line, 2).int_at("id")
+    legs = [turnback(depot, 110), leg(near, 100, [(load, 2)]), leg(station, 30)]
+    expect bill_of(post_report(season.pilot.client, flight, legs)) == "station 240"
+
+    stage(season, line, 2)
+    expect plan_fetch(season, [(line, 2)]).fly() == "station 0, 2: 220 of 220"
+  })
+}
+
 test "a stranding counts if it's reported before the fetch is, whenever that was booked" {
   with_server(() => {
     season = season_with_detour()
