@@ -4,7 +4,8 @@
 None.
 
 ## Rules that must always hold
-1. Cargo counts as delivered only at its requested camp, even if it was left at a depot on the way.
+1. Outward cargo counts as delivered only at its requested camp, and homeward cargo only at the
+   station, even if it was left at a depot on the way.
 2. No cargo is lost or counted twice. All that a team asked for is delivered, booked on a flight, or
    open for booking at the place where it lies.
 3. The teams' shares and the station's share add up exactly to the minutes flown, and no flight is
@@ -12,18 +13,25 @@ None.
 4. Teams share a bill in proportion to what each one's trip would have cost alone.
 5. Weather turnbacks never use up a team's allowance. No team pays for a leg that turned back, and
    fetching stranded cargo costs a team just what it would pay if that cargo had boarded at the
-   station, on the same flight.
-6. No flight is planned with more weight or more people than the plane can take.
+   station, on the same flight. So no team pays for fetching stranded cargo to the station.
+6. No leg is planned with more weight or more people than the plane can take, including the leg home.
 7. A team sees and changes only its own cargo and hours, and a pilot only their own flights.
 8. A token that's been revoked or replaced stops working, and can't be used to get another.
 9. A booking from any site but the station is never refused over the allowance, for any cargo.
 
 ## Other rules
-- A team is *served* when some of a load is left at its requested camp or at its planned depot. How
-  much was left doesn't change its share.
-- A team's trip alone goes from the station to each stop that served it, or where that cargo was
-  picked up, in the order flown, and home. It's priced by the flying times when the report arrives.
-  If the plane called more than once where the cargo lay, the last call before it was left counts.
+- A team *needs* these landings, and never one at the station:
+  - Where some of an outward load is left, if that's its camp or its planned depot, and where that
+    was picked up.
+  - Where an outward load that's booked back is picked up, if some is left at the station.
+  - Where a homeward load is picked up, if some is then left anywhere but there or at its own camp.
+    So the team pays on the flight that lifts it, even if that strands it.
+  - Where some of a homeward load is left, if that's its planned depot. A camp never counts.
+- If the plane called more than once where cargo lay, the last call before it was left is its pickup.
+- A team is *served*, and has a share, just when it needs some landing. How much was left doesn't
+  change its share.
+- A team's trip alone goes from the station to each landing that it needed, in the order flown, and
+  home. It's priced by the flying times when the report arrives.
 - A *run* goes from a takeoff at the station to the next landing there. A trip alone goes back to the
   station at the end of each run in which the team needed a landing, unless some leg of that run
   turned back. Then it goes straight on to its next stop. A report has one bill for all of its runs.
@@ -33,7 +41,8 @@ None.
 - A load is a *recovery* if it's booked from a site where an earlier report stranded its line. What
   counts is the reports that are in when its own arrives, however old, and not when it was booked.
 - A recovery is billed exactly as if it had been booked from the station, so no team needs the landing
-  where it's picked up, unless for another load. In all else it still starts where it lies.
+  where it's picked up, unless for another load. In all else it still starts where it lies. One that's
+  planned to a depot still needs its landing there, in either direction.
 - Two sites with no flying time of their own are priced by way of the station.
 - If a flight turned back, or made a stop that no team needed, the teams pay the least of: the legs
   that didn't turn back, the standard time of one trip for all of them, and the total of their solo
@@ -50,15 +59,23 @@ None.
   one leg from takeoff to landing, wherever that was.
 - A report is final, even one with a typo or for a flight whose day hasn't come. A coordinator can
   make up for wrong minutes by changing the allowance, and for wrong loads only by a new request.
-- Cargo that a report doesn't mention reopens where it lay before. So a pilot who brings depot cargo
-  back has to report it as left at the station.
+- Cargo that a report doesn't mention reopens where it lay before. So a pilot has to report all that
+  came home as left at the station.
 - A pilot can't report more than was booked. A coordinator has to add the extra load first.
-- Cargo can be left at any site, and booked from there once the report is in. It can only be planned
-  to its camp or to a depot, and any team may ask for any camp.
-- Every request goes from the station to a camp. What was left on the way can't be planned back to the
-  station or withdrawn, so it stays on its team's list until a report moves it.
-- A line can only shrink by what's still open at the station.
-- People count toward both the seats and the payload. Flights' days aren't checked against each other.
+- An *outward* line starts open at the station, and a *homeward* one at its camp, whatever was flown
+  there before. Any team may ask for any camp. A line grows where it starts, and can only shrink by
+  what's still open there.
+- Cargo can be left at any site. Unless that delivers it, it can be booked from there once the report
+  is in, even if it's homeward cargo that's back at its camp.
+- A load can be planned to a depot, or to the station from any other site. Only an outward load can be
+  planned to a camp, and only to its own. From the station to the station is `wrong_destination`, in
+  either direction.
+- Outward cargo that's *booked back* to the station isn't delivered there. It reopens, and can be
+  booked again or withdrawn. If the pilot leaves it at its camp after all, it's delivered and billed.
+- A load for the station is aboard from its pickup through the leg home. Room that's freed at a stop
+  can be used from there on.
+- People count toward both the seats and the payload, and other kinds only toward the payload.
+  Flights' days aren't checked against each other.
 - Gaps in ids may show how busy the station is. Requests, lines, loads and flights are numbered across
   all teams, so a team can count the others' rows, though not see whose they are or what's in them.
 - An account's role and team never change.
