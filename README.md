@@ -59,7 +59,7 @@ Send `Authorization: Bearer TOKEN`. A coordinator may call every route. Site 1 i
 | `PUT /teams/:team/allowance` | | `allowance_minutes` |
 | `GET /teams/:team` | its leader | Shows the used and the remaining flying time |
 | `GET /teams/:team/charges` | its leader | Shows its share of each flight |
-| `POST /teams/:team/requests` | the team | `camp_id`, `needed_by?`, and `lines` of `kind` (people, fuel or instruments), `description`, `quantity`, `unit_kg` |
+| `POST /teams/:team/requests` | the team | `camp_id`, `needed_by?`, and `lines` of `kind` (people, fuel, instruments, samples or waste), `description`, `quantity`, `unit_kg` |
 | `GET /teams/:team/cargo` | the team | Shows what remains, and where it is. Takes `?all=true` and `?camp_id=` |
 | `PUT /teams/:team/cargo/:id/quantity` | the team | `quantity`, which is 0 to withdraw the line |
 | `GET /teams/:team/bookings` | the team | Shows its loads on planned flights |

@@ -3,7 +3,7 @@ import json { Json }
 import sql { Row }
 import ./ids { SiteId, station }
 
-pub type Kind = people | fuel | instruments
+pub type Kind = people | fuel | instruments | samples | waste
 pub Kind is Json
 pub Kind is Row
 

@@ -246,5 +246,14 @@ pub Migrations is db.Schema {
           add constraint admin_has_no_stored_token check (id <> 1 or token_hash is null)
         """,
     ),
+    db.step(
+      "add_samples_and_waste",
+      """
+        alter table line
+          drop constraint line_kind_check,
+          add constraint line_kind_check
+            check (kind in ('people', 'fuel', 'instruments', 'samples', 'waste'))
+        """,
+    ),
   ]
 }

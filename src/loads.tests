@@ -54,6 +54,17 @@ test "a load that doesn't fit is refused, and books nothing" {
   })
 }
 
+test "samples and waste count toward the payload, and take no seats" {
+  kind = each("samples", "waste")
+  with_server(() => {
+    season = new_season()
+    (line, flight) =
+      (new_line(season.ice, season.near, 11, kind), new_flight(season.pilot, [season.near]))
+    expect post_load(flight, line, 10).text_at("kind") == kind
+    expect refusal(post_load(flight, line, 1)) == "409 too_heavy"
+  })
+}
+
 test "a changed plan still has to fit its loads" {
   with_server(() => {
     season = new_season()
