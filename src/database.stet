@@ -255,5 +255,40 @@ pub Migrations is db.Schema {
             check (kind in ('people', 'fuel', 'instruments', 'samples', 'waste'))
         """,
     ),
+
+    // A flight's last leg lands at the station, and may have loads too. Each new rule is added
+    // before the one that it replaces is dropped, so one of them always applies.
+    db_rules.always(
+      "loads_are_on_route_v2",
+      "flight",
+      """
+        status <> 'planned' or not exists (
+          select 1 from load
+          where load.flight_id = flight.id and (
+            load.from_site_id <> load.to_site_id
+            and case when load.from_site_id = 1 then 0
+              else array_position(flight.stops, load.from_site_id) end
+            < array_position(flight.stops || 1::bigint, load.to_site_id)) is not true)
+        """,
+    ),
+    db_rules.always(
+      "every_leg_has_room_v2",
+      "flight",
+      """
+        status <> 'planned' or not exists (
+          select 1
+          from load
+            join line on line.id = load.line_id
+            cross join generate_series(
+              coalesce(array_position(flight.stops, load.from_site_id), 0) + 1,
+              array_position(flight.stops || 1::bigint, load.to_site_id)) as hop (number)
+          where load.flight_id = flight.id
+          group by hop.number
+          having sum(load.quantity * line.unit_kg) > flight.payload_kg
+            or sum(case when line.kind = 'people' then load.quantity else 0 end) > flight.seats)
+        """,
+    ),
+    db_rules.drop("loads_are_on_route"),
+    db_rules.drop("every_leg_has_room"),
   ]
 }

@@ -78,6 +78,26 @@ test "the database refuses a plan that doesn't fit, and takes one that just does
   })
 }
 
+test "the database checks the leg home like any other" {
+  with_server(() => {
+    season = new_season()
+    flight = new_flight(season.pilot, [season.near, season.far])
+    _ = post_load(flight, new_line(season.ice, season.far, 2, "people"), 1)
+    _ = post_load(flight, 1, 1)
+
+    // One person boards at each stop, so only the leg home has both.
+    writes: [(Sql, Str)] = [
+      ("update load set from_site_id = id + 1, to_site_id = 1", "none"),
+      ("update flight set payload_kg = 200, seats = 2", "none"),
+      ("update flight set payload_kg = 199", "every_leg_has_room"),
+      ("update flight set seats = 1", "every_leg_has_room"),
+      ("update flight set stops = array[2]", "loads_are_on_route"),
+      ("update load set from_site_id = 1", "loads_are_on_route"),
+    ]
+    for (write, expected) in writes { expect failure_of([write]).contains(expected) }
+  })
+}
+
 test "the database refuses a flight's 201st load" {
   with_server(() => {
     season = new_season()

@@ -15,12 +15,12 @@ pub data Carried { from: SiteId, to: SiteId, kind: Kind, quantity: Count, unit_k
 
 pub type Misfit = off_route | too_heavy | too_few_seats
 
-// Whether the plane calls at `to`, and at `from` before that.
+// Whether the plane calls at `to`, and at `from` before that. `stops` ends with the station.
 fn Carried.is_on(self, stops: [SiteId]) -> Bool {
   claim result == gets_there(self, stops)
 
   leaves = stops.find(@to) else return false
-  @from == station or stops[..leaves].has(@from)
+  @from != @to and (@from == station or stops[..leaves].has(@from))
 }
 
 // `passed` has the stops that the plane has made so far.
@@ -31,6 +31,9 @@ fn Carried.is_aboard(self, passed: [SiteId]) -> Bool {
 // The spec functions say the rules again for the claims. They mustn't call the code above, or one
 // slip would change both.
 
+// Where each leg lands. The last one is the leg home.
+spec fn Plan.landings(self) -> [SiteId] { @stops + [station] }
+
 // Whether a load has been picked up once the plane has made this many stops.
 spec fn has_boarded(load: Carried, stops: [SiteId], made: Int) -> Bool {
   load.from == station or any at, stop in stops { at < made and stop == load.from }
@@ -40,9 +43,11 @@ spec fn has_left(load: Carried, stops: [SiteId], made: Int) -> Bool {
   any at, stop in stops { at < made and stop == load.to }
 }
 
-// The plane calls at the load's destination, and never before it has picked the load up.
+// The load goes somewhere else. The plane calls there, and never before it has picked the load up.
 spec fn gets_there(load: Carried, stops: [SiteId]) -> Bool {
-  stops.has(load.to) and every at, stop in stops { stop != load.to or has_boarded(load, stops, at) }
+  load.from != load.to
+    and stops.has(load.to)
+    and every at, stop in stops { stop != load.to or has_boarded(load, stops, at) }
 }
 
 // Legs are numbered from 0, which is the one from the station to the first stop.
@@ -57,12 +62,12 @@ spec fn people_of(load: Carried) -> Int {
 }
 
 spec fn Plan.has_room(self, loads: [Carried], leg: Int) -> Bool {
-  loads.sum(load => if rides(load, @stops, leg) { kg_of(load) } else { 0 }) <= @payload_kg
-    and loads.sum(load => if rides(load, @stops, leg) { people_of(load) } else { 0 }) <= @seats
+  loads.sum(load => if rides(load, @landings(), leg) { kg_of(load) } else { 0 }) <= @payload_kg
+    and loads.sum(load => if rides(load, @landings(), leg) { people_of(load) } else { 0 }) <= @seats
 }
 
 fn Plan.misfit_on(self, loads: [Carried], leg: Size) -> Misfit? {
-  require leg < @stops.size
+  require leg <= @stops.size
 
   claim (result is none) == @has_room(loads, leg)
 
@@ -78,8 +83,9 @@ fn Plan.misfit_on(self, loads: [Carried], leg: Size) -> Misfit? {
 
 // Each leg is checked by itself, so room that's freed at one stop can be used from there on.
 pub fn Plan.misfit(self, loads: [Carried]) -> Misfit? {
-  spec is_on_route = every load in loads { gets_there(load, @stops) }
-  claim (result is none) == (is_on_route and every leg in 0..@stops.size { @has_room(loads, leg) })
+  spec is_on_route = every load in loads { gets_there(load, @landings()) }
+  claim (result is none)
+    == (is_on_route and every leg in 0..@stops.size + 1 { @has_room(loads, leg) })
 
   // The plane can always take off with all that's loaded at the station.
   claim if result is none {
@@ -87,13 +93,20 @@ pub fn Plan.misfit(self, loads: [Carried]) -> Misfit? {
       and loads.sum(load => if load.from == station { people_of(load) } else { 0 }) <= @seats
   }
 
+  // And it can always come home with all that's booked for the station.
+  claim if result is none and not @stops.has(station) {
+    loads.sum(load => if load.to == station { kg_of(load) } else { 0 }) <= @payload_kg
+      and loads.sum(load => if load.to == station { people_of(load) } else { 0 }) <= @seats
+  }
+
   // No load goes uncounted, wherever it's picked up.
   claim if result is none {
     every load in loads { kg_of(load) <= @payload_kg and people_of(load) <= @seats }
   }
 
-  if not loads.all(load => load.is_on(@stops)) { return :off_route }
-  for leg in 0..@stops.size {
+  route = @stops + [station]
+  if not loads.all(load => load.is_on(route)) { return :off_route }
+  for leg in 0..route.size {
     if @misfit_on(loads, leg) is some(misfit) { return misfit }
   }
 
@@ -106,12 +119,12 @@ pub fn Plan.misfit(self, loads: [Carried]) -> Misfit? {
 
 // A load is aboard on the leg that takes it to its destination.
 proof fn is_counted(plan: Plan, loads: [Carried], load: Carried) {
-  require loads.has(load) and gets_there(load, plan.stops)
-  require every leg in 0..plan.stops.size { plan.has_room(loads, leg) }
+  require loads.has(load) and gets_there(load, plan.landings())
+  require every leg in 0..plan.stops.size + 1 { plan.has_room(loads, leg) }
 
   claim kg_of(load) <= plan.payload_kg and people_of(load) <= plan.seats
 
-  if plan.stops.find(load.to) is some(leg) {
-    prove rides(load, plan.stops, leg) and plan.has_room(loads, leg)
+  if plan.landings().find(load.to) is some(leg) {
+    prove rides(load, plan.landings(), leg) and plan.has_room(loads, leg)
   }
 }

@@ -23,3 +23,12 @@ expect sample().misfit([load(station, SiteId(9), 1)]) == :off_route
 expect sample().misfit([load(SiteId(9), camp, 1)]) == :off_route
 expect sample().misfit([load(camp, depot, 1)]) == :off_route
 expect sample().misfit([load(depot, depot, 1)]) == :off_route
+
+// A load for the station is aboard from its pickup through the leg home.
+expect sample().misfit([load(station, camp, 10), load(camp, station, 10)]) is none
+expect sample().misfit([load(station, camp, 10), load(depot, station, 1)]) == :too_heavy
+expect sample().misfit([load(camp, station, 10), load(depot, station, 1)]) == :too_heavy
+expect sample().misfit([load(camp, station, 3, :people)]) == :too_few_seats
+
+expect sample().misfit([load(SiteId(9), station, 1)]) == :off_route
+expect sample().misfit([load(station, station, 1)]) == :off_route
