@@ -1,7 +1,7 @@
 // Divides the minutes of one flight between the teams that it served and the station.
 import json { Json }
 import sql { Row }
-import ./bill_rules as rules { serves, was_served }
+import ./bill_rules as rules { brings_back, serves, was_served }
 import ./chart { Chart, longest_trip }
 import ./ids { LoadId, SiteId, TeamId, station }
 import ./manifest { Load, max_loads }
@@ -29,14 +29,21 @@ fn is_served(load: Load, leg: Leg) -> Bool {
     and leg.leaves(load)
 }
 
+// Whether what this leg left of the load makes its team need the landing where that was picked up.
+fn needs_pickup(load: Load, leg: Leg) -> Bool {
+  claim result == (load.from_site_id != station and (serves(leg, load) or brings_back(leg, load)))
+
+  if load.from_site_id == station or not leg.leaves(load) { return false }
+  is_served(load, leg) or (leg.landed_at == station and load.to_site_id == station)
+}
+
 spec fn went_smoothly(legs: [Leg], loads: [Load]) -> Bool {
   every leg in legs {
     not leg.turned_back and (leg.landed_at == station or any load in loads { serves(leg, load) })
   }
 }
 
-// The positions of the legs whose landing a team needed, to have a load served or picked up for
-// that.
+// The positions of the legs whose landing a team needed, to have a load left or picked up.
 fn landings_for(team: TeamId, legs: [Leg], loads: [Load]) -> Set<Int> {
   proved require every load in loads { trip.is_aboard_when_left(legs, load) }
 
@@ -62,15 +69,14 @@ fn add_landings(edit landings: Set<Int>, legs: [Leg], load: Load) {
   }
 
   for done, leg in legs {
-    if not is_served(load, leg) { continue }
-    landings.add(done)
-    if load.from_site_id != station { landings.add(pickup_of(load, legs, done)) }
+    if is_served(load, leg) { landings.add(done) }
+    if needs_pickup(load, leg) { landings.add(pickup_of(load, legs, done)) }
   }
 }
 
 fn pickup_of(load: Load, legs: [Leg], left: Size) -> Int {
   require left < legs.size and load.from_site_id != station
-  proved require serves(legs[left], load) and trip.is_aboard_when_left(legs, load)
+  proved require legs[left].leaves(load) and trip.is_aboard_when_left(legs, load)
 
   claim never panics
   claim every at: Int { rules.is_pickup(legs, load, at, left) == (at == result) }
@@ -141,7 +147,9 @@ fn served_teams(legs: [Leg], loads: [Load]) -> List<TeamId> {
   for load in loads {
     invariant teams.all_distinct(team => team)
 
-    if legs.any(leg => is_served(load, leg)) { teams.push_unique(load.team_id) }
+    if legs.any(leg => is_served(load, leg) or needs_pickup(load, leg)) {
+      teams.push_unique(load.team_id)
+    }
   }
 
   teams.sorted()
@@ -285,7 +293,8 @@ fn divide(legs: [Leg], loads: [Load], chart: Chart) -> Bill {
     result.station_minutes == 0
   }
 
-  // A team has a share just when some of its cargo got where it was meant to go.
+  // A team has a share just when some of its cargo got where it was meant to go, or was brought
+  // back.
   claim every team: TeamId {
     result.shares.any(share => share.team_id == team) == was_served(team, legs, loads)
   }

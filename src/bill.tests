@@ -134,6 +134,21 @@ test "cargo is picked up on the last call before it's left" {
     == "station 0, 1: 165 of 185"
 }
 
+test "a team needs the pickup of what's booked back, if that gets to the station" {
+  (back, pickup) = ([load(1, 1, far, from: depot, to: station)], leg(depot, 40))
+  expect billed(back, [pickup, leg(station, 40, [(1, 1)])]) == "station 0, 1: 80 of 80"
+  expect billed(back, [pickup, leg(station, 40)]) == "station 80"
+  expect billed(back, [pickup, leg(near, 70, [(1, 10)]), leg(station, 30)]) == "station 140"
+
+  // It may get to its camp after all.
+  expect billed(back, [pickup, leg(far, 25, [(1, 10)]), leg(station, 60)])
+    == "station 0, 1: 125 of 125"
+
+  // What was booked onward, and came back instead, is still free.
+  expect billed([load(1, 1, far, from: depot)], [pickup, leg(station, 40, [(1, 10)])])
+    == "station 80"
+}
+
 type Place = Int where 1 <= it <= 4
 type SmallId = Int where 1 <= it <= 4
 data Hop { to: Place, minutes: chart.LegMinutes, turned_back: Bool, left: SmallId? }

@@ -12,9 +12,17 @@ pub spec fn serves(leg: Leg, load: Load) -> Bool {
     and any drop in leg.left { drop.load_id == load.id }
 }
 
+// Some of a load that was booked back was left at the station.
+pub spec fn brings_back(leg: Leg, load: Load) -> Bool {
+  load.from_site_id != station
+    and load.to_site_id == station
+    and leg.landed_at == station
+    and any drop in leg.left { drop.load_id == load.id }
+}
+
 pub spec fn was_served(team: TeamId, legs: [Leg], loads: [Load]) -> Bool {
   any load in loads {
-    load.team_id == team and any leg in legs { serves(leg, load) }
+    load.team_id == team and any leg in legs { serves(leg, load) or brings_back(leg, load) }
   }
 }
 
@@ -29,7 +37,8 @@ pub spec fn is_pickup(legs: [Leg], load: Load, pickup: Int, left: Int) -> Bool {
 
 pub spec fn load_needs(load: Load, legs: [Leg], landing: Int) -> Bool {
   any left, leg in legs {
-    serves(leg, load) and (landing == left or is_pickup(legs, load, landing, left))
+    (serves(leg, load) and landing == left)
+      or ((serves(leg, load) or brings_back(leg, load)) and is_pickup(legs, load, landing, left))
   }
 }
 

@@ -51,8 +51,10 @@ fn add_load(
 
   to = new.to_site_id else line.camp_id
   error.check(
-    to == line.camp_id or sites.kind_of(edit tx, to) == :depot,
-    "A load goes to its requested camp, or to a depot.",
+    to == line.camp_id
+      or (to == station and new.from_site_id != station)
+      or sites.kind_of(edit tx, to) == :depot,
+    "A load goes to its requested camp, to a depot, or back to the station.",
     code: "wrong_destination",
   )
 

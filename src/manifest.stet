@@ -24,7 +24,7 @@ pub data Load {
   unit_kg: UnitKg,
   quantity: Count,
   from_site_id: SiteId,
-  to_site_id: SiteId,  // the camp, or a depot on the way
+  to_site_id: SiteId,  // the camp, a depot on the way, or the station
 }
 
 pub Load is Json

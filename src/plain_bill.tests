@@ -9,8 +9,7 @@ pub fn sample_times() -> Times {
   Map.of_pairs([((1, 2), 30), ((1, 3), 60), ((1, 4), 40), ((2, 3), 45), ((3, 4), 25)])
 }
 
-// `needed_by` has the teams whose cargo was served here, or picked up here and served later. The
-// pickup of a recovery doesn't count.
+// `needed_by` has the teams that needed this landing, to have cargo left or picked up.
 pub data Landing { site: Int, minutes: Int, turned_back: Bool, needed_by: Set<Int> }
 
 pub data Charge { team_id: Int, solo_minutes: Int, minutes: Int }

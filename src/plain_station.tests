@@ -29,11 +29,11 @@ pub data Station {
 
 pub data Burden { kg: Int, people: Int }
 
-// Follows the plane along its route, and says what's aboard on the way to each stop. Returns none
-// if a load doesn't get to its destination.
+// Follows the plane along its route, and says what's aboard on the way to each stop and on the way
+// home. Returns none if a load doesn't get to its destination.
 pub fn Flight.burdens(self) -> List<Burden>? {
   var aboard = @loads.filter(load => load.from == station), arrived = 0, burdens = List<Burden>()
-  for stop in @stops {
+  for stop in @stops + [station] {
     burdens.push(Burden {
       kg: aboard.sum(load => load.quantity * load.line.unit_kg),
       people: aboard.filter(load => load.line.kind == "people").sum(load => load.quantity),
@@ -76,7 +76,8 @@ fn Station.find_unit(self, unit: Unit) -> Int { @units.find(unit) else panic("it
 
 pub fn Station.book(edit self, flight: Int, load: Load) -> Text? {
   (line, hours) = (load.line, @teams[load.line.team])
-  if load.to != line.camp and load.to != depot { return "wrong_destination" }
+  if not [line.camp, depot, station].has(load.to) { return "wrong_destination" }
+  if load.from == station and load.to == station { return "wrong_destination" }
   if load.from == station and hours.used >= hours.allowance { return "allowance_used_up" }
   if @open_at(line, load.from) < load.quantity { return "not_enough_open" }
   loaded = Flight { ..copy @flights[flight], loads: @flights[flight].loads + [load] }
@@ -140,7 +141,7 @@ pub fn Station.fly(edit self, flight: Int, hops: [Hop]) -> Flown {
       }
 
       if to != load.to and to != load.line.camp { continue }
-      landings[number].needed_by.add(load.line.team)
+      if to != station { landings[number].needed_by.add(load.line.team) }
       if load.from == station or stranded_before.has((load.line, load.from)) { continue }
       landings[last_call[load.from]].needed_by.add(load.line.team)
     }

@@ -145,3 +145,11 @@ pub fn new_season() -> Season {
   pilot = new_person("pat", "pilot")
   Season { ice: new_team("ice"), rock: new_team("rock"), pilot, near, far, depot }
 }
+
+// The depot is 70 minutes out, and 90 from the far camp, so a call there is a long detour.
+pub fn season_with_detour() -> Season {
+  season = new_season()
+  expect put_time(1, season.depot, 70).status() == 204
+  expect put_time(season.depot, season.far, 90).status() == 204
+  season
+}

@@ -31,7 +31,7 @@ table Margin | extra: Int {
   spare      | 1
 }
 
-type Path = to_camp | to_depot | from_depot | from_where_left | between(Site, Site)
+type Path = to_camp | to_depot | from_depot | from_where_left | back | between(Site, Site)
 data Wish { line: Line, quantity: Few, path: Path }
 
 type Change =
@@ -89,12 +89,13 @@ fn Scene.new() -> Scene {
 
 fn Scene.book(edit self, slot: Slot, wish: Wish) {
   Wish { line, quantity, path } = wish
+  in_field = [2, 3, depot].first_where(site => @model.open_at(line, site) > 0) else station
   (from, to): (Int, Int) = match path {
     :to_camp => (station, line.camp)
     :to_depot => (station, depot)
     :from_depot => (depot, line.camp)
-    :from_where_left =>
-      ([2, 3, depot].first_where(site => @model.open_at(line, site) > 0) else station, line.camp)
+    :from_where_left => (in_field, line.camp)
+    :back => (in_field, station)
     :between(a, b) => (a, b)
   }
 
@@ -162,7 +163,8 @@ fn round_trip(turns: [Turn]) -> List<Hop> {
 }
 
 fn planned_turns(flight: Flight, minutes: u8) -> List<Turn> {
-  flight.stops.map(to => Turn { to, minutes, turned_back: false, leaves: [:all_if_due; 4] })
+  route = flight.stops + [station]
+  route.map(to => Turn { to, minutes, turned_back: false, leaves: [:all_if_due; 4] })
 }
 
 fn Scene.fly(edit self, slot: Slot, turns: [Turn]) {

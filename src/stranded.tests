@@ -12,20 +12,12 @@ import ./main as server
 import ./samples { depot, far, leg, near, turnback }
 import ./scenes {
   Person, Season, bill_of, coordinator, new_flight, new_line, new_season, post_load, post_report,
-  put_time, refusal, set_allowance, tally_of, test_keys, with_server,
+  refusal, season_with_detour, set_allowance, tally_of, test_keys, with_server,
 }
 import ./trip { Leg }
 
 with scenarios
 with Keys, KeyChecks = test_keys()
-
-// The depot is 70 minutes out, and 90 from the far camp, so a call there is a long detour.
-fn season_with_detour() -> Season {
-  season = new_season()
-  expect put_time(station.value, season.depot, 70).status() == 204
-  expect put_time(season.depot, season.far, 90).status() == 204
-  season
-}
 
 // Books a load for the far camp, which weather leaves at the depot.
 fn strand(season: Season, line: Int, quantity: Count) {
@@ -225,6 +217,27 @@ test "stranded people can be fetched when their team's hours have run out" {
     expect post_load(flight, line, 2, from: season.depot).status() == 201
     expect refusal(post_load(new_flight(season.pilot, [season.far]), line, 1))
       == "409 allowance_used_up"
+  })
+}
+
+test "cargo that's booked back isn't delivered, and its team pays unless it was stranded" {
+  was_stranded = each(false, true)
+  with_server(() => {
+    season = season_with_detour()
+    (rock, line) = (season.rock, new_line(season.rock, season.far, 4))
+    flight = new_flight(season.pilot, [season.depot])
+    expect refusal(post_load(flight, line, 4, to: 1)) == "400 wrong_destination"
+
+    if was_stranded { strand(season, line, 4) } else { stage(season, line, 4) }
+    set_allowance(rock, 0)
+    load = post_load(flight, line, 4, from: season.depot, to: 1).int_at("id")
+    legs = [leg(depot, 70), leg(station, 70, [(load, 4)])]
+    expect bill_of(post_report(season.pilot.client, flight, legs))
+      == if was_stranded { "station 140" } else { "station 0, 2: 140 of 140" }
+
+    expect tally_of(line) == "0 delivered, 0 booked, 4 at 1"
+    withdrawn = rock.leader.put("/teams/{rock.id}/cargo/{line}/quantity", `{"quantity":0}`)
+    expect withdrawn.int_at("remaining") == 0
   })
 }
 
