@@ -7,6 +7,21 @@ pub type Kind = people | fuel | instruments | samples | waste
 pub Kind is Json
 pub Kind is Row
 
+// Whether a request's cargo goes from the station to its camp, or the other way.
+pub type Direction = out | home
+pub Direction is Json
+pub Direction is Row
+
+// Where a line starts open.
+pub fn Direction.origin(self, camp: SiteId) -> SiteId {
+  if self == :out { station } else { camp }
+}
+
+// The only site where a line is delivered.
+pub fn Direction.destination(self, camp: SiteId) -> SiteId {
+  if self == :out { camp } else { station }
+}
+
 pub const max_quantity = 1_000_000
 
 pub type Quantity = Int where 0 <= it <= max_quantity
@@ -18,7 +33,8 @@ pub data Pile { site_id: SiteId, quantity: Count }
 pub Pile is Json
 
 pub type Tally {
-  pub readonly camp: SiteId,
+  pub readonly origin: SiteId,
+  pub readonly destination: SiteId,
   pub readonly requested: Quantity,
   pub readonly delivered: Int,
   pub readonly booked: Int,                // on flights that are still planned
@@ -29,35 +45,45 @@ pub type Tally {
   claim @delivered >= 0 and @booked >= 0
   claim every _, quantity in @waiting { quantity >= 0 }
 
-  // What has reached its camp is never offered for another flight.
-  claim not @waiting.has(@camp)
+  // What has reached its destination is never offered for another flight.
+  claim not @waiting.has(@destination)
 
 // There's less at that site than was asked for.
 pub data Shortage { waiting: Int }
 
 // Rebuilds a stored tally. Returns none if it breaks the rules above.
 pub fn Tally.restore(
+  direction: Direction,
   camp: SiteId,
   requested: Quantity,
   delivered: Quantity,
   booked: Quantity,
   piles: [Pile],
 ) -> Tally? {
+  // Outward cargo is for its camp, and homeward cargo is for the station.
   claim if result is some(tally) {
-    tally.camp == camp
-      and tally.requested == requested
-      and tally.delivered == delivered
-      and tally.booked == booked
+    match direction {
+      :out => tally.origin == station and tally.destination == camp
+      :home => tally.origin == camp and tally.destination == station
+    }
+  }
+
+  claim if result is some(tally) {
+    tally.requested == requested and tally.delivered == delivered and tally.booked == booked
   }
 
   claim if result is some(tally) and piles.all_distinct(pile => pile.site_id) {
     every pile in piles { tally.waiting_at(pile.site_id) == pile.quantity }
   }
 
+  (origin, destination) = (direction.origin(camp), direction.destination(camp))
   var waiting = Map<SiteId, Int>()
   for pile in piles { waiting[pile.site_id] = pile.quantity }
-  if waiting.has(camp) or requested != delivered + booked + waiting.values().sum() { return none }
-  Tally { camp, requested, delivered, booked, waiting }
+  if waiting.has(destination) or requested != delivered + booked + waiting.values().sum() {
+    return none
+  }
+
+  Tally { origin, destination, requested, delivered, booked, waiting }
 }
 
 pub fn Tally.waiting_at(self, site: SiteId) -> Int {
@@ -71,7 +97,8 @@ pub fn Tally.waiting_at(self, site: SiteId) -> Int {
 pub fn Tally.book(edit self, from: SiteId, quantity: Count) {
   claim fails == ((old self).waiting_at(from) < quantity)
   claim if fails { identical(self, old self) }
-  claim @delivered == old @delivered and @requested == old @requested and @camp == old @camp
+  claim @delivered == old @delivered and @requested == old @requested
+  claim @origin == old @origin and @destination == old @destination
   claim if succeeds { @booked == old @booked + quantity }
   claim every site: SiteId {
     site == from or @waiting_at(site) == (old self).waiting_at(site)
@@ -90,26 +117,28 @@ spec fn left_at(drops: [Pile], site: SiteId) -> Int {
 // Ends a booking, because its flight was flown or called off. `drops` is what the pilot left at
 // each stop. The rest never moved, so it reopens at `from`.
 pub fn Tally.end_booking(edit self, from: SiteId, quantity: Count, drops: [Pile]) {
-  require from != @camp and drops.sum(drop => drop.quantity) <= quantity <= @booked
+  require from != @destination and drops.sum(drop => drop.quantity) <= quantity <= @booked
 
-  // Only what was left at the requested camp is delivered.
-  claim @delivered == old @delivered + left_at(drops, @camp)
+  // Only what was left at the line's destination is delivered.
+  claim @delivered == old @delivered + left_at(drops, @destination)
 
   // All the rest is open again, at the site where it now lies.
   spec unmoved = quantity - drops.sum(drop => drop.quantity)
   claim every site: SiteId {
-    if site != @camp {
+    if site != @destination {
       @waiting_at(site) - (old self).waiting_at(site)
         == left_at(drops, site) + if site == from { unmoved } else { 0 }
     }
   }
 
-  claim @booked == old @booked - quantity and @requested == old @requested and @camp == old @camp
+  claim @booked == old @booked - quantity and @requested == old @requested
+  claim @origin == old @origin and @destination == old @destination
 
   var rest: Int = quantity
   for at, drop in drops {
     invariant every site: SiteId {
-      site == @camp or @waiting_at(site) == (old self).waiting_at(site) + left_at(drops[..at], site)
+      site == @destination
+        or @waiting_at(site) == (old self).waiting_at(site) + left_at(drops[..at], site)
     }
 
     @unload(drop.site_id, drop.quantity)
@@ -122,23 +151,29 @@ pub fn Tally.end_booking(edit self, from: SiteId, quantity: Count, drops: [Pile]
 fn Tally.unload(edit self, site: SiteId, quantity: Int) {
   require 0 <= quantity <= @booked
 
-  if site == @camp { @delivered += quantity } else { @waiting[site] = @waiting_at(site) + quantity }
+  if site == @destination {
+    @delivered += quantity
+  } else {
+    @waiting[site] = @waiting_at(site) + quantity
+  }
+
   @booked -= quantity
 }
 
-// Changes how much is requested. Only what's still open at the station can be withdrawn.
+// Changes how much is requested. Only what's open where the line starts can be withdrawn.
 pub fn Tally.resize(edit self, requested: Quantity) {
-  require @camp != station
+  require @origin != @destination
 
-  claim fails == (old @requested - requested > (old self).waiting_at(station))
+  claim fails == (old @requested - requested > (old self).waiting_at(@origin))
   claim if fails { identical(self, old self) } else { @requested == requested }
-  claim @delivered == old @delivered and @booked == old @booked and @camp == old @camp
+  claim @delivered == old @delivered and @booked == old @booked
+  claim @origin == old @origin and @destination == old @destination
   claim every site: SiteId {
-    site == station or @waiting_at(site) == (old self).waiting_at(site)
+    site == @origin or @waiting_at(site) == (old self).waiting_at(site)
   }
 
-  waiting = @waiting_at(station)
+  waiting = @waiting_at(@origin)
   if @requested - requested > waiting { fail Shortage { waiting } }
-  @waiting[station] = waiting + requested - @requested
+  @waiting[@origin] = waiting + requested - @requested
   @requested = requested
 }

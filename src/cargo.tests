@@ -5,7 +5,7 @@ const other_camp = SiteId(4)
 fn pile(site_id: SiteId, quantity: Count) -> Pile { Pile { site_id, quantity } }
 
 fn ten_drums() -> Tally {
-  Tally.restore(camp, 10, 0, 0, [pile(station, 10)]) else panic("that adds up")
+  Tally.restore(:out, camp, 10, 0, 0, [pile(station, 10)]) else panic("that adds up")
 }
 
 test "cargo is delivered only at its own camp, and the rest reopens where it lies" {
@@ -31,5 +31,18 @@ test "only what's open at the station can be withdrawn" {
   expect drums.waiting_at(station) == 3
 }
 
-expect Tally.restore(camp, 10, 1, 0, [pile(station, 10)]) is none
-expect Tally.restore(camp, 10, 0, 0, [pile(camp, 10)]) is none
+test "homeward cargo is delivered only at the station, and is withdrawn only at its camp" {
+  var boxes = Tally.restore(:home, camp, 10, 0, 0, [pile(camp, 10)]) else panic("that adds up")
+  boxes.book(camp, 10)
+  boxes.end_booking(camp, 10, [pile(depot, 3), pile(camp, 2), pile(station, 4)])
+  expect boxes.delivered == 4
+  expect [station, depot, camp].map(site => boxes.waiting_at(site)) == [0, 3, 3]
+
+  expect boxes.resize(6) fails Shortage { waiting: 3 }
+  boxes.resize(12)
+  expect boxes.waiting_at(camp) == 5
+}
+
+expect Tally.restore(:out, camp, 10, 1, 0, [pile(station, 10)]) is none
+expect Tally.restore(:out, camp, 10, 0, 0, [pile(camp, 10)]) is none
+expect Tally.restore(:home, camp, 10, 0, 0, [pile(station, 10)]) is none

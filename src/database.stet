@@ -290,5 +290,27 @@ pub Migrations is db.Schema {
     ),
     db_rules.drop("loads_are_on_route"),
     db_rules.drop("every_leg_has_room"),
+    db.step(
+      "add_request_direction",
+      """
+        alter table request
+          add direction text not null default 'out' check (direction in ('out', 'home'))
+        """,
+    ),
+    db_rules.always(
+      "delivered_only_at_destination",
+      "line",
+      """
+        delivered = (
+          select coalesce(sum(load_drop.quantity), 0)
+          from load
+            join load_drop on load_drop.load_id = load.id
+            join leg on leg.flight_id = load_drop.flight_id and leg.number = load_drop.leg_number
+            join request on request.id = line.request_id
+          where load.line_id = line.id
+            and leg.landed_at = case when request.direction = 'out' then request.camp_id else 1 end)
+        """,
+    ),
+    db_rules.drop("delivered_only_at_camp"),
   ]
 }

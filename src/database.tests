@@ -5,9 +5,10 @@ import server/scenarios
 import server/test_db
 import ./ids { station }
 import ./main as server
-import ./samples { depot, leg, turnback }
+import ./samples { depot, leg, near, turnback }
 import ./scenes {
-  new_flight, new_line, new_season, post_load, post_report, test_keys, with_server, with_token,
+  new_flight, new_home_line, new_line, new_season, post_load, post_report, test_keys, with_server,
+  with_token,
 }
 
 with scenarios
@@ -36,13 +37,27 @@ test "the database refuses a write that breaks a rule" {
 
     expect failure_of(["update waiting set quantity = 4"]).contains("line_adds_up")
     expect failure_of(["delete from waiting", "update line set delivered = 5"])
-      .contains("delivered_only_at_camp")
+      .contains("delivered_only_at_destination")
     expect failure_of(["delete from waiting", "update line set booked = 5"])
       .contains("booked_is_on_planned_flights")
     expect failure_of(["update share set minutes = minutes - 1"]).contains("bill_adds_up")
     expect failure_of(["update leg set turned_back = true"]).contains("station_pays_for_turnbacks")
     expect failure_of(["update flight set status = 'canceled'"]).contains("closed_flight_is_final")
     expect failure_of(["delete from flight_time"]).contains("site_has_time_from_station")
+  })
+}
+
+test "the database counts cargo as delivered only at the end that its direction gives" {
+  with_server(() => {
+    season = new_season()
+    flight = new_flight(season.pilot, [season.near])
+    _ = post_load(flight, new_home_line(season.ice, season.near, 5), 5, from: season.near)
+    legs = [leg(near, 30, [(1, 2)]), leg(station, 30, [(1, 3)])]
+    expect post_report(season.pilot.client, flight, legs).status() == 201
+
+    rule = "delivered_only_at_destination"
+    expect failure_of(["delete from waiting", "update line set delivered = 5"]).contains(rule)
+    expect failure_of(["update request set direction = 'out'"]).contains(rule)
   })
 }
 

@@ -5,7 +5,7 @@ import sql { Row }
 import time { Date }
 import server/db { Tx }
 import ./access { LineRows }
-import ./cargo { Kind, Pile, Quantity, Shortage, Tally }
+import ./cargo { Direction, Kind, Pile, Quantity, Shortage, Tally }
 import ./ids { LineId, RequestId, SiteId, TeamId }
 
 pub data Line {
@@ -13,6 +13,7 @@ pub data Line {
   request_id: RequestId,
   team_id: TeamId,
   camp_id: SiteId,
+  direction: Direction,
   needed_by: Date?,
   kind: Kind,
   description: Text,
@@ -30,8 +31,8 @@ pub Line is Row
 // Joins each line to its request, and to the places where it's waiting.
 pub fn described(rows: LineRows) -> sql.Rows<Line> {
   """
-    select line.id, request_id, line.team_id, camp_id, needed_by, kind, description, unit_kg,
-      requested, delivered, remaining, booked,
+    select line.id, request_id, line.team_id, camp_id, direction, needed_by, kind, description,
+      unit_kg, requested, delivered, remaining, booked,
       coalesce((
         select json_agg(json_build_object('site_id', site_id, 'quantity', quantity) order by site_id)
         from {rows.waiting()} where waiting.line_id = line.id), '[]') as waiting
@@ -49,7 +50,7 @@ pub fn change_tally(
   change: fn(edit Tally) fails Shortage,
 ) {
   before = Tally.restore(
-    line.camp_id, line.requested, line.delivered, line.booked, line.waiting.value,
+    line.direction, line.camp_id, line.requested, line.delivered, line.booked, line.waiting.value,
   ) else panic("the database keeps each line adding up")
 
   var tally = copy before

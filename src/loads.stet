@@ -8,7 +8,7 @@ import server/http { Created }
 import server/row
 import server/verbs { Verbs }
 import ./access { Coordinator, Member, OnFlight }
-import ./cargo { Count }
+import ./cargo { Count, Direction }
 import ./flights
 import ./ids { FlightId, LineId, LoadId, SiteId, station }
 import ./inputs { Paging }
@@ -31,11 +31,11 @@ fn list_loads(on: OnFlight, edit tx: Tx) -> Loads { Loads { items: manifest.read
 data NewLoad {
   line_id: LineId,
   quantity: Count,
-  from_site_id: SiteId = station,
-  to_site_id: SiteId? = none,  // the line's camp, unless it's given
+  from_site_id: SiteId? = none,  // the line's origin, if it's left out
+  to_site_id: SiteId?? = none,   // the line's destination, if it's left out or null
 }
 
-NewLoad is Json
+NewLoad is Json { null_is_none = false }
 
 fn add_load(
   coordinator: Coordinator,
@@ -49,24 +49,28 @@ fn add_load(
   line = lines.find(edit tx, rows, new.line_id)
     else fail error.bad_request("There's no such request line.", code: "unknown_line")
 
-  to = new.to_site_id else line.camp_id
+  from = new.from_site_id else line.direction.origin(line.camp_id)
+  destination = line.direction.destination(line.camp_id)
+  to = if new.to_site_id is some(some(site)) { site } else { destination }
   error.check(
-    to == line.camp_id
-      or (to == station and new.from_site_id != station)
-      or sites.kind_of(edit tx, to) == :depot,
-    "A load goes to its requested camp, to a depot, or back to the station.",
+    if to == station {
+      from != station
+    } else {
+      to == destination or sites.kind_of(edit tx, to) == :depot
+    },
+    "A load goes out to its requested camp, to a depot, or back to the station.",
     code: "wrong_destination",
   )
 
   // What's already in the field can always be fetched, even if that overdraws its team.
-  if new.from_site_id == station {
+  if from == station {
     teams.check_has_time_left(coordinator, edit tx, line.team_id)
   }
 
-  lines.change_tally(edit tx, rows, line, tally => tally.book(new.from_site_id, new.quantity))
+  lines.change_tally(edit tx, rows, line, tally => tally.book(from, new.quantity))
   id = row.required(tx.execute_one<LoadId>("""
     insert into {on.loads()} (flight_id, line_id, quantity, from_site_id, to_site_id)
-    values ({flight}, {line.id}, {new.quantity}, {new.from_site_id}, {to}) returning id
+    values ({flight}, {line.id}, {new.quantity}, {from}, {to}) returning id
     """))
 
   // A refusal from here on rolls the booking back.
@@ -92,6 +96,7 @@ data Booking {
   flight_id: FlightId,
   day: Date,
   line_id: LineId,
+  direction: Direction,
   quantity: Int,
   from_site_id: SiteId,
   to_site_id: SiteId,
@@ -103,8 +108,11 @@ Booking is Row
 // When a team's cargo is to fly.
 fn list_bookings(member: Member, edit tx: Tx, paging: Paging) -> Page<Booking> {
   rows: sql.Rows<Booking> = """
-    select load.id, flight_id, day, line_id, quantity, from_site_id, to_site_id
-    from {member.loads()} join {member.flights()} on flight.id = load.flight_id
+    select load.id, flight_id, day, line_id, direction, quantity, from_site_id, to_site_id
+    from {member.loads()}
+      join {member.flights()} on flight.id = load.flight_id
+      join {member.cargo().lines} on line.id = load.line_id
+      join {member.requests()} on request.id = line.request_id
     where status = 'planned'
     """
   tx.page<Booking>(rows, "day, id", paging.page())

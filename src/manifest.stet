@@ -5,7 +5,7 @@ import sql { Row }
 import server/db { Tx }
 import server/row
 import ./access { OnFlight }
-import ./cargo { Count, Kind, Pile, UnitKg }
+import ./cargo { Count, Direction, Kind, Pile, UnitKg }
 import ./ids { LineId, LoadId, SiteId, TeamId, station }
 import ./lines
 import ./plan { Carried, Plan }
@@ -18,7 +18,8 @@ pub data Load {
   id: LoadId,
   line_id: LineId,
   team_id: TeamId,
-  camp_id: SiteId,  // where the team asked for it
+  camp_id: SiteId,  // where the team asked for it to go, or to come home from
+  direction: Direction,
   kind: Kind,
   description: Text,
   unit_kg: UnitKg,
@@ -33,7 +34,7 @@ pub Load is Row
 pub fn read(edit tx: Tx, on: OnFlight) -> List<Load> {
   rows = on.cargo()
   tx.all<Load>("""
-    select load.id, line_id, line.team_id, camp_id, kind, description, unit_kg, quantity,
+    select load.id, line_id, line.team_id, camp_id, direction, kind, description, unit_kg, quantity,
       from_site_id, to_site_id
     from {on.loads()}
       join {rows.lines} on line.id = load.line_id

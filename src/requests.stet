@@ -1,4 +1,4 @@
-// Researchers ask for cargo to be flown to a camp, and see what remains of it.
+// Researchers ask for cargo to be flown to a camp or home from it, and see what remains of it.
 import error
 import json { Json }
 import time { Date }
@@ -7,8 +7,8 @@ import server/http { Created }
 import server/row
 import server/verbs { Verbs }
 import ./access { Coordinator, LineRows, Member }
-import ./cargo { Count, Kind, Quantity, UnitKg }
-import ./ids { LineId, RequestId, SiteId, station }
+import ./cargo { Count, Direction, Kind, Quantity, UnitKg }
+import ./ids { LineId, RequestId, SiteId }
 import ./inputs { Name, Paging }
 import ./lines { Line }
 import ./sites
@@ -26,7 +26,14 @@ pub fn add_routes(edit router: http.Router<access.Identity>) {
 
 data NewLine is Json { kind: Kind, description: Name, quantity: Count, unit_kg: UnitKg }
 type NewLines = List<NewLine> where 1 <= it.size <= 100
-data NewRequest is Json { camp_id: SiteId, needed_by: Date? = none, lines: NewLines }
+
+data NewRequest is Json {
+  camp_id: SiteId,
+  direction: Direction = :out,
+  needed_by: Date? = none,
+  lines: NewLines,
+}
+
 data Request is Json { id: RequestId, lines: List<Line> }
 
 fn add_request(member: Member, edit tx: Tx, new: NewRequest) -> Created<Request> {
@@ -34,8 +41,9 @@ fn add_request(member: Member, edit tx: Tx, new: NewRequest) -> Created<Request>
   error.check(is_camp, "Cargo can only be requested for a camp.", code: "not_a_camp")
 
   id = row.required(tx.execute_one<RequestId>("""
-    insert into {member.requests()} (team_id, camp_id, needed_by, requested_by)
-    values ({member.team}, {new.camp_id}, {new.needed_by}, {member.account}) returning id
+    insert into {member.requests()} (team_id, camp_id, direction, needed_by, requested_by)
+    values ({member.team}, {new.camp_id}, {new.direction}, {new.needed_by}, {member.account})
+    returning id
     """))
 
   rows = member.cargo()
@@ -45,7 +53,7 @@ fn add_request(member: Member, edit tx: Tx, new: NewRequest) -> Created<Request>
       values ({id}, {member.team}, {line.kind}, {line.description}, {line.unit_kg}, {line.quantity})
       returning id
       """))
-    lines.add_pile(edit tx, rows, line_id, station, line.quantity)
+    lines.add_pile(edit tx, rows, line_id, new.direction.origin(new.camp_id), line.quantity)
   }
 
   added = tx.all<Line>("select * from {lines.described(rows)} where request_id = {id} order by id")
@@ -53,12 +61,17 @@ fn add_request(member: Member, edit tx: Tx, new: NewRequest) -> Created<Request>
 }
 
 // Without `all=true`, a list has only the lines of which something remains.
-data Filter is http.Query { all: Bool = false, camp_id: SiteId? = none }
+data Filter is http.Query {
+  all: Bool = false,
+  camp_id: SiteId? = none,
+  direction: Direction? = none,
+}
 
 fn list_cargo(edit tx: Tx, rows: LineRows, filter: Filter, paging: Paging) -> Page<Line> {
   var listed = lines.described(rows)
   if not filter.all { listed = listed.where("remaining > 0") }
   if filter.camp_id is some(camp) { listed = listed.where("camp_id = {camp}") }
+  if filter.direction is some(direction) { listed = listed.where("direction = {direction}") }
   tx.page<Line>(listed, "id", paging.page())
 }
 

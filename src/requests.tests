@@ -20,6 +20,7 @@ test "a researcher's request waits at the station, where the leader and coordina
 
     listed = ice.leader.get("/teams/{ice.id}/cargo")
     expect listed.int_at("items.0.remaining") == 2
+    expect listed.text_at("items.0.direction") == "out"
     expect listed.text_at("items.0.needed_by") == "2027-03-09"
     expect listed.json_at("items.1.waiting") == `[{"site_id":1,"quantity":1}]`
     expect coordinator().get("/cargo?camp_id={camp}").int_at("items.size") == 2

@@ -16,6 +16,7 @@ pub fn load(id: Int, team: Int, camp: SiteId, from: SiteId = station, to: SiteId
     line_id: LineId(id),
     team_id: TeamId(team),
     camp_id: camp,
+    direction: :out,
     kind: :fuel,
     description: "drums",
     unit_kg: 10,

@@ -71,9 +71,10 @@ pub fn post_request(
   quantity: Int,
   kind: Str = "fuel",
   unit_kg: Int = 100,
+  direction: Str = "out",
 ) -> Reply {
   line = RequestLine { kind, description: "supplies", quantity, unit_kg }
-  body = json.object().put("camp_id", camp).put("lines", [line])
+  body = json.object().put("camp_id", camp).put("direction", direction).put("lines", [line])
   team.leader.post("/teams/{team.id}/requests", body.finish())
 }
 
@@ -93,6 +94,16 @@ pub fn new_flight(pilot: Person, stops: [Int]) -> Int {
 
 pub fn new_line(team: Team, camp: Int, quantity: Int, kind: Str = "fuel") -> Int {
   post_request(team, camp, quantity, kind).int_at("lines.0.id")
+}
+
+pub fn new_home_line(
+  team: Team,
+  camp: Int,
+  quantity: Int,
+  kind: Str = "samples",
+  unit_kg: Int = 100,
+) -> Int {
+  post_request(team, camp, quantity, kind, unit_kg, direction: "home").int_at("lines.0.id")
 }
 
 pub fn post_load(flight: Int, line: Int, quantity: Int, from: Int = 1, to: Int? = none) -> Reply {

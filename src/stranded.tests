@@ -98,6 +98,7 @@ test "a stranding that an older version stored counts, and its bills stay as the
     legs = [leg(depot, 70), leg(far, 90, [(load, 4)]), leg(station, 60)]
     expect bill_of(post_report(coordinator(), flight, legs)) == "station 100, 2: 120 of 120"
     expect tally_of(1) == "8 delivered, 0 booked"
+    expect coordinator().get("/cargo?all=true").text_at("items.0.direction") == "out"
     expect bill_of(coordinator().get("/flights/2/report")) == "station 0, 2: 220 of 220"
   })
 }
