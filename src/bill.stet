@@ -19,22 +19,30 @@ pub fn turnback_minutes(legs: [Leg]) -> Int {
   legs.sum(leg => if leg.turned_back { leg.minutes } else { 0 })
 }
 
-// Cargo that the pilot had to leave anywhere else still has to be flown on, at the team's cost. So
+// Whether this leg left some of the load where its team needs the plane to land for that. Outward
+// cargo that the pilot had to leave anywhere else still has to be flown on, at the team's cost. So
 // the team doesn't pay for this flight too.
 fn is_served(load: Load, leg: Leg) -> Bool {
   claim result == serves(leg, load)
 
-  leg.landed_at != station
-    and (leg.landed_at == load.to_site_id or leg.landed_at == load.camp_id)
-    and leg.leaves(load)
+  if leg.landed_at == station or not leg.leaves(load) { return false }
+  if leg.landed_at == load.camp_id {
+    load.direction == :out
+  } else {
+    leg.landed_at == load.to_site_id
+  }
 }
 
 // Whether what this leg left of the load makes its team need the landing where that was picked up.
+// Homeward cargo is paid for when it's lifted, even if that strands it, since fetching it is free.
 fn needs_pickup(load: Load, leg: Leg) -> Bool {
   claim result == (load.from_site_id != station and (serves(leg, load) or brings_back(leg, load)))
 
   if load.from_site_id == station or not leg.leaves(load) { return false }
-  is_served(load, leg) or (leg.landed_at == station and load.to_site_id == station)
+  is_served(load, leg) or match load.direction {
+    :out => leg.landed_at == station and load.to_site_id == station
+    :home => leg.landed_at != load.from_site_id and leg.landed_at != load.camp_id
+  }
 }
 
 spec fn went_smoothly(legs: [Leg], loads: [Load]) -> Bool {

@@ -1,7 +1,7 @@
 import ./cargo
 import ./chart { FlightTime }
 import ./plain_bill { Landing }
-import ./samples { depot, far, leg, load, near, turnback }
+import ./samples { depot, far, home_load, leg, load, near, turnback }
 
 fn sample_chart() -> Chart {
   Chart([
@@ -147,6 +147,25 @@ test "a team needs the pickup of what's booked back, if that gets to the station
   // What was booked onward, and came back instead, is still free.
   expect billed([load(1, 1, far, from: depot)], [pickup, leg(station, 40, [(1, 10)])])
     == "station 80"
+}
+
+test "a homeward load needs its pickup once it's moved on, and a landing only at its planned depot" {
+  (from_camp, home) = ([home_load(1, 1, far, from: far)], leg(station, 40))
+  expect billed(from_camp, [leg(far, 60), leg(station, 60)]) == "station 120"
+  expect billed(from_camp, [leg(far, 60), leg(depot, 25, [(1, 1)]), home])
+    == "station 5, 1: 120 of 120"
+
+  // It hasn't moved on if it's back where it lay, or at its camp.
+  (from_depot, pickup) = ([home_load(1, 1, far, from: depot)], leg(depot, 40))
+  expect billed(from_depot, [pickup, turnback(depot, 20, [(1, 10)]), home]) == "station 100"
+  expect billed(from_depot, [pickup, leg(far, 25, [(1, 10)]), leg(station, 60)]) == "station 125"
+  expect billed(from_depot, [pickup, leg(far, 25, [(1, 9)]), leg(station, 60, [(1, 1)])])
+    == "station 45, 1: 80 of 80"
+}
+
+test "a homeward load that takes two runs needs both of its pickups" {
+  run: List<Leg> = [leg(far, 60), leg(station, 60, [(1, 5)])]
+  expect billed([home_load(1, 1, far, from: far)], run + run) == "station 0, 1: 240 of 240"
 }
 
 type Place = Int where 1 <= it <= 4

@@ -5,18 +5,25 @@ import ./ids { LoadId, SiteId, TeamId, station }
 import ./manifest { Load }
 import ./trip { Leg }
 
-// Some of the load was left at its requested camp or at its planned depot.
+// Some of the load was left at its planned depot, or at its camp if it's outward.
 pub spec fn serves(leg: Leg, load: Load) -> Bool {
   leg.landed_at != station
-    and (leg.landed_at == load.camp_id or leg.landed_at == load.to_site_id)
+    and (if leg.landed_at == load.camp_id {
+      load.direction == :out
+    } else {
+      leg.landed_at == load.to_site_id
+    })
     and any drop in leg.left { drop.load_id == load.id }
 }
 
-// Some of a load that was booked back was left at the station.
+// Some of an outward load that was booked back was left at the station. Or some of a homeward load
+// was left anywhere but where it was picked up, or its own camp.
 pub spec fn brings_back(leg: Leg, load: Load) -> Bool {
   load.from_site_id != station
-    and load.to_site_id == station
-    and leg.landed_at == station
+    and (match load.direction {
+      :out => load.to_site_id == station and leg.landed_at == station
+      :home => leg.landed_at != load.from_site_id and leg.landed_at != load.camp_id
+    })
     and any drop in leg.left { drop.load_id == load.id }
 }
 

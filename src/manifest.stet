@@ -44,16 +44,19 @@ pub fn read(edit tx: Tx, on: OnFlight) -> List<Load> {
 }
 
 // Which of the flight's loads are booked from a site where a stored report stranded their line, by
-// leaving some of a load where it neither started nor was planned to go. No load is booked from its
-// own camp, so a delivery never counts.
+// leaving some of a load where it neither started nor was planned to go. A line is never stranded
+// at the station or at its own camp.
 pub fn recoveries(edit tx: Tx, on: OnFlight, loads: [Load]) -> Set<LoadId> {
-  // Most flights pick nothing up on the way, and needn't read their lines' history.
-  if loads.all(load => load.from_site_id == station) { return Set() }
+  // Most loads start at one of those, and their lines' history needn't be read.
+  on_the_way = loads
+    .filter(load => load.from_site_id != station and load.from_site_id != load.camp_id)
+    .map(load => load.id)
+  if on_the_way.is_empty() { return Set() }
 
   rows = on.cargo()
   Set.of(tx.all<LoadId>("""
     select id from (select id, line_id, from_site_id from {on.loads()}) booked
-    where booked.from_site_id <> {station} and exists (
+    where booked.id = any({on_the_way}) and exists (
       select 1
       from {rows.loads()}
         join {rows.drops()} on load_drop.load_id = load.id

@@ -26,6 +26,10 @@ pub fn load(id: Int, team: Int, camp: SiteId, from: SiteId = station, to: SiteId
   }
 }
 
+pub fn home_load(id: Int, team: Int, camp: SiteId, from: SiteId, to: SiteId = station) -> Load {
+  Load { ..load(id, team, camp, from, to), direction: :home }
+}
+
 // `left` has each load's id and quantity.
 pub fn leg(landed_at: SiteId, minutes: LegMinutes, left: [(Int, Count)] = []) -> Leg {
   Leg {

@@ -88,8 +88,8 @@ pub fn flight_body(pilot: Person, stops: [Int], payload_kg: Int = 1000, seats: I
     .finish()
 }
 
-pub fn new_flight(pilot: Person, stops: [Int]) -> Int {
-  coordinator().post("/flights", flight_body(pilot, stops)).int_at("id")
+pub fn new_flight(pilot: Person, stops: [Int], seats: Int = 2) -> Int {
+  coordinator().post("/flights", flight_body(pilot, stops, seats: seats)).int_at("id")
 }
 
 pub fn new_line(team: Team, camp: Int, quantity: Int, kind: Str = "fuel") -> Int {
