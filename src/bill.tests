@@ -185,6 +185,39 @@ test "a longer turnback costs only the station" (hops: Hops, longer: chart.LegMi
   expect divide(changed, loads, sample_chart()).shares == divide(legs, loads, sample_chart()).shares
 }
 
+// Load 4 is the recovery, which a team that has other loads may own too. Every site is called at
+// first, so that any of the hops could be true.
+test "fetching stranded cargo to the station changes nobody's share" (
+  hops: Hops,
+  owner: SmallId,
+  is_homeward: Bool,
+) {
+  others: List<Load> = [
+    load(1, 1, near),
+    home_load(2, 2, far, from: far),
+    home_load(3, 3, near, from: near, to: depot),
+  ]
+  stranded = if is_homeward {
+    home_load(4, owner, far, from: near)
+  } else {
+    load(4, owner, far, from: near, to: station)
+  }
+
+  var out: List<Leg> = [leg(near, 30), leg(far, 45), leg(depot, 25)]
+  for hop in hops {
+    flown =
+      leg(SiteId(hop.to), hop.minutes, if hop.left is some(id) and id < 4 { [(id, 1)] } else { [] })
+    out.push(Leg {
+      ..flown,
+      turned_back: hop.turned_back or flown.landed_at == out[out.size - 1].landed_at,
+    })
+  }
+
+  home = Leg { ..leg(station, 40, [(4, 10)]), turned_back: out[out.size - 1].landed_at == station }
+  expect for_report(out + [home], others + [stranded], Set.of([stranded.id]), sample_chart())
+    == for_report(out + [Leg { ..home, left: [] }], others, Set(), sample_chart())
+}
+
 type Camps = List<Camp> where 1 <= it.size <= 8
 type Camp = Int where 2 <= it <= 4
 

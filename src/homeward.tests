@@ -64,10 +64,12 @@ test "a homeward load goes from its camp to the station, or to a depot, and neve
     expect refusal(post_load(flight, line, 4, from: 1)) == "400 wrong_destination"
     expect refusal(post_load(flight, line, 4, from: season.depot)) == "409 not_enough_open"
     expect refusal(book(new_flight(season.pilot, [season.near]), line, 4)) == "409 off_route"
-    null_site = `{"line_id":1,"quantity":1,"from_site_id":null}`
-    expect coordinator().post("/flights/{flight}/loads", null_site).status() == 400
 
-    load = book(flight, line, 3)
+    // Only the destination may be null.
+    path = "/flights/{flight}/loads"
+    expect coordinator().post(path, `{"line_id":1,"quantity":3,"from_site_id":null}`).status()
+      == 400
+    load = coordinator().post(path, `{"line_id":1,"quantity":3,"to_site_id":null}`)
     expect load.int_at("from_site_id") == season.far and load.int_at("to_site_id") == 1
     expect load.text_at("direction") == "home"
     expect post_load(flight, line, 1, season.far, to: season.depot).status() == 201

@@ -6,11 +6,20 @@ import ./plain_bill { Charge, Landing, Times }
 pub const station = 1
 pub const depot = 4
 
-pub table Line | id: Int | team: Int | camp: Int | kind: Str | unit_kg: Int {
-  ice_fuel     | 1       | 1         | 2         | "fuel"    | 100
-  rock_fuel    | 2       | 2         | 3         | "fuel"    | 200
-  ice_people   | 3       | 1         | 3         | "people"  | 100
-  snow_people  | 4       | 3         | 2         | "people"  | 50
+// A line goes from `start` to `end`.
+pub table Line | id: Int | team: Int | start: Int | end: Int | kind: Str | unit_kg: Int {
+  ice_fuel     | 1       | 1         | 1          | 2        | "fuel"    | 100
+  rock_fuel    | 2       | 2         | 1          | 3        | "fuel"    | 200
+  ice_people   | 3       | 1         | 1          | 3        | "people"  | 100
+  snow_people  | 4       | 3         | 1          | 2        | "people"  | 50
+  rock_people  | 5       | 2         | 3          | 1        | "people"  | 100
+  snow_waste   | 6       | 3         | 2          | 1        | "waste"   | 200
+}
+
+pub fn Line.is_homeward(self) -> Bool { @end == station }
+
+pub fn Line.camp(self) -> Int {
+  if @is_homeward() { @start } else { @end }
 }
 
 // A unit that's booked has its load's id.
@@ -57,13 +66,13 @@ fn Flight.refusal(self) -> Text? {
 }
 
 pub fn Station.open_at(self, line: Line, site: Int) -> Int {
-  if site == line.camp { 0 } else { @units.count(unit => unit == Unit { line, at: site }) }
+  if site == line.end { 0 } else { @units.count(unit => unit == Unit { line, at: site }) }
 }
 
 // As `scenes.tally_of` words it.
 pub fn Station.tally(self, line: Line) -> Text {
   units = @units.filter(unit => unit.line == line)
-  var text = "{units.count(unit => unit.at == line.camp)} delivered"
+  var text = "{units.count(unit => unit.at == line.end)} delivered"
   text.add(", {units.count(unit => unit.load is not none)} booked")
   for site in station..=depot {
     if @open_at(line, site) > 0 { text.add(", {@open_at(line, site)} at {site}") }
@@ -76,7 +85,7 @@ fn Station.find_unit(self, unit: Unit) -> Int { @units.find(unit) else panic("it
 
 pub fn Station.book(edit self, flight: Int, load: Load) -> Text? {
   (line, hours) = (load.line, @teams[load.line.team])
-  if not [line.camp, depot, station].has(load.to) { return "wrong_destination" }
+  if not [line.end, depot, station].has(load.to) { return "wrong_destination" }
   if load.from == station and load.to == station { return "wrong_destination" }
   if load.from == station and hours.used >= hours.allowance { return "allowance_used_up" }
   if @open_at(line, load.from) < load.quantity { return "not_enough_open" }
@@ -103,8 +112,8 @@ pub fn Station.remove_load(edit self, flight: Int, id: Int) {
 }
 
 pub fn Station.resize(edit self, line: Line, quantity: Int) -> Text? {
-  (requested, spare) = (@units.count(unit => unit.line == line), Unit { line, at: station })
-  if requested - quantity > @open_at(line, station) { return "not_enough_open" }
+  (requested, spare) = (@units.count(unit => unit.line == line), Unit { line, at: line.start })
+  if requested - quantity > @open_at(line, line.start) { return "not_enough_open" }
   for _ in quantity..requested { _ = @units.remove(@find_unit(spare)) }
   for _ in requested..quantity { @units.push(spare) }
   none
@@ -118,7 +127,7 @@ pub fn Station.close(edit self, flight: Int) {
 // How much the pilot leaves of each of a line's loads that's aboard.
 pub type Leave = nothing | all_if_due | one | all
 
-pub data Hop { to: Int, minutes: Int, turned_back: Bool, leaves: [Leave; 4] }
+pub data Hop { to: Int, minutes: Int, turned_back: Bool, leaves: [Leave; 6] }
 
 // `left` has the load ids and quantities that were left after each hop.
 pub data Flown { left: List<List<(Int, Int)>>, charges: List<Charge> }
@@ -136,12 +145,20 @@ pub fn Station.fly(edit self, flight: Int, hops: [Hop]) -> Flown {
       quantity = @unload(load, to, leaves[Int(load.line)])
       if quantity == 0 { continue }
       left[number].push((load.id, quantity))
-      if not [station, load.line.camp, load.from, load.to].has(to) {
+      if not [station, load.line.camp(), load.from, load.to].has(to) {
         @stranded.push((load.line, to))
       }
 
-      if to != load.to and to != load.line.camp { continue }
-      if to != station { landings[number].needed_by.add(load.line.team) }
+      is_due = to == load.to or to == load.line.end
+      if is_due and to != station { landings[number].needed_by.add(load.line.team) }
+
+      was_worth_lifting = if load.line.is_homeward() {
+        to != load.from and to != load.line.start
+      } else {
+        is_due
+      }
+
+      if not was_worth_lifting { continue }
       if load.from == station or stranded_before.has((load.line, load.from)) { continue }
       landings[last_call[load.from]].needed_by.add(load.line.team)
     }

@@ -31,7 +31,7 @@ table Margin | extra: Int {
   spare      | 1
 }
 
-type Path = to_camp | to_depot | from_depot | from_where_left | back | between(Site, Site)
+type Path = whole_way | to_depot | from_depot | from_where_left | back | between(Site, Site)
 data Wish { line: Line, quantity: Few, path: Path }
 
 type Change =
@@ -42,12 +42,12 @@ type Change =
   | allow(Line, Margin)
   | set_time(Site, Site, u8)
 
-data Turn { to: Site, minutes: u8, turned_back: Bool, leaves: [Leave; 4] }
+data Turn { to: Site, minutes: u8, turned_back: Bool, leaves: [Leave; 6] }
 type Turns = List<Turn> where it.size <= 6
 type Ending = as_planned(u8) | diverted(Turns) | delayed(u8, Turn) | canceled
 
 // The sizes are fixed, since a short season seldom comes near a limit.
-data Sortie { slot: Slot, wishes: [Wish; 4], changes: [Change; 4], ending: Ending }
+data Sortie { slot: Slot, wishes: [Wish; 6], changes: [Change; 4], ending: Ending }
 
 data Scene { pilot: Person, teams: List<Team>, model: Station }
 
@@ -60,8 +60,10 @@ fn expect_answer(reply: Reply, success: Int, refusal: Text?) {
   }
 }
 
-fn new_flight(pilot: Person) -> Flight {
-  flight = Flight { id: 0, stops: [depot, 2, 3], payload_kg: 800, seats: 3 }
+// One slot's flights call at the depot on the way out, and the other's on the way home.
+fn new_flight(pilot: Person, slot: Slot) -> Flight {
+  stops: List<Int> = if slot == 0 { [depot, 2, 3] } else { [2, 3, depot] }
+  flight = Flight { id: 0, stops, payload_kg: 800, seats: 3 }
   body = flight_body(pilot, flight.stops, flight.payload_kg, flight.seats)
   Flight { ..flight, id: coordinator().post("/flights", body).int_at("id") }
 }
@@ -71,7 +73,7 @@ fn Scene.new() -> Scene {
   teams: List<Team> = [season.ice, season.rock, new_team("snow", allowance_minutes: 60)]
   var model = Station {
     units: [],
-    flights: [new_flight(season.pilot), new_flight(season.pilot)],
+    flights: [new_flight(season.pilot, 0), new_flight(season.pilot, 1)],
     teams: Map.of(
       teams,
       team => (team.id, Hours { allowance: if team.id == 3 { 60 } else { 600 } }),
@@ -80,7 +82,8 @@ fn Scene.new() -> Scene {
   }
 
   for line in Line.all {
-    reply = post_request(teams[line.team - 1], line.camp, 8, line.kind, line.unit_kg)
+    direction = if line.is_homeward() { "home" } else { "out" }
+    reply = post_request(teams[line.team - 1], line.camp(), 8, line.kind, line.unit_kg, direction)
     expect reply.int_at("lines.0.id") == line.id and model.resize(line, 8) is none
   }
 
@@ -89,12 +92,13 @@ fn Scene.new() -> Scene {
 
 fn Scene.book(edit self, slot: Slot, wish: Wish) {
   Wish { line, quantity, path } = wish
-  in_field = [2, 3, depot].first_where(site => @model.open_at(line, site) > 0) else station
+  on_the_way = [2, 3, depot].filter(site => site != line.start)
+  in_field = on_the_way.first_where(site => @model.open_at(line, site) > 0) else line.start
   (from, to): (Int, Int) = match path {
-    :to_camp => (station, line.camp)
-    :to_depot => (station, depot)
-    :from_depot => (depot, line.camp)
-    :from_where_left => (in_field, line.camp)
+    :whole_way => (line.start, line.end)
+    :to_depot => (line.start, depot)
+    :from_depot => (depot, line.end)
+    :from_where_left => (in_field, line.end)
     :back => (in_field, station)
     :between(a, b) => (a, b)
   }
@@ -156,7 +160,7 @@ fn round_trip(turns: [Turn]) -> List<Hop> {
   }
 
   if here != station or hops.is_empty() {
-    hops.push(Hop { to: station, minutes: 30, turned_back: here == station, leaves: [:nothing; 4] })
+    hops.push(Hop { to: station, minutes: 30, turned_back: here == station, leaves: [:nothing; 6] })
   }
 
   hops
@@ -164,7 +168,7 @@ fn round_trip(turns: [Turn]) -> List<Hop> {
 
 fn planned_turns(flight: Flight, minutes: u8) -> List<Turn> {
   route = flight.stops + [station]
-  route.map(to => Turn { to, minutes, turned_back: false, leaves: [:all_if_due; 4] })
+  route.map(to => Turn { to, minutes, turned_back: false, leaves: [:all_if_due; 6] })
 }
 
 fn Scene.fly(edit self, slot: Slot, turns: [Turn]) {
@@ -198,7 +202,7 @@ fn Scene.end(edit self, slot: Slot, ending: Ending) {
     }
   }
 
-  @model.flights[slot] = new_flight(@pilot)
+  @model.flights[slot] = new_flight(@pilot, slot)
 }
 
 fn Scene.compare(self) {
