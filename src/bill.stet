@@ -66,7 +66,44 @@ fn landings_for(team: TeamId, legs: [Leg], loads: [Load]) -> Set<Int> {
     if load.team_id == team { add_landings(edit landings, legs, load) }
   }
 
+  proof needs_a_landing_if_served(team, legs, loads)
   landings
+}
+
+proof fn needs_a_landing_if_served(team: TeamId, legs: [Leg], loads: [Load]) {
+  require every load in loads { trip.is_aboard_when_left(legs, load) }
+
+  claim if was_served(team, legs, loads) {
+    any at, leg in legs {
+      rules.team_needs(team, legs, loads, at) and leg.landed_at != station
+    }
+  }
+
+  prove every load in loads {
+    if any leg in legs { brings_back(leg, load) } {
+      any at, leg in legs {
+        rules.load_needs(load, legs, at) and leg.landed_at != station
+      }
+    }
+  } by {
+    has_pickup(load, legs)
+  }
+}
+
+// The plane called where a load lay before it brought any back, so one of those calls was the last.
+proof fn has_pickup(load: Load, legs: [Leg]) {
+  require trip.is_aboard_when_left(legs, load)
+
+  claim if any leg in legs { brings_back(leg, load) } {
+    any at, leg in legs {
+      rules.load_needs(load, legs, at) and leg.landed_at != station
+    }
+  }
+
+  left = legs.find_where(leg => brings_back(leg, load)) else return
+  if legs[..left + 1].find_last_where(leg => leg.landed_at == load.from_site_id) is some(pickup) {
+    prove rules.is_pickup(legs, load, pickup, left) and rules.load_needs(load, legs, pickup)
+  }
 }
 
 fn add_landings(edit landings: Set<Int>, legs: [Leg], load: Load) {
@@ -307,9 +344,21 @@ fn divide(legs: [Leg], loads: [Load], chart: Chart) -> Bill {
     result.shares.any(share => share.team_id == team) == was_served(team, legs, loads)
   }
 
+  // That's just when it needs some landing.
+  claim every team: TeamId {
+    result.shares.any(share => share.team_id == team)
+      == any at, _ in legs { rules.team_needs(team, legs, loads, at) }
+  }
+
   // No team has two shares, and older teams come first.
   claim every at in 1..result.shares.size {
     result.shares[at - 1].team_id < result.shares[at].team_id
+  }
+
+  prove every team: TeamId {
+    was_served(team, legs, loads) == any at, _ in legs { rules.team_needs(team, legs, loads, at) }
+  } by {
+    needs_a_landing_if_served(team, legs, loads)
   }
 
   service = service_of(served_teams(legs, loads), legs, loads, chart)
@@ -340,6 +389,21 @@ pub fn for_report(legs: [Leg], loads: [Load], recoveries: Set<LoadId>, chart: Ch
   spec charged = result.shares.sum(share => share.minutes)
   claim result.station_minutes + charged == legs.sum(leg => leg.minutes)
   claim charged <= legs.sum(leg => if leg.turned_back { 0 } else { leg.minutes })
+
+  // A team has no share if the flight only fetched its stranded cargo to the station.
+  claim every share in result.shares {
+    any load in loads {
+      load.team_id == share.team_id
+        and not (recoveries.has(load.id) and rules.is_for_station(load, legs))
+    }
+  }
+
+  // No other cargo that's booked home gets there without its team having a share.
+  claim every load in loads {
+    if not recoveries.has(load.id) and rules.came_home(load, legs) {
+      any share in result.shares { share.team_id == load.team_id }
+    }
+  }
 
   as_billed = loads.map(load => Load {
     ..copy load,

@@ -120,3 +120,21 @@ pub spec fn recoveries_board_at_station(
       == if recoveries.has(load.id) { Load { ..load, from_site_id: station } } else { load }
   }
 }
+
+// The load is booked to the station, and none of it was delivered to a camp after all.
+pub spec fn is_for_station(load: Load, legs: [Leg]) -> Bool {
+  load.to_site_id == station
+    and (load.direction == :home or not any leg in legs {
+      leg.landed_at == load.camp_id and any drop in leg.left { drop.load_id == load.id }
+    })
+}
+
+// The load was booked to the station from the field, and some of it got there.
+pub spec fn came_home(load: Load, legs: [Leg]) -> Bool {
+  load.to_site_id == station
+    and load.from_site_id != station
+    and load.camp_id != station
+    and any leg in legs {
+      leg.landed_at == station and any drop in leg.left { drop.load_id == load.id }
+    }
+}
