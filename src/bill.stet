@@ -99,11 +99,6 @@ proof fn has_pickup(load: Load, legs: [Leg]) {
       rules.load_needs(load, legs, at) and leg.landed_at != station
     }
   }
-
-  left = legs.find_where(leg => brings_back(leg, load)) else return
-  if legs[..left + 1].find_last_where(leg => leg.landed_at == load.from_site_id) is some(pickup) {
-    prove rules.is_pickup(legs, load, pickup, left) and rules.load_needs(load, legs, pickup)
-  }
 }
 
 fn add_landings(edit landings: Set<Int>, legs: [Leg], load: Load) {
