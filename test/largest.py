@@ -1,7 +1,7 @@
 #!/usr/bin/env python3
 """Runs two copies of the built server on one database. Sends them the largest flight that the
-limits allow, fetches what that stranded, and then has them race to book the same cargo and to
-bill the same teams."""
+limits allow and the largest pull-out, fetches what each stranded, and then has them race to book
+the same cargo and to bill the same teams."""
 import json
 import os
 import subprocess
@@ -51,9 +51,10 @@ def new_team(name):
     return call("POST", "/teams", {"name": name, "allowance_minutes": 10_000_000})["id"]
 
 
-def new_lines(team, camp, count, quantity):
+def new_lines(team, camp, count, quantity, direction="out"):
     line = {"kind": "fuel", "description": "🧊" * 100, "quantity": quantity, "unit_kg": 1}
-    request = call("POST", f"/teams/{team}/requests", {"camp_id": camp, "lines": [line] * count})
+    wanted = {"camp_id": camp, "direction": direction, "lines": [line] * count}
+    request = call("POST", f"/teams/{team}/requests", wanted)
     return [added["id"] for added in request["lines"]]
 
 
@@ -116,6 +117,41 @@ def largest_fetch(pilot, camps, lines):
     assert [share["solo_minutes"] for share in report["shares"]] == [2 * MINUTES] * len(lines)
 
 
+def largest_pull_out(pilot, camps):
+    """Each load is another team's, and they fill the leg home. Part of each is left after every leg
+    from its pickup on, and the last of those camps is then cleared for nothing."""
+    teams = [new_team(f"party {i}") for i in range(LOADS)]
+    homes = [camps[i % (STOPS - 1)] for i in range(LOADS)]
+    lines = [new_lines(team, camp, 1, 1_000_000, "home")[0] for team, camp in zip(teams, homes)]
+    flight = call("POST", "/flights", plan(pilot, camps))["id"]
+    loads = fill(flight, lines)
+    status, refusal = send("PUT", f"/flights/{flight}", {**plan(pilot, camps), "payload_kg": 99_999})
+    assert (status, refusal["code"]) == (409, "too_heavy")
+
+    landings = (camps * 2)[: LEGS - 1] + [STATION]
+    legs = []
+    for at, site in enumerate(landings):
+        aboard = [load for load, camp in zip(loads, homes) if camp in landings[: at + 1]]
+        left = [{"load_id": load, "quantity": 2} for load in aboard]
+        legs.append({"landed_at": site, "minutes": MINUTES, "left": left})
+
+    # Each team needs both calls at its camp, and nobody needs the last camp.
+    report = call("POST", f"/flights/{flight}/report", {"legs": legs})
+    assert [share["solo_minutes"] for share in report["shares"]] == [2 * MINUTES] * LOADS
+    assert sum(share["minutes"] for share in report["shares"]) == LEGS * MINUTES
+
+    fetch = call("POST", "/flights", plan(pilot, camps))["id"]
+    recovery = {"quantity": 2, "from_site_id": camps[-1]}
+    fetched = [call("POST", f"/flights/{fetch}/loads", {**recovery, "line_id": line}) for line in lines]
+    left = [{"load_id": load["id"], "quantity": 2} for load in fetched]
+    legs = [{"landed_at": camps[-1], "minutes": 5}, {"landed_at": STATION, "minutes": 5, "left": left}]
+    report = call("POST", f"/flights/{fetch}/report", {"legs": legs}, copy=1)
+    assert report["shares"] == [] and report["station_minutes"] == 10
+
+    listed = call("GET", "/cargo?direction=home")["items"]
+    assert [(line["id"], line["delivered"]) for line in listed] == [(line, 4) for line in lines[:100]]
+
+
 def race(pilot, camp):
     team = new_team("racers")
     [line] = new_lines(team, camp, 1, 5)
@@ -153,6 +189,7 @@ def main():
         site = {"kind": "camp", "minutes_from_station": MINUTES}
         camps = [call("POST", "/sites", {**site, "name": f"camp {i}"})["id"] for i in range(STOPS)]
         largest_flight(pilot, camps)
+        largest_pull_out(pilot, camps)
         race(pilot, camps[0])
     finally:
         for server in servers:
