@@ -1,9 +1,9 @@
 # Shared Antarctic Flights
 
-A field station's HTTP service, on Postgres. Researchers request people, fuel and instruments for a
-camp, coordinators assign those lines to shared flights, and pilots report what they flew and left.
-The service reopens what wasn't delivered, and divides the minutes flown in proportion to what each
-team's trip would have cost alone. NOTES.md has the rules.
+A field station's HTTP service, on Postgres. Researchers request people and cargo, out to a camp or
+home from it. Coordinators assign those lines to shared flights, and pilots report what they flew and
+left. The service reopens what wasn't delivered, and divides the minutes flown in proportion to what
+each team's trip would have cost alone. NOTES.md has the rules.
 
 ## Running it
 Postgres 14 or later has to be installed.
@@ -12,7 +12,8 @@ Postgres 14 or later has to be installed.
     stet run        # serves http://127.0.0.1:8080, on a development database
 
 `stet release` writes a build to out/, which uses the database in `DATABASE_URL`. It also reads
-`ADMIN_TOKEN`, `HOST`, `PORT` and `HOSTS`. Any number of copies can share a database.
+`ADMIN_TOKEN`, `HOST`, `PORT` and `HOSTS`. Any number of copies can share a database. Copies from
+before homeward requests can't read or bill what's flown back, so stop them all when you upgrade.
 
 `ADMIN_TOKEN` signs in the first coordinator, who may also act for any team or pilot. That's account
 1, which has no other token. No route can end this one, so if it leaks, change it and restart.
@@ -44,6 +45,27 @@ Those drums are now *stranded* at site 4, and the flight that fetches them is bi
 boarded at the station. **Units of a line can't be told apart,** so a line that was once stranded at a
 site stays so, even for units that are taken there on purpose.
 
+A pull-out is a request with the direction `home`. Going on in the same shell, this flies more fuel to
+Ice, and brings Rock's party back from Far:
+
+    api POST /teams/1/requests '{"camp_id":2,"lines":[{"kind":"fuel","description":"Drums","quantity":2,"unit_kg":180}]}'
+    api POST /teams/2/requests '{"camp_id":3,"direction":"home","lines":[
+      {"kind":"people","description":"Field party","quantity":4,"unit_kg":90},
+      {"kind":"samples","description":"Rock boxes","quantity":6,"unit_kg":25}]}'   # lines 4 and 5
+    api POST /flights '{"day":"2027-01-19","pilot_id":2,"stops":[2,3],"payload_kg":1000,"seats":4}'
+    api POST /flights/2/loads '{"line_id":3,"quantity":2}'
+    api POST /flights/2/loads '{"line_id":4,"quantity":4}'   # from Far to the station
+    api POST /flights/2/loads '{"line_id":5,"quantity":6}'
+    api POST /flights/2/report '{"legs":[
+      {"landed_at":2,"minutes":30,"left":[{"load_id":3,"quantity":2}]},
+      {"landed_at":3,"minutes":45},
+      {"landed_at":1,"minutes":60,"left":[{"load_id":4,"quantity":4},{"load_id":5,"quantity":5}]}]}'
+    api GET /teams/2/charges                  # Rock pays 90 of the 135 minutes, and Ice the other 45
+    api GET '/teams/2/cargo?direction=home'   # the party is home, and 1 box still waits at Far
+
+Outward cargo that's waiting on the way can come back too. Book it with `"to_site_id":1`, and it
+reopens at the station once the pilot leaves it there.
+
 ## Routes
 Send `Authorization: Bearer TOKEN`. A coordinator may call every route. Site 1 is the station, and
 `?` marks an optional field.
@@ -59,8 +81,8 @@ Send `Authorization: Bearer TOKEN`. A coordinator may call every route. Site 1 i
 | `PUT /teams/:team/allowance` | | `allowance_minutes` |
 | `GET /teams/:team` | its leader | Shows the used and the remaining flying time |
 | `GET /teams/:team/charges` | its leader | Shows its share of each flight |
-| `POST /teams/:team/requests` | the team | `camp_id`, `needed_by?`, and `lines` of `kind` (people, fuel, instruments, samples or waste), `description`, `quantity`, `unit_kg` |
-| `GET /teams/:team/cargo` | the team | Shows what remains, and where it is. Takes `?all=true` and `?camp_id=` |
+| `POST /teams/:team/requests` | the team | `camp_id`, `direction?` (out, the default, or home), `needed_by?`, and `lines` of `kind` (people, fuel, instruments, samples or waste), `description`, `quantity`, `unit_kg` |
+| `GET /teams/:team/cargo` | the team | Shows what remains, and where it is. Takes `?all=true`, `?camp_id=` and `?direction=` |
 | `PUT /teams/:team/cargo/:id/quantity` | the team | `quantity`, which is 0 to withdraw the line |
 | `GET /teams/:team/bookings` | the team | Shows its loads on planned flights |
 | `GET /cargo` | | Shows every team's cargo, with the same filters |
@@ -68,7 +90,7 @@ Send `Authorization: Bearer TOKEN`. A coordinator may call every route. Site 1 i
 | `POST /flights/:flight/cancel` | | Reopens its loads |
 | `GET /flights` | pilots, for their own | Takes `?status=` planned, flown or canceled |
 | `GET /flights/:flight`, `…/loads`, `…/report` | its pilot | |
-| `POST /flights/:flight/loads` | | `line_id`, `quantity`, `from_site_id?` (the station), `to_site_id?` (the line's camp) |
+| `POST /flights/:flight/loads` | | `line_id`, `quantity`, `from_site_id?`, `to_site_id?`. By default an outward load goes from the station to its camp, and a homeward one the other way |
 | `DELETE /flights/:flight/loads/:id` | | Reopens that load |
 | `POST /flights/:flight/report` | its pilot | `legs` of `landed_at`, `minutes`, `turned_back?`, and `left?` of `load_id`, `quantity` |
 
@@ -82,19 +104,20 @@ makes a new one.
 **Proved,** for every call of these functions that returns. The claims state the rules by
 themselves, and not through the code's helpers.
 - A line's delivered, booked and waiting units always add up to what was requested. When a booking
-  ends, only what was left at the requested camp is delivered, and the rest is open where it lies
+  ends, only what was left at an outward line's camp, or at the station for a homeward line, is
+  delivered, and the rest is open where it lies. A line grows and shrinks only where it starts
   (src/cargo.stet).
 - A flight's loads pass the capacity check just when they're all on its route, and no leg is over the
-  payload or the seats (src/plan.stet).
+  payload or the seats, including the leg home (src/plan.stet).
 - A report passes its check just when it could be true. That means that it ends at the station, only
   a turnback lands where it took off, each stop lists only this flight's loads and each once, and
   nothing is left beyond what was booked or before the plane has been where it lay. Each site gets
   just what the pilot left there (src/trip.stet). The check doesn't judge the minutes, or the weight
   on a route that wasn't planned.
-- A team has one share if it was served, meaning that some of its cargo was left at its camp or its
-  planned depot, and otherwise has none. Its solo time is the standard time for just the landings
-  that it needed, going back to the station after each run that had one and didn't turn back
-  (src/bill.stet, whose rules are in src/bill_rules.stet and src/chart.stet).
+- A team has one share if it was served, meaning that it needed one of the landings that NOTES.md
+  lists, and otherwise has none. Its solo time is the standard time for just those landings, going
+  back to the station after each run that had one and didn't turn back (src/bill.stet, whose rules
+  are in src/bill_rules.stet and src/chart.stet).
 - The teams' shares and the station's add up exactly to the minutes flown, and none is negative.
   Each team's is less than a minute from its exact proportion, by the solo times.
 - If any team was served, the teams pay for the whole flight, unless it turned back or made a stop
@@ -104,6 +127,9 @@ themselves, and not through the code's helpers.
 - A flight with recoveries has exactly the bill that it would have if they had been booked from the
   station, and the three points above are about that bill. Finding which loads are recoveries is only
   tested.
+- A team has no share if all its loads are recoveries that are booked to the station, unless an
+  outward one is delivered to its camp after all. It does have a share if a load that's booked to the
+  station, and isn't a recovery, gets there.
 
 It's also proved that no bill is worked out for a report that hasn't passed its check, and that
 neither the check nor the bill can panic.
@@ -111,25 +137,26 @@ neither the check nor the bill can panic.
 **Where the proofs stop:** they don't see SQL, so they say nothing of what a route reads, saves or
 shows. These are checked on every call, and would fail it with a 500: that a flight being billed has
 at most 200 loads and a flying time for each site, that a stored line adds up, and that a booking
-being ended is counted in its line and didn't start at its camp.
+being ended is counted in its line and didn't start where it would be delivered.
 
 **Checked by the database** before every commit:
 - Each line adds up, its booked units are those on planned flights, and its delivered units are those
-  that pilots left at its camp.
+  that pilots left at its camp, or at the station if it's homeward.
 - A planned flight has at most 200 loads, all on its route, and no leg is over the payload or the
-  seats.
+  seats, including the leg home.
 - Each bill adds up, the station's share covers the turnbacks, and a flown or canceled flight can't
   change its status or its plan.
 - Each site has a flying time from the station, and the admin has no stored token.
 
 **Only tested:**
-- Who gets a bill's odd minutes, the allowance, which code a refusal has, and that the routes pass the
-  right rows to the proved functions and save their answers. Generated seasons compare these with a
-  plain model, up to the limits of the payload, the seats and the hours (src/season.tests).
-- That teams which share no run pay for just their own, if those take the standard time
-  (src/bill.tests).
+- Who gets a bill's odd minutes, the allowance, where a new line starts, where a load may be booked
+  to, which code a refusal has, and that the routes pass the right rows to the proved functions and
+  save their answers. Generated seasons compare these with a plain model, up to the limits of the
+  payload, the seats and the hours (src/season.tests).
+- That teams which share no run pay for just their own, if those take the standard time, and that
+  also carrying stranded cargo to the station changes nobody's share (src/bill.tests).
 - Which loads are recoveries, including after a stranding that an older version stored
-  (src/stranded.tests, and the generated seasons).
+  (src/stranded.tests, src/homeward.tests, and the generated seasons).
 - Who may see and change what (src/access.tests), and that a token stops working once it's revoked
   or replaced (src/accounts.tests).
 - That a team's replies and refusals don't depend on another team's cargo, apart from its own share of
@@ -137,4 +164,4 @@ being ended is counted in its line and didn't start at its camp.
   (src/privacy.tests). **There are two exceptions.** The gaps in ids count other teams' rows, as
   NOTES.md allows. And a pilot can tell from a bill that a line which they fetched was stranded,
   perhaps by another's flight. How long a reply takes isn't tested.
-- Races, crashes, and the largest flight and fetch on two real servers (test/largest.py).
+- Races, crashes, and the largest flight, pull-out and fetches on two real servers (test/largest.py).

@@ -10,5 +10,5 @@ pub type LineId = Id<access.Lines>
 pub type FlightId = Id<access.Flights>
 pub type LoadId = Id<access.Loads>
 
-// A migration adds this site. Cargo starts there, and so does every flight.
+// A migration adds this site. Every flight starts and ends there.
 pub const station = SiteId(1)
