@@ -84,6 +84,7 @@ Send `Authorization: Bearer TOKEN`. A coordinator may call every route. Site 1 i
 | `POST /teams/:team/requests` | the team | `camp_id`, `direction?` (out, the default, or home), `needed_by?`, and `lines` of `kind` (people, fuel, instruments, samples or waste), `description`, `quantity`, `unit_kg` |
 | `GET /teams/:team/cargo` | the team | Shows what remains, and where it is. Takes `?all=true`, `?camp_id=` and `?direction=` |
 | `PUT /teams/:team/cargo/:id/quantity` | the team | `quantity`, which is 0 to withdraw the line |
+| `PUT /teams/:team/cargo/:id/weight` | the team | `unit_kg`, for all of the line's units. Refused as `too_heavy` if that would overload a planned flight |
 | `GET /teams/:team/bookings` | the team | Shows its loads on planned flights |
 | `GET /cargo` | | Shows every team's cargo, with the same filters |
 | `POST /flights`, `PUT /flights/:flight` | | `day`, `pilot_id`, `stops`, `payload_kg`, `seats` |
@@ -161,7 +162,8 @@ being ended is counted in its line and didn't start where it would be delivered.
   or replaced (src/accounts.tests).
 - That a team's replies and refusals don't depend on another team's cargo, apart from its own share of
   a flight that they both used, and that a pilot's don't depend on another's flights
-  (src/privacy.tests). **There are two exceptions.** The gaps in ids count other teams' rows, as
-  NOTES.md allows. And a pilot can tell from a bill that a line which they fetched was stranded,
-  perhaps by another's flight. How long a reply takes isn't tested.
+  (src/privacy.tests). **There are three exceptions.** The gaps in ids count other teams' rows, as
+  NOTES.md allows. A pilot can tell from a bill that a line which they fetched was stranded, perhaps
+  by another's flight. And by correcting a booked line's weight, a team can tell how much room is left
+  beside it: see question 2 in NOTES.md. How long a reply takes isn't tested.
 - Races, crashes, and the largest flight, pull-out and fetches on two real servers (test/largest.py).

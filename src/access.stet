@@ -12,6 +12,7 @@ import server/row_ids
 import server/tables
 import server/verbs
 import ./ids { AccountId, FlightId, TeamId }
+import ./plan { Carried, Misfit, Plan }
 
 // ## Callers
 
@@ -325,4 +326,14 @@ pub fn Member.loads(self) -> sql.Rows<Loads> { @cargo().loads() }
 
 pub fn Member.flights(self) -> sql.Rows<Flights> {
   Flights.rows().where("id in (select load.flight_id from {@loads()})").read_only()
+}
+
+// Whether one of the team's flights has room depends on the other teams' loads too. So this reads
+// them all, and only the verdict leaves this module.
+pub fn Member.misfit_of(self, edit tx: Tx, flight: FlightId, flight_plan: Plan) -> Misfit? {
+  flight_plan.misfit(tx.all<Carried>("""
+    select from_site_id, to_site_id, kind, quantity, unit_kg
+    from {Loads.rows()} join {Lines.rows()} on line.id = load.line_id
+    where load.flight_id = {flight} and load.flight_id in (select flight.id from {@flights()})
+    """))
 }

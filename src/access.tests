@@ -7,7 +7,7 @@ import ./ids { SiteId, station }
 import ./samples { leg }
 import ./scenes {
   coordinator, flight_body, new_flight, new_home_line, new_line, new_person, new_site, new_team,
-  post_load, post_report, put_time, test_keys, with_server,
+  post_load, post_report, put_time, put_weight, test_keys, with_server,
 }
 
 with scenarios
@@ -44,6 +44,8 @@ fn set_up(name: Str) -> Customer {
   expect coordinator().delete("/flights/{planned}/loads/{removed}").status() == 204
   for from in [1, depot] { expect post_load(planned, line, 1, from).status() == 201 }
 
+  expect put_weight(team, line, 110).status() == 200
+
   expect post_load(planned, new_home_line(team, camp, 2), 1, from: camp).status() == 201
   _ = new_line(team, camp, 2)
   for list in ["cargo", "bookings", "charges"] { turn_page(team.leader, "/teams/{team.id}/{list}") }
@@ -69,7 +71,7 @@ fn set_up(name: Str) -> Customer {
       (members, "select * from share"),
       (members, "select * from load"),
       (members + [pilot.client], "select * from team"),
-      ([pilot.client], "select id, requested from line"),
+      ([pilot.client], "select id, requested, unit_kg from line"),
     ],
     refused: [
       (team.leader, "/flights/*"),

@@ -7,8 +7,8 @@ import server/db { Page, Tx }
 import server/http { Created }
 import server/row
 import server/verbs { Verbs }
-import ./access { Coordinator, Crew, OnFlight, Role }
-import ./ids { AccountId, FlightId }
+import ./access { Coordinator, Crew, Member, OnFlight, Role }
+import ./ids { AccountId, FlightId, LineId }
 import ./inputs { Paging }
 import ./manifest
 import ./plan { PayloadKg, Plan, Seats, Stops }
@@ -53,6 +53,21 @@ pub fn find_planned(edit tx: Tx, on: OnFlight) -> Flight {
   }
 
   flight
+}
+
+// Refuses unless each planned flight that the line is booked on still has room for all its loads.
+pub fn check_line_fits(member: Member, edit tx: Tx, line: LineId) {
+  planned = tx.all<Flight>("""
+    select * from {member.flights()}
+    where status = 'planned'
+      and id in (select load.flight_id from {member.loads()} where load.line_id = {line})
+    """)
+
+  for flight in planned {
+    if member.misfit_of(edit tx, flight.id, flight.plan()) is some(misfit) {
+      fail manifest.refusal(misfit)
+    }
+  }
 }
 
 data Filter is http.Query { status: Status? = none }

@@ -8,7 +8,7 @@ import ./access { OnFlight }
 import ./cargo { Count, Direction, Kind, Pile, UnitKg }
 import ./ids { LineId, LoadId, SiteId, TeamId, station }
 import ./lines
-import ./plan { Carried, Plan }
+import ./plan { Carried, Misfit, Plan }
 
 // A flight's report settles all of its loads in one transaction.
 pub const max_loads = 200
@@ -75,7 +75,11 @@ pub fn check_fit(flight_plan: Plan, loads: [Load]) {
     unit_kg: load.unit_kg,
   })
 
-  fail match flight_plan.misfit(carried) else return {
+  if flight_plan.misfit(carried) is some(misfit) { fail refusal(misfit) }
+}
+
+pub fn refusal(misfit: Misfit) -> error.Error {
+  match misfit {
     :off_route =>
       error.conflict("The plane has to call at a load's sites in order.", code: "off_route")
     :too_heavy => error.conflict("A leg would be over the payload.", code: "too_heavy")

@@ -10,7 +10,7 @@ import ./ids { station }
 import ./samples { depot, far, leg, near, turnback }
 import ./scenes {
   Person, Season, new_flight, new_line, new_person, new_season, post_load, post_report,
-  post_request, refusal, test_keys, with_server,
+  post_request, put_weight, refusal, test_keys, with_server,
 }
 
 with scenarios
@@ -75,8 +75,15 @@ test "only a gap in ids shows another team's cargo, or another pilot's flights" 
 
 // Both teams are served by one flight, and are booked on another. The rock team's cargo is for the
 // far camp, and `left` of its `booked` units get there.
-fn share_flights(season: Season, ice_line: Int, kind: Str, booked: Int, left: Count) -> Reply {
-  request = post_request(season.rock, season.far, 3 * booked, kind, unit_kg: 50 * booked)
+fn share_flights(
+  season: Season,
+  ice_line: Int,
+  kind: Str,
+  unit_kg: Int,
+  booked: Int,
+  left: Count,
+) -> Reply {
+  request = post_request(season.rock, season.far, 3 * booked, kind, unit_kg)
   (flown, planned) = (
     new_flight(season.pilot, [season.near, season.far]),
     new_flight(season.pilot, [season.near, season.far]),
@@ -93,14 +100,34 @@ fn share_flights(season: Season, ice_line: Int, kind: Str, booked: Int, left: Co
 
 test "a team learns nothing of what it shares a flight with, beyond its own share" {
   set_time_limit(5m)
+
+  // A correction has to fit, and these worlds leave different room. The next test tries that route.
+  corrections: [Str] = ["PUT /teams/:team/cargo/:id/weight"]
+  two_worlds.run(with_server, except: corrections, worlds => {
+    season = new_season()
+    line = new_line(season.ice, season.near, 9)
+    _ = worlds.secretly_either(
+      owner: season.rock.leader,
+      outsiders: ice_team(season),
+      () => share_flights(season, line, "people", unit_kg: 50, booked: 1, left: 1),
+      () => share_flights(season, line, "fuel", unit_kg: 200, booked: 4, left: 3),
+    )
+  })
+}
+
+test "correcting a weight tells a team only whether there's room" {
+  set_time_limit(5m)
   two_worlds.run(with_server, worlds => {
     season = new_season()
     line = new_line(season.ice, season.near, 9)
     _ = worlds.secretly_either(
       owner: season.rock.leader,
       outsiders: ice_team(season),
-      () => share_flights(season, line, "people", booked: 1, left: 1),
-      () => share_flights(season, line, "fuel", booked: 4, left: 3),
+      () => share_flights(season, line, "people", unit_kg: 120, booked: 1, left: 1),
+      () => share_flights(season, line, "fuel", unit_kg: 30, booked: 4, left: 3),
     )
+
+    expect put_weight(season.ice, line, 440).status() == 200
+    expect refusal(put_weight(season.ice, line, 441)) == "409 too_heavy"
   })
 }

@@ -8,6 +8,7 @@ import server/row
 import server/verbs { Verbs }
 import ./access { Coordinator, LineRows, Member }
 import ./cargo { Count, Direction, Kind, Quantity, UnitKg }
+import ./flights
 import ./ids { LineId, RequestId, SiteId }
 import ./inputs { Name, Paging }
 import ./lines { Line }
@@ -21,6 +22,7 @@ pub fn add_routes(edit router: http.Router<access.Identity>) {
 
   router.query("GET /teams/:team/cargo", list_team_cargo)
   router.change("PUT /teams/:team/cargo/:id/quantity", set_quantity)
+  router.change("PUT /teams/:team/cargo/:id/weight", set_weight)
   router.query("GET /cargo", list_all_cargo)
 }
 
@@ -94,5 +96,16 @@ fn set_quantity(member: Member, edit tx: Tx, id: LineId, new: NewQuantity) -> Li
   rows = member.cargo()
   line = error.found(lines.find(edit tx, rows, id))
   lines.change_tally(edit tx, rows, line, tally => tally.resize(new.quantity))
+  row.required(lines.find(edit tx, rows, id))
+}
+
+data NewWeight is Json { unit_kg: UnitKg }
+
+fn set_weight(member: Member, edit tx: Tx, id: LineId, new: NewWeight) -> Line {
+  rows = member.cargo()
+  tx.must_change("update {rows.lines} set unit_kg = {new.unit_kg} where id = {id}")
+
+  // A refusal here rolls the correction back.
+  flights.check_line_fits(member, edit tx, id)
   row.required(lines.find(edit tx, rows, id))
 }

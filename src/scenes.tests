@@ -78,6 +78,11 @@ pub fn post_request(
   team.leader.post("/teams/{team.id}/requests", body.finish())
 }
 
+pub fn put_weight(team: Team, line: Int, unit_kg: Int) -> Reply {
+  body = json.object().put("unit_kg", unit_kg).finish()
+  team.leader.put("/teams/{team.id}/cargo/{line}/weight", body)
+}
+
 pub fn flight_body(pilot: Person, stops: [Int], payload_kg: Int = 1000, seats: Int = 2) -> Text {
   json.object()
     .put("day", "2027-03-02")

@@ -1,0 +1,175 @@
+// Corrections to a line's weight.
+import keys { KeyChecks }
+import server/scenarios { Reply, TestClient, anonymous }
+import ./ids { station }
+import ./samples { depot, far, leg, turnback }
+import ./scenes {
+  Season, Team, bill_of, coordinator, flight_body, new_flight, new_home_line, new_person, post_load,
+  post_report, post_request, put_weight, refusal, season_with_detour, set_allowance, tally_of,
+  test_keys, with_server,
+}
+
+with scenarios
+with Keys, KeyChecks = test_keys()
+
+fn line_for(team: Team, camp: Int, quantity: Int, unit_kg: Int) -> Int {
+  post_request(team, camp, quantity, unit_kg: unit_kg).int_at("lines.0.id")
+}
+
+// The team, with someone else acting for it.
+fn Team.through(self, client: TestClient) -> Team { Team { id: @id, leader: client } }
+
+fn researcher_of(team: Team) -> Team {
+  team.through(new_person("researcher {team.id}", "researcher", team.id).client)
+}
+
+fn all_cargo() -> Reply { coordinator().get("/cargo?all=true") }
+
+test "a corrected weight is listed at once, and later bookings use it" {
+  with_server(() => {
+    season = season_with_detour()
+    (rock, line) = (season.rock, new_home_line(season.rock, season.far, 10, unit_kg: 25))
+    corrected = put_weight(researcher_of(rock), line, 31)
+    expect corrected.status() == 200
+    expect corrected.int_at("unit_kg") == 31 and corrected.int_at("requested") == 10
+    expect corrected.json_at("waiting") == `[{"site_id":3,"quantity":10}]`
+    expect rock.leader.get("/teams/{rock.id}/cargo").json_at("items.0") == corrected.body
+    expect coordinator().get("/cargo").json_at("items.0") == corrected.body
+
+    body = flight_body(season.pilot, [season.far], payload_kg: 300)
+    flight = coordinator().post("/flights", body).int_at("id")
+    expect refusal(post_load(flight, line, 10, from: season.far)) == "409 too_heavy"
+    expect post_load(flight, line, 9, from: season.far).status() == 201
+  })
+}
+
+test "a lighter line stays booked, and leaves room for another" {
+  with_server(() => {
+    season = season_with_detour()
+    (drums, crate) =
+      (line_for(season.rock, season.far, 5, 200), line_for(season.ice, season.far, 1, 100))
+    flight = new_flight(season.pilot, [season.far])
+    expect post_load(flight, drums, 5).status() == 201
+    expect refusal(post_load(flight, crate, 1)) == "409 too_heavy"
+
+    expect put_weight(season.rock, drums, 180).int_at("booked") == 5
+    loads = coordinator().get("/flights/{flight}/loads")
+    expect loads.int_at("items.0.unit_kg") == 180 and loads.int_at("items.0.quantity") == 5
+    expect post_load(flight, crate, 1).status() == 201
+  })
+}
+
+test "a correction after a flight shows on its load, and changes no bill and no hours" {
+  with_server(() => {
+    season = season_with_detour()
+    (rock, line) = (season.rock, line_for(season.rock, season.far, 4, 180))
+    set_allowance(rock, 120)
+    flight = new_flight(season.pilot, [season.far])
+    legs = [leg(far, 60, [(post_load(flight, line, 3).int_at("id"), 3)]), leg(station, 60)]
+    expect bill_of(post_report(season.pilot.client, flight, legs)) == "station 0, 2: 120 of 120"
+    expect rock.leader.get("/teams/{rock.id}").int_at("remaining_minutes") == 0
+
+    paths = ["/flights/{flight}/report", "/teams/{rock.id}/charges", "/teams/{rock.id}"]
+    before = paths.map(path => coordinator().get(path).body)
+    expect put_weight(researcher_of(rock), line, 200).status() == 200
+    expect tally_of(line) == "3 delivered, 0 booked, 1 at 1"
+    expect coordinator().get("/flights/{flight}/loads").int_at("items.0.unit_kg") == 200
+    expect paths.map(path => coordinator().get(path).body) == before
+  })
+}
+
+test "a coordinator corrects stranded cargo where it lies, and may do so again" {
+  with_server(() => {
+    season = season_with_detour()
+    (line, flight) =
+      (line_for(season.rock, season.far, 2, 50), new_flight(season.pilot, [season.far]))
+    legs = [turnback(depot, 70, [(post_load(flight, line, 2).int_at("id"), 2)]), leg(station, 70)]
+    expect post_report(season.pilot.client, flight, legs).status() == 201
+
+    rock = season.rock.through(coordinator())
+    (first, again) = (put_weight(rock, line, 70), put_weight(rock, line, 70))
+    expect first.int_at("unit_kg") == 70
+    expect tally_of(line) == "0 delivered, 0 booked, 2 at {season.depot}"
+    expect again.status() == 200 and again.body == first.body
+  })
+}
+
+test "a withdrawn line can be corrected, and the rest of its request keeps its weight" {
+  with_server(() => {
+    rock = season_with_detour().rock
+    body = `
+      {"camp_id":3,"lines":[
+        {"kind":"instruments","description":"Drills","quantity":2,"unit_kg":25},
+        {"kind":"instruments","description":"Saws","quantity":2,"unit_kg":25}]}
+      `
+    request = rock.leader.post("/teams/{rock.id}/requests", body)
+    expect rock.leader.put("/teams/{rock.id}/cargo/1/quantity", `{"quantity":0}`).status() == 200
+
+    corrected = put_weight(rock, 1, 30)
+    expect corrected.status() == 200
+    expect corrected.int_at("unit_kg") == 30 and corrected.int_at("requested") == 0
+    expect all_cargo().json_at("items.1") == request.json_at("lines.1")
+  })
+}
+
+test "a weight is a whole number from 1 to 100,000" {
+  with_server(() => {
+    season = season_with_detour()
+    (rock, line) = (season.rock, line_for(season.rock, season.far, 2, 25))
+    before = all_cargo().body
+    for body in [`{"unit_kg":0}`, `{"unit_kg":100001}`, `{"unit_kg":12.5}`, `{}`] {
+      expect rock.leader.put("/teams/{rock.id}/cargo/{line}/weight", body).status() == 400
+    }
+
+    expect all_cargo().body == before
+    for unit_kg in [1, 100_000] {
+      expect put_weight(rock, line, unit_kg).int_at("unit_kg") == unit_kg
+    }
+  })
+}
+
+test "anyone else is refused, just as they are for the quantity" {
+  with_server(() => {
+    season = season_with_detour()
+    (rock, ice) = (season.rock, researcher_of(season.ice))
+    line = line_for(rock, season.far, 2, 25)
+    before = all_cargo().body
+    for (caller, id, status) in [
+      (rock.through(ice.leader), line, 404),
+      (ice, line, 404),
+      (ice.through(coordinator()), line, 404),
+      (rock.through(season.pilot.client), line, 404),
+      (rock.through(anonymous()), line, 401),
+      (rock, 99, 404),
+    ] {
+      refused = put_weight(caller, id, 30)
+      resized = caller.leader.put("/teams/{caller.id}/cargo/{id}/quantity", `{"quantity":3}`)
+      expect refused.status() == status and refused.body == resized.body
+    }
+
+    expect all_cargo().body == before
+  })
+}
+
+test "a correction that would overload a planned flight is refused, until there's room" {
+  with_server(() => {
+    season = season_with_detour()
+    (drums, crate) =
+      (line_for(season.rock, season.far, 5, 160), line_for(season.ice, season.far, 1, 100))
+    flight = new_flight(season.pilot, [season.far])
+    expect post_load(flight, drums, 5).status() == 201
+    load = post_load(flight, crate, 1).int_at("id")
+    expect put_weight(season.rock, drums, 180).int_at("booked") == 5
+
+    before = all_cargo().body
+    for caller in [season.rock, season.rock.through(coordinator())] {
+      expect refusal(put_weight(caller, drums, 181)) == "409 too_heavy"
+    }
+
+    expect refusal(put_weight(season.ice, crate, 101)) == "409 too_heavy"
+    expect all_cargo().body == before
+
+    expect coordinator().delete("/flights/{flight}/loads/{load}").status() == 204
+    expect put_weight(season.rock, drums, 181).status() == 200
+  })
+}
