@@ -6,7 +6,7 @@ import ./plain_bill { Charge, Landing, Times }
 pub const station = 1
 pub const depot = 4
 
-// A line goes from `start` to `end`.
+// A line goes from `start` to `end`. `unit_kg` is the weight that it's requested with.
 pub table Line | id: Int | team: Int | start: Int | end: Int | kind: Str | unit_kg: Int {
   ice_fuel     | 1       | 1         | 1          | 2        | "fuel"    | 100
   rock_fuel    | 2       | 2         | 1          | 3        | "fuel"    | 200
@@ -27,12 +27,14 @@ pub data Unit { line: Line, at: Int, load: Int? = none }
 pub data Load { id: Int, line: Line, quantity: Int, from: Int, to: Int }
 pub data Flight { id: Int, stops: List<Int>, payload_kg: Int, seats: Int, loads: List<Load> = [] }
 pub data Hours { allowance: Int, used: Int = 0 }
+pub type Weights = Map<Line, Int>
 
 pub data Station {
   units: List<Unit>,
   flights: List<Flight>,   // only those that are planned
   teams: Map<Int, Hours>,  // by id
   times: Times,
+  weights: Weights,
   stranded: List<(Line, Int)> = [],  // each site where a line has ever been stranded
 }
 
@@ -40,11 +42,11 @@ pub data Burden { kg: Int, people: Int }
 
 // Follows the plane along its route, and says what's aboard on the way to each stop and on the way
 // home. Returns none if a load doesn't get to its destination.
-pub fn Flight.burdens(self) -> List<Burden>? {
+pub fn Flight.burdens(self, weights: Weights) -> List<Burden>? {
   var aboard = @loads.filter(load => load.from == station), arrived = 0, burdens = List<Burden>()
   for stop in @stops + [station] {
     burdens.push(Burden {
-      kg: aboard.sum(load => load.quantity * load.line.unit_kg),
+      kg: aboard.sum(load => load.quantity * weights[load.line]),
       people: aboard.filter(load => load.line.kind == "people").sum(load => load.quantity),
     })
 
@@ -55,8 +57,8 @@ pub fn Flight.burdens(self) -> List<Burden>? {
   if arrived == @loads.size { burdens } else { none }
 }
 
-fn Flight.refusal(self) -> Text? {
-  burdens = @burdens() else return "off_route"
+fn Flight.refusal(self, weights: Weights) -> Text? {
+  burdens = @burdens(weights) else return "off_route"
   for burden in burdens {
     if burden.kg > @payload_kg { return "too_heavy" }
     if burden.people > @seats { return "too_few_seats" }
@@ -99,7 +101,7 @@ pub fn Station.book(edit self, flight: Int, load: Load) -> Text? {
 }
 
 pub fn Station.replan(edit self, flight: Int, changed: Flight) -> Text? {
-  if changed.refusal() is some(code) { return code }
+  if changed.refusal(@weights) is some(code) { return code }
   @flights[flight] = changed
   none
 }
@@ -116,6 +118,17 @@ pub fn Station.resize(edit self, line: Line, quantity: Int) -> Text? {
   if requested - quantity > @open_at(line, line.start) { return "not_enough_open" }
   for _ in quantity..requested { _ = @units.remove(@find_unit(spare)) }
   for _ in requested..quantity { @units.push(spare) }
+  none
+}
+
+pub fn Station.reweigh(edit self, line: Line, unit_kg: Int) -> Text? {
+  var weights = copy @weights
+  weights[line] = unit_kg
+  for flight in @flights {
+    if flight.refusal(weights) is some(code) { return code }
+  }
+
+  @weights = weights
   none
 }
 

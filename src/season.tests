@@ -9,7 +9,7 @@ import ./plain_station { Flight, Hop, Hours, Leave, Line, Load, Station, depot, 
 import ./samples
 import ./scenes {
   Person, Team, coordinator, flight_body, new_season, new_team, post_load, post_report,
-  post_request, put_time, tally_of, test_keys, with_server,
+  post_request, put_time, put_weight, tally_of, test_keys, with_server,
 }
 import ./trip { Leg }
 
@@ -34,11 +34,15 @@ table Margin | extra: Int {
 type Path = whole_way | to_depot | from_depot | from_where_left | back | between(Site, Site)
 data Wish { line: Line, quantity: Few, path: Path }
 
+// By a kilogram, which tips a flight that's just full, or by enough to change what else fits.
+type Reweighing = same | heavier | lighter | doubled | halved
+
 type Change =
   | book(Slot, Wish)
   | remove_load(Slot, Few)
   | replan(Slot, [Site; 4], Margin, Margin)
   | resize(Line, Requested)
+  | reweigh(Line, Reweighing)
   | allow(Line, Margin)
   | set_time(Site, Site, u8)
 
@@ -79,6 +83,7 @@ fn Scene.new() -> Scene {
       team => (team.id, Hours { allowance: if team.id == 3 { 60 } else { 600 } }),
     ),
     times: plain_bill.sample_times(),
+    weights: Map.of(Line.all, line => (line, line.unit_kg)),
   }
 
   for line in Line.all {
@@ -114,17 +119,32 @@ fn Scene.replan(edit self, slot: Slot, sites: [Site], payload: Margin, seats: Ma
   named = sites.map(site => Int(site)) + if sites[0] == station { [2] } else { [depot, 2, 3] }
   flight.stops = Set.of(named).keys().filter(site => site != station)
 
-  burdens = flight.burdens() else []
+  burdens = flight.burdens(@model.weights) else []
   flight.payload_kg = max((burdens.map(it => it.kg).max() else 0) + payload.extra, 0)
   flight.seats = ((burdens.map(it => it.people).max() else 0) + seats.extra).clamp(0, 100)
   body = flight_body(@pilot, flight.stops, flight.payload_kg, flight.seats)
   expect_answer(coordinator().put("/flights/{flight.id}", body), 200, @model.replan(slot, flight))
 }
 
+fn Scene.reweigh(edit self, line: Line, reweighing: Reweighing) {
+  before = @model.weights[line]
+  unit_kg = match reweighing {
+    :same => before
+    :heavier => before + 1
+    :lighter => max(before - 1, 1)
+    :doubled => min(before * 2, 100_000)
+    :halved => before.ceil_div(2)
+  }
+
+  reply = put_weight(@teams[line.team - 1], line.id, unit_kg)
+  expect_answer(reply, 200, @model.reweigh(line, unit_kg))
+}
+
 fn Scene.change(edit self, change: Change) {
   match change {
     :book(slot, wish) => @book(slot, wish)
     :replan(slot, sites, payload, seats) => @replan(slot, sites, payload, seats)
+    :reweigh(line, reweighing) => @reweigh(line, reweighing)
     :remove_load(slot, number) => {
       flight = @model.flights[slot]
       load = flight.loads.first_items(number).last() else return
@@ -207,6 +227,11 @@ fn Scene.end(edit self, slot: Slot, ending: Ending) {
 
 fn Scene.compare(self) {
   for line in Line.all { expect tally_of(line.id) == @model.tally(line) }
+  all_lines = coordinator().get("/cargo?all=true")
+  for line in Line.all {
+    expect all_lines.int_at("items.{line.id - 1}.unit_kg") == @model.weights[line]
+  }
+
   for team in @teams {
     (shown, hours) = (team.leader.get("/teams/{team.id}"), @model.teams[team.id])
     expect shown.int_at("used_minutes") == hours.used

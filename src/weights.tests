@@ -1,5 +1,6 @@
 // Corrections to a line's weight.
 import keys { KeyChecks }
+import tasks
 import server/scenarios { Reply, TestClient, anonymous }
 import ./ids { station }
 import ./samples { depot, far, leg, turnback }
@@ -171,5 +172,77 @@ test "a correction that would overload a planned flight is refused, until there'
 
     expect coordinator().delete("/flights/{flight}/loads/{load}").status() == 204
     expect put_weight(season.rock, drums, 181).status() == 200
+  })
+}
+
+test "a correction has to fit each leg of each planned flight, including the leg home" {
+  is_tight_one_first = each(true, false)
+  with_server(() => {
+    season = season_with_detour()
+    (rock, stops) = (season.rock, [season.near, season.far])
+    boxes = new_home_line(rock, season.far, 5, unit_kg: 10)
+    (first, second) = (new_flight(season.pilot, stops), new_flight(season.pilot, stops))
+    (tight, roomy) = if is_tight_one_first { (first, second) } else { (second, first) }
+    expect post_load(roomy, boxes, 1, from: season.far).status() == 201
+    for _ in 0..2 {
+      expect post_load(tight, boxes, 2, from: season.far).status() == 201
+    }
+
+    // The fuel is off before the boxes board, and the waste comes home with them.
+    expect post_load(tight, line_for(season.ice, season.far, 8, 100), 8).status() == 201
+    waste = new_home_line(season.ice, season.near, 2, "waste")
+    expect post_load(tight, waste, 2, from: season.near).status() == 201
+
+    expect put_weight(rock, boxes, 200).status() == 200
+    expect refusal(put_weight(rock, boxes, 201)) == "409 too_heavy"
+  })
+}
+
+test "a flight that's flown or canceled doesn't limit a correction" {
+  with_server(() => {
+    season = season_with_detour()
+    (rock, line) = (season.rock, line_for(season.rock, season.far, 2, 100))
+    (flown, canceled) =
+      (new_flight(season.pilot, [season.far]), new_flight(season.pilot, [season.far]))
+    legs = [leg(far, 60, [(post_load(flown, line, 1).int_at("id"), 1)]), leg(station, 60)]
+    expect post_report(season.pilot.client, flown, legs).status() == 201
+    expect post_load(canceled, line, 1).status() == 201
+    expect coordinator().post("/flights/{canceled}/cancel", "").status() == 204
+    expect put_weight(rock, line, 99_999).status() == 200
+
+    // Nor does it matter that nothing of the line remains.
+    resized = rock.leader.put("/teams/{rock.id}/cargo/{line}/quantity", `{"quantity":1}`)
+    expect resized.int_at("remaining") == 0
+    expect put_weight(rock, line, 100_000).int_at("delivered") == 1
+  })
+}
+
+test "corrections, a booking and a new plan at the same time can't use the same room" {
+  first = each(0..4)
+  with_server(() => {
+    season = season_with_detour()
+    (drums, crate) =
+      (line_for(season.rock, season.far, 1, 400), line_for(season.ice, season.far, 1, 400))
+    (extra, flight) =
+      (line_for(season.ice, season.far, 1, 200), new_flight(season.pilot, [season.far]))
+    for line in [drums, crate] { expect post_load(flight, line, 1).status() == 201 }
+
+    // Each of these takes all of the spare 200 kg.
+    smaller = flight_body(season.pilot, [season.far], payload_kg: 800)
+    replies = tasks.map_index(4, i => match (first + i) % 4 {
+      0 => put_weight(season.rock, drums, 600)
+      1 => put_weight(season.ice, crate, 600)
+      2 => post_load(flight, extra, 1)
+      else => coordinator().put("/flights/{flight}", smaller)
+    })
+
+    expect replies.filter(reply => reply.status() >= 300).map(reply => refusal(reply))
+      == ["409 too_heavy", "409 too_heavy", "409 too_heavy"]
+
+    loads = coordinator().get("/flights/{flight}/loads")
+    expect List
+        .filled_by(loads.int_at("items.size"), at => loads.int_at("items.{at}.unit_kg"))
+        .sum()
+      == coordinator().get("/flights/{flight}").int_at("payload_kg")
   })
 }
