@@ -1,7 +1,7 @@
 #!/usr/bin/env python3
 """Runs two copies of the built server on one database. Sends them the largest flight that the
-limits allow and the largest pull-out, fetches what each stranded, and then has them race to book
-the same cargo and to bill the same teams."""
+limits allow and the largest pull-out, fetches what each stranded, and corrects a line that's on
+many flights. Then has them race to book the same cargo and to bill the same teams."""
 import json
 import os
 import subprocess
@@ -152,6 +152,23 @@ def largest_pull_out(pilot, camps):
     assert [(line["id"], line["delivered"]) for line in listed] == [(line, 4) for line in lines[:100]]
 
 
+def largest_correction(pilot, camps):
+    """A line is on many planned flights. The last has the most loads, and 500 kg to spare."""
+    team = new_team("weighers")
+    [line] = new_lines(team, camps[-1], 1, 1_000_000)
+    [other] = new_lines(new_team("neighbors"), camps[-1], 1, 1_000_000)
+    for _ in range(LOADS):
+        flight = call("POST", "/flights", plan(pilot, camps))["id"]
+        call("POST", f"/flights/{flight}/loads", {"line_id": line, "quantity": 1})
+    fill(flight, [other] * (LOADS - 1))
+
+    path = f"/teams/{team}/cargo/{line}/weight"
+    assert call("PUT", path, {"unit_kg": 500})["booked"] == LOADS
+    status, refusal = send("PUT", path, {"unit_kg": 501}, copy=1)
+    assert (status, refusal["code"]) == (409, "too_heavy")
+    assert call("GET", f"/flights/{flight}/loads")["items"][0]["unit_kg"] == 500
+
+
 def race(pilot, camp):
     team = new_team("racers")
     [line] = new_lines(team, camp, 1, 5)
@@ -190,6 +207,7 @@ def main():
         camps = [call("POST", "/sites", {**site, "name": f"camp {i}"})["id"] for i in range(STOPS)]
         largest_flight(pilot, camps)
         largest_pull_out(pilot, camps)
+        largest_correction(pilot, camps)
         race(pilot, camps[0])
     finally:
         for server in servers:
