@@ -66,6 +66,13 @@ Ice, and brings Rock's party back from Far:
 Outward cargo that's waiting on the way can come back too. Book it with `"to_site_id":1`, and it
 reopens at the station once the pilot leaves it there.
 
+A line's weight can be corrected once it's been on the scale:
+
+    api PUT /teams/2/cargo/5/weight '{"unit_kg":31}'   # all 6 boxes, including the 5 that are home
+
+If that would overload a planned flight, it's refused and the line keeps its old weight. A coordinator
+has to remove a load or raise the payload first.
+
 ## Routes
 Send `Authorization: Bearer TOKEN`. A coordinator may call every route. Site 1 is the station, and
 `?` marks an optional field.
@@ -158,6 +165,9 @@ being ended is counted in its line and didn't start where it would be delivered.
   also carrying stranded cargo to the station changes nobody's share (src/bill.tests).
 - Which loads are recoveries, including after a stranding that an older version stored
   (src/stranded.tests, src/homeward.tests, and the generated seasons).
+- That a corrected weight goes through the capacity check on each planned flight that the line is
+  booked on, and changes no other line, no quantity, no bill and no allowance (src/weights.tests, and
+  the generated seasons).
 - Who may see and change what (src/access.tests), and that a token stops working once it's revoked
   or replaced (src/accounts.tests).
 - That a team's replies and refusals don't depend on another team's cargo, apart from its own share of
@@ -166,4 +176,5 @@ being ended is counted in its line and didn't start where it would be delivered.
   NOTES.md allows. A pilot can tell from a bill that a line which they fetched was stranded, perhaps
   by another's flight. And by correcting a booked line's weight, a team can tell how much room is left
   beside it: see question 2 in NOTES.md. How long a reply takes isn't tested.
-- Races, crashes, and the largest flight, pull-out and fetches on two real servers (test/largest.py).
+- Races, crashes, and the largest flight, pull-out and fetches on two real servers, with a correction
+  to a line that's on 200 flights (test/largest.py).
