@@ -122,19 +122,23 @@ themselves, and not through the code's helpers.
   nothing is left beyond what was booked or before the plane has been where it lay. Each site gets
   just what the pilot left there (src/trip.stet). The check doesn't judge the minutes, or the weight
   on a route that wasn't planned.
-- A team has one share if it was served, meaning that it needed one of the landings that NOTES.md
-  lists, and otherwise has none. Its solo time is the standard time for just those landings, going
-  back to the station after each run that had one and didn't turn back (src/bill.stet, whose rules
-  are in src/bill_rules.stet and src/chart.stet).
+- A team has one share if it was *served*, meaning that it needed one of the landings that NOTES.md
+  lists, and otherwise has none. Its *solo time* is the standard time of a trip for just those
+  landings. If the plane went out more than once, that trip also goes home after each run in which the
+  team needed a landing, unless the run turned back (src/bill.stet, whose rules are in
+  src/bill_rules.stet and src/chart.stet).
 - The teams' shares and the station's add up exactly to the minutes flown, and none is negative.
-  Each team's is less than a minute from its exact proportion, by the solo times.
+  What the teams pay is divided by their solo times, each share to within a minute.
 - If any team was served, the teams pay for the whole flight, unless it turned back or made a stop
-  that nobody needed. Then they pay exactly the least of the three amounts in NOTES.md. They never
-  pay more in all than the legs that didn't turn back, and after a turnback none pays more than its
-  solo time. That may still be more than its share of a smooth flight would have been.
-- A flight with recoveries has exactly the bill that it would have if they had been booked from the
-  station, and the three points above are about that bill. Finding which loads are recoveries is only
-  tested.
+  that nobody needed. Then they pay the least of three amounts: the legs that didn't turn back, the
+  standard time of one trip for them all, and the total of their solo times.
+- Turnbacks should never use up an allowance, but **only part of that is proved.** The station's share
+  covers every leg that turned back, and after a turnback no team pays more than its solo time. A team
+  can still pay more than on a smooth flight. It may have nobody left to share with, or a turnback to
+  where its cargo was picked up may lengthen its solo time (bug 1 in REVIEWS.md).
+- A flight that fetches stranded cargo is billed exactly as if that cargo had boarded at the station,
+  and the points above are about that bill. Finding which loads fetch stranded cargo, the
+  *recoveries*, is only tested.
 - A team has no share if all its loads are recoveries that are booked to the station, unless an
   outward one is delivered to its camp after all. It does have a share if a load that's booked to the
   station, and isn't a recovery, gets there.
