@@ -74,3 +74,77 @@ Each of these does what NOTES.md, README.md or a ticket says, and could still hu
   nothing slowed down as it grew. Of about 30,000 writes, 181 got a 503 and had to be sent again.
 
 Not tried: an upgrade from an older version, two copies of the server, and a key that's a day old.
+
+## 2027-01-09, a second review, at a4002e6
+This looked where the first didn't, and found one more bug. The code hasn't changed since, so bugs 1
+and 2 are still open. The sites are as above, and the numbering goes on from there.
+
+### Bug 3: a turnback moves minutes from one team's bill to another's
+**Input.** Ice has an allowance of 100. Ice and Rock each have a load of 4 out to Far, and another
+out to Near, on one flight that takes two runs. On the first, weather sends the plane back to Far
+once. No cargo is picked up anywhere but the station, and all of it is delivered. The legs are:
+
+1. Far 60, leaving Ice's 4 and 2 of Rock's.
+2. Far 20, turned back.
+3. Near 45, leaving Ice's 4.
+4. Station 30.
+5. Far 60, leaving Rock's other 2.
+6. Near 45, leaving Rock's 4.
+7. Station 30.
+
+**Right answer.** Ice pays no more than 93. That's its share of the same report without leg 2, where
+Rock pays 177. SPEC.md and rule 5 say that turnbacks never use up an allowance.
+
+**What it did.** Ice pays 113, Rock 112 and the station 65. So Ice pays 20 more and Rock 65 less. Ice
+is left with -13 minutes in place of 7, and its next booking answers 409 `allowance_used_up`.
+
+It also hits a team that had nothing on the run that turned back. Say that the first run takes Rock's
+cargo to Far, the second Ice's to Near and both teams' to Far, and the third Ice's to Near and Far, all
+in standard times. Ice pays 206. With a turnback to Far in Rock's run, it pays 239.
+
+This isn't bug 1, or either of the exceptions in README.md: Ice's solo time is unchanged, and it has
+the same team to share with. The bill meets the claims, and follows the rule about runs in the ticket
+"Stop billing teams for stranded cargo and for other teams' runs". But that ticket has no case of two
+teams and a turnback, and here its rule conflicts with SPEC.md, so the owner should see any cure.
+
+### For the owner to decide
+8. **An old copy of the server can jam a flight.** README.md says to stop them all, but a build from
+   before homeward requests (d46ed7f) still starts on an upgraded database, as after a restart or a
+   rollback. It accepted raising a homeward line from 4, all booked, to 5. After that the current
+   server answered 500 to that flight's report, to canceling it, to removing the load and to setting
+   the quantity back. Another team's load was on it too. The old copy also billed the station, and not
+   the team, for 140 minutes of cargo that was booked back.
+9. **Weather that changes the order of the stops costs the team.** Rock's camps A, B and C make a
+   square with the station, with sides of 40 minutes and diagonals of 57. As planned it pays 160. If
+   the plane turns back to A, and then flies to C and B, it pays 194.
+10. **A team pays for a delay on another team's run.** Ice's run to Near took 150 minutes in place of
+    60, with no turnback. Rock's own run to Far took the standard 120, and Rock paid 180. With a
+    turnback of 1 minute added to that report, it paid 120.
+11. **A flying time that was never entered skews a bill for good, with no warning.** Rock has cargo for
+    Far and for a camp 5 minutes from it, and Ice for Far. With no time between those camps, Rock pays
+    83 of the 125 minutes and Ice 42. With it, they pay 64 and 61.
+12. **Cargo that's lost or used up at a depot can't be written off.** Withdrawing 4 drums that were
+    stranded at Side answers 409 `not_enough_open`, so they're listed as remaining until a report
+    moves them.
+13. **Revoking a coordinator leaves them any token that they handed out.** One who had made a token for
+    a second coordinator's account still had full access with it. The list of accounts doesn't show
+    which have a token, or who issued it.
+14. **A retry that comes a day late is done again.** A request that was repeated with its key after 24
+    hours made a second line, as README.md warns. A camp's link could be down for that long.
+
+### Also tried, with no bug found
+- Upgrades from four older builds (62b06cb, f58907d, d46ed7f and 71d69bc), with two new copies starting
+  at once. Old bills, bookings, keys and cursors were kept, and an old stranding made a recovery.
+- Two copies and four callers for four minutes, with every database connection cut each two seconds,
+  and each 503 retried under its key. None of about 34,000 accepted writes was lost or done twice.
+  All 2,299 bills matched a model written afresh from NOTES.md, and the cargo and hours added up.
+- One key sent to both copies at once, and a token revoked on one and then used on the other.
+- Keys that were aged in the database to just under and just over a day, and a repeat of a report with
+  200 loads and 60 legs.
+- A dump and a restore of that database. The lists were the same, and it still refused a line that
+  didn't add up.
+- Five lines that each flew 1,500 times, stranded and fetched in turn. No call took over 0.5 s.
+- Canceling, stranding and fetching 200 loads on three used databases, which took 5 s at most.
+- Another team's ids in the query or the body, negative hours, and paging over the years 1 and 9999.
+
+Not tried: a build from `stet release`, and a database behind a pooler or TLS.
