@@ -1,0 +1,66 @@
+// What teams pay for a flight that turned back, where that once raised their bills.
+import keys { KeyChecks }
+import server/scenarios
+import ./ids { station }
+import ./samples { far, leg, near, turnback }
+import ./scenes {
+  Season, Team, bill_of, new_flight, new_home_line, post_load, post_report, post_request,
+  season_with_detour, set_allowance, test_keys, with_server,
+}
+
+with scenarios
+with Keys, KeyChecks = test_keys()
+
+// Books four drums of 10 kg, and returns the load's id.
+fn book_out(flight: Int, team: Team, camp: Int) -> Int {
+  line = post_request(team, camp, 4, unit_kg: 10).int_at("lines.0.id")
+  post_load(flight, line, 4).int_at("id")
+}
+
+// The rock team has load 1 out to the far camp, 2 home from there, and 3 out to the near one.
+fn flight_with_pickup(season: Season) -> Int {
+  flight = new_flight(season.pilot, [season.far, season.near])
+  expect book_out(flight, season.rock, season.far) == 1
+  expect post_load(flight, new_home_line(season.rock, season.far, 4), 4, season.far).status() == 201
+  expect book_out(flight, season.rock, season.near) == 3
+  flight
+}
+
+test "a turnback to where cargo was picked up costs its team nothing" {
+  is_shared = each(false, true)
+  with_server(() => {
+    season = season_with_detour()
+    (rock, flight) = (season.rock, flight_with_pickup(season))
+    set_allowance(rock, 150)
+    at_near = if is_shared {
+      leg(near, 45, [(3, 4), (book_out(flight, season.ice, season.near), 4)])
+    } else {
+      leg(near, 45, [(3, 4)])
+    }
+
+    legs = [leg(far, 60, [(1, 4)]), at_near, turnback(far, 55), leg(station, 60, [(2, 4)])]
+    expect bill_of(post_report(season.pilot.client, flight, legs))
+      == if is_shared {
+        "station 85, 1: 42 of 60, 2: 93 of 135"
+      } else {
+        "station 85, 2: 135 of 135"
+      }
+
+    expect rock.leader.get("/teams/{rock.id}").int_at("remaining_minutes")
+      == if is_shared { 57 } else { 15 }
+  })
+}
+
+test "if every call where cargo lay turned back, the first is its pickup" {
+  with_server(() => {
+    season = season_with_detour()
+    legs = [
+      turnback(far, 80, [(1, 4)]),
+      leg(near, 45, [(3, 4)]),
+      turnback(far, 55),
+      leg(station, 60, [(2, 4)]),
+    ]
+    expect bill_of(post_report(season.pilot.client, flight_with_pickup(season), legs))
+      == "station 135, 2: 105 of 135"
+  })
+}
