@@ -37,7 +37,8 @@
   - Where a homeward load is picked up, if some is then left anywhere but there or at its own camp.
     So the team pays on the flight that lifts it, even if that strands it.
   - Where some of a homeward load is left, if that's its planned depot. A camp never counts.
-- If the plane called more than once where cargo lay, the last call before it was left is its pickup.
+- Of the calls where a load lay, before it's left, its pickup is the last that didn't turn back. If
+  they all turned back, it's the first.
 - A team is *served*, and has a share, just when it needs some landing. How much was left doesn't
   change its share.
 - A team's trip alone goes from the station to each landing that it needed, in the order flown, and

@@ -254,3 +254,47 @@ test "teams that share no run pay for just their own, if those take the standard
   shares = divide(legs, loads, sample_chart()).shares
   expect Map.of(shares, share => (share.team_id.value, share.minutes)) == own_minutes
 }
+
+// The plane calls at a site, and leaves a unit of some of the loads that are due there. In bad
+// weather it first turns back to somewhere in the field, and leaves nothing.
+data Call { site: Place, leaves: [Bool; 8], turns_back_to: Camp? }
+
+fn mixed_loads() -> List<Load> {
+  [
+    load(1, 1, near),
+    load(2, 1, far),
+    home_load(3, 1, far, from: far),
+    load(4, 2, near),
+    load(5, 2, far, from: depot),
+    home_load(6, 2, near, from: near),
+    load(7, 3, far),
+    home_load(8, 3, far, from: far, to: depot),
+  ]
+}
+
+// Bills these calls and the way home. Legs that don't turn back take the standard time.
+fn bill_for(calls: [Call], is_weather_bad: Bool) -> Bill {
+  home = Call { site: 1, leaves: [true; 8], turns_back_to: none }
+  var legs = List<Leg>(), visited = [station] + List<SiteId>()
+  for call in calls + [home] {
+    (here, site) = (visited[visited.size - 1], SiteId(call.site))
+    if site == here { continue }
+    if is_weather_bad and call.turns_back_to is some(refuge) and refuge != call.site {
+      legs.push(turnback(SiteId(refuge), 20))
+    }
+
+    due = mixed_loads().filter(it => it.to_site_id == site and visited.has(it.from_site_id))
+    left = due.filter(it => call.leaves[it.id.value - 1]).map(it => (it.id.value, cargo.Count(1)))
+    minutes = plain_bill.time_between(plain_bill.sample_times(), here.value, site.value)
+    legs.push(leg(site, minutes, left))
+    visited.push(site)
+  }
+
+  divide(legs, mixed_loads(), sample_chart())
+}
+
+test "a turnback that moves no cargo makes no team's trip alone longer" (calls: [Call; 8]) {
+  (fair, stormy) = (bill_for(calls, false).shares, bill_for(calls, true).shares)
+  expect stormy.map(share => share.team_id) == fair.map(share => share.team_id)
+  for at, share in stormy { expect share.solo_minutes <= fair[at].solo_minutes }
+}

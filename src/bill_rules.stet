@@ -33,13 +33,17 @@ pub spec fn was_served(team: TeamId, legs: [Leg], loads: [Load]) -> Bool {
   }
 }
 
-// A load that lay away from the station is picked up on the last call there before it's left.
-// `pickup` and `left` are positions of legs.
+// Of the calls where a load lay, before it's left, its pickup is the last that didn't turn back. If
+// they all turned back, it's the first. `pickup` and `left` are positions of legs.
 pub spec fn is_pickup(legs: [Leg], load: Load, pickup: Int, left: Int) -> Bool {
   load.from_site_id != station
     and 0 <= pickup <= left < legs.size
     and legs[pickup].landed_at == load.from_site_id
-    and every later in pickup + 1..left + 1 { legs[later].landed_at != load.from_site_id }
+    and every other in 0..left + 1 {
+      if other != pickup and legs[other].landed_at == load.from_site_id {
+        if other > pickup { legs[other].turned_back } else { not legs[pickup].turned_back }
+      }
+    }
 }
 
 pub spec fn load_needs(load: Load, legs: [Leg], landing: Int) -> Bool {

@@ -15,7 +15,7 @@ pub data Landing { site: Int, minutes: Int, turned_back: Bool, needed_by: Set<In
 pub data Charge { team_id: Int, solo_minutes: Int, minutes: Int }
 pub Charge is Json
 
-fn time_between(times: Times, a: Int, b: Int) -> Int {
+pub fn time_between(times: Times, a: Int, b: Int) -> Int {
   if a == b { return 0 }
   times.get((min(a, b), max(a, b))) else (times[(1, a)] + times[(1, b)])
 }

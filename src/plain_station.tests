@@ -146,15 +146,15 @@ pub data Hop { to: Int, minutes: Int, turned_back: Bool, leaves: [Leave; 6] }
 pub data Flown { left: List<List<(Int, Int)>>, charges: List<Charge> }
 
 pub fn Station.fly(edit self, flight: Int, hops: [Hop]) -> Flown {
-  var landings = List<Landing>(), left = List<List<(Int, Int)>>(), last_call = Map<Int, Int>()
+  var landings = List<Landing>(), left = List<List<(Int, Int)>>(), pickups = Map<Int, Int>()
   stranded_before = copy @stranded
   for number, hop in hops {
     Hop { to, minutes, turned_back, leaves } = hop
     landings.push(Landing { site: to, minutes, turned_back, needed_by: Set() })
     left.push([])
-    last_call[to] = number
+    if not turned_back or not pickups.has(to) { pickups[to] = number }
     for load in copy @flights[flight].loads {
-      if load.from != station and not last_call.has(load.from) { continue }
+      if load.from != station and not pickups.has(load.from) { continue }
       quantity = @unload(load, to, leaves[Int(load.line)])
       if quantity == 0 { continue }
       left[number].push((load.id, quantity))
@@ -173,7 +173,7 @@ pub fn Station.fly(edit self, flight: Int, hops: [Hop]) -> Flown {
 
       if not was_worth_lifting { continue }
       if load.from == station or stranded_before.has((load.line, load.from)) { continue }
-      landings[last_call[load.from]].needed_by.add(load.line.team)
+      landings[pickups[load.from]].needed_by.add(load.line.team)
     }
   }
 
