@@ -134,8 +134,7 @@ themselves, and not through the code's helpers.
   standard time of one trip for them all, and the total of their solo times.
 - Turnbacks should never use up an allowance, but **only part of that is proved.** The station's share
   covers every leg that turned back, and after a turnback no team pays more than its solo time. A team
-  can still pay more than on a smooth flight. It may have nobody left to share with, or a turnback to
-  where its cargo was picked up may lengthen its solo time (bug 1 in REVIEWS.md).
+  can still pay more than on a smooth flight, as when it has nobody left to share with.
 - A flight that fetches stranded cargo is billed exactly as if that cargo had boarded at the station,
   and the points above are about that bill. Finding which loads fetch stranded cargo, the
   *recoveries*, is only tested.

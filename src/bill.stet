@@ -90,7 +90,8 @@ proof fn needs_a_landing_if_served(team: TeamId, legs: [Leg], loads: [Load]) {
   }
 }
 
-// The plane called where a load lay before it brought any back, so one of those calls was the last.
+// The plane called where a load lay before it brought any back, so one of those calls is its
+// pickup.
 proof fn has_pickup(load: Load, legs: [Leg]) {
   require trip.is_aboard_when_left(legs, load)
 
@@ -98,6 +99,12 @@ proof fn has_pickup(load: Load, legs: [Leg]) {
     any at, leg in legs {
       rules.load_needs(load, legs, at) and leg.landed_at != station
     }
+  }
+
+  if legs.find_where(leg => brings_back(leg, load)) is some(left) {
+    pickup = pickup_of(load, legs, left)
+    prove rules.is_pickup(legs, load, pickup, left)
+    prove rules.load_needs(load, legs, pickup)
   }
 }
 
@@ -114,6 +121,7 @@ fn add_landings(edit landings: Set<Int>, legs: [Leg], load: Load) {
   }
 }
 
+// A turnback to where a load lay is only its pickup if the plane got there no other way.
 fn pickup_of(load: Load, legs: [Leg], left: Size) -> Int {
   require left < legs.size and load.from_site_id != station
   proved require legs[left].leaves(load) and trip.is_aboard_when_left(legs, load)
@@ -121,7 +129,9 @@ fn pickup_of(load: Load, legs: [Leg], left: Size) -> Int {
   claim never panics
   claim every at: Int { rules.is_pickup(legs, load, at, left) == (at == result) }
 
-  legs[..left + 1].find_last_where(leg => leg.landed_at == load.from_site_id)
+  so_far = legs[..left + 1]
+  so_far.find_last_where(leg => leg.landed_at == load.from_site_id and not leg.turned_back)
+    else so_far.find_where(leg => leg.landed_at == load.from_site_id)
     else panic("a report is checked before it's billed")
 }
 

@@ -122,7 +122,7 @@ test "a trip alone includes the call at the depot where the cargo lay" {
   expect billed([load(1, 1, far, from: depot)], legs) == "station 0, 1: 125 of 125"
 }
 
-test "cargo is picked up on the last call before it's left" {
+test "in good weather, cargo is picked up on the last call before it's left" {
   legs = [
     leg(depot, 40),
     leg(near, 20, [(1, 10)]),
