@@ -64,3 +64,72 @@ test "if every call where cargo lay turned back, the first is its pickup" {
       == "station 135, 2: 105 of 135"
   })
 }
+
+test "a turnback in a shared run doesn't move minutes onto the team that had no other" {
+  turns_back = each(true, false)
+  with_server(() => {
+    season = season_with_detour()
+    flight = new_flight(season.pilot, [season.far, season.near])
+    (ice_far, ice_near) =
+      (book_out(flight, season.ice, season.far), book_out(flight, season.ice, season.near))
+    (rock_far, rock_near) =
+      (book_out(flight, season.rock, season.far), book_out(flight, season.rock, season.near))
+    legs = [
+      leg(far, 60, [(ice_far, 4), (rock_far, 2)]),
+      turnback(far, 20),
+      leg(near, 45, [(ice_near, 4)]),
+      leg(station, 30),
+      leg(far, 60, [(rock_far, 2)]),
+      leg(near, 45, [(rock_near, 4)]),
+      leg(station, 30),
+    ]
+    flown = legs.filter(it => turns_back or not it.turned_back)
+    expect bill_of(post_report(season.pilot.client, flight, flown))
+      == if turns_back {
+        "station 104, 1: 93 of 135, 2: 93 of 135"
+      } else {
+        "station 0, 1: 93 of 135, 2: 177 of 255"
+      }
+  })
+}
+
+test "a turnback doesn't move minutes onto a team that had nothing on its run" {
+  with_server(() => {
+    season = season_with_detour()
+    flight = new_flight(season.pilot, [season.near, season.far])
+    rock = book_out(flight, season.rock, season.far)
+    (ice_near, ice_far) =
+      (book_out(flight, season.ice, season.near), book_out(flight, season.ice, season.far))
+    legs = [
+      leg(far, 60, [(rock, 2)]),
+      turnback(far, 20),
+      leg(station, 60),
+      leg(near, 30, [(ice_near, 2)]),
+      leg(far, 45, [(ice_far, 2), (rock, 2)]),
+      leg(station, 60),
+      leg(near, 30, [(ice_near, 2)]),
+      leg(far, 45, [(ice_far, 2)]),
+      leg(station, 60),
+    ]
+    expect bill_of(post_report(season.pilot.client, flight, legs))
+      == "station 112, 1: 206 of 270, 2: 92 of 120"
+  })
+}
+
+test "a bill isn't lowered if no team is over its fair-weather share" {
+  with_server(() => {
+    season = season_with_detour()
+    flight = new_flight(season.pilot, [season.near, season.far])
+    ice = book_out(flight, season.ice, season.near)
+    (rock_near, rock_far) =
+      (book_out(flight, season.rock, season.near), book_out(flight, season.rock, season.far))
+    legs = [
+      leg(near, 30, [(ice, 4), (rock_near, 4)]),
+      turnback(station, 80),
+      leg(far, 60, [(rock_far, 4)]),
+      leg(station, 60),
+    ]
+    expect bill_of(post_report(season.pilot.client, flight, legs))
+      == "station 95, 1: 42 of 60, 2: 93 of 135"
+  })
+}
