@@ -21,7 +21,8 @@
 4. Teams share a bill in proportion to what each one's trip would have cost alone.
 5. Weather turnbacks never use up a team's allowance. No team pays for a leg that turned back, and
    fetching stranded cargo costs a team just what it would pay if that cargo had boarded at the
-   station, on the same flight. So no team pays for fetching stranded cargo to the station.
+   station, on the same flight. So no team pays for fetching stranded cargo to the station. After a
+   turnback, no team pays more than its fair-weather share, rounded up.
 6. No leg is planned with more weight or more people than the plane can take, including the leg home.
 7. A team sees and changes only its own cargo and hours, and a pilot only their own flights.
 8. A token that's been revoked or replaced stops working, and can't be used to get another.
@@ -59,6 +60,12 @@
   that didn't turn back, the standard time of one trip for all of them, and the total of their solo
   times. That one trip follows the rules of a trip alone, including its runs. Otherwise they pay all
   of the flight's minutes, even if it was slower than the standard times.
+- A team's *fair-weather share* comes from the same landings, with each trip going home after every
+  run in which it needed one, turnback or not. The lesser of the one trip for all and the total of
+  those solo times is divided in proportion to those solo times, without rounding.
+- After a turnback, what the teams pay is lowered, if need be, to the most whole minutes at which no
+  team's unrounded share is over its fair-weather share. The station pays the rest. The bill is still
+  divided by the solo times that it shows, so one team's limit lowers every share.
 - After a turnback, a team that was served still pays, up to its trip alone, even with nobody left to
   share with. So in README.md's example Ice pays 60 minutes, and not the 45 of a smooth flight.
 - A team pays for a move to a depot only if it was planned.

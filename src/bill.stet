@@ -147,7 +147,7 @@ spec fn in_order(legs: [Leg], landings: Set<Int>) -> [Int] {
 fn goes_home(legs: [Leg], landings: Set<Int>, end: Size) -> Bool {
   require end < legs.size
 
-  claim result == rules.goes_home(legs, in_order(legs, landings), end)
+  claim result == rules.goes_home(legs, in_order(legs, landings), end, :as_flown)
 
   if legs[end].landed_at != station { return false }
   last_call = legs[..end].find_last_where(leg => leg.landed_at == station)
@@ -163,14 +163,14 @@ fn trip_minutes(chart: Chart, legs: [Leg], landings: Set<Int>) -> Int {
   proved require every leg in legs { chart.covers(leg.landed_at) }
 
   spec needed = in_order(legs, landings)
-  claim result == rules.trip_minutes(legs, needed, chart)
+  claim result == rules.trip_minutes(legs, needed, chart, :as_flown)
   claim 0 <= result <= longest_trip(legs.size)
   claim if any at, leg in legs { landings.has(at) and leg.landed_at != station } { result > 0 }
 
   var made = List<Size>()
   for done in 0..legs.size {
-    invariant made
-      == range_list(0, done).filter(at => needed.has(at) or rules.goes_home(legs, needed, at))
+    invariant made == range_list(0, done)
+      .filter(at => needed.has(at) or rules.goes_home(legs, needed, at, :as_flown))
 
     if landings.has(done) or goes_home(legs, landings, done) { made.push(done) }
   }
@@ -213,12 +213,12 @@ fn service_of(teams: [TeamId], legs: [Leg], loads: [Load], chart: Chart) -> Serv
   claim result.solo_trips.size == teams.size
   claim every at in 0..teams.size { result.solo_trips[at].team_id == teams[at] }
   claim every solo in result.solo_trips {
-    solo.minutes == rules.solo_minutes(solo.team_id, legs, loads, chart)
+    solo.minutes == rules.solo_minutes(solo.team_id, legs, loads, chart, :as_flown)
   }
 
   claim every solo in result.solo_trips { 0 < solo.minutes <= longest_trip(legs.size) }
   claim teams.is_empty() or result.joint_minutes > 0
-  claim result.joint_minutes == rules.joint_minutes(legs, loads, chart)
+  claim result.joint_minutes == rules.joint_minutes(legs, loads, chart, :as_flown)
   claim result.has_idle_stop == rules.has_idle_stop(legs, loads)
 
   var solo_trips = List<SoloTrip>(), needed = Set<Int>()
@@ -302,6 +302,29 @@ fn split(minutes: Int, trips: [SoloTrip]) -> List<Share> {
   })
 }
 
+// The total of these teams' solo times in fair weather.
+spec fn fair_alone_of(shares: [Share], legs: [Leg], loads: [Load], chart: Chart) -> Int {
+  shares.sum(share => rules.solo_minutes(share.team_id, legs, loads, chart, :fair))
+}
+
+// If `minutes` were divided by the solo times in `shares`, no team's part would be over its
+// fair-weather share. Both are fractions, so they're compared by multiplying across.
+spec fn is_within_fair_shares(
+  minutes: Int,
+  shares: [Share],
+  legs: [Leg],
+  loads: [Load],
+  chart: Chart,
+) -> Bool {
+  all_alone = shares.sum(share => share.solo_minutes)
+  fair_alone = fair_alone_of(shares, legs, loads, chart)
+  fair_bill = min(rules.joint_minutes(legs, loads, chart, :fair), fair_alone)
+  every share in shares {
+    minutes * share.solo_minutes * fair_alone
+      <= fair_bill * rules.solo_minutes(share.team_id, legs, loads, chart, :fair) * all_alone
+  }
+}
+
 fn divide(legs: [Leg], loads: [Load], chart: Chart) -> Bill {
   proved require legs.size <= max_legs and trip.could_be_true(legs, loads)
   require loads.size <= max_loads and legs.all(leg => chart.covers(leg.landed_at))
@@ -318,20 +341,41 @@ fn divide(legs: [Leg], loads: [Load], chart: Chart) -> Bill {
 
   // Each share is less than a minute from its exact proportion, by what each trip would cost alone.
   claim every share in result.shares {
-    share.solo_minutes == rules.solo_minutes(share.team_id, legs, loads, chart)
+    share.solo_minutes == rules.solo_minutes(share.team_id, legs, loads, chart, :as_flown)
   }
 
   claim every share in result.shares { is_proportional(share, charged, all_alone) }
 
   // The teams pay for the whole flight, unless it turned back or made a stop that nobody needed.
   // Then they pay the least of three amounts.
+  spec usual = rules.teams_pay(legs, loads, chart, all_alone)
+  spec turned_back = legs.any(leg => leg.turned_back)
   claim if not result.shares.is_empty() {
-    charged == rules.teams_pay(legs, loads, chart, all_alone)
+    if turned_back { charged <= usual } else { charged == usual }
+  }
+
+  // After a turnback, that's lowered until nobody is over their fair-weather share, and no further.
+  claim if turned_back {
+    is_within_fair_shares(charged, result.shares, legs, loads, chart)
+  }
+
+  claim if not result.shares.is_empty() and charged < usual {
+    not is_within_fair_shares(charged + 1, result.shares, legs, loads, chart)
+  }
+
+  // So after a turnback, no team pays more than its fair-weather share, rounded up.
+  spec fair_alone = fair_alone_of(result.shares, legs, loads, chart)
+  spec fair_bill = min(rules.joint_minutes(legs, loads, chart, :fair), fair_alone)
+  claim if turned_back {
+    every share in result.shares {
+      (share.minutes - 1) * fair_alone
+        < fair_bill * rules.solo_minutes(share.team_id, legs, loads, chart, :fair)
+    }
   }
 
   // The station pays for all turnbacks, and they can't make sharing worse than flying alone.
   claim charged <= legs.sum(leg => if leg.turned_back { 0 } else { leg.minutes })
-  claim if legs.any(leg => leg.turned_back) {
+  claim if turned_back {
     every share in result.shares { share.minutes <= share.solo_minutes }
   }
 

@@ -298,3 +298,9 @@ test "a turnback that moves no cargo makes no team's trip alone longer" (calls: 
   expect stormy.map(share => share.team_id) == fair.map(share => share.team_id)
   for at, share in stormy { expect share.solo_minutes <= fair[at].solo_minutes }
 }
+
+// A share may be rounded down in good weather, and up after the turnback.
+test "a turnback that moves no cargo costs no team more than an odd minute" (calls: [Call; 8]) {
+  (fair, stormy) = (bill_for(calls, false).shares, bill_for(calls, true).shares)
+  for at, share in stormy { expect share.minutes <= fair[at].minutes + 1 }
+}

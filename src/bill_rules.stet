@@ -3,7 +3,7 @@
 import ./chart { Chart }
 import ./ids { LoadId, SiteId, TeamId, station }
 import ./manifest { Load }
-import ./trip { Leg }
+import ./trip { Leg, Weather }
 
 // Some of the load was left at its planned depot, or at its camp if it's outward.
 pub spec fn serves(leg: Leg, load: Load) -> Bool {
@@ -70,23 +70,23 @@ pub spec fn is_in_run(legs: [Leg], at: Int, end: Int) -> Bool {
     and every between in at..end { legs[between].landed_at != station }
 }
 
-// The leg at `end` ends a run that had one of these landings, and no turnback.
-pub spec fn goes_home(legs: [Leg], needed: [Int], end: Int) -> Bool {
+// The leg at `end` ends a run that had one of these landings, and no turnback that counts.
+pub spec fn goes_home(legs: [Leg], needed: [Int], end: Int, weather: Weather) -> Bool {
   (any at in needed { is_in_run(legs, at, end) })
-    and not any at, leg in legs { is_in_run(legs, at, end) and leg.turned_back }
+    and (weather == :fair or not any at, leg in legs { is_in_run(legs, at, end) and leg.turned_back })
 }
 
 // The standard time of a trip that makes just these landings, in the order flown, and goes home
 // after their runs.
-pub spec fn trip_minutes(legs: [Leg], needed: [Int], chart: Chart) -> Int {
-  made = range_list(0, legs.size).filter(at => needed.has(at) or goes_home(legs, needed, at))
+pub spec fn trip_minutes(legs: [Leg], needed: [Int], chart: Chart, weather: Weather) -> Int {
+  made = range_list(0, legs.size).filter(at => needed.has(at) or goes_home(legs, needed, at, weather))
   chart.standard_time(stops_at(legs, made))
 }
 
 // The standard time of a trip for the landings that the team needed.
-pub spec fn solo_minutes(team: TeamId, legs: [Leg], loads: [Load], chart: Chart) -> Int {
+pub spec fn solo_minutes(team: TeamId, legs: [Leg], loads: [Load], chart: Chart, weather: Weather) -> Int {
   needed = range_list(0, legs.size).filter(at => team_needs(team, legs, loads, at))
-  trip_minutes(legs, needed, chart)
+  trip_minutes(legs, needed, chart, weather)
 }
 
 pub spec fn is_needed(legs: [Leg], loads: [Load], landing: Int) -> Bool {
@@ -94,23 +94,24 @@ pub spec fn is_needed(legs: [Leg], loads: [Load], landing: Int) -> Bool {
 }
 
 // The standard time of one trip for all of the teams, for the landings that they needed.
-pub spec fn joint_minutes(legs: [Leg], loads: [Load], chart: Chart) -> Int {
+pub spec fn joint_minutes(legs: [Leg], loads: [Load], chart: Chart, weather: Weather) -> Int {
   needed = range_list(0, legs.size).filter(at => is_needed(legs, loads, at))
-  trip_minutes(legs, needed, chart)
+  trip_minutes(legs, needed, chart, weather)
 }
 
 pub spec fn has_idle_stop(legs: [Leg], loads: [Load]) -> Bool {
   any at, leg in legs { leg.landed_at != station and not is_needed(legs, loads, at) }
 }
 
-// What the teams pay between them, if any was served. `all_alone` is the total of their solo times.
+// What the teams pay between them, if any was served, unless their fair-weather shares lower it.
+// `all_alone` is the total of their solo times.
 pub spec fn teams_pay(legs: [Leg], loads: [Load], chart: Chart, all_alone: Int) -> Int {
   if not legs.any(leg => leg.turned_back) and not has_idle_stop(legs, loads) {
     return legs.sum(leg => leg.minutes)
   }
 
   got_through = legs.sum(leg => if leg.turned_back { 0 } else { leg.minutes })
-  min(got_through, min(joint_minutes(legs, loads, chart), all_alone))
+  min(got_through, min(joint_minutes(legs, loads, chart, :as_flown), all_alone))
 }
 
 // `boarded` has the same loads, but the recoveries among them are booked from the station.

@@ -49,6 +49,16 @@ pub fn charges(landings: [Landing], times: Times) -> List<Charge> {
     total = min(total, min(trip_for(teams, landings, times), all_alone))
   }
 
+  // Takes off one minute at a time, while any team would be over its fair-weather share.
+  if landings.any(it => it.turned_back) {
+    calm = landings.map(it => Landing { ..copy it, turned_back: false })
+    fair_times = teams.map(team => trip_for([team], calm, times))
+    fair_bill = min(trip_for(teams, calm, times), fair_times.sum())
+    for at, solo in solo_times {
+      while total * solo * fair_times.sum() > fair_bill * fair_times[at] * all_alone { total -= 1 }
+    }
+  }
+
   // Hands out one minute at a time, to the oldest of the teams that are furthest below their share.
   var paid = List.filled(teams.size, 0)
   for at, solo in solo_times { paid[at] = total * solo / all_alone }
