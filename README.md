@@ -131,10 +131,14 @@ themselves, and not through the code's helpers.
   What the teams pay is divided by their solo times, each share to within a minute.
 - If any team was served, the teams pay for the whole flight, unless it turned back or made a stop
   that nobody needed. Then they pay the least of three amounts: the legs that didn't turn back, the
-  standard time of one trip for them all, and the total of their solo times.
-- Turnbacks should never use up an allowance, but **only part of that is proved.** The station's share
-  covers every leg that turned back, and after a turnback no team pays more than its solo time. A team
-  can still pay more than on a smooth flight, as when it has nobody left to share with.
+  standard time of one trip for them all, and the total of their solo times. After a turnback, that's
+  lowered if need be, to the most whole minutes at which no team's unrounded share is over its
+  *fair-weather share*. That's its part of the standard time for the same landings, if every trip
+  went home after each run that it needed, turnback or not. NOTES.md has the sum.
+- The station's share covers every leg that turned back. After a turnback, no team pays more than its
+  solo time, or more than its fair-weather share, rounded up. **That's the whole promise about
+  weather,** since a report can't show what the weather changed. A team may still pay more than on the
+  planned flight, as when weather reorders the stops or leaves it nobody to share with.
 - A flight that fetches stranded cargo is billed exactly as if that cargo had boarded at the station,
   and the points above are about that bill. Finding which loads fetch stranded cargo, the
   *recoveries*, is only tested.
@@ -165,7 +169,9 @@ being ended is counted in its line and didn't start where it would be delivered.
   save their answers. Generated seasons compare these with a plain model, up to the limits of the
   payload, the seats and the hours (src/season.tests).
 - That teams which share no run pay for just their own, if those take the standard time, and that
-  also carrying stranded cargo to the station changes nobody's share (src/bill.tests).
+  also carrying stranded cargo to the station changes nobody's share. And that on a flight in standard
+  times, a turnback in the field that moves no cargo costs no team more than an odd minute
+  (src/bill.tests).
 - Which loads are recoveries, including after a stranding that an older version stored
   (src/stranded.tests, src/homeward.tests, and the generated seasons).
 - That a corrected weight goes through the capacity check on each planned flight that the line is

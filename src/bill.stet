@@ -5,7 +5,7 @@ import ./bill_rules as rules { brings_back, serves, was_served }
 import ./chart { Chart, longest_trip }
 import ./ids { LoadId, SiteId, TeamId, station }
 import ./manifest { Load, max_loads }
-import ./trip { Leg, max_legs }
+import ./trip { Leg, Weather, max_legs }
 
 pub data Share { team_id: TeamId, solo_minutes: Int, minutes: Int }
 pub Share is Json
@@ -142,12 +142,12 @@ spec fn in_order(legs: [Leg], landings: Set<Int>) -> [Int] {
   range_list(0, legs.size).filter(at => landings.has(at))
 }
 
-// Whether a trip for these landings goes back to the station with the leg at `end`. It doesn't
-// after a run that turned back, since weather may be why the plane did.
-fn goes_home(legs: [Leg], landings: Set<Int>, end: Size) -> Bool {
+// Whether a trip for these landings goes back to the station with the leg at `end`. As flown, it
+// doesn't after a run that turned back, since weather may be why the plane did.
+fn goes_home(legs: [Leg], landings: Set<Int>, end: Size, weather: Weather) -> Bool {
   require end < legs.size
 
-  claim result == rules.goes_home(legs, in_order(legs, landings), end, :as_flown)
+  claim result == rules.goes_home(legs, in_order(legs, landings), end, weather)
 
   if legs[end].landed_at != station { return false }
   last_call = legs[..end].find_last_where(leg => leg.landed_at == station)
@@ -155,36 +155,38 @@ fn goes_home(legs: [Leg], landings: Set<Int>, end: Size) -> Bool {
 
   // These are just the legs of the run.
   prove every at: Int { rules.is_in_run(legs, at, end) == (start <= at <= end) }
-  landings.any(at => start <= at <= end) and not legs[start..end + 1].any(leg => leg.turned_back)
+  landings.any(at => start <= at <= end)
+    and (weather == :fair or not legs[start..end + 1].any(leg => leg.turned_back))
 }
 
 // The standard time of a trip that makes these landings, in the order that they were flown.
-fn trip_minutes(chart: Chart, legs: [Leg], landings: Set<Int>) -> Int {
+fn trip_minutes(chart: Chart, legs: [Leg], landings: Set<Int>, weather: Weather) -> Int {
   proved require every leg in legs { chart.covers(leg.landed_at) }
 
   spec needed = in_order(legs, landings)
-  claim result == rules.trip_minutes(legs, needed, chart, :as_flown)
+  claim result == rules.trip_minutes(legs, needed, chart, weather)
   claim 0 <= result <= longest_trip(legs.size)
   claim if any at, leg in legs { landings.has(at) and leg.landed_at != station } { result > 0 }
 
   var made = List<Size>()
   for done in 0..legs.size {
     invariant made == range_list(0, done)
-      .filter(at => needed.has(at) or rules.goes_home(legs, needed, at, :as_flown))
+      .filter(at => needed.has(at) or rules.goes_home(legs, needed, at, weather))
 
-    if landings.has(done) or goes_home(legs, landings, done) { made.push(done) }
+    if landings.has(done) or goes_home(legs, landings, done, weather) { made.push(done) }
   }
 
   stops = made.map(at => legs[at].landed_at)
   chart.round_trip(stops)
 }
 
-data SoloTrip { team_id: TeamId, minutes: Int }
+data SoloTrip { team_id: TeamId, minutes: Int, fair_minutes: Int }
 
 // What a flight did for the teams.
 data Service {
   solo_trips: List<SoloTrip>,  // one for each team that was served
   joint_minutes: Int,          // the standard time of one trip for all of them
+  fair_joint_minutes: Int,     // the same, in fair weather
   has_idle_stop: Bool,         // whether it made a stop that no team needed
 }
 
@@ -216,8 +218,15 @@ fn service_of(teams: [TeamId], legs: [Leg], loads: [Load], chart: Chart) -> Serv
     solo.minutes == rules.solo_minutes(solo.team_id, legs, loads, chart, :as_flown)
   }
 
+  claim every solo in result.solo_trips {
+    solo.fair_minutes == rules.solo_minutes(solo.team_id, legs, loads, chart, :fair)
+  }
+
   claim every solo in result.solo_trips { 0 < solo.minutes <= longest_trip(legs.size) }
+  claim every solo in result.solo_trips { 0 < solo.fair_minutes <= longest_trip(legs.size) }
   claim teams.is_empty() or result.joint_minutes > 0
+  claim 0 <= result.fair_joint_minutes <= longest_trip(legs.size)
+  claim result.fair_joint_minutes == rules.joint_minutes(legs, loads, chart, :fair)
   claim result.joint_minutes == rules.joint_minutes(legs, loads, chart, :as_flown)
   claim result.has_idle_stop == rules.has_idle_stop(legs, loads)
 
@@ -228,14 +237,20 @@ fn service_of(teams: [TeamId], legs: [Leg], loads: [Load], chart: Chart) -> Serv
     }
 
     landings = landings_for(team, legs, loads)
-    solo_trips.push(SoloTrip { team_id: team, minutes: trip_minutes(chart, legs, landings) })
+    solo_trips.push(SoloTrip {
+      team_id: team,
+      minutes: trip_minutes(chart, legs, landings, :as_flown),
+      fair_minutes: trip_minutes(chart, legs, landings, :fair),
+    })
+
     needed.add_all(landings)
   }
 
   prove every at: Int { needed.has(at) == rules.is_needed(legs, loads, at) }
   Service {
     solo_trips,
-    joint_minutes: trip_minutes(chart, legs, needed),
+    joint_minutes: trip_minutes(chart, legs, needed, :as_flown),
+    fair_joint_minutes: trip_minutes(chart, legs, needed, :fair),
     has_idle_stop: has_other_stop(legs, needed),
   }
 }
@@ -248,7 +263,7 @@ fn has_other_stop(legs: [Leg], landings: Set<Int>) -> Bool {
   false
 }
 
-// The minutes that the teams pay between them. Leaving out a turnback's own leg isn't enough, since
+// The most that the teams pay between them. Leaving out a turnback's own leg isn't enough, since
 // the plane may have flown far to get there, and may have a long way home.
 fn minutes_for_teams(legs: [Leg], service: Service) -> Int {
   proved require legs.size <= max_legs and service.solo_trips.size <= max_loads
@@ -268,6 +283,45 @@ fn minutes_for_teams(legs: [Leg], service: Service) -> Int {
   landed = minutes_flown(legs) - turnback_minutes(legs)
   if not legs.any(leg => leg.turned_back) and not service.has_idle_stop { return landed }
   min(landed, min(service.joint_minutes, service.solo_trips.sum(solo => solo.minutes)))
+}
+
+// If `minutes` were divided by the solo times, no team's part would be over its fair-weather share.
+spec fn Service.is_fair(self, minutes: Int) -> Bool {
+  all_alone = @solo_trips.sum(solo => solo.minutes)
+  fair_alone = @solo_trips.sum(solo => solo.fair_minutes)
+  every solo in @solo_trips {
+    minutes * solo.minutes * fair_alone
+      <= min(@fair_joint_minutes, fair_alone) * solo.fair_minutes * all_alone
+  }
+}
+
+// A turnback can shorten one team's solo time, which moves part of the bill onto the others. So
+// this lowers `minutes` until none of them is over its fair-weather share.
+fn lower_to_fair_shares(minutes: Int, service: Service) -> Int {
+  spec longest = longest_trip(max_legs)
+  proved require service.solo_trips.size <= max_loads and 0 <= service.fair_joint_minutes <= longest
+  proved require every solo in service.solo_trips {
+    0 < solo.minutes <= longest and 0 < solo.fair_minutes <= longest
+  }
+
+  claim never panics
+  claim min(minutes, 0) <= result <= minutes
+  claim service.is_fair(result)
+  claim result == minutes or not service.is_fair(result + 1)
+
+  all_alone = service.solo_trips.sum(solo => solo.minutes)
+  fair_alone = service.solo_trips.sum(solo => solo.fair_minutes)
+  fair_bill = min(service.fair_joint_minutes, fair_alone)
+  var lowered = minutes
+  for done, solo in service.solo_trips {
+    invariant every earlier in service.solo_trips[..done] {
+      lowered * earlier.minutes * fair_alone <= fair_bill * earlier.fair_minutes * all_alone
+    }
+
+    lowered = min(lowered, fair_bill * solo.fair_minutes * all_alone / (solo.minutes * fair_alone))
+  }
+
+  lowered
 }
 
 spec fn is_proportional(share: Share, charged: Int, all_alone: Int) -> Bool {
@@ -325,6 +379,49 @@ spec fn is_within_fair_shares(
   }
 }
 
+// The service has the same times as the rules give, so the two ways of asking agree.
+proof fn fairness_agrees(
+  minutes: Int,
+  service: Service,
+  shares: [Share],
+  legs: [Leg],
+  loads: [Load],
+  chart: Chart,
+) {
+  require shares.size == service.solo_trips.size
+  require service.fair_joint_minutes == rules.joint_minutes(legs, loads, chart, :fair)
+  require every at, solo in service.solo_trips {
+    solo.minutes == shares[at].solo_minutes
+      and solo.fair_minutes == rules.solo_minutes(shares[at].team_id, legs, loads, chart, :fair)
+  }
+
+  claim fair_alone_of(shares, legs, loads, chart)
+    == service.solo_trips.sum(solo => solo.fair_minutes)
+  claim is_within_fair_shares(minutes, shares, legs, loads, chart) == service.is_fair(minutes)
+}
+
+// Rounding adds less than a minute to a part that's within its fair-weather share.
+proof fn rounds_up_at_most(
+  charged: Int,
+  shares: [Share],
+  legs: [Leg],
+  loads: [Load],
+  chart: Chart,
+) {
+  spec all_alone = shares.sum(share => share.solo_minutes)
+  spec fair_alone = fair_alone_of(shares, legs, loads, chart)
+
+  require all_alone > 0 and fair_alone > 0
+  require is_within_fair_shares(charged, shares, legs, loads, chart)
+  require every share in shares { is_proportional(share, charged, all_alone) }
+
+  spec fair_bill = min(rules.joint_minutes(legs, loads, chart, :fair), fair_alone)
+  claim every share in shares {
+    (share.minutes - 1) * fair_alone
+      < fair_bill * rules.solo_minutes(share.team_id, legs, loads, chart, :fair)
+  }
+}
+
 fn divide(legs: [Leg], loads: [Load], chart: Chart) -> Bill {
   proved require legs.size <= max_legs and trip.could_be_true(legs, loads)
   require loads.size <= max_loads and legs.all(leg => chart.covers(leg.landed_at))
@@ -379,8 +476,11 @@ fn divide(legs: [Leg], loads: [Load], chart: Chart) -> Bill {
     every share in result.shares { share.minutes <= share.solo_minutes }
   }
 
-  // Bad weather doesn't make the flying free, if a team was served and any leg got through.
-  claim if not result.shares.is_empty() and legs.any(leg => not leg.turned_back) { charged > 0 }
+  // Bad weather doesn't make the flying free, if a team was served and any leg got through, unless
+  // one minute would put a team over its fair-weather share.
+  claim if not result.shares.is_empty() and legs.any(leg => not leg.turned_back) {
+    charged > 0 or (turned_back and not is_within_fair_shares(1, result.shares, legs, loads, chart))
+  }
 
   // If nothing turned back and some cargo was served at every stop, the teams pay for all of it.
   claim if not result.shares.is_empty() and went_smoothly(legs, loads) {
@@ -415,8 +515,22 @@ fn divide(legs: [Leg], loads: [Load], chart: Chart) -> Bill {
   if service.solo_trips.is_empty() { return Bill { station_minutes: flown, shares: [] } }
 
   prove service.solo_trips.sum(solo => solo.minutes) > 0
-  for_teams = minutes_for_teams(legs, service)
-  Bill { station_minutes: flown - for_teams, shares: split(for_teams, service.solo_trips) }
+  most = minutes_for_teams(legs, service)
+  for_teams = if legs.any(leg => leg.turned_back) {
+    lower_to_fair_shares(most, service)
+  } else {
+    most
+  }
+
+  shares = split(for_teams, service.solo_trips)
+  proof fairness_agrees(for_teams, service, shares, legs, loads, chart)
+  proof fairness_agrees(for_teams + 1, service, shares, legs, loads, chart)
+  prove service.solo_trips.sum(solo => solo.fair_minutes) > 0
+  proof if legs.any(leg => leg.turned_back) {
+    rounds_up_at_most(for_teams, shares, legs, loads, chart)
+  }
+
+  Bill { station_minutes: flown - for_teams, shares }
 }
 
 // `recoveries` has the loads that fetch stranded cargo. It isn't the team's doing that they lie

@@ -304,3 +304,22 @@ test "a turnback that moves no cargo costs no team more than an odd minute" (cal
   (fair, stormy) = (bill_for(calls, false).shares, bill_for(calls, true).shares)
   for at, share in stormy { expect share.minutes <= fair[at].minutes + 1 }
 }
+
+// The far camp is listed as a day from the station, though it's a minute from the near one.
+test "a fair-weather share of almost nothing lowers the whole bill to nothing" {
+  odd_chart = Chart([
+    FlightTime { site_a: station, site_b: near, minutes: 1 },
+    FlightTime { site_a: station, site_b: far, minutes: 1440 },
+    FlightTime { site_a: near, site_b: far, minutes: 1 },
+  ])
+  legs = [
+    leg(near, 1, [(2, 1)]),
+    leg(far, 1, [(3, 1)]),
+    leg(near, 1, [(1, 1)]),
+    turnback(station, 1),
+    leg(near, 1, [(2, 1)]),
+    leg(station, 1),
+  ]
+  bill = divide(legs, [load(1, 1, near), load(2, 2, near), load(3, 2, far)], odd_chart)
+  expect bill.station_minutes == 6 and bill.shares.map(share => share.minutes) == [0, 0]
+}

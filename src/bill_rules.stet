@@ -73,18 +73,26 @@ pub spec fn is_in_run(legs: [Leg], at: Int, end: Int) -> Bool {
 // The leg at `end` ends a run that had one of these landings, and no turnback that counts.
 pub spec fn goes_home(legs: [Leg], needed: [Int], end: Int, weather: Weather) -> Bool {
   (any at in needed { is_in_run(legs, at, end) })
-    and (weather == :fair or not any at, leg in legs { is_in_run(legs, at, end) and leg.turned_back })
+    and (weather == :fair
+      or not any at, leg in legs { is_in_run(legs, at, end) and leg.turned_back })
 }
 
 // The standard time of a trip that makes just these landings, in the order flown, and goes home
 // after their runs.
 pub spec fn trip_minutes(legs: [Leg], needed: [Int], chart: Chart, weather: Weather) -> Int {
-  made = range_list(0, legs.size).filter(at => needed.has(at) or goes_home(legs, needed, at, weather))
+  made =
+    range_list(0, legs.size).filter(at => needed.has(at) or goes_home(legs, needed, at, weather))
   chart.standard_time(stops_at(legs, made))
 }
 
 // The standard time of a trip for the landings that the team needed.
-pub spec fn solo_minutes(team: TeamId, legs: [Leg], loads: [Load], chart: Chart, weather: Weather) -> Int {
+pub spec fn solo_minutes(
+  team: TeamId,
+  legs: [Leg],
+  loads: [Load],
+  chart: Chart,
+  weather: Weather,
+) -> Int {
   needed = range_list(0, legs.size).filter(at => team_needs(team, legs, loads, at))
   trip_minutes(legs, needed, chart, weather)
 }
