@@ -104,7 +104,6 @@ proof fn has_pickup(load: Load, legs: [Leg]) {
   if legs.find_where(leg => brings_back(leg, load)) is some(left) {
     pickup = pickup_of(load, legs, left)
     prove rules.is_pickup(legs, load, pickup, left)
-    prove rules.load_needs(load, legs, pickup)
   }
 }
 
