@@ -246,3 +246,40 @@ test "corrections, a booking and a new plan at the same time can't use the same 
       == coordinator().get("/flights/{flight}").int_at("payload_kg")
   })
 }
+
+test "only a coordinator can raise the weight of a line that's booked" {
+  with_server(() => {
+    season = season_with_detour()
+    (rock, researcher) = (season.rock, researcher_of(season.rock))
+    (crate, flight) = (line_for(rock, season.far, 1, 10), new_flight(season.pilot, [season.far]))
+    load = post_load(flight, crate, 1).int_at("id")
+    person = post_request(season.ice, season.far, 1, "people", unit_kg: 83).int_at("lines.0.id")
+
+    first = put_weight(researcher, crate, 11)
+    expect refusal(first) == "409 line_is_booked"
+    expect first.text_at("error").contains("Ask a coordinator")
+    for is_person_booked in [false, true] {
+      if is_person_booked { expect post_load(flight, person, 1).status() == 201 }
+      before = all_cargo().body
+      for caller in [researcher, rock] {
+        for unit_kg in [11, 950, 100_000] {
+          refused = put_weight(caller, crate, unit_kg)
+          expect refused.status() == 409 and refused.body == first.body
+        }
+      }
+
+      expect all_cargo().body == before
+    }
+
+    for unit_kg in [10, 9] {
+      expect put_weight(researcher, crate, unit_kg).status() == 200
+    }
+
+    expect put_weight(rock.through(coordinator()), crate, 917).status() == 200
+    expect refusal(put_weight(rock.through(coordinator()), crate, 918)) == "409 too_heavy"
+    expect tally_of(crate) == "0 delivered, 1 booked"
+
+    expect coordinator().delete("/flights/{flight}/loads/{load}").status() == 204
+    expect put_weight(researcher, crate, 2000).status() == 200
+  })
+}
