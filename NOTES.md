@@ -1,15 +1,7 @@
 # Notes
 
 ## Open questions about the spec
-1. **What if a corrected weight doesn't fit a flight that the line is booked on?** The ticket allows a
-   correction wherever the units are, but rule 6 comes first, so that one is refused. The line keeps
-   its old weight, and the flight looks lighter than it is, until the team has a coordinator make room
-   and then tries again. The other way is to unbook some of the line, which would let a researcher
-   change a coordinator's plan.
-2. **May a team tell how much room is left on its flights?** That refusal depends on all that's
-   aboard, so by trying weights a team can work out the spare payload, and see it change. It isn't
-   shown the payload, or whose the other cargo is, or what. If rule 7 is meant to hide the room too,
-   only coordinators could raise the weight of a line that's booked, even where it fits.
+None.
 
 ## Rules that must always hold
 1. Outward cargo counts as delivered only at its requested camp, and homeward cargo only at the
@@ -24,7 +16,8 @@
    station, on the same flight. So no team pays for fetching stranded cargo to the station. After a
    turnback, no team pays more than its fair-weather share, rounded up.
 6. No leg is planned with more weight or more people than the plane can take, including the leg home.
-7. A team sees and changes only its own cargo and hours, and a pilot only their own flights.
+7. A team sees and changes only its own cargo and hours, and a pilot only their own flights. Nothing
+   that a team tries tells it the room on a flight.
 8. A token that's been revoked or replaced stops working, and can't be used to get another.
 9. A booking from any site but the station is never refused over the allowance, for any cargo.
 10. Correcting a line's weight changes no other line, no bill and no allowance, and never changes how
@@ -97,9 +90,11 @@
 - A line has one weight for all its units, and no history of it. It can be corrected wherever they
   are, even if they're delivered or withdrawn, and whatever the allowance. All of its loads then show
   the new weight, even on flights that have flown.
-- A correction that would put a leg of any planned flight over its payload is refused as `too_heavy`,
-  even for a coordinator, and changes nothing. Flown and canceled flights don't count. A correction
-  never books or unbooks anything.
+- Only a coordinator can raise the weight of a line that has any unit on a planned flight. A researcher
+  or a leader gets `line_is_booked`, whatever the room, even to undo a correction of their own.
+- A coordinator's correction that would put a leg of any planned flight over its payload is refused as
+  `too_heavy`. Flown and canceled flights don't count. A refused correction changes nothing, and no
+  correction books or unbooks anything.
 - Gaps in ids may show how busy the station is. Requests, lines, loads and flights are numbered across
   all teams, so a team can count the others' rows, though not see whose they are or what's in them.
 - An account's role and team never change.

@@ -121,7 +121,10 @@ pub fn Station.resize(edit self, line: Line, quantity: Int) -> Text? {
   none
 }
 
-pub fn Station.reweigh(edit self, line: Line, unit_kg: Int) -> Text? {
+pub fn Station.reweigh(edit self, line: Line, unit_kg: Int, by_coordinator: Bool) -> Text? {
+  is_booked = @flights.any(flight => flight.loads.any(load => load.line == line))
+  if is_booked and unit_kg > @weights[line] and not by_coordinator { return "line_is_booked" }
+
   var weights = copy @weights
   weights[line] = unit_kg
   for flight in @flights {

@@ -100,10 +100,7 @@ fn share_flights(
 
 test "a team learns nothing of what it shares a flight with, beyond its own share" {
   set_time_limit(5m)
-
-  // A correction has to fit, and these worlds leave different room. The next test tries that route.
-  corrections: [Str] = ["PUT /teams/:team/cargo/:id/weight"]
-  two_worlds.run(with_server, except: corrections, worlds => {
+  two_worlds.run(with_server, worlds => {
     season = new_season()
     line = new_line(season.ice, season.near, 9)
     _ = worlds.secretly_either(
@@ -112,22 +109,8 @@ test "a team learns nothing of what it shares a flight with, beyond its own shar
       () => share_flights(season, line, "people", unit_kg: 50, booked: 1, left: 1),
       () => share_flights(season, line, "fuel", unit_kg: 200, booked: 4, left: 3),
     )
-  })
-}
 
-test "correcting a weight tells a team only whether there's room" {
-  set_time_limit(5m)
-  two_worlds.run(with_server, worlds => {
-    season = new_season()
-    line = new_line(season.ice, season.near, 9)
-    _ = worlds.secretly_either(
-      owner: season.rock.leader,
-      outsiders: ice_team(season),
-      () => share_flights(season, line, "people", unit_kg: 120, booked: 1, left: 1),
-      () => share_flights(season, line, "fuel", unit_kg: 30, booked: 4, left: 3),
-    )
-
-    expect put_weight(season.ice, line, 440).status() == 200
-    expect refusal(put_weight(season.ice, line, 441)) == "409 too_heavy"
+    // The ice team's two drums could weigh 475 kg each in one world, and 100 in the other.
+    for unit_kg in [101, 475, 476, 100] { _ = put_weight(season.ice, line, unit_kg) }
   })
 }

@@ -38,6 +38,9 @@ pub fn new_person(name: Str, role: Str, team_id: Int? = none) -> Person {
 
 pub data Team { id: Int, leader: TestClient }
 
+// The team, with someone else acting for it.
+pub fn Team.through(self, client: TestClient) -> Team { Team { id: @id, leader: client } }
+
 pub fn new_team(name: Str, allowance_minutes: Int = 600) -> Team {
   body = json.object().put("name", name).put("allowance_minutes", allowance_minutes).finish()
   id = coordinator().post("/teams", body).int_at("id")

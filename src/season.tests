@@ -42,7 +42,7 @@ type Change =
   | remove_load(Slot, Few)
   | replan(Slot, [Site; 4], Margin, Margin)
   | resize(Line, Requested)
-  | reweigh(Line, Reweighing)
+  | reweigh(Line, Reweighing, by_coordinator: Bool)
   | allow(Line, Margin)
   | set_time(Site, Site, u8)
 
@@ -126,7 +126,7 @@ fn Scene.replan(edit self, slot: Slot, sites: [Site], payload: Margin, seats: Ma
   expect_answer(coordinator().put("/flights/{flight.id}", body), 200, @model.replan(slot, flight))
 }
 
-fn Scene.reweigh(edit self, line: Line, reweighing: Reweighing) {
+fn Scene.reweigh(edit self, line: Line, reweighing: Reweighing, by_coordinator: Bool) {
   before = @model.weights[line]
   unit_kg = match reweighing {
     :same => before
@@ -136,15 +136,17 @@ fn Scene.reweigh(edit self, line: Line, reweighing: Reweighing) {
     :halved => before.ceil_div(2)
   }
 
-  reply = put_weight(@teams[line.team - 1], line.id, unit_kg)
-  expect_answer(reply, 200, @model.reweigh(line, unit_kg))
+  team = @teams[line.team - 1]
+  reply =
+    put_weight(if by_coordinator { team.through(coordinator()) } else { team }, line.id, unit_kg)
+  expect_answer(reply, 200, @model.reweigh(line, unit_kg, by_coordinator))
 }
 
 fn Scene.change(edit self, change: Change) {
   match change {
     :book(slot, wish) => @book(slot, wish)
     :replan(slot, sites, payload, seats) => @replan(slot, sites, payload, seats)
-    :reweigh(line, reweighing) => @reweigh(line, reweighing)
+    :reweigh(line, reweighing, by_coordinator) => @reweigh(line, reweighing, by_coordinator)
     :remove_load(slot, number) => {
       flight = @model.flights[slot]
       load = flight.loads.first_items(number).last() else return

@@ -17,9 +17,6 @@ fn line_for(team: Team, camp: Int, quantity: Int, unit_kg: Int) -> Int {
   post_request(team, camp, quantity, unit_kg: unit_kg).int_at("lines.0.id")
 }
 
-// The team, with someone else acting for it.
-fn Team.through(self, client: TestClient) -> Team { Team { id: @id, leader: client } }
-
 fn researcher_of(team: Team) -> Team {
   team.through(new_person("researcher {team.id}", "researcher", team.id).client)
 }
@@ -281,5 +278,37 @@ test "only a coordinator can raise the weight of a line that's booked" {
 
     expect coordinator().delete("/flights/{flight}/loads/{load}").status() == 204
     expect put_weight(researcher, crate, 2000).status() == 200
+  })
+}
+
+type Kg = Int where 1 <= it <= 1000
+data Attempt { by_leader: Bool, unit_kg: Kg }
+
+// The rock team has a line on each of two flights, which differ only in what else is aboard.
+test "a team's corrections get the same answers, whatever the room" (
+  others: [Kg; 2],
+  attempts: [Attempt; 6],
+) {
+  set_time_limit(2m)
+  with_server(() => {
+    season = season_with_detour()
+    researcher = researcher_of(season.rock)
+    crates = others.map(other_kg => {
+      body = flight_body(season.pilot, [season.far], payload_kg: 1200)
+      flight = coordinator().post("/flights", body).int_at("id")
+      crate = line_for(season.rock, season.far, 2, 200)
+      expect post_load(flight, crate, 1).status() == 201
+      expect post_load(flight, line_for(season.ice, season.far, 1, other_kg), 1).status() == 201
+      crate
+    })
+
+    for attempt in attempts {
+      caller = if attempt.by_leader { season.rock } else { researcher }
+      (a, b) = (
+        put_weight(caller, crates[0], attempt.unit_kg),
+        put_weight(caller, crates[1], attempt.unit_kg),
+      )
+      expect a.status() == b.status() and (a.status() == 200 or a.body == b.body)
+    }
   })
 }
