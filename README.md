@@ -70,8 +70,8 @@ A line's weight can be corrected once it's been on the scale:
 
     api PUT /teams/2/cargo/5/weight '{"unit_kg":31}'   # all 6 boxes, including the 5 that are home
 
-If that would overload a planned flight, it's refused and the line keeps its old weight. A coordinator
-has to remove a load or raise the payload first.
+While any of a line is booked on a planned flight, only a coordinator can raise its weight. If that
+would overload the flight, it's refused, and they have to remove a load or raise the payload first.
 
 ## Routes
 Send `Authorization: Bearer TOKEN`. A coordinator may call every route. Site 1 is the station, and
@@ -91,7 +91,7 @@ Send `Authorization: Bearer TOKEN`. A coordinator may call every route. Site 1 i
 | `POST /teams/:team/requests` | the team | `camp_id`, `direction?` (out, the default, or home), `needed_by?`, and `lines` of `kind` (people, fuel, instruments, samples or waste), `description`, `quantity`, `unit_kg` |
 | `GET /teams/:team/cargo` | the team | Shows what remains, and where it is. Takes `?all=true`, `?camp_id=` and `?direction=` |
 | `PUT /teams/:team/cargo/:id/quantity` | the team | `quantity`, which is 0 to withdraw the line |
-| `PUT /teams/:team/cargo/:id/weight` | the team | `unit_kg`, for all of the line's units. Refused as `too_heavy` if that would overload a planned flight |
+| `PUT /teams/:team/cargo/:id/weight` | the team | `unit_kg`, for all of the line's units. Raising a booked line's is refused as `line_is_booked`, or for a coordinator as `too_heavy` if it doesn't fit |
 | `GET /teams/:team/bookings` | the team | Shows its loads on planned flights |
 | `GET /cargo` | | Shows every team's cargo, with the same filters |
 | `POST /flights`, `PUT /flights/:flight` | | `day`, `pilot_id`, `stops`, `payload_kg`, `seats` |
@@ -174,16 +174,15 @@ being ended is counted in its line and didn't start where it would be delivered.
   (src/bill.tests).
 - Which loads are recoveries, including after a stranding that an older version stored
   (src/stranded.tests, src/homeward.tests, and the generated seasons).
-- That a corrected weight goes through the capacity check on each planned flight that the line is
-  booked on, and changes no other line, no quantity, no bill and no allowance (src/weights.tests, and
-  the generated seasons).
+- That only a coordinator can raise a booked line's weight, which then goes through the capacity check
+  on each of its planned flights. And that a correction changes no other line, no quantity, no bill
+  and no allowance (src/weights.tests, and the generated seasons).
 - Who may see and change what (src/access.tests), and that a token stops working once it's revoked
   or replaced (src/accounts.tests).
 - That a team's replies and refusals don't depend on another team's cargo, apart from its own share of
   a flight that they both used, and that a pilot's don't depend on another's flights
-  (src/privacy.tests). **There are three exceptions.** The gaps in ids count other teams' rows, as
+  (src/privacy.tests). So no route tells a team the room on a flight. **There are two exceptions.** The gaps in ids count other teams' rows, as
   NOTES.md allows. A pilot can tell from a bill that a line which they fetched was stranded, perhaps
-  by another's flight. And by correcting a booked line's weight, a team can tell how much room is left
-  beside it: see question 2 in NOTES.md. How long a reply takes isn't tested.
+  by another's flight. How long a reply takes isn't tested.
 - Races, crashes, and the largest flight, pull-out and fetches on two real servers, with a correction
   to a line that's on 200 flights (test/largest.py).

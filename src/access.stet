@@ -12,7 +12,6 @@ import server/row_ids
 import server/tables
 import server/verbs
 import ./ids { AccountId, FlightId, TeamId }
-import ./plan { Carried, Misfit, Plan }
 
 // ## Callers
 
@@ -134,15 +133,23 @@ fn admit_to_team(edit tx: Tx, caller: SignedIn<Identity>, team: TeamId) {
 }
 
 // Anyone on the team in the path, or a coordinator.
-pub check Member { pub team: TeamId, pub account: AccountId }
+pub check Member { pub team: TeamId, pub account: AccountId, is_coordinator: Bool }
 
 pub Member is verbs.Caller<Identity> {
   checks = ["in_team"]
   fn admit(take by: SignedIn<Identity>, given: InTeam, edit tx: Tx) -> Member {
     check_token(edit tx, by.id)
     admit_to_team(edit tx, by, given.team)
-    Member { team: given.team, account: by.id.account }
+    Member {
+      team: given.team,
+      account: by.id.account,
+      is_coordinator: by.role == Int(Role.coordinator),
+    }
   }
+}
+
+pub fn Member.as_coordinator(self) -> Coordinator? {
+  if @is_coordinator { Coordinator {} } else { none }
 }
 
 // The leader of the team in the path, or a coordinator.
@@ -326,14 +333,4 @@ pub fn Member.loads(self) -> sql.Rows<Loads> { @cargo().loads() }
 
 pub fn Member.flights(self) -> sql.Rows<Flights> {
   Flights.rows().where("id in (select load.flight_id from {@loads()})").read_only()
-}
-
-// Whether one of the team's flights has room depends on the other teams' loads too. So this reads
-// them all, and only the verdict leaves this module.
-pub fn Member.misfit_of(self, edit tx: Tx, flight: FlightId, flight_plan: Plan) -> Misfit? {
-  flight_plan.misfit(tx.all<Carried>("""
-    select from_site_id, to_site_id, kind, quantity, unit_kg
-    from {Loads.rows()} join {Lines.rows()} on line.id = load.line_id
-    where load.flight_id = {flight} and load.flight_id in (select flight.id from {@flights()})
-    """))
 }

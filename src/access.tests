@@ -44,7 +44,7 @@ fn set_up(name: Str) -> Customer {
   expect coordinator().delete("/flights/{planned}/loads/{removed}").status() == 204
   for from in [1, depot] { expect post_load(planned, line, 1, from).status() == 201 }
 
-  expect put_weight(team, line, 110).status() == 200
+  expect put_weight(team, line, 90).status() == 200
 
   expect post_load(planned, new_home_line(team, camp, 2), 1, from: camp).status() == 201
   _ = new_line(team, camp, 2)

@@ -7,7 +7,7 @@ import server/db { Page, Tx }
 import server/http { Created }
 import server/row
 import server/verbs { Verbs }
-import ./access { Coordinator, Crew, Member, OnFlight, Role }
+import ./access { Coordinator, Crew, OnFlight, Role }
 import ./ids { AccountId, FlightId, LineId }
 import ./inputs { Paging }
 import ./manifest
@@ -56,17 +56,18 @@ pub fn find_planned(edit tx: Tx, on: OnFlight) -> Flight {
 }
 
 // Refuses unless each planned flight that the line is booked on still has room for all its loads.
-pub fn check_line_fits(member: Member, edit tx: Tx, line: LineId) {
+// The answer depends on other teams' cargo, so only a coordinator may ask.
+pub fn check_line_fits(coordinator: Coordinator, edit tx: Tx, line: LineId) {
+  loads = access.all_cargo(coordinator).loads()
   planned = tx.all<Flight>("""
-    select * from {member.flights()}
+    select * from {access.all_flights(coordinator)}
     where status = 'planned'
-      and id in (select load.flight_id from {member.loads()} where load.line_id = {line})
+      and id in (select load.flight_id from {loads} where load.line_id = {line})
     """)
 
   for flight in planned {
-    if member.misfit_of(edit tx, flight.id, flight.plan()) is some(misfit) {
-      fail manifest.refusal(misfit)
-    }
+    on = access.on_flight(coordinator, flight.id)
+    manifest.check_fit(flight.plan(), manifest.read(edit tx, on))
   }
 }
 

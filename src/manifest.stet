@@ -78,7 +78,7 @@ pub fn check_fit(flight_plan: Plan, loads: [Load]) {
   if flight_plan.misfit(carried) is some(misfit) { fail refusal(misfit) }
 }
 
-pub fn refusal(misfit: Misfit) -> error.Error {
+fn refusal(misfit: Misfit) -> error.Error {
   match misfit {
     :off_route =>
       error.conflict("The plane has to call at a load's sites in order.", code: "off_route")

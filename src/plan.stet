@@ -1,5 +1,4 @@
 // Whether a flight's loads fit its route and the plane.
-import sql { Row }
 import ./cargo { Count, Kind, UnitKg }
 import ./ids { SiteId, station }
 
@@ -13,11 +12,6 @@ pub type Seats = Int where 0 <= it <= 100
 pub data Plan { stops: Stops, payload_kg: PayloadKg, seats: Seats }
 
 pub data Carried { from: SiteId, to: SiteId, kind: Kind, quantity: Count, unit_kg: UnitKg }
-
-pub Carried is Row {
-  from as "from_site_id"
-  to as "to_site_id"
-}
 
 pub type Misfit = off_route | too_heavy | too_few_seats
 

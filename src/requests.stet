@@ -103,9 +103,17 @@ data NewWeight is Json { unit_kg: UnitKg }
 
 fn set_weight(member: Member, edit tx: Tx, id: LineId, new: NewWeight) -> Line {
   rows = member.cargo()
+  line = error.found(lines.find(edit tx, rows, id))
   tx.must_change("update {rows.lines} set unit_kg = {new.unit_kg} where id = {id}")
 
-  // A refusal here rolls the correction back.
-  flights.check_line_fits(member, edit tx, id)
+  // Only this can overload a flight. A refusal here rolls the correction back.
+  if line.booked > 0 and new.unit_kg > line.unit_kg {
+    coordinator = member.as_coordinator() else fail error.conflict(
+      "That line is booked on a flight. Ask a coordinator to raise its weight.",
+      code: "line_is_booked",
+    )
+    flights.check_line_fits(coordinator, edit tx, id)
+  }
+
   row.required(lines.find(edit tx, rows, id))
 }

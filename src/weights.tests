@@ -149,7 +149,7 @@ test "anyone else is refused, just as they are for the quantity" {
   })
 }
 
-test "a correction that would overload a planned flight is refused, until there's room" {
+test "a coordinator's correction that would overload a flight is refused, until there's room" {
   with_server(() => {
     season = season_with_detour()
     (drums, crate) =
@@ -157,18 +157,16 @@ test "a correction that would overload a planned flight is refused, until there'
     flight = new_flight(season.pilot, [season.far])
     expect post_load(flight, drums, 5).status() == 201
     load = post_load(flight, crate, 1).int_at("id")
-    expect put_weight(season.rock, drums, 180).int_at("booked") == 5
+    (rock, ice) = (season.rock.through(coordinator()), season.ice.through(coordinator()))
+    expect put_weight(rock, drums, 180).int_at("booked") == 5
 
     before = all_cargo().body
-    for caller in [season.rock, season.rock.through(coordinator())] {
-      expect refusal(put_weight(caller, drums, 181)) == "409 too_heavy"
-    }
-
-    expect refusal(put_weight(season.ice, crate, 101)) == "409 too_heavy"
+    expect refusal(put_weight(rock, drums, 181)) == "409 too_heavy"
+    expect refusal(put_weight(ice, crate, 101)) == "409 too_heavy"
     expect all_cargo().body == before
 
     expect coordinator().delete("/flights/{flight}/loads/{load}").status() == 204
-    expect put_weight(season.rock, drums, 181).status() == 200
+    expect put_weight(rock, drums, 181).status() == 200
   })
 }
 
@@ -176,7 +174,7 @@ test "a correction has to fit each leg of each planned flight, including the leg
   is_tight_one_first = each(true, false)
   with_server(() => {
     season = season_with_detour()
-    (rock, stops) = (season.rock, [season.near, season.far])
+    (rock, stops) = (season.rock.through(coordinator()), [season.near, season.far])
     boxes = new_home_line(rock, season.far, 5, unit_kg: 10)
     (first, second) = (new_flight(season.pilot, stops), new_flight(season.pilot, stops))
     (tight, roomy) = if is_tight_one_first { (first, second) } else { (second, first) }
@@ -227,8 +225,8 @@ test "corrections, a booking and a new plan at the same time can't use the same 
     // Each of these takes all of the spare 200 kg.
     smaller = flight_body(season.pilot, [season.far], payload_kg: 800)
     replies = tasks.map_index(4, i => match (first + i) % 4 {
-      0 => put_weight(season.rock, drums, 600)
-      1 => put_weight(season.ice, crate, 600)
+      0 => put_weight(season.rock.through(coordinator()), drums, 600)
+      1 => put_weight(season.ice.through(coordinator()), crate, 600)
       2 => post_load(flight, extra, 1)
       else => coordinator().put("/flights/{flight}", smaller)
     })
@@ -241,6 +239,22 @@ test "corrections, a booking and a new plan at the same time can't use the same 
         .filled_by(loads.int_at("items.size"), at => loads.int_at("items.{at}.unit_kg"))
         .sum()
       == coordinator().get("/flights/{flight}").int_at("payload_kg")
+  })
+}
+
+test "a team's heavier weight and a booking at the same time can't both count" {
+  first = each(0..2)
+  with_server(() => {
+    season = season_with_detour()
+    (crate, flight) =
+      (line_for(season.rock, season.far, 1, 10), new_flight(season.pilot, [season.far]))
+    replies = tasks.map_index(2, i => {
+      if i == first { put_weight(season.rock, crate, 1001) } else { post_load(flight, crate, 1) }
+    })
+
+    is_booked = replies[1 - first].status() == 201
+    expect replies.filter(reply => reply.status() >= 300).map(reply => refusal(reply))
+      == [if is_booked { "409 line_is_booked" } else { "409 too_heavy" }]
   })
 }
 
