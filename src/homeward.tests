@@ -1,12 +1,18 @@
 // Requests that bring people and cargo home from a camp, and what their teams pay.
 import json
 import keys { KeyChecks }
+import sql
 import tasks
+import server/db { Schema }
 import server/scenarios { Reply }
+import server/test_db
+import ./cargo { Count }
+import ./database { Migrations }
 import ./ids { station }
+import ./main as server
 import ./samples { depot, far, leg, near, turnback }
 import ./scenes {
-  Season, Team, bill_of, post_report, set_allowance, coordinator, flight_body, new_flight,
+  Person, Season, Team, bill_of, post_report, set_allowance, coordinator, flight_body, new_flight,
   new_home_line, new_line, post_load, post_request, refusal, season_with_detour, tally_of,
   test_keys, with_server,
 }
@@ -185,18 +191,93 @@ test "a team pays for the flight that strands its party, and not for the one tha
   })
 }
 
-test "a line is never stranded at its own camp, even if it's taken back there from the way home" {
+// The fetch of a stranded party turns back to the far camp, and leaves `quantity` of them there.
+fn take_back_to_camp(season: Season, line: Int, quantity: Count) {
+  fetch = new_flight(season.pilot, [season.near], seats: 4)
+  load = post_load(fetch, line, 4, from: season.near).int_at("id")
+  expect fly(season, fetch, [
+    leg(near, 30),
+    turnback(far, 70, [(load, quantity)]),
+    leg(station, 60),
+  ]) == "station 160"
+}
+
+fn bring_home(season: Season, line: Int, quantity: Count) -> Text {
+  flight = new_flight(season.pilot, [season.far], seats: 4)
+  load = book(flight, line, quantity).int_at("id")
+  fly(season, flight, [leg(far, 60), leg(station, 60, [(load, quantity)])])
+}
+
+test "a party that weather takes back to its camp comes home free, and its line can't grow" {
   with_server(() => {
     season = season_with_detour()
-    (line, fetch) = (strand_party(season), new_flight(season.pilot, [season.near], seats: 4))
-    fetched = post_load(fetch, line, 4, from: season.near).int_at("id")
-    expect fly(season, fetch, [leg(near, 30), turnback(far, 50, [(fetched, 4)]), leg(station, 60)])
-      == "station 140"
+    (rock, line) = (season.rock, strand_party(season))
+    take_back_to_camp(season, line, 4)
+    expect refusal(set_quantity(rock, line, 5)) == "409 line_is_stranded"
+    expect set_quantity(rock, line, 4).status() == 200
 
-    flight = new_flight(season.pilot, [season.far], seats: 4)
-    load = book(flight, line, 4).int_at("id")
-    expect fly(season, flight, [leg(far, 60), leg(station, 60, [(load, 4)])])
-      == "station 0, 2: 120 of 120"
+    expect bring_home(season, line, 4) == "station 120"
+    expect tally_of(line) == "4 delivered, 0 booked"
+    expect rock.leader.get("/teams/{rock.id}").int_at("used_minutes") == 90
+  })
+}
+
+test "a line can grow until it's stranded at its own camp, and after that it can only shrink" {
+  with_server(() => {
+    season = season_with_detour()
+    (rock, line) = (season.rock, strand_party(season))
+    other = new_home_line(rock, season.far, 1)
+    expect set_quantity(rock, line, 7).status() == 200
+    expect bring_home(season, line, 1) == "station 0, 2: 120 of 120"
+
+    take_back_to_camp(season, line, 1)
+    expect set_quantity(rock, line, 6).status() == 200
+    expect refusal(set_quantity(rock.through(coordinator()), line, 7)) == "409 line_is_stranded"
+    expect tally_of(line) == "1 delivered, 0 booked, 3 at {season.near}, 2 at {season.far}"
+
+    // The rest of the line is free too, and no other line is.
+    expect bring_home(season, line, 2) == "station 120"
+    expect refusal(set_quantity(rock, line, 7)) == "409 line_is_stranded"
+    expect set_quantity(rock, other, 2).status() == 200
+    expect bring_home(season, other, 2) == "station 0, 2: 120 of 120"
+  })
+}
+
+test "a stranding at a line's own camp counts if an older version stored it" {
+  // It's one statement, since the database checks its rules after each.
+  inserts: [Sql] = [
+    """
+      do $$ begin
+      insert into team (name, allowance_minutes) values ('ice', 600), ('rock', 600);
+      insert into account (name, role) values ('pat', 'pilot');
+      insert into site (name, kind) values ('Near', 'camp'), ('Far', 'camp');
+      insert into flight_time values (1, 2, 30), (1, 3, 60), (2, 3, 45);
+      insert into request (team_id, camp_id, direction, requested_by) values (2, 3, 'home', 1);
+      insert into line (request_id, team_id, kind, description, unit_kg, requested)
+        values (1, 2, 'people', 'party', 100, 4);
+      insert into waiting values (1, 3, 4);
+      insert into flight (status, day, pilot_id, stops, payload_kg, seats, station_minutes) values
+        ('flown', '2027-01-02', 2, array[3], 1000, 4, 70),
+        ('flown', '2027-01-03', 2, array[2], 1000, 4, 160);
+      insert into load (flight_id, line_id, quantity, from_site_id, to_site_id)
+        values (1, 1, 4, 3, 1), (2, 1, 4, 2, 1);
+      insert into leg values (1, 0, 3, 60, false), (1, 1, 2, 70, true), (1, 2, 1, 30, false),
+        (2, 0, 2, 30, false), (2, 1, 3, 70, true), (2, 2, 1, 60, false);
+      insert into load_drop values (1, 1, 1, 4), (2, 1, 2, 4);
+      insert into share values (1, 2, 120, 90);
+      end $$
+      """,
+  ]
+  test_db.run(server.main, Migrations.steps[..29], inserts: inserts, () => {
+    rock = Team { id: 2, leader: coordinator() }
+    expect refusal(set_quantity(rock, 1, 5)) == "409 line_is_stranded"
+    expect set_quantity(rock, 1, 4).status() == 200
+
+    flight = new_flight(Person { id: 2, client: coordinator() }, [3], seats: 4)
+    legs = [leg(far, 60), leg(station, 60, [(book(flight, 1, 4).int_at("id"), 4)])]
+    expect bill_of(post_report(coordinator(), flight, legs)) == "station 120"
+    expect tally_of(1) == "4 delivered, 0 booked"
+    expect bill_of(coordinator().get("/flights/1/report")) == "station 70, 2: 90 of 120"
   })
 }
 
