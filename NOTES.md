@@ -41,8 +41,11 @@ None.
   station at the end of each run in which the team needed a landing, unless some leg of that run
   turned back. Then it goes straight on to its next stop. A report has one bill for all of its runs.
 - A line is *stranded* at a site once a report leaves some of one of its loads there, and that site
-  isn't the station, the line's camp, where that load was booked from or where it was planned to go.
-  No turnback is needed.
+  isn't the station, an outward line's camp, where that load was booked from or where it was planned
+  to go. No turnback is needed. So a homeward line is stranded at its own camp once some of it is
+  taken back there from elsewhere.
+- All the rest of a line that's stranded at its own camp comes home free, so it can never grow again.
+  Raising its quantity is refused as `line_is_stranded`, even for a coordinator.
 - A load is a *recovery* if it's booked from a site where an earlier report stranded its line. What
   counts is the reports that are in when its own arrives, however old, and not when it was booked.
 - A recovery is billed exactly as if it had been booked from the station, so no team needs the landing

@@ -8,7 +8,7 @@ import server/scenarios { Reply }
 import server/test_db
 import ./cargo { Count }
 import ./database { Migrations }
-import ./ids { station }
+import ./ids { SiteId, station }
 import ./main as server
 import ./samples { depot, far, leg, near, turnback }
 import ./scenes {
@@ -314,5 +314,33 @@ test "a turnback to the station delivers homeward cargo, and the trip alone goes
     ]
     expect fly(season, flight, legs) == "station 95, 1: 135 of 135"
     for line in [1, 2] { expect tally_of(line) == "1 delivered, 0 booked" }
+  })
+}
+
+type Refuge = Int where 2 <= it <= 4
+data Mishap { left_at: Refuge, was_weather: Bool }
+
+test "a team pays for one flight of a pull-out, wherever its party is left on the way" (
+  mishaps: [Mishap; 4],
+) {
+  set_time_limit(2m)
+  with_server(() => {
+    season = season_with_detour()
+    (rock, line) = (season.rock, new_home_line(season.rock, season.far, 2, "people"))
+    var here = far
+    for mishap in mishaps {
+      (flight, refuge) = (new_flight(season.pilot, [here.value]), SiteId(mishap.left_at))
+      onward = leg(refuge, 70, [(post_load(flight, line, 2, here.value).int_at("id"), 2)])
+      diverted = Leg { ..onward, turned_back: mishap.was_weather or refuge == here }
+      _ = fly(season, flight, [leg(here, 60), diverted, leg(station, 60)])
+      here = refuge
+    }
+
+    flight = new_flight(season.pilot, [here.value])
+    load = post_load(flight, line, 2, here.value).int_at("id")
+    _ = fly(season, flight, [leg(here, 60), leg(station, 60, [(load, 2)])])
+    expect tally_of(line) == "2 delivered, 0 booked"
+    expect rock.leader.get("/teams/{rock.id}/charges").int_at("items.size") == 1
+    expect rock.leader.get("/teams/{rock.id}").int_at("used_minutes") <= 120
   })
 }

@@ -115,6 +115,7 @@ pub fn Station.remove_load(edit self, flight: Int, id: Int) {
 
 pub fn Station.resize(edit self, line: Line, quantity: Int) -> Text? {
   (requested, spare) = (@units.count(unit => unit.line == line), Unit { line, at: line.start })
+  if quantity > requested and @stranded.has((line, line.camp())) { return "line_is_stranded" }
   if requested - quantity > @open_at(line, line.start) { return "not_enough_open" }
   for _ in quantity..requested { _ = @units.remove(@find_unit(spare)) }
   for _ in requested..quantity { @units.push(spare) }
@@ -161,7 +162,7 @@ pub fn Station.fly(edit self, flight: Int, hops: [Hop]) -> Flown {
       quantity = @unload(load, to, leaves[Int(load.line)])
       if quantity == 0 { continue }
       left[number].push((load.id, quantity))
-      if not [station, load.line.camp(), load.from, load.to].has(to) {
+      if not [station, load.line.end, load.from, load.to].has(to) {
         @stranded.push((load.line, to))
       }
 
