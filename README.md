@@ -63,6 +63,10 @@ Ice, and brings Rock's party back from Far:
     api GET /teams/2/charges                  # Rock pays 90 of the 135 minutes, and Ice the other 45
     api GET '/teams/2/cargo?direction=home'   # the party is home, and 1 box still waits at Far
 
+A homeward line is stranded at its own camp too, if some of it is taken back there from elsewhere.
+**All the rest of that line then comes home free,** even units that never left, so it can't grow.
+Raising its quantity is refused as `line_is_stranded`, and anything more needs a new request.
+
 Outward cargo that's waiting on the way can come back too. Book it with `"to_site_id":1`, and it
 reopens at the station once the pilot leaves it there.
 
@@ -90,7 +94,7 @@ Send `Authorization: Bearer TOKEN`. A coordinator may call every route. Site 1 i
 | `GET /teams/:team/charges` | its leader | Shows its share of each flight |
 | `POST /teams/:team/requests` | the team | `camp_id`, `direction?` (out, the default, or home), `needed_by?`, and `lines` of `kind` (people, fuel, instruments, samples or waste), `description`, `quantity`, `unit_kg` |
 | `GET /teams/:team/cargo` | the team | Shows what remains, and where it is. Takes `?all=true`, `?camp_id=` and `?direction=` |
-| `PUT /teams/:team/cargo/:id/quantity` | the team | `quantity`, which is 0 to withdraw the line |
+| `PUT /teams/:team/cargo/:id/quantity` | the team | `quantity`, which is 0 to withdraw the line. Raising it is refused as `line_is_stranded` if the line was stranded at its own camp |
 | `PUT /teams/:team/cargo/:id/weight` | the team | `unit_kg`, for all of the line's units. Raising a booked line's is refused as `line_is_booked`, or for a coordinator as `too_heavy` if it doesn't fit |
 | `GET /teams/:team/bookings` | the team | Shows its loads on planned flights |
 | `GET /cargo` | | Shows every team's cargo, with the same filters |
@@ -172,8 +176,9 @@ being ended is counted in its line and didn't start where it would be delivered.
   also carrying stranded cargo to the station changes nobody's share. And that on a flight in standard
   times, a turnback in the field that moves no cargo costs no team more than an odd minute
   (src/bill.tests).
-- Which loads are recoveries, including after a stranding that an older version stored
-  (src/stranded.tests, src/homeward.tests, and the generated seasons).
+- Which loads are recoveries and which lines can't grow, including after a stranding that an older
+  version stored. And that a party which stays together is billed for one flight of its way home,
+  wherever it has to be left (src/stranded.tests, src/homeward.tests, and the generated seasons).
 - That only a coordinator can raise a booked line's weight, which then goes through the capacity check
   on each of its planned flights. And that a correction changes no other line, no quantity, no bill
   and no allowance (src/weights.tests, and the generated seasons).

@@ -6,7 +6,7 @@ import time { Date }
 import server/db { Tx }
 import ./access { LineRows }
 import ./cargo { Direction, Kind, Pile, Quantity, Shortage, Tally }
-import ./ids { LineId, RequestId, SiteId, TeamId }
+import ./ids { LineId, LoadId, RequestId, SiteId, TeamId }
 
 pub data Line {
   id: LineId,
@@ -41,6 +41,22 @@ pub fn described(rows: LineRows) -> sql.Rows<Line> {
 }
 
 pub fn find(edit tx: Tx, rows: LineRows, id: LineId) -> Line? { tx.find<Line>(described(rows), id) }
+
+// Whether a stored report left some of one of the line's loads at `site`, where that load neither
+// started nor was planned to go. A line is never stranded at the station or where it's delivered,
+// so don't ask about those.
+pub fn is_stranded_at(edit tx: Tx, rows: LineRows, line: LineId, site: SiteId) -> Bool {
+  tx.one<LoadId>("""
+    select load.id
+    from {rows.loads()}
+      join {rows.drops()} on load_drop.load_id = load.id
+      join {rows.legs()} on leg.flight_id = load.flight_id and leg.number = load_drop.leg_number
+    where load.line_id = {line} and leg.landed_at = {site}
+      and leg.landed_at not in (load.from_site_id, load.to_site_id)
+    limit 1
+    """)
+    is not none
+}
 
 // `line` has to be as it's now stored, so read it again after each change.
 pub fn change_tally(

@@ -43,27 +43,16 @@ pub fn read(edit tx: Tx, on: OnFlight) -> List<Load> {
     """)
 }
 
-// Which of the flight's loads are booked from a site where a stored report stranded their line, by
-// leaving some of a load where it neither started nor was planned to go. A line is never stranded
-// at the station or at its own camp.
+// Which of the flight's loads are booked from a site where a stored report stranded their line.
 pub fn recoveries(edit tx: Tx, on: OnFlight, loads: [Load]) -> Set<LoadId> {
-  // Most loads start at one of those, and their lines' history needn't be read.
-  on_the_way = loads
-    .filter(load => load.from_site_id != station and load.from_site_id != load.camp_id)
-    .map(load => load.id)
-  if on_the_way.is_empty() { return Set() }
+  var found = Set<LoadId>()
+  for (line, site), fetched in loads.group_by(load => (load.line_id, load.from_site_id)) {
+    if site != station and lines.is_stranded_at(edit tx, on.cargo(), line, site) {
+      found.extend(fetched.map(load => load.id))
+    }
+  }
 
-  rows = on.cargo()
-  Set.of(tx.all<LoadId>("""
-    select id from (select id, line_id, from_site_id from {on.loads()}) booked
-    where booked.id = any({on_the_way}) and exists (
-      select 1
-      from {rows.loads()}
-        join {rows.drops()} on load_drop.load_id = load.id
-        join {rows.legs()} on leg.flight_id = load.flight_id and leg.number = load_drop.leg_number
-      where load.line_id = booked.line_id and leg.landed_at = booked.from_site_id
-        and leg.landed_at not in (load.from_site_id, load.to_site_id))
-    """))
+  found
 }
 
 pub fn check_fit(flight_plan: Plan, loads: [Load]) {

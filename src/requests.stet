@@ -95,6 +95,17 @@ data NewQuantity is Json { quantity: Quantity }
 fn set_quantity(member: Member, edit tx: Tx, id: LineId, new: NewQuantity) -> Line {
   rows = member.cargo()
   line = error.found(lines.find(edit tx, rows, id))
+
+  // All that's at such a camp comes home free, and so would whatever was added.
+  if new.quantity > line.requested
+      and line.direction == :home
+      and lines.is_stranded_at(edit tx, rows, id, line.camp_id) {
+    fail error.conflict(
+      "That line was stranded at its camp, so it can't grow. Make a new request.",
+      code: "line_is_stranded",
+    )
+  }
+
   lines.change_tally(edit tx, rows, line, tally => tally.resize(new.quantity))
   row.required(lines.find(edit tx, rows, id))
 }
