@@ -2,64 +2,10 @@
 """Runs two copies of the built server on one database. Sends them the largest flight that the
 limits allow and the largest pull-out, fetches what each stranded, and corrects a line that's on
 many flights. Then has them race to book the same cargo and to bill the same teams."""
-import json
-import os
-import subprocess
-import time
-import urllib.error
-import urllib.request
 from concurrent.futures import ThreadPoolExecutor
 
-TOKEN = "the-admin-token-for-this-script"
-PORTS = [int(os.environ["PORT"]), int(os.environ["PORT"]) + 1]
-STATION, STOPS, LEGS, LINES, LOADS, MINUTES = 1, 30, 60, 100, 200, 1440
-
-
-def send(method, path, body=None, copy=0):
-    request = urllib.request.Request(
-        f"http://127.0.0.1:{PORTS[copy]}{path}",
-        data=None if body is None else json.dumps(body).encode(),
-        headers={"authorization": f"Bearer {TOKEN}", "content-type": "application/json"},
-        method=method,
-    )
-    try:
-        with urllib.request.urlopen(request, timeout=60) as reply:
-            return reply.status, json.loads(reply.read() or "null")
-    except urllib.error.HTTPError as refusal:
-        return refusal.code, json.loads(refusal.read())
-
-
-def call(method, path, body=None, copy=0):
-    began = time.monotonic()
-    status, reply = send(method, path, body, copy)
-    assert status < 300, (method, path, status, reply)
-    if time.monotonic() - began > 0.5:
-        print(f"{method} {path} took {time.monotonic() - began:.1f} s")
-    return reply
-
-
-def wait_until_serving(copy):
-    for _ in range(600):
-        try:
-            return call("GET", "/sites", copy=copy)
-        except OSError:
-            time.sleep(0.1)
-    raise SystemExit("the server didn't start")
-
-
-def new_team(name):
-    return call("POST", "/teams", {"name": name, "allowance_minutes": 10_000_000})["id"]
-
-
-def new_lines(team, camp, count, quantity, direction="out"):
-    line = {"kind": "fuel", "description": "🧊" * 100, "quantity": quantity, "unit_kg": 1}
-    wanted = {"camp_id": camp, "direction": direction, "lines": [line] * count}
-    request = call("POST", f"/teams/{team}/requests", wanted)
-    return [added["id"] for added in request["lines"]]
-
-
-def plan(pilot, stops):
-    return {"day": "2027-03-02", "pilot_id": pilot, "stops": stops, "payload_kg": 100_000, "seats": 100}
+from servers import LEGS, LINES, LOADS, MINUTES, STATION, STOPS
+from servers import call, new_camps, new_lines, new_pilot, new_team, plan, send, serving
 
 
 def fill(flight, lines):
@@ -195,24 +141,12 @@ def race(pilot, camp):
 
 
 def main():
-    servers = [
-        subprocess.Popen([os.environ["PROGRAM"]], env={**os.environ, "PORT": str(port), "ADMIN_TOKEN": TOKEN})
-        for port in PORTS
-    ]
-    try:
-        for copy in range(len(servers)):
-            wait_until_serving(copy)
-        pilot = call("POST", "/accounts", {"name": "pat", "role": "pilot"})["id"]
-        site = {"kind": "camp", "minutes_from_station": MINUTES}
-        camps = [call("POST", "/sites", {**site, "name": f"camp {i}"})["id"] for i in range(STOPS)]
+    with serving(copies=2):
+        pilot, camps = new_pilot(), new_camps()
         largest_flight(pilot, camps)
         largest_pull_out(pilot, camps)
         largest_correction(pilot, camps)
         race(pilot, camps[0])
-    finally:
-        for server in servers:
-            server.terminate()
-            server.wait()
 
 
 main()
