@@ -5,19 +5,24 @@ import os
 import subprocess
 import time
 
-from servers import LEGS, LOADS, STATION, STOPS
+from servers import LEGS, LINES, LOADS, STATION
 from servers import call, new_camps, new_lines, new_pilot, new_team, plan, serving
 
 DATABASE_URL = os.environ["DATABASE_URL"]
 
 
+def run_sql(statement):
+    subprocess.run(["psql", DATABASE_URL, "-c", statement], check=True, capture_output=True, timeout=120)
+
+
 def on_new_database(schema):
+    run_sql(f"create schema {schema}")
     return serving(copies=1, DATABASE_URL=f"{DATABASE_URL}{'&' if '?' in DATABASE_URL else '?'}schema={schema}")
 
 
 def analyze():
     """Postgres does this by itself about once a minute, and then plans by the sizes that it saw."""
-    subprocess.run(["psql", DATABASE_URL, "-c", "analyze"], check=True, capture_output=True)
+    run_sql("analyze")
 
 
 def book(flight, line, quantity):
@@ -48,7 +53,7 @@ def report_in_time(camps, flight, loads):
 
     began = time.monotonic()
     call("POST", f"/flights/{flight}/report", {"legs": legs})
-    assert time.monotonic() - began < 10, f"the report took {time.monotonic() - began:.1f} s"
+    assert time.monotonic() - began < 10
     assert call("GET", f"/flights/{flight}")["status"] == "flown"
 
 
@@ -57,10 +62,49 @@ def one_line_after_small_flights(loads):
         pilot, camps, team = new_pilot(), new_camps(), new_team("ice")
         fly_small_flights(pilot, camps, team)
         analyze()
-        [line] = new_lines(team, camps[STOPS - 1], 1, 100 * loads)
+        [line] = new_lines(team, camps[-1], 1, 100 * loads)
         report_in_time(camps, *book_large_flight(pilot, camps, [line] * loads))
         assert [(it["id"], it["delivered"]) for it in call("GET", "/cargo")["items"]] == [(line, loads)]
 
 
+def add_canceled_copies(schema, flight, copies):
+    """Gives the flight's lines a long history, which would take too long to book."""
+    run_sql(f"""
+        set search_path = {schema};
+        with added as (
+          insert into flight (day, pilot_id, stops, payload_kg, seats)
+          select '2026-01-01', pilot_id, stops, payload_kg, seats
+          from flight, generate_series(1, {copies}) where id = {flight}
+          returning id)
+        insert into load (flight_id, line_id, quantity, from_site_id, to_site_id)
+        select added.id, line_id, quantity, from_site_id, to_site_id
+        from added, load where flight_id = {flight};
+        update flight set status = 'canceled' where day = '2026-01-01'
+        """)
+
+
+def as_the_database_grows(line_count):
+    """The same lines are reported when they're new, with a long history that Postgres hasn't
+    measured, and once it has. They're homeward, so each report also asks if they were stranded."""
+    schema = f"growing_{line_count}"
+    with on_new_database(schema):
+        pilot, camps, team = new_pilot(), new_camps(), new_team("ice")
+        fly_small_flights(pilot, camps, team)
+        for _ in range(10):
+            new_lines(team, camps[0], LINES, 1)
+        analyze()
+
+        lines = [new_lines(team, camps[0], 1, 1_000_000, "home")[0] for _ in range(line_count)]
+        flights = [book_large_flight(pilot, camps, (lines * LOADS)[:LOADS]) for _ in range(3)]
+        report_in_time(camps, *flights[0])
+
+        add_canceled_copies(schema, flights[0][0], copies=200)
+        report_in_time(camps, *flights[1])
+        analyze()
+        report_in_time(camps, *flights[2])
+
+
 one_line_after_small_flights(LOADS)
 one_line_after_small_flights(LOADS // 2)
+as_the_database_grows(line_count=1)
+as_the_database_grows(line_count=LOADS)
