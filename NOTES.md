@@ -22,6 +22,8 @@ None.
 9. A booking from any site but the station is never refused over the allowance, for any cargo.
 10. Correcting a line's weight changes no other line, no bill and no allowance, and never changes how
     much was requested or delivered.
+11. Any report within the sizes below that could be true is accepted, within 10 seconds, whatever the
+    database has held.
 
 ## Other rules
 - A team *needs* these landings, and never one at the station:
@@ -104,5 +106,6 @@ None.
 - A write that's still being sent when its token ends is refused. One that the database has already
   begun may finish, and counts as coming first.
 - Sizes: a request has up to 100 lines of up to 1,000,000 units. A flight has up to 30 stops, 200
-  loads, 100 seats and 100,000 kg. A report has up to 60 legs of up to 1,440 minutes. A name has up to
-  100 characters, and an allowance up to 10,000,000 minutes.
+  loads, 100 seats and 100,000 kg. A report has up to 60 legs of up to 1,440 minutes, in up to 1 MiB
+  of JSON, which is about twice what the largest needs. A name has up to 100 characters,
+  and an allowance up to 10,000,000 minutes.

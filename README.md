@@ -12,8 +12,9 @@ Postgres 14 or later has to be installed.
     stet run        # serves http://127.0.0.1:8080, on a development database
 
 `stet release` writes a build to out/, which uses the database in `DATABASE_URL`. It also reads
-`ADMIN_TOKEN`, `HOST`, `PORT` and `HOSTS`. Any number of copies can share a database. Copies from
-before homeward requests can't read or bill what's flown back, so stop them all when you upgrade.
+`ADMIN_TOKEN`, `HOST`, `PORT` and `HOSTS`. Any number of copies can share a database. Stop them all
+when you upgrade. Copies from before fair-weather shares can't save a report that leaves any cargo,
+and won't start on a database that's been upgraded.
 
 `ADMIN_TOKEN` signs in the first coordinator, who may also act for any team or pilot. That's account
 1, which has no other token. No route can end this one, so if it leaks, change it and restart.
@@ -191,3 +192,5 @@ being ended is counted in its line and didn't start where it would be delivered.
   by another's flight. How long a reply takes isn't tested.
 - Races, crashes, and the largest flight, pull-out and fetches on two real servers, with a correction
   to a line that's on 200 flights (test/largest.py).
+- That a report of 200 loads and 60 legs is accepted within 10 seconds, on databases that have held
+  small flights, large ones, or 40,000 loads of the same line (test/large_reports.py).

@@ -285,11 +285,7 @@ pub fn LineRows.loads(self) -> sql.Rows<Loads> {
 }
 
 pub fn LineRows.drops(self) -> sql.Rows<Drops> {
-  Drops.rows().where("load_id in (select load.id from {@loads()})").read_only()
-}
-
-pub fn LineRows.legs(self) -> sql.Rows<Legs> {
-  Legs.rows().where("flight_id in (select load.flight_id from {@loads()})").read_only()
+  Drops.rows().where("line_id in (select line.id from {@lines})").read_only()
 }
 
 pub fn Member.cargo(self) -> LineRows {

@@ -312,5 +312,67 @@ pub Migrations is db.Schema {
         """,
     ),
     db_rules.drop("delivered_only_at_camp"),
+
+    // A rule about a line is checked again for each written row that it has to join its way back
+    // from, and a report writes thousands. So a drop names its own line and site, and foreign keys
+    // keep those true. An older build can't save a drop.
+    db.step(
+      "add_drop_line_and_site",
+      """
+        alter table load_drop add line_id bigint, add site_id bigint;
+        update load_drop set
+          line_id = (select line_id from load where id = load_drop.load_id),
+          site_id = (
+            select landed_at from leg
+            where flight_id = load_drop.flight_id and number = load_drop.leg_number);
+        alter table load add unique (line_id, id, flight_id);
+        drop index load_line_id_idx;
+        alter table leg add unique (flight_id, number, landed_at);
+        alter table load_drop
+          alter line_id set not null,
+          alter site_id set not null,
+          drop constraint load_drop_flight_id_leg_number_fkey,
+          drop constraint load_drop_flight_id_load_id_fkey,
+          add foreign key (flight_id, leg_number, site_id)
+            references leg (flight_id, number, landed_at),
+          add foreign key (flight_id, load_id, line_id) references load (flight_id, id, line_id);
+        create index on load_drop (line_id, site_id)
+        """,
+    ).block_rollback(),
+    db_rules.always(
+      "delivered_only_at_destination_v2",
+      "line",
+      """
+        delivered = (
+          select coalesce(sum(quantity), 0) from load_drop
+          where line_id = line.id and site_id = (
+            select case when direction = 'out' then camp_id else 1 end
+            from request where id = line.request_id))
+        """,
+    ),
+    db_rules.drop("delivered_only_at_destination"),
+
+    // For the same reason a load has its flight's status, which follows the flight by itself.
+    db.step(
+      "add_load_flight_status",
+      """
+        alter table load add flight_status text not null default 'planned';
+        update load set flight_status = (select status from flight where id = load.flight_id);
+        alter table flight add unique (id, status);
+        alter table load
+          drop constraint load_flight_id_fkey,
+          add foreign key (flight_id, flight_status) references flight (id, status) on update cascade
+        """,
+    ),
+    db_rules.always(
+      "booked_is_on_planned_flights_v2",
+      "line",
+      """
+        booked = (
+          select coalesce(sum(quantity), 0) from load
+          where line_id = line.id and flight_status = 'planned')
+        """,
+    ),
+    db_rules.drop("booked_is_on_planned_flights"),
   ]
 }

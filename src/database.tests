@@ -61,6 +61,29 @@ test "the database counts cargo as delivered only at the end that its direction 
   })
 }
 
+test "the database keeps a drop's line and site, and a load's flight status, true" {
+  with_server(() => {
+    season = new_season()
+    flight = new_flight(season.pilot, [season.near])
+    _ = post_load(flight, new_line(season.ice, season.near, 5), 5)
+    _ = new_line(season.ice, season.near, 5)
+    legs = [turnback(depot, 70, [(1, 5)]), leg(station, 40)]
+    expect post_report(season.pilot.client, flight, legs).status() == 201
+
+    // None of these would change what's delivered or booked, so only a foreign key refuses them.
+    writes: [Sql] = [
+      "update load_drop set site_id = 3",
+      "update load_drop set line_id = 2",
+      "update leg set landed_at = 3 where number = 0",
+      "update load set line_id = 2",
+      "update load set flight_status = 'canceled'",
+    ]
+    for write in writes {
+      expect failure_of([write]) == "a link to another record doesn't allow this change"
+    }
+  })
+}
+
 test "the database refuses a plan that doesn't fit, and takes one that just does" {
   with_server(() => {
     season = new_season()

@@ -47,12 +47,9 @@ pub fn find(edit tx: Tx, rows: LineRows, id: LineId) -> Line? { tx.find<Line>(de
 // so don't ask about those.
 pub fn is_stranded_at(edit tx: Tx, rows: LineRows, line: LineId, site: SiteId) -> Bool {
   tx.one<LoadId>("""
-    select load.id
-    from {rows.loads()}
-      join {rows.drops()} on load_drop.load_id = load.id
-      join {rows.legs()} on leg.flight_id = load.flight_id and leg.number = load_drop.leg_number
-    where load.line_id = {line} and leg.landed_at = {site}
-      and leg.landed_at not in (load.from_site_id, load.to_site_id)
+    select load.id from {rows.drops()} join {rows.loads()} on load.id = load_drop.load_id
+    where load_drop.line_id = {line} and site_id = {site}
+      and site_id not in (from_site_id, to_site_id)
     limit 1
     """)
     is not none
@@ -80,15 +77,13 @@ pub fn change_tally(
     where id = {line.id}
     """)
 
-  for site, quantity in tally.waiting {
-    if quantity == before.waiting_at(site) { continue }
-    tx.execute("delete from {rows.waiting()} where line_id = {line.id} and site_id = {site}")
-    if quantity > 0 { add_pile(edit tx, rows, line.id, site, quantity) }
-  }
+  // A report may change a line at 60 sites, so they're saved together.
+  changed = tally.waiting.keys().filter(site => tally.waiting[site] != before.waiting_at(site))
+  tx.execute("delete from {rows.waiting()} where line_id = {line.id} and site_id = any({changed})")
+  piles =
+    changed.map(site_id => PileRow { line_id: line.id, site_id, quantity: tally.waiting[site_id] })
+  _ = tx.insert_all(rows.waiting(), piles.filter(pile => pile.quantity > 0))
 }
 
-pub fn add_pile(edit tx: Tx, rows: LineRows, line: LineId, site: SiteId, quantity: Int) {
-  tx.execute("""
-    insert into {rows.waiting()} (line_id, site_id, quantity) values ({line}, {site}, {quantity})
-    """)
-}
+pub data PileRow { line_id: LineId, site_id: SiteId, quantity: Int }
+pub PileRow is Row

@@ -11,8 +11,8 @@ import ./bill { Share }
 import ./cargo
 import ./chart
 import ./flights
-import ./ids { FlightId, LoadId, SiteId }
-import ./manifest
+import ./ids { FlightId, LineId, LoadId, SiteId }
+import ./manifest { Load }
 import ./sites
 import ./trip { Leg, Legs }
 
@@ -62,7 +62,7 @@ fn add_report(on: OnFlight, edit tx: Tx, new: NewReport) -> Created<Report> {
   // This comes before the legs are saved, since only earlier reports make a load a recovery.
   recoveries = manifest.recoveries(edit tx, on, loads)
   divided = bill.for_report(new.legs, loads, recoveries, times)
-  save_legs(edit tx, on, new.legs)
+  save_legs(edit tx, on, new.legs, loads)
   _ = tx.insert_all(
     on.shares(),
     divided.shares.map(share => ShareRow { flight_id: on.flight, share }),
@@ -86,17 +86,33 @@ data LegRow {
 
 LegRow is Row
 
-data DropRow is Row { flight_id: FlightId, leg_number: Int, load_id: LoadId, quantity: cargo.Count }
+data DropRow {
+  flight_id: FlightId,
+  leg_number: Int,
+  site_id: SiteId,  // where that leg landed
+  load_id: LoadId,
+  line_id: LineId,  // which that load is part of
+  quantity: cargo.Count,
+}
 
-fn save_legs(edit tx: Tx, on: OnFlight, legs: [Leg]) {
-  flight_id = on.flight
+DropRow is Row
+
+fn save_legs(edit tx: Tx, on: OnFlight, legs: [Leg], loads: [Load]) {
+  (flight_id, line_of) = (on.flight, Map.of(loads, load => (load.id, load.line_id)))
   var leg_rows = List<LegRow>(), drop_rows = List<DropRow>()
   for number, leg in legs {
     Leg { landed_at, minutes, turned_back, left } = leg
     leg_rows.push(LegRow { flight_id, number, landed_at, minutes, turned_back })
     for drop in left {
       trip.Drop { load_id, quantity } = drop
-      drop_rows.push(DropRow { flight_id, leg_number: number, load_id, quantity })
+      drop_rows.push(DropRow {
+        flight_id,
+        leg_number: number,
+        site_id: landed_at,
+        load_id,
+        line_id: line_of[load_id],
+        quantity,
+      })
     }
   }
 

@@ -55,7 +55,8 @@ fn add_request(member: Member, edit tx: Tx, new: NewRequest) -> Created<Request>
       values ({id}, {member.team}, {line.kind}, {line.description}, {line.unit_kg}, {line.quantity})
       returning id
       """))
-    lines.add_pile(edit tx, rows, line_id, new.direction.origin(new.camp_id), line.quantity)
+    site_id = new.direction.origin(new.camp_id)
+    tx.insert(rows.waiting(), lines.PileRow { line_id, site_id, quantity: line.quantity })
   }
 
   added = tx.all<Line>("select * from {lines.described(rows)} where request_id = {id} order by id")
