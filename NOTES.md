@@ -47,7 +47,8 @@ None.
   to go. No turnback is needed. So a homeward line is stranded at its own camp once some of it is
   taken back there from elsewhere.
 - All the rest of a line that's stranded at its own camp comes home free, so it can never grow again.
-  Raising its quantity is refused as `line_is_stranded`, even for a coordinator.
+  Raising its quantity is refused as `line_is_stranded`, even for a coordinator. Units that are added
+  before that report is in come home free too.
 - A load is a *recovery* if it's booked from a site where an earlier report stranded its line. What
   counts is the reports that are in when its own arrives, however old, and not when it was booked.
 - A recovery is billed exactly as if it had been booked from the station, so no team needs the landing
@@ -63,7 +64,8 @@ None.
   those solo times is divided in proportion to those solo times, without rounding.
 - After a turnback, what the teams pay is lowered, if need be, to the most whole minutes at which no
   team's unrounded share is over its fair-weather share. The station pays the rest. The bill is still
-  divided by the solo times that it shows, so one team's limit lowers every share.
+  divided by the solo times that it shows, so one team's limit lowers every share. If the flying times
+  make a detour far quicker than the direct way, that can lower them all to nothing.
 - After a turnback, a team that was served still pays, up to its trip alone, even with nobody left to
   share with. So in README.md's example Ice pays 60 minutes, and not the 45 of a smooth flight.
 - A team pays for a move to a depot only if it was planned.
@@ -107,5 +109,5 @@ None.
   begun may finish, and counts as coming first.
 - Sizes: a request has up to 100 lines of up to 1,000,000 units. A flight has up to 30 stops, 200
   loads, 100 seats and 100,000 kg. A report has up to 60 legs of up to 1,440 minutes, in up to 1 MiB
-  of JSON, which is about twice what the largest needs. A name has up to 100 characters,
-  and an allowance up to 10,000,000 minutes.
+  of JSON, which is about twice what the largest needs. A name has up to 100 characters, and an
+  allowance up to 10,000,000 minutes.

@@ -139,7 +139,7 @@ themselves, and not through the code's helpers.
   standard time of one trip for them all, and the total of their solo times. After a turnback, that's
   lowered if need be, to the most whole minutes at which no team's unrounded share is over its
   *fair-weather share*. That's its part of the standard time for the same landings, if every trip
-  went home after each run that it needed, turnback or not. NOTES.md has the sum.
+  went home after each run that it needed, turnback or not. NOTES.md says how it's worked out.
 - The station's share covers every leg that turned back. After a turnback, no team pays more than its
   solo time, or more than its fair-weather share, rounded up. **That's the whole promise about
   weather,** since a report can't show what the weather changed. A team may still pay more than on the
@@ -187,9 +187,9 @@ being ended is counted in its line and didn't start where it would be delivered.
   or replaced (src/accounts.tests).
 - That a team's replies and refusals don't depend on another team's cargo, apart from its own share of
   a flight that they both used, and that a pilot's don't depend on another's flights
-  (src/privacy.tests). So no route tells a team the room on a flight. **There are two exceptions.** The gaps in ids count other teams' rows, as
+  (src/privacy.tests). **There are two exceptions.** The gaps in ids count other teams' rows, as
   NOTES.md allows. A pilot can tell from a bill that a line which they fetched was stranded, perhaps
-  by another's flight. How long a reply takes isn't tested.
+  by another's flight. No route tells a team the room on a flight. How long a reply takes isn't tested.
 - Races, crashes, and the largest flight, pull-out and fetches on two real servers, with a correction
   to a line that's on 200 flights (test/largest.py).
 - That a report of 200 loads and 60 legs is accepted within 10 seconds, on databases that have held

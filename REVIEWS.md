@@ -1,4 +1,6 @@
 # Reviews
+Each review describes the commit that it names. Bugs 1 to 3 have since been fixed, and cases 1 and 3
+settled. The build in case 8 no longer starts on an upgraded database.
 
 ## 2027-01-09, at b4f7070
 Two bugs, both seen on the server under `stet run`. In the examples, camp Near is 30 minutes from the
