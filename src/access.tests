@@ -3,7 +3,7 @@ import server/access_test { Customer }
 import server/request_search
 import server/scenarios { TestClient }
 import server/test_db
-import ./ids { SiteId, station }
+import ./ids { station }
 import ./samples { leg }
 import ./scenes {
   coordinator, flight_body, new_flight, new_home_line, new_line, new_person, new_site, new_team,
@@ -30,11 +30,7 @@ fn set_up(name: Str) -> Customer {
   for _ in 0..2 {
     flown = new_flight(pilot, [depot, camp])
     load = post_load(flown, line, 3).int_at("id")
-    legs = [
-      leg(SiteId(depot), 20, [(load, 1)]),
-      leg(SiteId(camp), 15, [(load, 1)]),
-      leg(station, 30),
-    ]
+    legs = [leg(depot, 20, [(load, 1)]), leg(camp, 15, [(load, 1)]), leg(station, 30)]
     expect post_report(pilot.client, flown, legs).status() == 201
   }
 
@@ -42,7 +38,7 @@ fn set_up(name: Str) -> Customer {
   expect coordinator().put("/flights/{planned}", flight_body(pilot, [depot, camp])).status() == 200
   removed = post_load(planned, line, 1).int_at("id")
   expect coordinator().delete("/flights/{planned}/loads/{removed}").status() == 204
-  for from in [1, depot] { expect post_load(planned, line, 1, from).status() == 201 }
+  for from in [station, depot] { expect post_load(planned, line, 1, from).status() == 201 }
 
   expect put_weight(team, line, 90).status() == 200
 

@@ -1,6 +1,7 @@
 import keys { KeyChecks }
 import tasks
 import server/scenarios { TestClient, anonymous }
+import ./samples { near }
 import ./scenes {
   Person, coordinator, new_flight, new_person, new_season, new_team, refusal, test_keys,
   with_server, with_token,
@@ -103,7 +104,7 @@ test "no route takes a write whose token ended on the way" {
   ending = each("POST", "DELETE")
   with_server(() => {
     season = new_season()
-    expect season.ice.id == 1 and new_flight(season.pilot, [season.near]) == 1
+    expect season.ice.id == 1 and new_flight(season.pilot, [near]) == 1
 
     // A coordinator may call every route.
     var let_in = List<Text>()

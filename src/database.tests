@@ -5,10 +5,10 @@ import server/scenarios
 import server/test_db
 import ./ids { station }
 import ./main as server
-import ./samples { depot, leg, near, turnback }
+import ./samples { depot, far, leg, near, turnback }
 import ./scenes {
-  Team, bill_of, coordinator, tally_of, new_flight, new_home_line, new_line, new_season, post_load,
-  post_report, test_keys, with_server, with_token,
+  Team, bill_of, coordinator, new_flight, new_home_line, new_line, new_season, post_load,
+  post_report, tally_of, test_keys, with_server, with_token,
 }
 
 with scenarios
@@ -30,8 +30,8 @@ fn failure_of(statements: [Sql]) -> Text {
 test "the database refuses a write that breaks a rule" {
   with_server(() => {
     season = new_season()
-    flight = new_flight(season.pilot, [season.depot])
-    _ = post_load(flight, new_line(season.ice, season.far, 5), 5, to: season.depot)
+    flight = new_flight(season.pilot, [depot])
+    _ = post_load(flight, new_line(season.ice, far, 5), 5, to: depot)
     legs = [leg(depot, 40, [(1, 5)]), turnback(station, 70)]
     expect post_report(season.pilot.client, flight, legs).int_at("station_minutes") == 70
 
@@ -50,8 +50,8 @@ test "the database refuses a write that breaks a rule" {
 test "the database counts cargo as delivered only at the end that its direction gives" {
   with_server(() => {
     season = new_season()
-    flight = new_flight(season.pilot, [season.near])
-    _ = post_load(flight, new_home_line(season.ice, season.near, 5), 5, from: season.near)
+    flight = new_flight(season.pilot, [near])
+    _ = post_load(flight, new_home_line(season.ice, near, 5), 5, from: near)
     legs = [leg(near, 30, [(1, 2)]), leg(station, 30, [(1, 3)])]
     expect post_report(season.pilot.client, flight, legs).status() == 201
 
@@ -64,9 +64,9 @@ test "the database counts cargo as delivered only at the end that its direction 
 test "the database keeps a drop's line and site, and a load's flight status, true" {
   with_server(() => {
     season = new_season()
-    flight = new_flight(season.pilot, [season.near])
-    _ = post_load(flight, new_line(season.ice, season.near, 5), 5)
-    _ = new_line(season.ice, season.near, 5)
+    flight = new_flight(season.pilot, [near])
+    _ = post_load(flight, new_line(season.ice, near, 5), 5)
+    _ = new_line(season.ice, near, 5)
     legs = [turnback(depot, 70, [(1, 5)]), leg(station, 40)]
     expect post_report(season.pilot.client, flight, legs).status() == 201
 
@@ -87,17 +87,16 @@ test "the database keeps a drop's line and site, and a load's flight status, tru
 test "the database refuses a plan that doesn't fit, and takes one that just does" {
   with_server(() => {
     season = new_season()
-    (fuel, people) =
-      (new_line(season.ice, season.far, 20), new_line(season.rock, season.far, 2, "people"))
-    staging = new_flight(season.pilot, [season.depot])
-    _ = post_load(staging, fuel, 8, to: season.depot)
+    (fuel, people) = (new_line(season.ice, far, 20), new_line(season.rock, far, 2, "people"))
+    staging = new_flight(season.pilot, [depot])
+    _ = post_load(staging, fuel, 8, to: depot)
     _ = post_report(season.pilot.client, staging, [leg(depot, 40, [(1, 8)]), leg(station, 40)])
 
     // The first leg has 700 kg. At the depot, 500 kg is left and 800 kg is picked up.
-    flight = new_flight(season.pilot, [season.depot, season.far])
+    flight = new_flight(season.pilot, [depot, far])
     expect post_load(flight, people, 2).status() == 201
-    expect post_load(flight, fuel, 5, to: season.depot).status() == 201
-    expect post_load(flight, fuel, 8, from: season.depot).status() == 201
+    expect post_load(flight, fuel, 5, to: depot).status() == 201
+    expect post_load(flight, fuel, 8, from: depot).status() == 201
 
     writes: [(Sql, Str)] = [
       ("update flight set payload_kg = 1000, seats = 2 where id = 2", "none"),
@@ -119,8 +118,8 @@ test "the database refuses a plan that doesn't fit, and takes one that just does
 test "the database checks the leg home like any other" {
   with_server(() => {
     season = new_season()
-    flight = new_flight(season.pilot, [season.near, season.far])
-    _ = post_load(flight, new_line(season.ice, season.far, 2, "people"), 1)
+    flight = new_flight(season.pilot, [near, far])
+    _ = post_load(flight, new_line(season.ice, far, 2, "people"), 1)
     _ = post_load(flight, 1, 1)
 
     // One person boards at each stop, so only the leg home has both.
@@ -139,8 +138,8 @@ test "the database checks the leg home like any other" {
 test "the database refuses a flight's 201st load" {
   with_server(() => {
     season = new_season()
-    flight = new_flight(season.pilot, [season.near])
-    _ = post_load(flight, new_line(season.ice, season.near, 300), 1)
+    flight = new_flight(season.pilot, [near])
+    _ = post_load(flight, new_line(season.ice, near, 300), 1)
     fill: [Sql] = [
       "update flight set payload_kg = 100000",
       "insert into load select n, 1, 1, 1, 1, 2 from generate_series(2, 200) as n",
@@ -193,8 +192,8 @@ test "an upgrade makes stored requests outward, and a flight that was planned ca
   ]
   test_db.run(server.main, Migrations.steps[..21], inserts: inserts, () => {
     expect coordinator().get("/teams/1/bookings").text_at("items.0.direction") == "out"
-    waste = new_home_line(Team { id: 1, leader: coordinator() }, 2, 10, "waste")
-    expect post_load(1, waste, 10, from: 2).status() == 201
+    waste = new_home_line(Team { id: 1, leader: coordinator() }, near, 10, "waste")
+    expect post_load(1, waste, 10, from: near).status() == 201
     legs = [leg(near, 30, [(1, 10)]), leg(station, 30, [(2, 10)])]
     expect bill_of(post_report(coordinator(), 1, legs)) == "station 0, 1: 60 of 60"
     for line in [1, waste] { expect tally_of(line) == "10 delivered, 0 booked" }

@@ -1,5 +1,6 @@
 import keys { KeyChecks }
 import server/scenarios
+import ./ids { SiteId, station }
 import ./scenes {
   coordinator, flight_body, new_flight, new_person, new_site, new_team, refusal, test_keys,
   with_server,
@@ -13,7 +14,7 @@ test "a pilot sees only their own flights, and can't plan any" {
     (pat, quin) = (new_person("pat", "pilot"), new_person("quin", "pilot"))
     camp = new_site("Ridge", "camp", 60)
     id = new_flight(pat, [camp])
-    expect pat.client.get("/flights/{id}").json_at("stops") == "[{camp}]"
+    expect pat.client.get("/flights/{id}").json_at("stops") == "[{camp.value}]"
     expect pat.client.post("/flights", flight_body(pat, [camp])).status() == 403
     expect quin.client.get("/flights/{id}").status() == 404
     expect quin.client.get("/flights").int_at("items.size") == 0
@@ -30,9 +31,9 @@ test "a flight needs a pilot, and stops away from the station" {
     (pat, camp) = (new_person("pat", "pilot"), new_site("Ridge", "camp", 60))
     for (body, expected) in [
       (flight_body(new_person("cy", "coordinator"), [camp]), "400 not_a_pilot"),
-      (flight_body(pat, [camp, 1]), "400 bad_stops"),
+      (flight_body(pat, [camp, station]), "400 bad_stops"),
       (flight_body(pat, [camp, camp]), "400 bad_stops"),
-      (flight_body(pat, [99]), "400 unknown_site"),
+      (flight_body(pat, [SiteId(99)]), "400 unknown_site"),
     ] {
       expect refusal(coordinator().post("/flights", body)) == expected
     }

@@ -1,6 +1,7 @@
 import keys { KeyChecks }
 import tasks
 import server/scenarios
+import ./samples { depot, far, near }
 import ./scenes {
   coordinator, flight_body, new_flight, new_line, new_season, post_load, refusal, tally_of,
   test_keys, with_server,
@@ -12,9 +13,8 @@ with Keys, KeyChecks = test_keys()
 test "a line is split across flights, and reopens when a load or a flight is dropped" {
   with_server(() => {
     season = new_season()
-    (ice, camp) = (season.ice, season.near)
-    line = new_line(ice, camp, 12)
-    (first, second) = (new_flight(season.pilot, [camp]), new_flight(season.pilot, [camp]))
+    (ice, line) = (season.ice, new_line(season.ice, near, 12))
+    (first, second) = (new_flight(season.pilot, [near]), new_flight(season.pilot, [near]))
     load = post_load(first, line, 7).int_at("id")
     expect refusal(post_load(second, line, 6)) == "409 not_enough_open"
     expect post_load(second, line, 4).status() == 201
@@ -40,14 +40,14 @@ test "a line is split across flights, and reopens when a load or a flight is dro
 test "a load that doesn't fit is refused, and books nothing" {
   with_server(() => {
     season = new_season()
-    fuel = new_line(season.ice, season.near, 20)
-    people = new_line(season.rock, season.near, 3, "people")
-    flight = new_flight(season.pilot, [season.near, season.far])
+    fuel = new_line(season.ice, near, 20)
+    people = new_line(season.rock, near, 3, "people")
+    flight = new_flight(season.pilot, [near, far])
     expect refusal(post_load(flight, fuel, 11)) == "409 too_heavy"
     expect refusal(post_load(flight, people, 3)) == "409 too_few_seats"
-    expect refusal(post_load(flight, fuel, 1, to: season.depot)) == "409 off_route"
-    expect refusal(post_load(flight, fuel, 1, to: season.far)) == "400 wrong_destination"
-    expect refusal(post_load(flight, fuel, 1, from: season.far)) == "409 not_enough_open"
+    expect refusal(post_load(flight, fuel, 1, to: depot)) == "409 off_route"
+    expect refusal(post_load(flight, fuel, 1, to: far)) == "400 wrong_destination"
+    expect refusal(post_load(flight, fuel, 1, from: far)) == "409 not_enough_open"
     expect refusal(post_load(flight, 99, 1)) == "400 unknown_line"
     expect tally_of(fuel) == "0 delivered, 0 booked, 20 at 1"
     expect coordinator().get("/flights/{flight}/loads").int_at("items.size") == 0
@@ -58,8 +58,7 @@ test "samples and waste count toward the payload, and take no seats" {
   kind = each("samples", "waste")
   with_server(() => {
     season = new_season()
-    (line, flight) =
-      (new_line(season.ice, season.near, 11, kind), new_flight(season.pilot, [season.near]))
+    (line, flight) = (new_line(season.ice, near, 11, kind), new_flight(season.pilot, [near]))
     expect post_load(flight, line, 10).text_at("kind") == kind
     expect refusal(post_load(flight, line, 1)) == "409 too_heavy"
   })
@@ -68,11 +67,11 @@ test "samples and waste count toward the payload, and take no seats" {
 test "a changed plan still has to fit its loads" {
   with_server(() => {
     season = new_season()
-    flight = new_flight(season.pilot, [season.near])
-    expect post_load(flight, new_line(season.ice, season.near, 5), 5).status() == 201
+    flight = new_flight(season.pilot, [near])
+    expect post_load(flight, new_line(season.ice, near, 5), 5).status() == 201
     for (body, expected) in [
-      (flight_body(season.pilot, [season.far]), "409 off_route"),
-      (flight_body(season.pilot, [season.near], payload_kg: 499), "409 too_heavy"),
+      (flight_body(season.pilot, [far]), "409 off_route"),
+      (flight_body(season.pilot, [near], payload_kg: 499), "409 too_heavy"),
     ] {
       expect refusal(coordinator().put("/flights/{flight}", body)) == expected
     }
@@ -82,12 +81,12 @@ test "a changed plan still has to fit its loads" {
 test "bookings at the same time can't share the same cargo, or the same room" {
   with_server(() => {
     season = new_season()
-    planned = List.filled_by(3, _ => new_flight(season.pilot, [season.near]))
-    line = new_line(season.ice, season.near, 1)
+    planned = List.filled_by(3, _ => new_flight(season.pilot, [near]))
+    line = new_line(season.ice, near, 1)
     expect tasks.map_index(3, i => post_load(planned[i], line, 1).status()).sorted()
       == [201, 409, 409]
 
-    heavy = List.filled_by(3, _ => new_line(season.rock, season.near, 6))
+    heavy = List.filled_by(3, _ => new_line(season.rock, near, 6))
     expect tasks.map_index(3, i => post_load(planned[0], heavy[i], 6).status()).sorted()
       == [201, 409, 409]
   })

@@ -22,23 +22,23 @@ fn ice_team(season: Season) -> List<TestClient> {
 
 // The ice team gets cargo that's delivered, at the depot, booked and open, and a charge.
 fn fly_for_ice(season: Season) {
-  line = new_line(season.ice, season.near, 9)
-  flown = new_flight(season.pilot, [season.near])
+  line = new_line(season.ice, near, 9)
+  flown = new_flight(season.pilot, [near])
   load = post_load(flown, line, 4).int_at("id")
   legs = [leg(near, 30, [(load, 2)]), turnback(depot, 50, [(load, 1)]), leg(station, 40)]
   expect post_report(season.pilot.client, flown, legs).status() == 201
-  expect post_load(new_flight(season.pilot, [season.near]), line, 1).status() == 201
+  expect post_load(new_flight(season.pilot, [near]), line, 1).status() == 201
 }
 
 // The same for the rock team, at the same sites.
 fn fly_for_rock(season: Season, pilot: Person) -> Reply {
-  request = post_request(season.rock, season.near, 7)
+  request = post_request(season.rock, near, 7)
   line = request.int_at("lines.0.id")
-  flown = new_flight(pilot, [season.near])
+  flown = new_flight(pilot, [near])
   load = post_load(flown, line, 5).int_at("id")
   legs = [leg(near, 35, [(load, 1)]), turnback(depot, 50, [(load, 3)]), leg(station, 40)]
   expect post_report(pilot.client, flown, legs).status() == 201
-  expect post_load(new_flight(pilot, [season.near]), line, 2).status() == 201
+  expect post_load(new_flight(pilot, [near]), line, 2).status() == 201
   request
 }
 
@@ -83,11 +83,8 @@ fn share_flights(
   booked: Int,
   left: Count,
 ) -> Reply {
-  request = post_request(season.rock, season.far, 3 * booked, kind, unit_kg)
-  (flown, planned) = (
-    new_flight(season.pilot, [season.near, season.far]),
-    new_flight(season.pilot, [season.near, season.far]),
-  )
+  request = post_request(season.rock, far, 3 * booked, kind, unit_kg)
+  (flown, planned) = (new_flight(season.pilot, [near, far]), new_flight(season.pilot, [near, far]))
   for flight in [flown, planned] {
     expect post_load(flight, request.int_at("lines.0.id"), booked).status() == 201
     expect post_load(flight, ice_line, 2).status() == 201
@@ -102,7 +99,7 @@ test "a team learns nothing of what it shares a flight with, beyond its own shar
   set_time_limit(5m)
   two_worlds.run(with_server, worlds => {
     season = new_season()
-    line = new_line(season.ice, season.near, 9)
+    line = new_line(season.ice, near, 9)
     _ = worlds.secretly_either(
       owner: season.rock.leader,
       outsiders: ice_team(season),

@@ -14,9 +14,9 @@ with Keys, KeyChecks = test_keys()
 // Line and load 1 are the ice team's, for the near camp. Number 2 are the rock team's, for the far
 // one.
 fn shared_flight(season: Season) -> Int {
-  flight = new_flight(season.pilot, [season.near, season.far])
-  expect post_load(flight, new_line(season.ice, season.near, 6), 4).int_at("id") == 1
-  expect post_load(flight, new_line(season.rock, season.far, 5), 5).int_at("id") == 2
+  flight = new_flight(season.pilot, [near, far])
+  expect post_load(flight, new_line(season.ice, near, 6), 4).int_at("id") == 1
+  expect post_load(flight, new_line(season.rock, far, 5), 5).int_at("id") == 2
   flight
 }
 
@@ -48,15 +48,15 @@ test "cargo that weather leaves at a depot is free, and is delivered only by a l
     first = post_report(pilot, shared_flight(season), legs)
     expect first.int_at("turnback_minutes") == 80 and first.int_at("station_minutes") == 90
     expect first.json_at("shares") == `[{"team_id":1,"solo_minutes":60,"minutes":60}]`
-    expect tally_of(2) == "0 delivered, 0 booked, 1 at 1, 4 at {season.depot}"
+    expect tally_of(2) == "0 delivered, 0 booked, 1 at 1, 4 at {depot.value}"
 
-    flight = new_flight(season.pilot, [season.depot, season.far])
-    load = post_load(flight, 2, 4, from: season.depot).int_at("id")
+    flight = new_flight(season.pilot, [depot, far])
+    load = post_load(flight, 2, 4, from: depot).int_at("id")
     second =
       post_report(pilot, flight, [leg(depot, 40), leg(far, 25, [(load, 3)]), leg(station, 60)])
     expect second.json_at("shares") == `[{"team_id":2,"solo_minutes":120,"minutes":120}]`
     expect second.int_at("station_minutes") == 5
-    expect tally_of(2) == "3 delivered, 0 booked, 1 at 1, 1 at {season.depot}"
+    expect tally_of(2) == "3 delivered, 0 booked, 1 at 1, 1 at {depot.value}"
   })
 }
 

@@ -1,5 +1,6 @@
 import keys { KeyChecks }
 import server/scenarios
+import ./ids { station }
 import ./scenes {
   coordinator, new_person, new_site, new_team, post_request, refusal, test_keys, with_server,
 }
@@ -23,7 +24,7 @@ test "a researcher's request waits at the station, where the leader and coordina
     expect listed.text_at("items.0.direction") == "out"
     expect listed.text_at("items.0.needed_by") == "2027-03-09"
     expect listed.json_at("items.1.waiting") == `[{"site_id":1,"quantity":1}]`
-    expect coordinator().get("/cargo?camp_id={camp}").int_at("items.size") == 2
+    expect coordinator().get("/cargo?camp_id={camp.value}").int_at("items.size") == 2
     expect coordinator().get("/cargo?camp_id=99").int_at("items.size") == 0
   })
 }
@@ -33,8 +34,8 @@ test "a request is for a camp, and for one's own team" {
     (ice, rock) = (new_team("ice"), new_team("rock"))
     (camp, depot) = (new_site("Ridge", "camp", 60), new_site("Cache", "depot", 30))
     expect refusal(post_request(ice, depot, 1)) == "400 not_a_camp"
-    expect refusal(post_request(ice, 1, 1)) == "400 not_a_camp"
-    expect refusal(post_request(ice, 99, 1)) == "400 unknown_site"
+    expect refusal(post_request(ice, station, 1)) == "400 not_a_camp"
+    expect refusal(post_request(ice, SiteId(99), 1)) == "400 unknown_site"
     expect post_request(ice, camp, 0).status() == 400
     expect post_request(scenes.Team { ..ice, leader: rock.leader }, camp, 1).status() == 404
 

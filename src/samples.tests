@@ -1,10 +1,11 @@
-// Loads and legs for the tests that need no server.
+// Sites, loads and legs that the tests share.
 import ./cargo { Count }
 import ./chart { LegMinutes }
 import ./ids { LineId, LoadId, SiteId, TeamId, station }
 import ./manifest { Load }
 import ./trip { Drop, Leg }
 
+// `scenes.new_season` adds these to a server.
 pub const near = SiteId(2)
 pub const far = SiteId(3)
 pub const depot = SiteId(4)

@@ -6,7 +6,9 @@ import server/db { Schema }
 import server/scenarios { Reply, TestClient, as_user }
 import server/test_db
 import ./database
+import ./ids { SiteId, station }
 import ./main as server
+import ./samples { depot, far, near }
 import ./trip { Leg }
 
 const admin_token: Str = "the admin's token for tests"
@@ -52,15 +54,15 @@ pub fn set_allowance(team: Team, minutes: Int) {
   expect coordinator().put("/teams/{team.id}/allowance", body).status() == 204
 }
 
-pub fn new_site(name: Str, kind: Str, minutes_from_station: Int) -> Int {
+pub fn new_site(name: Str, kind: Str, minutes_from_station: Int) -> SiteId {
   body = json.object()
     .put("name", name)
     .put("kind", kind)
     .put("minutes_from_station", minutes_from_station)
-  coordinator().post("/sites", body.finish()).int_at("id")
+  SiteId(coordinator().post("/sites", body.finish()).int_at("id"))
 }
 
-pub fn put_time(site_a: Int, site_b: Int, minutes: Int) -> Reply {
+pub fn put_time(site_a: SiteId, site_b: SiteId, minutes: Int) -> Reply {
   body = json.object().put("site_a", site_a).put("site_b", site_b).put("minutes", minutes)
   coordinator().put("/flight-times", body.finish())
 }
@@ -70,7 +72,7 @@ data RequestLine is Json { kind: Text, description: Text, quantity: Int, unit_kg
 // Asks for one line of cargo.
 pub fn post_request(
   team: Team,
-  camp: Int,
+  camp: SiteId,
   quantity: Int,
   kind: Str = "fuel",
   unit_kg: Int = 100,
@@ -86,7 +88,7 @@ pub fn put_weight(team: Team, line: Int, unit_kg: Int) -> Reply {
   team.leader.put("/teams/{team.id}/cargo/{line}/weight", body)
 }
 
-pub fn flight_body(pilot: Person, stops: [Int], payload_kg: Int = 1000, seats: Int = 2) -> Text {
+pub fn flight_body(pilot: Person, stops: [SiteId], payload_kg: Int = 1000, seats: Int = 2) -> Text {
   json.object()
     .put("day", "2027-03-02")
     .put("pilot_id", pilot.id)
@@ -96,17 +98,17 @@ pub fn flight_body(pilot: Person, stops: [Int], payload_kg: Int = 1000, seats: I
     .finish()
 }
 
-pub fn new_flight(pilot: Person, stops: [Int], seats: Int = 2) -> Int {
+pub fn new_flight(pilot: Person, stops: [SiteId], seats: Int = 2) -> Int {
   coordinator().post("/flights", flight_body(pilot, stops, seats: seats)).int_at("id")
 }
 
-pub fn new_line(team: Team, camp: Int, quantity: Int, kind: Str = "fuel") -> Int {
+pub fn new_line(team: Team, camp: SiteId, quantity: Int, kind: Str = "fuel") -> Int {
   post_request(team, camp, quantity, kind).int_at("lines.0.id")
 }
 
 pub fn new_home_line(
   team: Team,
-  camp: Int,
+  camp: SiteId,
   quantity: Int,
   kind: Str = "samples",
   unit_kg: Int = 100,
@@ -114,7 +116,13 @@ pub fn new_home_line(
   post_request(team, camp, quantity, kind, unit_kg, direction: "home").int_at("lines.0.id")
 }
 
-pub fn post_load(flight: Int, line: Int, quantity: Int, from: Int = 1, to: Int? = none) -> Reply {
+pub fn post_load(
+  flight: Int,
+  line: Int,
+  quantity: Int,
+  from: SiteId = station,
+  to: SiteId? = none,
+) -> Reply {
   body = json.object()
     .put("line_id", line)
     .put("quantity", quantity)
@@ -152,23 +160,23 @@ pub fn tally_of(line: Int) -> Text {
   text
 }
 
-pub data Season { ice: Team, rock: Team, pilot: Person, near: Int, far: Int, depot: Int }
+pub data Season { ice: Team, rock: Team, pilot: Person }
 
-// The near camp is 30 minutes out, the far one 60 and the depot 40. Their ids are as in
-// samples.tests.
+// Adds the sites of samples.tests. The near camp is 30 minutes out, the far one 60 and the
+// depot 40.
 pub fn new_season() -> Season {
-  near = new_site("Near", "camp", 30)
-  far = new_site("Far", "camp", 60)
-  depot = new_site("Depot", "depot", 40)
+  expect new_site("Near", "camp", 30) == near
+  expect new_site("Far", "camp", 60) == far
+  expect new_site("Depot", "depot", 40) == depot
   expect put_time(near, far, 45).status() == 204 and put_time(depot, far, 25).status() == 204
   pilot = new_person("pat", "pilot")
-  Season { ice: new_team("ice"), rock: new_team("rock"), pilot, near, far, depot }
+  Season { ice: new_team("ice"), rock: new_team("rock"), pilot }
 }
 
 // The depot is 70 minutes out, and 90 from the far camp, so a call there is a long detour.
 pub fn season_with_detour() -> Season {
   season = new_season()
-  expect put_time(1, season.depot, 70).status() == 204
-  expect put_time(season.depot, season.far, 90).status() == 204
+  expect put_time(station, depot, 70).status() == 204
+  expect put_time(depot, far, 90).status() == 204
   season
 }

@@ -9,7 +9,7 @@ import ./plain_station { Flight, Hop, Hours, Leave, Line, Load, Station, depot, 
 import ./samples
 import ./scenes {
   Person, Team, coordinator, flight_body, new_season, new_team, post_load, post_report,
-  post_request, put_time, put_weight, tally_of, test_keys, with_server,
+  post_request, put_time, put_weight, refusal, tally_of, test_keys, with_server,
 }
 import ./trip { Leg }
 
@@ -64,12 +64,15 @@ fn expect_answer(reply: Reply, success: Int, refusal: Text?) {
   }
 }
 
+fn body_of(flight: Flight, pilot: Person) -> Text {
+  flight_body(pilot, flight.stops.map(stop => SiteId(stop)), flight.payload_kg, flight.seats)
+}
+
 // One slot's flights call at the depot on the way out, and the other's on the way home.
 fn new_flight(pilot: Person, slot: Slot) -> Flight {
   stops: List<Int> = if slot == 0 { [depot, 2, 3] } else { [2, 3, depot] }
   flight = Flight { id: 0, stops, payload_kg: 800, seats: 3 }
-  body = flight_body(pilot, flight.stops, flight.payload_kg, flight.seats)
-  Flight { ..flight, id: coordinator().post("/flights", body).int_at("id") }
+  Flight { ..flight, id: coordinator().post("/flights", body_of(flight, pilot)).int_at("id") }
 }
 
 fn Scene.new() -> Scene {
@@ -88,7 +91,8 @@ fn Scene.new() -> Scene {
 
   for line in Line.all {
     direction = if line.is_homeward() { "home" } else { "out" }
-    reply = post_request(teams[line.team - 1], line.camp(), 8, line.kind, line.unit_kg, direction)
+    reply =
+      post_request(teams[line.team - 1], SiteId(line.camp()), 8, line.kind, line.unit_kg, direction)
     expect reply.int_at("lines.0.id") == line.id and model.resize(line, 8) is none
   }
 
@@ -108,7 +112,7 @@ fn Scene.book(edit self, slot: Slot, wish: Wish) {
     :between(a, b) => (a, b)
   }
 
-  reply = post_load(@model.flights[slot].id, line.id, quantity, from, to)
+  reply = post_load(@model.flights[slot].id, line.id, quantity, SiteId(from), SiteId(to))
   id = if reply.status() == 201 { reply.int_at("id") } else { 0 }
   expect_answer(reply, 201, @model.book(slot, Load { id, line, quantity, from, to }))
 }
@@ -122,7 +126,7 @@ fn Scene.replan(edit self, slot: Slot, sites: [Site], payload: Margin, seats: Ma
   burdens = flight.burdens(@model.weights) else []
   flight.payload_kg = max((burdens.map(it => it.kg).max() else 0) + payload.extra, 0)
   flight.seats = ((burdens.map(it => it.people).max() else 0) + seats.extra).clamp(0, 100)
-  body = flight_body(@pilot, flight.stops, flight.payload_kg, flight.seats)
+  body = body_of(flight, @pilot)
   expect_answer(coordinator().put("/flights/{flight.id}", body), 200, @model.replan(slot, flight))
 }
 
@@ -166,7 +170,8 @@ fn Scene.change(edit self, change: Change) {
       expect coordinator().put("/teams/{line.team}/allowance", body).status() == 204
     }
     :set_time(a, b, minutes) => {
-      expect put_time(a, b, Int(minutes) + 1).status() == if a == b { 400 } else { 204 }
+      expect put_time(SiteId(a), SiteId(b), Int(minutes) + 1).status()
+        == if a == b { 400 } else { 204 }
       if a != b { @model.times[(min(a, b), max(a, b))] = Int(minutes) + 1 }
     }
   }

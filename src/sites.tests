@@ -36,7 +36,7 @@ test "bad sites and times are refused" {
     }
 
     expect refusal(put_time(camp, camp, 5)) == "400 same_site"
-    expect refusal(put_time(camp, 99, 5)) == "400 unknown_site"
-    expect put_time(1, camp, 0).status() == 400
+    expect refusal(put_time(camp, SiteId(99), 5)) == "400 unknown_site"
+    expect put_time(station, camp, 0).status() == 400
   })
 }

@@ -11,8 +11,8 @@ import ./ids { SiteId, station }
 import ./main as server
 import ./samples { depot, far, leg, near, turnback }
 import ./scenes {
-  Person, Season, bill_of, coordinator, new_flight, new_line, new_season, post_load, post_report,
-  refusal, season_with_detour, set_allowance, tally_of, test_keys, with_server,
+  Person, Season, bill_of, coordinator, new_flight, new_line, post_load, post_report, refusal,
+  season_with_detour, set_allowance, tally_of, test_keys, with_server,
 }
 import ./trip { Leg }
 
@@ -21,7 +21,7 @@ with Keys, KeyChecks = test_keys()
 
 // Books a load for the far camp, which weather leaves at the depot.
 fn strand(season: Season, line: Int, quantity: Count) {
-  flight = new_flight(season.pilot, [season.far])
+  flight = new_flight(season.pilot, [far])
   load = post_load(flight, line, quantity).int_at("id")
   legs = [turnback(depot, 110, [(load, quantity)]), leg(station, 70)]
   expect bill_of(post_report(season.pilot.client, flight, legs)) == "station 180"
@@ -29,8 +29,8 @@ fn strand(season: Season, line: Int, quantity: Count) {
 
 // Takes one of the rock team's loads to the depot on purpose.
 fn stage(season: Season, line: Int, quantity: Count) {
-  flight = new_flight(season.pilot, [season.depot])
-  load = post_load(flight, line, quantity, to: season.depot).int_at("id")
+  flight = new_flight(season.pilot, [depot])
+  load = post_load(flight, line, quantity, to: depot).int_at("id")
   legs = [leg(depot, 70, [(load, quantity)]), leg(station, 70)]
   expect bill_of(post_report(season.pilot.client, flight, legs)) == "station 0, 2: 140 of 140"
 }
@@ -39,9 +39,9 @@ data Fetch { flight: Int, legs: List<Leg> }
 
 // Books these quantities of these lines from the depot to the far camp.
 fn plan_fetch(season: Season, wanted: [(Int, Count)]) -> Fetch {
-  flight = new_flight(season.pilot, [season.depot, season.far])
+  flight = new_flight(season.pilot, [depot, far])
   left = wanted.map(((line, quantity)) => {
-    (post_load(flight, line, quantity, from: season.depot).int_at("id"), quantity)
+    (post_load(flight, line, quantity, from: depot).int_at("id"), quantity)
   })
 
   Fetch { flight, legs: [leg(depot, 70), leg(far, 90, left), leg(station, 60)] }
@@ -58,7 +58,7 @@ fn Fetch.fly(self) -> Text { bill_of(post_report(coordinator(), @flight, @legs))
 test "the station pays for the detour to fetch stranded cargo" {
   with_server(() => {
     season = season_with_detour()
-    line = new_line(season.rock, season.far, 4)
+    line = new_line(season.rock, far, 4)
     strand(season, line, 4)
     expect plan_fetch(season, [(line, 4)]).fly() == "station 100, 2: 120 of 120"
     expect tally_of(line) == "4 delivered, 0 booked"
@@ -93,8 +93,8 @@ test "a stranding that an older version stored counts, and its bills stay as the
       """,
   ]
   test_db.run(server.main, Migrations.steps[..21], inserts: inserts, () => {
-    flight = new_flight(Person { id: 2, client: coordinator() }, [4, 3])
-    load = post_load(flight, 1, 4, from: 4).int_at("id")
+    flight = new_flight(Person { id: 2, client: coordinator() }, [depot, far])
+    load = post_load(flight, 1, 4, from: depot).int_at("id")
     legs = [leg(depot, 70), leg(far, 90, [(load, 4)]), leg(station, 60)]
     expect bill_of(post_report(coordinator(), flight, legs)) == "station 100, 2: 120 of 120"
     expect tally_of(1) == "8 delivered, 0 booked"
@@ -106,11 +106,11 @@ test "a stranding that an older version stored counts, and its bills stay as the
 test "cargo that's put back where it was booked from isn't stranded" {
   with_server(() => {
     season = season_with_detour()
-    line = new_line(season.rock, season.far, 4)
+    line = new_line(season.rock, far, 4)
     stage(season, line, 4)
 
-    flight = new_flight(season.pilot, [season.depot, season.far])
-    load = post_load(flight, line, 4, from: season.depot).int_at("id")
+    flight = new_flight(season.pilot, [depot, far])
+    load = post_load(flight, line, 4, from: depot).int_at("id")
     legs = [leg(depot, 70), turnback(depot, 40, [(load, 4)]), leg(station, 70)]
     expect bill_of(post_report(season.pilot.client, flight, legs)) == "station 180"
     expect plan_fetch(season, [(line, 4)]).fly() == "station 0, 2: 220 of 220"
@@ -120,15 +120,15 @@ test "cargo that's put back where it was booked from isn't stranded" {
 test "cargo that's stranded at another team's camp is priced from the station" {
   with_server(() => {
     season = season_with_detour()
-    (line, pilot) = (new_line(season.rock, season.far, 4), season.pilot.client)
-    first = new_flight(season.pilot, [season.far])
+    (line, pilot) = (new_line(season.rock, far, 4), season.pilot.client)
+    first = new_flight(season.pilot, [far])
     load = post_load(first, line, 4).int_at("id")
     expect bill_of(post_report(pilot, first, [turnback(near, 70, [(load, 4)]), leg(station, 30)]))
       == "station 100"
 
-    second = new_flight(season.pilot, [season.near, season.far])
-    rock = post_load(second, line, 4, from: season.near).int_at("id")
-    ice = post_load(second, new_line(season.ice, season.near, 1), 1).int_at("id")
+    second = new_flight(season.pilot, [near, far])
+    rock = post_load(second, line, 4, from: near).int_at("id")
+    ice = post_load(second, new_line(season.ice, near, 1), 1).int_at("id")
     legs = [leg(near, 30, [(ice, 1)]), leg(far, 45, [(rock, 4)]), leg(station, 60)]
     expect bill_of(post_report(pilot, second, legs)) == "station 0, 1: 45 of 60, 2: 90 of 120"
   })
@@ -137,7 +137,7 @@ test "cargo that's stranded at another team's camp is priced from the station" {
 test "a whole line is stranded at a site, and no other line is" {
   with_server(() => {
     season = season_with_detour()
-    (a, b) = (new_line(season.rock, season.far, 4), new_line(season.rock, season.far, 4))
+    (a, b) = (new_line(season.rock, far, 4), new_line(season.rock, far, 4))
     strand(season, a, 2)
     stage(season, a, 2)
     stage(season, b, 4)
@@ -149,8 +149,8 @@ test "a whole line is stranded at a site, and no other line is" {
 test "a line is only stranded where it was left, and not wherever that flight landed" {
   with_server(() => {
     season = season_with_detour()
-    line = new_line(season.rock, season.far, 4)
-    flight = new_flight(season.pilot, [season.far])
+    line = new_line(season.rock, far, 4)
+    flight = new_flight(season.pilot, [far])
     load = post_load(flight, line, 2).int_at("id")
     legs = [turnback(depot, 110), leg(near, 100, [(load, 2)]), leg(station, 30)]
     expect bill_of(post_report(season.pilot.client, flight, legs)) == "station 240"
@@ -163,7 +163,7 @@ test "a line is only stranded where it was left, and not wherever that flight la
 test "a stranding counts if it's reported before the fetch is, whenever that was booked" {
   with_server(() => {
     season = season_with_detour()
-    line = new_line(season.rock, season.far, 4)
+    line = new_line(season.rock, far, 4)
     stage(season, line, 2)
     (early, late) = (plan_fetch(season, [(line, 1)]), plan_fetch(season, [(line, 1)]))
 
@@ -178,7 +178,7 @@ test "a stranding counts if it's reported before the fetch is, whenever that was
 test "of two fetches that strand a line and are reported at the same time, one is a recovery" {
   with_server(() => {
     season = season_with_detour()
-    line = new_line(season.rock, season.far, 4)
+    line = new_line(season.rock, far, 4)
     stage(season, line, 2)
     fetches = List.filled_by(2, _ => plan_fetch(season, [(line, 1)]).also_stranding(line))
     expect tasks.map_index(2, i => fetches[i].fly()).sorted()
@@ -189,35 +189,34 @@ test "of two fetches that strand a line and are reported at the same time, one i
 test "a recovery still starts where it lies, for the plan and for the check of a report" {
   with_server(() => {
     season = season_with_detour()
-    line = new_line(season.rock, season.far, 8)
+    line = new_line(season.rock, far, 8)
     strand(season, line, 8)
-    direct = new_flight(season.pilot, [season.far])
-    expect refusal(post_load(direct, line, 8, from: season.depot)) == "409 off_route"
+    direct = new_flight(season.pilot, [far])
+    expect refusal(post_load(direct, line, 8, from: depot)) == "409 off_route"
 
     // The plane is full as far as the depot.
     fetch = plan_fetch(season, [(line, 8)])
-    full = post_load(fetch.flight, new_line(season.ice, season.near, 10), 10, to: season.depot)
+    full = post_load(fetch.flight, new_line(season.ice, near, 10), 10, to: depot)
     expect full.status() == 201
     expect coordinator().get("/flights/{fetch.flight}/loads").int_at("items.0.from_site_id")
-      == season.depot
+      == depot.value
 
     expect refusal(post_report(coordinator(), fetch.flight, copy fetch.legs[1..]))
       == "400 not_picked_up"
     expect post_report(coordinator(), fetch.flight, [turnback(station, 20)]).status() == 201
-    expect tally_of(line) == "0 delivered, 0 booked, 8 at {season.depot}"
+    expect tally_of(line) == "0 delivered, 0 booked, 8 at {depot.value}"
   })
 }
 
 test "stranded people can be fetched when their team's hours have run out" {
   with_server(() => {
     season = season_with_detour()
-    line = new_line(season.rock, season.far, 3, "people")
+    line = new_line(season.rock, far, 3, "people")
     strand(season, line, 2)
     set_allowance(season.rock, 0)
-    flight = new_flight(season.pilot, [season.depot, season.far])
-    expect post_load(flight, line, 2, from: season.depot).status() == 201
-    expect refusal(post_load(new_flight(season.pilot, [season.far]), line, 1))
-      == "409 allowance_used_up"
+    flight = new_flight(season.pilot, [depot, far])
+    expect post_load(flight, line, 2, from: depot).status() == 201
+    expect refusal(post_load(new_flight(season.pilot, [far]), line, 1)) == "409 allowance_used_up"
   })
 }
 
@@ -225,13 +224,13 @@ test "cargo that's booked back isn't delivered, and its team pays unless it was 
   was_stranded = each(false, true)
   with_server(() => {
     season = season_with_detour()
-    (rock, line) = (season.rock, new_line(season.rock, season.far, 4))
-    flight = new_flight(season.pilot, [season.depot])
-    expect refusal(post_load(flight, line, 4, to: 1)) == "400 wrong_destination"
+    (rock, line) = (season.rock, new_line(season.rock, far, 4))
+    flight = new_flight(season.pilot, [depot])
+    expect refusal(post_load(flight, line, 4, to: station)) == "400 wrong_destination"
 
     if was_stranded { strand(season, line, 4) } else { stage(season, line, 4) }
     set_allowance(rock, 0)
-    load = post_load(flight, line, 4, from: season.depot, to: 1).int_at("id")
+    load = post_load(flight, line, 4, from: depot, to: station).int_at("id")
     legs = [leg(depot, 70), leg(station, 70, [(load, 4)])]
     expect bill_of(post_report(season.pilot.client, flight, legs))
       == if was_stranded { "station 140" } else { "station 0, 2: 140 of 140" }
@@ -257,9 +256,9 @@ fn fly_with_ice(
   before: Calls,
   after: Calls,
 ) -> Text {
-  flight = new_flight(season.pilot, [season.depot, season.near, season.far])
-  rock = post_load(flight, rock_line, 4, from.value).int_at("id")
-  ice = post_load(flight, new_line(season.ice, season.near, 6), 6).int_at("id")
+  flight = new_flight(season.pilot, [depot, near, far])
+  rock = post_load(flight, rock_line, 4, from).int_at("id")
+  ice = post_load(flight, new_line(season.ice, near, 6), 6).int_at("id")
 
   var legs = List<Leg>()
   for call in before { add_call(edit legs, call, none, ice) }
@@ -293,8 +292,8 @@ test "any flight that fetches stranded cargo is billed as if it had boarded at t
   set_time_limit(2m)
   with_server(() => {
     season = season_with_detour()
-    (line, site) = (new_line(season.rock, season.far, 8), if is_at_camp { near } else { depot })
-    first = new_flight(season.pilot, [season.far])
+    (line, site) = (new_line(season.rock, far, 8), if is_at_camp { near } else { depot })
+    first = new_flight(season.pilot, [far])
     out = leg(site, 110, [(post_load(first, line, 4).int_at("id"), 4)])
     legs = [Leg { ..out, turned_back: was_weather }, leg(station, 70)]
     expect bill_of(post_report(season.pilot.client, first, legs)) == "station 180"

@@ -47,13 +47,13 @@ test "a leader's hours go down by the team's shares, and not by turnbacks" {
   with_server(() => {
     season = new_season()
     (ice, rock, pilot) = (season.ice, season.rock, season.pilot)
-    line = new_line(ice, season.near, 5)
+    line = new_line(ice, near, 5)
     tries: [(List<Leg>, Int)] = [
       ([turnback(station, 55)], 600),
       ([leg(near, 35, [(2, 5)]), leg(station, 35)], 530),
     ]
     for (legs, remaining) in tries {
-      flight = new_flight(pilot, [season.near])
+      flight = new_flight(pilot, [near])
       expect post_load(flight, line, 5).status() == 201
       expect post_report(pilot.client, flight, legs).status() == 201
       expect ice.leader.get("/teams/{ice.id}").int_at("remaining_minutes") == remaining
@@ -72,9 +72,8 @@ test "a report can overdraw a team, which then books nothing from the station un
   with_server(() => {
     season = new_season()
     small = new_team("small", allowance_minutes: 10)
-    line = new_line(small, season.near, 5)
-    (first, second) =
-      (new_flight(season.pilot, [season.near]), new_flight(season.pilot, [season.near]))
+    line = new_line(small, near, 5)
+    (first, second) = (new_flight(season.pilot, [near]), new_flight(season.pilot, [near]))
     load = post_load(first, line, 1).int_at("id")
     legs = [leg(near, 30, [(load, 1)]), leg(station, 30)]
     expect post_report(season.pilot.client, first, legs).status() == 201
@@ -101,22 +100,22 @@ test "no cargo is kept in the field by an allowance, and its flight is billed as
   (kind, errand, is_overdrawn) = (each(cargo.Kind.all), each(Errand.all), each(false, true))
   with_server(() => {
     season = new_season()
-    (rock, pilot, route) = (season.rock, season.pilot, [season.near, season.depot, season.far])
-    line = new_line(rock, season.far, 3, kind.name)
+    (rock, pilot, route) = (season.rock, season.pilot, [near, depot, far])
+    line = new_line(rock, far, 3, kind.name)
     (out, onward) = (new_flight(pilot, route), new_flight(pilot, route))
     delivered = post_load(out, line, 1).int_at("id")
-    left = post_load(out, line, 1, to: errand.planned_to.value).int_at("id")
+    left = post_load(out, line, 1, to: errand.planned_to).int_at("id")
     legs = [leg(errand.left_at, 40, [(left, 1)]), leg(far, 25, [(delivered, 1)]), leg(station, 60)]
     used = post_report(pilot.client, out, legs).int_at("shares.0.minutes")
     allowance = if is_overdrawn { 0 } else { used }
     scenes.set_allowance(rock, allowance)
 
     expect refusal(post_load(onward, line, 1)) == "409 allowance_used_up"
-    booking = post_load(onward, line, 1, errand.left_at.value, errand.next.value)
+    booking = post_load(onward, line, 1, errand.left_at, errand.next)
     expect booking.status() == 201
 
     // Naming another site doesn't get the last unit out of the station.
-    expect refusal(post_load(onward, line, 1, errand.left_at.value)) == "409 not_enough_open"
+    expect refusal(post_load(onward, line, 1, errand.left_at)) == "409 not_enough_open"
 
     fetch = [
       leg(errand.left_at, 40),

@@ -1,7 +1,7 @@
 // What teams pay for a flight that turned back, where that once raised their bills.
 import keys { KeyChecks }
 import server/scenarios
-import ./ids { station }
+import ./ids { SiteId, station }
 import ./samples { far, leg, near, turnback }
 import ./scenes {
   Season, Team, bill_of, new_flight, new_home_line, post_load, post_report, post_request,
@@ -12,17 +12,17 @@ with scenarios
 with Keys, KeyChecks = test_keys()
 
 // Books four drums of 10 kg, and returns the load's id.
-fn book_out(flight: Int, team: Team, camp: Int) -> Int {
+fn book_out(flight: Int, team: Team, camp: SiteId) -> Int {
   line = post_request(team, camp, 4, unit_kg: 10).int_at("lines.0.id")
   post_load(flight, line, 4).int_at("id")
 }
 
 // The rock team has load 1 out to the far camp, 2 home from there, and 3 out to the near one.
 fn flight_with_pickup(season: Season) -> Int {
-  flight = new_flight(season.pilot, [season.far, season.near])
-  expect book_out(flight, season.rock, season.far) == 1
-  expect post_load(flight, new_home_line(season.rock, season.far, 4), 4, season.far).status() == 201
-  expect book_out(flight, season.rock, season.near) == 3
+  flight = new_flight(season.pilot, [far, near])
+  expect book_out(flight, season.rock, far) == 1
+  expect post_load(flight, new_home_line(season.rock, far, 4), 4, far).status() == 201
+  expect book_out(flight, season.rock, near) == 3
   flight
 }
 
@@ -33,7 +33,7 @@ test "a turnback to where cargo was picked up costs its team nothing" {
     (rock, flight) = (season.rock, flight_with_pickup(season))
     set_allowance(rock, 150)
     at_near = if is_shared {
-      leg(near, 45, [(3, 4), (book_out(flight, season.ice, season.near), 4)])
+      leg(near, 45, [(3, 4), (book_out(flight, season.ice, near), 4)])
     } else {
       leg(near, 45, [(3, 4)])
     }
@@ -69,11 +69,10 @@ test "a turnback in a shared run doesn't move minutes onto the team that had no 
   turns_back = each(true, false)
   with_server(() => {
     season = season_with_detour()
-    flight = new_flight(season.pilot, [season.far, season.near])
-    (ice_far, ice_near) =
-      (book_out(flight, season.ice, season.far), book_out(flight, season.ice, season.near))
+    flight = new_flight(season.pilot, [far, near])
+    (ice_far, ice_near) = (book_out(flight, season.ice, far), book_out(flight, season.ice, near))
     (rock_far, rock_near) =
-      (book_out(flight, season.rock, season.far), book_out(flight, season.rock, season.near))
+      (book_out(flight, season.rock, far), book_out(flight, season.rock, near))
     legs = [
       leg(far, 60, [(ice_far, 4), (rock_far, 2)]),
       turnback(far, 20),
@@ -96,10 +95,9 @@ test "a turnback in a shared run doesn't move minutes onto the team that had no 
 test "a turnback doesn't move minutes onto a team that had nothing on its run" {
   with_server(() => {
     season = season_with_detour()
-    flight = new_flight(season.pilot, [season.near, season.far])
-    rock = book_out(flight, season.rock, season.far)
-    (ice_near, ice_far) =
-      (book_out(flight, season.ice, season.near), book_out(flight, season.ice, season.far))
+    flight = new_flight(season.pilot, [near, far])
+    rock = book_out(flight, season.rock, far)
+    (ice_near, ice_far) = (book_out(flight, season.ice, near), book_out(flight, season.ice, far))
     legs = [
       leg(far, 60, [(rock, 2)]),
       turnback(far, 20),
@@ -119,10 +117,10 @@ test "a turnback doesn't move minutes onto a team that had nothing on its run" {
 test "a bill isn't lowered if no team is over its fair-weather share" {
   with_server(() => {
     season = season_with_detour()
-    flight = new_flight(season.pilot, [season.near, season.far])
-    ice = book_out(flight, season.ice, season.near)
+    flight = new_flight(season.pilot, [near, far])
+    ice = book_out(flight, season.ice, near)
     (rock_near, rock_far) =
-      (book_out(flight, season.rock, season.near), book_out(flight, season.rock, season.far))
+      (book_out(flight, season.rock, near), book_out(flight, season.rock, far))
     legs = [
       leg(near, 30, [(ice, 4), (rock_near, 4)]),
       turnback(station, 80),

@@ -2,10 +2,10 @@
 import keys { KeyChecks }
 import tasks
 import server/scenarios { Reply, TestClient, anonymous }
-import ./ids { station }
-import ./samples { depot, far, leg, turnback }
+import ./ids { SiteId, station }
+import ./samples { depot, far, leg, near, turnback }
 import ./scenes {
-  Season, Team, bill_of, coordinator, flight_body, new_flight, new_home_line, new_person, post_load,
+  Team, bill_of, coordinator, flight_body, new_flight, new_home_line, new_person, post_load,
   post_report, post_request, put_weight, refusal, season_with_detour, set_allowance, tally_of,
   test_keys, with_server,
 }
@@ -13,7 +13,7 @@ import ./scenes {
 with scenarios
 with Keys, KeyChecks = test_keys()
 
-fn line_for(team: Team, camp: Int, quantity: Int, unit_kg: Int) -> Int {
+fn line_for(team: Team, camp: SiteId, quantity: Int, unit_kg: Int) -> Int {
   post_request(team, camp, quantity, unit_kg: unit_kg).int_at("lines.0.id")
 }
 
@@ -26,7 +26,7 @@ fn all_cargo() -> Reply { coordinator().get("/cargo?all=true") }
 test "a corrected weight is listed at once, and later bookings use it" {
   with_server(() => {
     season = season_with_detour()
-    (rock, line) = (season.rock, new_home_line(season.rock, season.far, 10, unit_kg: 25))
+    (rock, line) = (season.rock, new_home_line(season.rock, far, 10, unit_kg: 25))
     corrected = put_weight(researcher_of(rock), line, 31)
     expect corrected.status() == 200
     expect corrected.int_at("unit_kg") == 31 and corrected.int_at("requested") == 10
@@ -34,19 +34,18 @@ test "a corrected weight is listed at once, and later bookings use it" {
     expect rock.leader.get("/teams/{rock.id}/cargo").json_at("items.0") == corrected.body
     expect coordinator().get("/cargo").json_at("items.0") == corrected.body
 
-    body = flight_body(season.pilot, [season.far], payload_kg: 300)
+    body = flight_body(season.pilot, [far], payload_kg: 300)
     flight = coordinator().post("/flights", body).int_at("id")
-    expect refusal(post_load(flight, line, 10, from: season.far)) == "409 too_heavy"
-    expect post_load(flight, line, 9, from: season.far).status() == 201
+    expect refusal(post_load(flight, line, 10, from: far)) == "409 too_heavy"
+    expect post_load(flight, line, 9, from: far).status() == 201
   })
 }
 
 test "a lighter line stays booked, and leaves room for another" {
   with_server(() => {
     season = season_with_detour()
-    (drums, crate) =
-      (line_for(season.rock, season.far, 5, 200), line_for(season.ice, season.far, 1, 100))
-    flight = new_flight(season.pilot, [season.far])
+    (drums, crate) = (line_for(season.rock, far, 5, 200), line_for(season.ice, far, 1, 100))
+    flight = new_flight(season.pilot, [far])
     expect post_load(flight, drums, 5).status() == 201
     expect refusal(post_load(flight, crate, 1)) == "409 too_heavy"
 
@@ -60,9 +59,9 @@ test "a lighter line stays booked, and leaves room for another" {
 test "a correction after a flight shows on its load, and changes no bill and no hours" {
   with_server(() => {
     season = season_with_detour()
-    (rock, line) = (season.rock, line_for(season.rock, season.far, 4, 180))
+    (rock, line) = (season.rock, line_for(season.rock, far, 4, 180))
     set_allowance(rock, 120)
-    flight = new_flight(season.pilot, [season.far])
+    flight = new_flight(season.pilot, [far])
     legs = [leg(far, 60, [(post_load(flight, line, 3).int_at("id"), 3)]), leg(station, 60)]
     expect bill_of(post_report(season.pilot.client, flight, legs)) == "station 0, 2: 120 of 120"
     expect rock.leader.get("/teams/{rock.id}").int_at("remaining_minutes") == 0
@@ -79,15 +78,14 @@ test "a correction after a flight shows on its load, and changes no bill and no 
 test "a coordinator corrects stranded cargo where it lies, and may do so again" {
   with_server(() => {
     season = season_with_detour()
-    (line, flight) =
-      (line_for(season.rock, season.far, 2, 50), new_flight(season.pilot, [season.far]))
+    (line, flight) = (line_for(season.rock, far, 2, 50), new_flight(season.pilot, [far]))
     legs = [turnback(depot, 70, [(post_load(flight, line, 2).int_at("id"), 2)]), leg(station, 70)]
     expect post_report(season.pilot.client, flight, legs).status() == 201
 
     rock = season.rock.through(coordinator())
     (first, again) = (put_weight(rock, line, 70), put_weight(rock, line, 70))
     expect first.int_at("unit_kg") == 70
-    expect tally_of(line) == "0 delivered, 0 booked, 2 at {season.depot}"
+    expect tally_of(line) == "0 delivered, 0 booked, 2 at {depot.value}"
     expect again.status() == 200 and again.body == first.body
   })
 }
@@ -113,7 +111,7 @@ test "a withdrawn line can be corrected, and the rest of its request keeps its w
 test "a weight is a whole number from 1 to 100,000" {
   with_server(() => {
     season = season_with_detour()
-    (rock, line) = (season.rock, line_for(season.rock, season.far, 2, 25))
+    (rock, line) = (season.rock, line_for(season.rock, far, 2, 25))
     before = all_cargo().body
     for body in [`{"unit_kg":0}`, `{"unit_kg":100001}`, `{"unit_kg":12.5}`, `{}`] {
       expect rock.leader.put("/teams/{rock.id}/cargo/{line}/weight", body).status() == 400
@@ -130,7 +128,7 @@ test "anyone else is refused, just as they are for the quantity" {
   with_server(() => {
     season = season_with_detour()
     (rock, ice) = (season.rock, researcher_of(season.ice))
-    line = line_for(rock, season.far, 2, 25)
+    line = line_for(rock, far, 2, 25)
     before = all_cargo().body
     for (caller, id, status) in [
       (rock.through(ice.leader), line, 404),
@@ -152,9 +150,8 @@ test "anyone else is refused, just as they are for the quantity" {
 test "a coordinator's correction that would overload a flight is refused, until there's room" {
   with_server(() => {
     season = season_with_detour()
-    (drums, crate) =
-      (line_for(season.rock, season.far, 5, 160), line_for(season.ice, season.far, 1, 100))
-    flight = new_flight(season.pilot, [season.far])
+    (drums, crate) = (line_for(season.rock, far, 5, 160), line_for(season.ice, far, 1, 100))
+    flight = new_flight(season.pilot, [far])
     expect post_load(flight, drums, 5).status() == 201
     load = post_load(flight, crate, 1).int_at("id")
     (rock, ice) = (season.rock.through(coordinator()), season.ice.through(coordinator()))
@@ -174,19 +171,17 @@ test "a correction has to fit each leg of each planned flight, including the leg
   is_tight_one_first = each(true, false)
   with_server(() => {
     season = season_with_detour()
-    (rock, stops) = (season.rock.through(coordinator()), [season.near, season.far])
-    boxes = new_home_line(rock, season.far, 5, unit_kg: 10)
+    (rock, stops) = (season.rock.through(coordinator()), [near, far])
+    boxes = new_home_line(rock, far, 5, unit_kg: 10)
     (first, second) = (new_flight(season.pilot, stops), new_flight(season.pilot, stops))
     (tight, roomy) = if is_tight_one_first { (first, second) } else { (second, first) }
-    expect post_load(roomy, boxes, 1, from: season.far).status() == 201
-    for _ in 0..2 {
-      expect post_load(tight, boxes, 2, from: season.far).status() == 201
-    }
+    expect post_load(roomy, boxes, 1, from: far).status() == 201
+    for _ in 0..2 { expect post_load(tight, boxes, 2, from: far).status() == 201 }
 
     // The fuel is off before the boxes board, and the waste comes home with them.
-    expect post_load(tight, line_for(season.ice, season.far, 8, 100), 8).status() == 201
-    waste = new_home_line(season.ice, season.near, 2, "waste")
-    expect post_load(tight, waste, 2, from: season.near).status() == 201
+    expect post_load(tight, line_for(season.ice, far, 8, 100), 8).status() == 201
+    waste = new_home_line(season.ice, near, 2, "waste")
+    expect post_load(tight, waste, 2, from: near).status() == 201
 
     expect put_weight(rock, boxes, 200).status() == 200
     expect refusal(put_weight(rock, boxes, 201)) == "409 too_heavy"
@@ -196,9 +191,8 @@ test "a correction has to fit each leg of each planned flight, including the leg
 test "a flight that's flown or canceled doesn't limit a correction" {
   with_server(() => {
     season = season_with_detour()
-    (rock, line) = (season.rock, line_for(season.rock, season.far, 2, 100))
-    (flown, canceled) =
-      (new_flight(season.pilot, [season.far]), new_flight(season.pilot, [season.far]))
+    (rock, line) = (season.rock, line_for(season.rock, far, 2, 100))
+    (flown, canceled) = (new_flight(season.pilot, [far]), new_flight(season.pilot, [far]))
     legs = [leg(far, 60, [(post_load(flown, line, 1).int_at("id"), 1)]), leg(station, 60)]
     expect post_report(season.pilot.client, flown, legs).status() == 201
     expect post_load(canceled, line, 1).status() == 201
@@ -216,14 +210,12 @@ test "corrections, a booking and a new plan at the same time can't use the same 
   first = each(0..4)
   with_server(() => {
     season = season_with_detour()
-    (drums, crate) =
-      (line_for(season.rock, season.far, 1, 400), line_for(season.ice, season.far, 1, 400))
-    (extra, flight) =
-      (line_for(season.ice, season.far, 1, 200), new_flight(season.pilot, [season.far]))
+    (drums, crate) = (line_for(season.rock, far, 1, 400), line_for(season.ice, far, 1, 400))
+    (extra, flight) = (line_for(season.ice, far, 1, 200), new_flight(season.pilot, [far]))
     for line in [drums, crate] { expect post_load(flight, line, 1).status() == 201 }
 
     // Each of these takes all of the spare 200 kg.
-    smaller = flight_body(season.pilot, [season.far], payload_kg: 800)
+    smaller = flight_body(season.pilot, [far], payload_kg: 800)
     replies = tasks.map_index(4, i => match (first + i) % 4 {
       0 => put_weight(season.rock.through(coordinator()), drums, 600)
       1 => put_weight(season.ice.through(coordinator()), crate, 600)
@@ -246,8 +238,7 @@ test "a team's heavier weight and a booking at the same time can't both count" {
   first = each(0..2)
   with_server(() => {
     season = season_with_detour()
-    (crate, flight) =
-      (line_for(season.rock, season.far, 1, 10), new_flight(season.pilot, [season.far]))
+    (crate, flight) = (line_for(season.rock, far, 1, 10), new_flight(season.pilot, [far]))
     replies = tasks.map_index(2, i => {
       if i == first { put_weight(season.rock, crate, 1001) } else { post_load(flight, crate, 1) }
     })
@@ -262,9 +253,9 @@ test "only a coordinator can raise the weight of a line that's booked" {
   with_server(() => {
     season = season_with_detour()
     (rock, researcher) = (season.rock, researcher_of(season.rock))
-    (crate, flight) = (line_for(rock, season.far, 1, 10), new_flight(season.pilot, [season.far]))
+    (crate, flight) = (line_for(rock, far, 1, 10), new_flight(season.pilot, [far]))
     load = post_load(flight, crate, 1).int_at("id")
-    person = post_request(season.ice, season.far, 1, "people", unit_kg: 83).int_at("lines.0.id")
+    person = post_request(season.ice, far, 1, "people", unit_kg: 83).int_at("lines.0.id")
 
     first = put_weight(researcher, crate, 11)
     expect refusal(first) == "409 line_is_booked"
@@ -308,11 +299,11 @@ test "a team's corrections get the same answers, whatever the room" (
     season = season_with_detour()
     researcher = researcher_of(season.rock)
     crates = others.map(other_kg => {
-      body = flight_body(season.pilot, [season.far], payload_kg: 1200)
+      body = flight_body(season.pilot, [far], payload_kg: 1200)
       flight = coordinator().post("/flights", body).int_at("id")
-      crate = line_for(season.rock, season.far, 2, 200)
+      crate = line_for(season.rock, far, 2, 200)
       expect post_load(flight, crate, 1).status() == 201
-      expect post_load(flight, line_for(season.ice, season.far, 1, other_kg), 1).status() == 201
+      expect post_load(flight, line_for(season.ice, far, 1, other_kg), 1).status() == 201
       crate
     })
 
