@@ -6,8 +6,8 @@ import server/test_db
 import ./ids { station }
 import ./samples { leg }
 import ./scenes {
-  coordinator, flight_body, new_flight, new_home_line, new_line, new_person, new_site, new_team,
-  post_load, post_report, put_time, put_weight, test_keys, with_server,
+  coordinator, flight_body, new_flight, new_home_line, new_line, new_load, new_person, new_site,
+  new_team, post_load, post_report, put_quantity, put_time, put_weight, test_keys, with_server,
 }
 
 with scenarios
@@ -25,18 +25,18 @@ fn set_up(name: Str) -> Customer {
   (camp, depot) = (new_site("Camp {team.id}", "camp", 30), new_site("Depot {team.id}", "depot", 20))
   expect put_time(camp, depot, 15).status() == 204
   line = new_line(team, camp, 8)
-  expect team.leader.put("/teams/{team.id}/cargo/{line}/quantity", `{"quantity":9}`).status() == 200
+  expect put_quantity(team, line, 9).status() == 200
 
   for _ in 0..2 {
     flown = new_flight(pilot, [depot, camp])
-    load = post_load(flown, line, 3).int_at("id")
+    load = new_load(flown, line, 3)
     legs = [leg(depot, 20, [(load, 1)]), leg(camp, 15, [(load, 1)]), leg(station, 30)]
     expect post_report(pilot.client, flown, legs).status() == 201
   }
 
   planned = new_flight(pilot, [camp])
   expect coordinator().put("/flights/{planned}", flight_body(pilot, [depot, camp])).status() == 200
-  removed = post_load(planned, line, 1).int_at("id")
+  removed = new_load(planned, line, 1)
   expect coordinator().delete("/flights/{planned}/loads/{removed}").status() == 204
   for from in [station, depot] { expect post_load(planned, line, 1, from).status() == 201 }
 

@@ -1,5 +1,4 @@
 // Requests that bring people and cargo home from a camp, and what their teams pay.
-import json
 import keys { KeyChecks }
 import sql
 import tasks
@@ -13,28 +12,13 @@ import ./main as server
 import ./samples { depot, far, leg, near, turnback }
 import ./scenes {
   Person, Season, Team, bill_of, coordinator, flight_body, new_flight, new_home_line, new_line,
-  post_load, post_report, post_request, refusal, season_with_detour, set_allowance, tally_of,
-  test_keys, with_server,
+  new_load, post_load, post_report, post_request, put_quantity, refusal, season_with_detour,
+  set_allowance, tally_of, test_keys, with_server,
 }
 import ./trip { Leg }
 
 with scenarios
 with Keys, KeyChecks = test_keys()
-
-// Names neither site, so the load goes the whole way.
-fn book(flight: Int, line: Int, quantity: Int) -> Reply {
-  body = json.object().put("line_id", line).put("quantity", quantity)
-  coordinator().post("/flights/{flight}/loads", body.finish())
-}
-
-fn set_quantity(team: Team, line: Int, quantity: Int) -> Reply {
-  body = json.object().put("quantity", quantity).finish()
-  team.leader.put("/teams/{team.id}/cargo/{line}/quantity", body)
-}
-
-fn fly(season: Season, flight: Int, legs: [Leg]) -> Text {
-  bill_of(post_report(season.pilot.client, flight, legs))
-}
 
 test "a homeward line starts and grows at its camp, and is listed by its direction" {
   with_server(() => {
@@ -42,7 +26,7 @@ test "a homeward line starts and grows at its camp, and is listed by its directi
     rock = season.rock
     (out, home) = (new_line(rock, far, 1), new_home_line(rock, far, 4, "people"))
     expect tally_of(home) == "0 delivered, 0 booked, 4 at {far.value}"
-    expect set_quantity(rock, home, 6).json_at("waiting") == `[{"site_id":3,"quantity":6}]`
+    expect put_quantity(rock, home, 6).json_at("waiting") == `[{"site_id":3,"quantity":6}]`
     expect post_request(rock, far, 1, direction: "back").status() == 400
     expect refusal(post_request(rock, depot, 1, direction: "home")) == "400 not_a_camp"
 
@@ -69,7 +53,7 @@ test "a homeward load goes from its camp to the station, or to a depot, and neve
 
     expect refusal(post_load(flight, line, 4, from: station)) == "400 wrong_destination"
     expect refusal(post_load(flight, line, 4, from: depot)) == "409 not_enough_open"
-    expect refusal(book(new_flight(season.pilot, [near]), line, 4)) == "409 off_route"
+    expect refusal(post_load(new_flight(season.pilot, [near]), line, 4)) == "409 off_route"
 
     // Only the destination may be null.
     path = "/flights/{flight}/loads"
@@ -79,7 +63,7 @@ test "a homeward load goes from its camp to the station, or to a depot, and neve
     expect load.int_at("from_site_id") == far.value and load.int_at("to_site_id") == 1
     expect load.text_at("direction") == "home"
     expect post_load(flight, line, 1, far, to: depot).status() == 201
-    expect book(flight, new_line(rock, near, 1), 1).text_at("direction") == "out"
+    expect post_load(flight, new_line(rock, near, 1), 1).text_at("direction") == "out"
 
     bookings = rock.leader.get("/teams/{rock.id}/bookings")
     expect [0, 1, 2].map(at => bookings.text_at("items.{at}.direction")) == ["home", "home", "out"]
@@ -93,14 +77,14 @@ test "the leg home has the room that the last stop frees, and no more" {
     season = season_with_detour()
     (rock, route) = (season.rock, [near, far])
     flight = new_flight(season.pilot, route, seats: 4)
-    out = post_request(rock, far, 4, "people", unit_kg: 90).int_at("lines.0.id")
-    expect book(flight, out, 4).status() == 201
-    expect refusal(book(flight, new_home_line(rock, near, 1, "people", 90), 1))
+    out = new_line(rock, far, 4, "people", unit_kg: 90)
+    expect post_load(flight, out, 4).status() == 201
+    expect refusal(post_load(flight, new_home_line(rock, near, 1, "people", 90), 1))
       == "409 too_few_seats"
 
-    expect book(flight, new_home_line(rock, far, 4, "people", 90), 4).status() == 201
-    expect book(flight, new_home_line(rock, far, 1, "samples", 640), 1).status() == 201
-    expect refusal(book(flight, new_home_line(rock, far, 1, "waste", 1), 1)) == "409 too_heavy"
+    expect post_load(flight, new_home_line(rock, far, 4, "people", 90), 4).status() == 201
+    expect post_load(flight, new_home_line(rock, far, 1, "samples", 640), 1).status() == 201
+    expect refusal(post_load(flight, new_home_line(rock, far, 1, "waste", 1), 1)) == "409 too_heavy"
     lighter = flight_body(season.pilot, route, payload_kg: 999, seats: 4)
     expect refusal(coordinator().put("/flights/{flight}", lighter)) == "409 too_heavy"
   })
@@ -112,7 +96,8 @@ test "bookings at the same time can't share the room on the leg home" {
     camps = [near, far, far]
     (flight, lines) =
       (new_flight(season.pilot, camps[..2]), camps.map(camp => new_home_line(season.rock, camp, 6)))
-    expect tasks.map_index(3, i => book(flight, lines[i], 6).status()).sorted() == [201, 409, 409]
+    expect tasks.map_index(3, i => post_load(flight, lines[i], 6).status()).sorted()
+      == [201, 409, 409]
   })
 }
 
@@ -123,14 +108,14 @@ test "a party with no hours left comes home, and its team pays for the trip" {
     set_allowance(rock, 0)
     line = new_home_line(rock, far, 4, "people")
     flight = new_flight(season.pilot, [far], seats: 4)
-    load = book(flight, line, 4).int_at("id")
-    expect fly(season, flight, [leg(far, 60), leg(station, 60, [(load, 3)])])
+    load = new_load(flight, line, 4)
+    expect season.fly(flight, [leg(far, 60), leg(station, 60, [(load, 3)])])
       == "station 0, 2: 120 of 120"
     expect tally_of(line) == "3 delivered, 0 booked, 1 at {far.value}"
     expect rock.leader.get("/teams/{rock.id}").int_at("remaining_minutes") == -120
 
-    expect refusal(set_quantity(rock, line, 2)) == "409 not_enough_open"
-    expect set_quantity(rock, line, 3).int_at("remaining") == 0
+    expect refusal(put_quantity(rock, line, 2)) == "409 not_enough_open"
+    expect put_quantity(rock, line, 3).int_at("remaining") == 0
   })
 }
 
@@ -139,14 +124,14 @@ test "a pull-out shares the bill with a flight out, and costs no more with a loa
   with_server(() => {
     season = season_with_detour()
     flight = new_flight(season.pilot, [near, far])
-    ice = book(flight, new_line(season.ice, near, 1), 1).int_at("id")
-    rock = book(flight, new_home_line(season.rock, far, 1), 1).int_at("id")
+    ice = new_load(flight, new_line(season.ice, near, 1), 1)
+    rock = new_load(flight, new_home_line(season.rock, far, 1), 1)
     var legs = [leg(near, 30, [(ice, 1)]), leg(far, 45), leg(station, 60, [(rock, 1)])]
     if also_flies_out {
-      legs[1] = leg(far, 45, [(book(flight, new_line(season.rock, far, 1), 1).int_at("id"), 1)])
+      legs[1] = leg(far, 45, [(new_load(flight, new_line(season.rock, far, 1), 1), 1)])
     }
 
-    expect fly(season, flight, legs) == "station 0, 1: 45 of 60, 2: 90 of 120"
+    expect season.fly(flight, legs) == "station 0, 1: 45 of 60, 2: 90 of 120"
   })
 }
 
@@ -155,14 +140,14 @@ test "a team pays for both flights of cargo that it brings home by way of a depo
     season = season_with_detour()
     line = new_home_line(season.rock, far, 4)
     first = new_flight(season.pilot, [far, depot])
-    staged = post_load(first, line, 4, far, to: depot).int_at("id")
-    expect fly(season, first, [leg(far, 60), leg(depot, 90, [(staged, 4)]), leg(station, 70)])
+    staged = new_load(first, line, 4, far, to: depot)
+    expect season.fly(first, [leg(far, 60), leg(depot, 90, [(staged, 4)]), leg(station, 70)])
       == "station 0, 2: 220 of 220"
     expect tally_of(line) == "0 delivered, 0 booked, 4 at {depot.value}"
 
     second = new_flight(season.pilot, [depot])
-    load = post_load(second, line, 4, from: depot).int_at("id")
-    expect fly(season, second, [leg(depot, 70), leg(station, 70, [(load, 4)])])
+    load = new_load(second, line, 4, from: depot)
+    expect season.fly(second, [leg(depot, 70), leg(station, 70, [(load, 4)])])
       == "station 0, 2: 140 of 140"
     expect tally_of(line) == "4 delivered, 0 booked"
   })
@@ -172,9 +157,9 @@ test "a team pays for both flights of cargo that it brings home by way of a depo
 fn strand_party(season: Season) -> Int {
   line = new_home_line(season.rock, far, 4, "people")
   flight = new_flight(season.pilot, [far], seats: 4)
-  load = book(flight, line, 4).int_at("id")
+  load = new_load(flight, line, 4)
   legs = [leg(far, 60), turnback(near, 70, [(load, 4)]), leg(station, 30)]
-  expect fly(season, flight, legs) == "station 70, 2: 90 of 120"
+  expect season.fly(flight, legs) == "station 70, 2: 90 of 120"
   expect tally_of(line) == "0 delivered, 0 booked, 4 at {near.value}"
   line
 }
@@ -183,8 +168,8 @@ test "a team pays for the flight that strands its party, and not for the one tha
   with_server(() => {
     season = season_with_detour()
     (line, flight) = (strand_party(season), new_flight(season.pilot, [near], seats: 4))
-    load = post_load(flight, line, 4, from: near).int_at("id")
-    expect fly(season, flight, [leg(near, 30), leg(station, 30, [(load, 4)])]) == "station 60"
+    load = new_load(flight, line, 4, from: near)
+    expect season.fly(flight, [leg(near, 30), leg(station, 30, [(load, 4)])]) == "station 60"
     expect tally_of(line) == "4 delivered, 0 booked"
   })
 }
@@ -192,18 +177,15 @@ test "a team pays for the flight that strands its party, and not for the one tha
 // The fetch of a stranded party turns back to the far camp, and leaves `quantity` of them there.
 fn take_back_to_camp(season: Season, line: Int, quantity: Count) {
   fetch = new_flight(season.pilot, [near], seats: 4)
-  load = post_load(fetch, line, 4, from: near).int_at("id")
-  expect fly(season, fetch, [
-    leg(near, 30),
-    turnback(far, 70, [(load, quantity)]),
-    leg(station, 60),
-  ]) == "station 160"
+  load = new_load(fetch, line, 4, from: near)
+  expect season.fly(fetch, [leg(near, 30), turnback(far, 70, [(load, quantity)]), leg(station, 60)])
+    == "station 160"
 }
 
 fn bring_home(season: Season, line: Int, quantity: Count) -> Text {
   flight = new_flight(season.pilot, [far], seats: 4)
-  load = book(flight, line, quantity).int_at("id")
-  fly(season, flight, [leg(far, 60), leg(station, 60, [(load, quantity)])])
+  load = new_load(flight, line, quantity)
+  season.fly(flight, [leg(far, 60), leg(station, 60, [(load, quantity)])])
 }
 
 test "a party that weather takes back to its camp comes home free, and its line can't grow" {
@@ -211,8 +193,8 @@ test "a party that weather takes back to its camp comes home free, and its line 
     season = season_with_detour()
     (rock, line) = (season.rock, strand_party(season))
     take_back_to_camp(season, line, 4)
-    expect refusal(set_quantity(rock, line, 5)) == "409 line_is_stranded"
-    expect set_quantity(rock, line, 4).status() == 200
+    expect refusal(put_quantity(rock, line, 5)) == "409 line_is_stranded"
+    expect put_quantity(rock, line, 4).status() == 200
 
     expect bring_home(season, line, 4) == "station 120"
     expect tally_of(line) == "4 delivered, 0 booked"
@@ -225,18 +207,18 @@ test "a line can grow until it's stranded at its own camp, and after that it can
     season = season_with_detour()
     (rock, line) = (season.rock, strand_party(season))
     other = new_home_line(rock, far, 1)
-    expect set_quantity(rock, line, 7).status() == 200
+    expect put_quantity(rock, line, 7).status() == 200
     expect bring_home(season, line, 1) == "station 0, 2: 120 of 120"
 
     take_back_to_camp(season, line, 1)
-    expect set_quantity(rock, line, 6).status() == 200
-    expect refusal(set_quantity(rock.through(coordinator()), line, 7)) == "409 line_is_stranded"
+    expect put_quantity(rock, line, 6).status() == 200
+    expect refusal(put_quantity(rock.through(coordinator()), line, 7)) == "409 line_is_stranded"
     expect tally_of(line) == "1 delivered, 0 booked, 3 at {near.value}, 2 at {far.value}"
 
     // The rest of the line is free too, and no other line is.
     expect bring_home(season, line, 2) == "station 120"
-    expect refusal(set_quantity(rock, line, 7)) == "409 line_is_stranded"
-    expect set_quantity(rock, other, 2).status() == 200
+    expect refusal(put_quantity(rock, line, 7)) == "409 line_is_stranded"
+    expect put_quantity(rock, other, 2).status() == 200
     expect bring_home(season, other, 2) == "station 0, 2: 120 of 120"
   })
 }
@@ -268,11 +250,11 @@ test "a stranding at a line's own camp counts if an older version stored it" {
   ]
   test_db.run(server.main, Migrations.steps[..29], inserts: inserts, () => {
     rock = Team { id: 2, leader: coordinator() }
-    expect refusal(set_quantity(rock, 1, 5)) == "409 line_is_stranded"
-    expect set_quantity(rock, 1, 4).status() == 200
+    expect refusal(put_quantity(rock, 1, 5)) == "409 line_is_stranded"
+    expect put_quantity(rock, 1, 4).status() == 200
 
     flight = new_flight(Person { id: 2, client: coordinator() }, [far], seats: 4)
-    legs = [leg(far, 60), leg(station, 60, [(book(flight, 1, 4).int_at("id"), 4)])]
+    legs = [leg(far, 60), leg(station, 60, [(new_load(flight, 1, 4), 4)])]
     expect bill_of(post_report(coordinator(), flight, legs)) == "station 120"
     expect tally_of(1) == "4 delivered, 0 booked"
     expect bill_of(coordinator().get("/flights/1/report")) == "station 70, 2: 90 of 120"
@@ -284,16 +266,16 @@ test "a party that's put back at its camp isn't delivered, and costs nothing yet
     season = season_with_detour()
     line = new_home_line(season.rock, far, 4, "people")
     first = new_flight(season.pilot, [far], seats: 4)
-    tried = book(first, line, 4).int_at("id")
+    tried = new_load(first, line, 4)
     never_there = [turnback(station, 20, [(tried, 4)])]
     expect refusal(post_report(season.pilot.client, first, never_there)) == "400 not_picked_up"
-    expect fly(season, first, [leg(far, 60), turnback(far, 40, [(tried, 4)]), leg(station, 60)])
+    expect season.fly(first, [leg(far, 60), turnback(far, 40, [(tried, 4)]), leg(station, 60)])
       == "station 160"
     expect tally_of(line) == "0 delivered, 0 booked, 4 at {far.value}"
 
     second = new_flight(season.pilot, [far], seats: 4)
-    load = book(second, line, 4).int_at("id")
-    expect fly(season, second, [leg(far, 60), leg(station, 60, [(load, 4)])])
+    load = new_load(second, line, 4)
+    expect season.fly(second, [leg(far, 60), leg(station, 60, [(load, 4)])])
       == "station 0, 2: 120 of 120"
   })
 }
@@ -302,15 +284,15 @@ test "a turnback to the station delivers homeward cargo, and the trip alone goes
   with_server(() => {
     season = season_with_detour()
     flight = new_flight(season.pilot, [near, far])
-    home = book(flight, new_home_line(season.ice, near, 1), 1).int_at("id")
-    out = book(flight, new_line(season.ice, far, 1), 1).int_at("id")
+    home = new_load(flight, new_home_line(season.ice, near, 1), 1)
+    out = new_load(flight, new_line(season.ice, far, 1), 1)
     legs = [
       leg(near, 30),
       turnback(station, 80, [(home, 1)]),
       leg(far, 60, [(out, 1)]),
       leg(station, 60),
     ]
-    expect fly(season, flight, legs) == "station 95, 1: 135 of 135"
+    expect season.fly(flight, legs) == "station 95, 1: 135 of 135"
     for line in [1, 2] { expect tally_of(line) == "1 delivered, 0 booked" }
   })
 }
@@ -328,15 +310,15 @@ test "a team pays for one flight of a pull-out, wherever its party is left on th
     var here = far
     for mishap in mishaps {
       (flight, refuge) = (new_flight(season.pilot, [here]), SiteId(mishap.left_at))
-      onward = leg(refuge, 70, [(post_load(flight, line, 2, here).int_at("id"), 2)])
+      onward = leg(refuge, 70, [(new_load(flight, line, 2, here), 2)])
       diverted = Leg { ..onward, turned_back: mishap.was_weather or refuge == here }
-      _ = fly(season, flight, [leg(here, 60), diverted, leg(station, 60)])
+      _ = season.fly(flight, [leg(here, 60), diverted, leg(station, 60)])
       here = refuge
     }
 
     flight = new_flight(season.pilot, [here])
-    load = post_load(flight, line, 2, here).int_at("id")
-    _ = fly(season, flight, [leg(here, 60), leg(station, 60, [(load, 2)])])
+    load = new_load(flight, line, 2, here)
+    _ = season.fly(flight, [leg(here, 60), leg(station, 60, [(load, 2)])])
     expect tally_of(line) == "2 delivered, 0 booked"
     expect rock.leader.get("/teams/{rock.id}/charges").int_at("items.size") == 1
     expect rock.leader.get("/teams/{rock.id}").int_at("used_minutes") <= 120

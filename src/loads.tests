@@ -3,8 +3,8 @@ import tasks
 import server/scenarios
 import ./samples { depot, far, near }
 import ./scenes {
-  coordinator, flight_body, new_flight, new_line, new_season, post_load, refusal, tally_of,
-  test_keys, with_server,
+  coordinator, flight_body, new_flight, new_line, new_load, new_season, post_load, put_quantity,
+  refusal, tally_of, test_keys, with_server,
 }
 
 with scenarios
@@ -15,13 +15,13 @@ test "a line is split across flights, and reopens when a load or a flight is dro
     season = new_season()
     (ice, line) = (season.ice, new_line(season.ice, near, 12))
     (first, second) = (new_flight(season.pilot, [near]), new_flight(season.pilot, [near]))
-    load = post_load(first, line, 7).int_at("id")
+    load = new_load(first, line, 7)
     expect refusal(post_load(second, line, 6)) == "409 not_enough_open"
     expect post_load(second, line, 4).status() == 201
     expect tally_of(line) == "0 delivered, 11 booked, 1 at 1"
     expect season.pilot.client.get("/flights/{first}/loads").int_at("items.0.quantity") == 7
 
-    shrunk = ice.leader.put("/teams/{ice.id}/cargo/{line}/quantity", `{"quantity":10}`)
+    shrunk = put_quantity(ice, line, 10)
     expect refusal(shrunk) == "409 not_enough_open"
 
     expect coordinator().delete("/flights/{second}/loads/{load}").status() == 404

@@ -9,7 +9,7 @@ import ./cargo { Count }
 import ./ids { station }
 import ./samples { depot, far, leg, near, turnback }
 import ./scenes {
-  Person, Season, new_flight, new_line, new_person, new_season, post_load, post_report,
+  Person, Season, new_flight, new_line, new_load, new_person, new_season, post_load, post_report,
   post_request, put_weight, refusal, test_keys, with_server,
 }
 
@@ -24,7 +24,7 @@ fn ice_team(season: Season) -> List<TestClient> {
 fn fly_for_ice(season: Season) {
   line = new_line(season.ice, near, 9)
   flown = new_flight(season.pilot, [near])
-  load = post_load(flown, line, 4).int_at("id")
+  load = new_load(flown, line, 4)
   legs = [leg(near, 30, [(load, 2)]), turnback(depot, 50, [(load, 1)]), leg(station, 40)]
   expect post_report(season.pilot.client, flown, legs).status() == 201
   expect post_load(new_flight(season.pilot, [near]), line, 1).status() == 201
@@ -35,7 +35,7 @@ fn fly_for_rock(season: Season, pilot: Person) -> Reply {
   request = post_request(season.rock, near, 7)
   line = request.int_at("lines.0.id")
   flown = new_flight(pilot, [near])
-  load = post_load(flown, line, 5).int_at("id")
+  load = new_load(flown, line, 5)
   legs = [leg(near, 35, [(load, 1)]), turnback(depot, 50, [(load, 3)]), leg(station, 40)]
   expect post_report(pilot.client, flown, legs).status() == 201
   expect post_load(new_flight(pilot, [near]), line, 2).status() == 201

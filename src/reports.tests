@@ -4,8 +4,8 @@ import server/scenarios
 import ./ids { station }
 import ./samples { depot, far, leg, near, turnback }
 import ./scenes {
-  Season, coordinator, new_flight, new_line, new_person, new_season, post_load, post_report,
-  refusal, tally_of, test_keys, with_server,
+  Season, coordinator, new_flight, new_line, new_load, new_person, new_season, post_report, refusal,
+  tally_of, test_keys, with_server,
 }
 
 with scenarios
@@ -15,8 +15,8 @@ with Keys, KeyChecks = test_keys()
 // one.
 fn shared_flight(season: Season) -> Int {
   flight = new_flight(season.pilot, [near, far])
-  expect post_load(flight, new_line(season.ice, near, 6), 4).int_at("id") == 1
-  expect post_load(flight, new_line(season.rock, far, 5), 5).int_at("id") == 2
+  expect new_load(flight, new_line(season.ice, near, 6), 4) == 1
+  expect new_load(flight, new_line(season.rock, far, 5), 5) == 2
   flight
 }
 
@@ -51,7 +51,7 @@ test "cargo that weather leaves at a depot is free, and is delivered only by a l
     expect tally_of(2) == "0 delivered, 0 booked, 1 at 1, 4 at {depot.value}"
 
     flight = new_flight(season.pilot, [depot, far])
-    load = post_load(flight, 2, 4, from: depot).int_at("id")
+    load = new_load(flight, 2, 4, from: depot)
     second =
       post_report(pilot, flight, [leg(depot, 40), leg(far, 25, [(load, 3)]), leg(station, 60)])
     expect second.json_at("shares") == `[{"team_id":2,"solo_minutes":120,"minutes":120}]`

@@ -2,7 +2,8 @@ import keys { KeyChecks }
 import server/scenarios
 import ./ids { station }
 import ./scenes {
-  coordinator, new_person, new_site, new_team, post_request, refusal, test_keys, with_server,
+  coordinator, new_line, new_person, new_site, new_team, post_request, put_quantity, refusal,
+  test_keys, with_server,
 }
 
 with scenarios
@@ -39,9 +40,9 @@ test "a request is for a camp, and for one's own team" {
     expect post_request(ice, camp, 0).status() == 400
     expect post_request(scenes.Team { ..ice, leader: rock.leader }, camp, 1).status() == 404
 
-    line = post_request(ice, camp, 1).int_at("lines.0.id")
+    line = new_line(ice, camp, 1)
     expect rock.leader.get("/teams/{rock.id}/cargo").int_at("items.size") == 0
-    stolen = rock.leader.put("/teams/{rock.id}/cargo/{line}/quantity", `{"quantity":0}`)
+    stolen = put_quantity(rock, line, 0)
     expect stolen.status() == 404
   })
 }
@@ -49,12 +50,12 @@ test "a request is for a camp, and for one's own team" {
 test "a line can be raised, or withdrawn" {
   with_server(() => {
     ice = new_team("ice")
-    line = post_request(ice, new_site("Ridge", "camp", 60), 4).int_at("lines.0.id")
+    line = new_line(ice, new_site("Ridge", "camp", 60), 4)
     path = "/teams/{ice.id}/cargo"
-    raised = ice.leader.put("{path}/{line}/quantity", `{"quantity":6}`)
+    raised = put_quantity(ice, line, 6)
     expect raised.json_at("waiting") == `[{"site_id":1,"quantity":6}]`
 
-    expect ice.leader.put("{path}/{line}/quantity", `{"quantity":0}`).json_at("waiting") == "[]"
+    expect put_quantity(ice, line, 0).json_at("waiting") == "[]"
     expect ice.leader.get(path).int_at("items.size") == 0
     expect ice.leader.get("{path}?all=true").int_at("items.size") == 1
   })

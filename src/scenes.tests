@@ -83,6 +83,31 @@ pub fn post_request(
   team.leader.post("/teams/{team.id}/requests", body.finish())
 }
 
+pub fn new_line(
+  team: Team,
+  camp: SiteId,
+  quantity: Int,
+  kind: Str = "fuel",
+  unit_kg: Int = 100,
+) -> Int {
+  post_request(team, camp, quantity, kind, unit_kg).int_at("lines.0.id")
+}
+
+pub fn new_home_line(
+  team: Team,
+  camp: SiteId,
+  quantity: Int,
+  kind: Str = "samples",
+  unit_kg: Int = 100,
+) -> Int {
+  post_request(team, camp, quantity, kind, unit_kg, direction: "home").int_at("lines.0.id")
+}
+
+pub fn put_quantity(team: Team, line: Int, quantity: Int) -> Reply {
+  body = json.object().put("quantity", quantity).finish()
+  team.leader.put("/teams/{team.id}/cargo/{line}/quantity", body)
+}
+
 pub fn put_weight(team: Team, line: Int, unit_kg: Int) -> Reply {
   body = json.object().put("unit_kg", unit_kg).finish()
   team.leader.put("/teams/{team.id}/cargo/{line}/weight", body)
@@ -98,37 +123,32 @@ pub fn flight_body(pilot: Person, stops: [SiteId], payload_kg: Int = 1000, seats
     .finish()
 }
 
-pub fn new_flight(pilot: Person, stops: [SiteId], seats: Int = 2) -> Int {
-  coordinator().post("/flights", flight_body(pilot, stops, seats: seats)).int_at("id")
+pub fn new_flight(pilot: Person, stops: [SiteId], payload_kg: Int = 1000, seats: Int = 2) -> Int {
+  coordinator().post("/flights", flight_body(pilot, stops, payload_kg, seats)).int_at("id")
 }
 
-pub fn new_line(team: Team, camp: SiteId, quantity: Int, kind: Str = "fuel") -> Int {
-  post_request(team, camp, quantity, kind).int_at("lines.0.id")
-}
+data LoadBody is Json { line_id: Int, quantity: Int, from_site_id: SiteId?, to_site_id: SiteId? }
 
-pub fn new_home_line(
-  team: Team,
-  camp: SiteId,
-  quantity: Int,
-  kind: Str = "samples",
-  unit_kg: Int = 100,
-) -> Int {
-  post_request(team, camp, quantity, kind, unit_kg, direction: "home").int_at("lines.0.id")
-}
-
+// A site that isn't named is left out of the body, so by default the load goes the whole way.
 pub fn post_load(
   flight: Int,
   line: Int,
   quantity: Int,
-  from: SiteId = station,
+  from: SiteId? = none,
   to: SiteId? = none,
 ) -> Reply {
-  body = json.object()
-    .put("line_id", line)
-    .put("quantity", quantity)
-    .put("from_site_id", from)
-    .put("to_site_id", to)
-  coordinator().post("/flights/{flight}/loads", body.finish())
+  body = LoadBody { line_id: line, quantity, from_site_id: from, to_site_id: to }
+  coordinator().post("/flights/{flight}/loads", json.encode(body))
+}
+
+pub fn new_load(
+  flight: Int,
+  line: Int,
+  quantity: Int,
+  from: SiteId? = none,
+  to: SiteId? = none,
+) -> Int {
+  post_load(flight, line, quantity, from, to).int_at("id")
 }
 
 pub fn post_report(client: TestClient, flight: Int, legs: [Leg]) -> Reply {
@@ -179,4 +199,9 @@ pub fn season_with_detour() -> Season {
   expect put_time(station, depot, 70).status() == 204
   expect put_time(depot, far, 90).status() == 204
   season
+}
+
+// Has the season's pilot report a flight, and returns its bill.
+pub fn Season.fly(self, flight: Int, legs: [Leg]) -> Text {
+  bill_of(post_report(@pilot.client, flight, legs))
 }

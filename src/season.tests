@@ -9,7 +9,8 @@ import ./plain_station { Flight, Hop, Hours, Leave, Line, Load, Station, depot, 
 import ./samples
 import ./scenes {
   Person, Team, coordinator, flight_body, new_season, new_team, post_load, post_report,
-  post_request, put_time, put_weight, refusal, tally_of, test_keys, with_server,
+  post_request, put_quantity, put_time, put_weight, refusal, set_allowance, tally_of, test_keys,
+  with_server,
 }
 import ./trip { Leg }
 
@@ -158,16 +159,13 @@ fn Scene.change(edit self, change: Change) {
       @model.remove_load(slot, load.id)
     }
     :resize(line, quantity) => {
-      path = "/teams/{line.team}/cargo/{line.id}/quantity"
-      reply =
-        @teams[line.team - 1].leader.put(path, json.object().put("quantity", quantity).finish())
+      reply = put_quantity(@teams[line.team - 1], line.id, quantity)
       expect_answer(reply, 200, @model.resize(line, quantity))
     }
     :allow(line, margin) => {
       edit hours = @model.teams[line.team]
       hours.allowance = max(hours.used + margin.extra, 0)
-      body = json.object().put("allowance_minutes", hours.allowance).finish()
-      expect coordinator().put("/teams/{line.team}/allowance", body).status() == 204
+      set_allowance(@teams[line.team - 1], hours.allowance)
     }
     :set_time(a, b, minutes) => {
       expect put_time(SiteId(a), SiteId(b), Int(minutes) + 1).status()

@@ -11,8 +11,8 @@ import ./ids { SiteId, station }
 import ./main as server
 import ./samples { depot, far, leg, near, turnback }
 import ./scenes {
-  Person, Season, bill_of, coordinator, new_flight, new_line, post_load, post_report, refusal,
-  season_with_detour, set_allowance, tally_of, test_keys, with_server,
+  Person, Season, bill_of, coordinator, new_flight, new_line, new_load, post_load, post_report,
+  put_quantity, refusal, season_with_detour, set_allowance, tally_of, test_keys, with_server,
 }
 import ./trip { Leg }
 
@@ -22,17 +22,17 @@ with Keys, KeyChecks = test_keys()
 // Books a load for the far camp, which weather leaves at the depot.
 fn strand(season: Season, line: Int, quantity: Count) {
   flight = new_flight(season.pilot, [far])
-  load = post_load(flight, line, quantity).int_at("id")
+  load = new_load(flight, line, quantity)
   legs = [turnback(depot, 110, [(load, quantity)]), leg(station, 70)]
-  expect bill_of(post_report(season.pilot.client, flight, legs)) == "station 180"
+  expect season.fly(flight, legs) == "station 180"
 }
 
 // Takes one of the rock team's loads to the depot on purpose.
 fn stage(season: Season, line: Int, quantity: Count) {
   flight = new_flight(season.pilot, [depot])
-  load = post_load(flight, line, quantity, to: depot).int_at("id")
+  load = new_load(flight, line, quantity, to: depot)
   legs = [leg(depot, 70, [(load, quantity)]), leg(station, 70)]
-  expect bill_of(post_report(season.pilot.client, flight, legs)) == "station 0, 2: 140 of 140"
+  expect season.fly(flight, legs) == "station 0, 2: 140 of 140"
 }
 
 data Fetch { flight: Int, legs: List<Leg> }
@@ -40,16 +40,15 @@ data Fetch { flight: Int, legs: List<Leg> }
 // Books these quantities of these lines from the depot to the far camp.
 fn plan_fetch(season: Season, wanted: [(Int, Count)]) -> Fetch {
   flight = new_flight(season.pilot, [depot, far])
-  left = wanted.map(((line, quantity)) => {
-    (post_load(flight, line, quantity, from: depot).int_at("id"), quantity)
-  })
+  left =
+    wanted.map(((line, quantity)) => { (new_load(flight, line, quantity, from: depot), quantity) })
 
   Fetch { flight, legs: [leg(depot, 70), leg(far, 90, left), leg(station, 60)] }
 }
 
 // Adds a drum from the station, which is left at the depot with no turnback.
 fn Fetch.also_stranding(self, line: Int) -> Fetch {
-  load = post_load(@flight, line, 1).int_at("id")
+  load = new_load(@flight, line, 1)
   Fetch { flight: @flight, legs: [leg(depot, 70, [(load, 1)])] + @legs[1..] }
 }
 
@@ -94,7 +93,7 @@ test "a stranding that an older version stored counts, and its bills stay as the
   ]
   test_db.run(server.main, Migrations.steps[..21], inserts: inserts, () => {
     flight = new_flight(Person { id: 2, client: coordinator() }, [depot, far])
-    load = post_load(flight, 1, 4, from: depot).int_at("id")
+    load = new_load(flight, 1, 4, from: depot)
     legs = [leg(depot, 70), leg(far, 90, [(load, 4)]), leg(station, 60)]
     expect bill_of(post_report(coordinator(), flight, legs)) == "station 100, 2: 120 of 120"
     expect tally_of(1) == "8 delivered, 0 booked"
@@ -110,9 +109,9 @@ test "cargo that's put back where it was booked from isn't stranded" {
     stage(season, line, 4)
 
     flight = new_flight(season.pilot, [depot, far])
-    load = post_load(flight, line, 4, from: depot).int_at("id")
+    load = new_load(flight, line, 4, from: depot)
     legs = [leg(depot, 70), turnback(depot, 40, [(load, 4)]), leg(station, 70)]
-    expect bill_of(post_report(season.pilot.client, flight, legs)) == "station 180"
+    expect season.fly(flight, legs) == "station 180"
     expect plan_fetch(season, [(line, 4)]).fly() == "station 0, 2: 220 of 220"
   })
 }
@@ -120,17 +119,16 @@ test "cargo that's put back where it was booked from isn't stranded" {
 test "cargo that's stranded at another team's camp is priced from the station" {
   with_server(() => {
     season = season_with_detour()
-    (line, pilot) = (new_line(season.rock, far, 4), season.pilot.client)
+    line = new_line(season.rock, far, 4)
     first = new_flight(season.pilot, [far])
-    load = post_load(first, line, 4).int_at("id")
-    expect bill_of(post_report(pilot, first, [turnback(near, 70, [(load, 4)]), leg(station, 30)]))
-      == "station 100"
+    load = new_load(first, line, 4)
+    expect season.fly(first, [turnback(near, 70, [(load, 4)]), leg(station, 30)]) == "station 100"
 
     second = new_flight(season.pilot, [near, far])
-    rock = post_load(second, line, 4, from: near).int_at("id")
-    ice = post_load(second, new_line(season.ice, near, 1), 1).int_at("id")
+    rock = new_load(second, line, 4, from: near)
+    ice = new_load(second, new_line(season.ice, near, 1), 1)
     legs = [leg(near, 30, [(ice, 1)]), leg(far, 45, [(rock, 4)]), leg(station, 60)]
-    expect bill_of(post_report(pilot, second, legs)) == "station 0, 1: 45 of 60, 2: 90 of 120"
+    expect season.fly(second, legs) == "station 0, 1: 45 of 60, 2: 90 of 120"
   })
 }
 
@@ -151,9 +149,9 @@ test "a line is only stranded where it was left, and not wherever that flight la
     season = season_with_detour()
     line = new_line(season.rock, far, 4)
     flight = new_flight(season.pilot, [far])
-    load = post_load(flight, line, 2).int_at("id")
+    load = new_load(flight, line, 2)
     legs = [turnback(depot, 110), leg(near, 100, [(load, 2)]), leg(station, 30)]
-    expect bill_of(post_report(season.pilot.client, flight, legs)) == "station 240"
+    expect season.fly(flight, legs) == "station 240"
 
     stage(season, line, 2)
     expect plan_fetch(season, [(line, 2)]).fly() == "station 0, 2: 220 of 220"
@@ -230,13 +228,13 @@ test "cargo that's booked back isn't delivered, and its team pays unless it was 
 
     if was_stranded { strand(season, line, 4) } else { stage(season, line, 4) }
     set_allowance(rock, 0)
-    load = post_load(flight, line, 4, from: depot, to: station).int_at("id")
+    load = new_load(flight, line, 4, from: depot, to: station)
     legs = [leg(depot, 70), leg(station, 70, [(load, 4)])]
-    expect bill_of(post_report(season.pilot.client, flight, legs))
+    expect season.fly(flight, legs)
       == if was_stranded { "station 140" } else { "station 0, 2: 140 of 140" }
 
     expect tally_of(line) == "0 delivered, 0 booked, 4 at 1"
-    withdrawn = rock.leader.put("/teams/{rock.id}/cargo/{line}/quantity", `{"quantity":0}`)
+    withdrawn = put_quantity(rock, line, 0)
     expect withdrawn.int_at("remaining") == 0
   })
 }
@@ -257,8 +255,8 @@ fn fly_with_ice(
   after: Calls,
 ) -> Text {
   flight = new_flight(season.pilot, [depot, near, far])
-  rock = post_load(flight, rock_line, 4, from).int_at("id")
-  ice = post_load(flight, new_line(season.ice, near, 6), 6).int_at("id")
+  rock = new_load(flight, rock_line, 4, from)
+  ice = new_load(flight, new_line(season.ice, near, 6), 6)
 
   var legs = List<Leg>()
   for call in before { add_call(edit legs, call, none, ice) }
@@ -266,7 +264,7 @@ fn fly_with_ice(
   for call in after { add_call(edit legs, call, rock, ice) }
   add_leg(edit legs, leg(far, 90, [(rock, 1)]))
   add_leg(edit legs, leg(station, 60))
-  bill_of(post_report(season.pilot.client, flight, legs))
+  season.fly(flight, legs)
 }
 
 fn add_call(edit legs: List<Leg>, call: Call, rock: Int?, ice: Int) {
@@ -294,9 +292,9 @@ test "any flight that fetches stranded cargo is billed as if it had boarded at t
     season = season_with_detour()
     (line, site) = (new_line(season.rock, far, 8), if is_at_camp { near } else { depot })
     first = new_flight(season.pilot, [far])
-    out = leg(site, 110, [(post_load(first, line, 4).int_at("id"), 4)])
+    out = leg(site, 110, [(new_load(first, line, 4), 4)])
     legs = [Leg { ..out, turned_back: was_weather }, leg(station, 70)]
-    expect bill_of(post_report(season.pilot.client, first, legs)) == "station 180"
+    expect season.fly(first, legs) == "station 180"
 
     for team in [season.ice, season.rock] { set_allowance(team, 10_000) }
     expect fly_with_ice(season, line, from: site, site, before, after)

@@ -4,8 +4,8 @@ import ./cargo
 import ./ids { SiteId, station }
 import ./samples { depot, far, leg, near, turnback }
 import ./scenes {
-  coordinator, new_flight, new_line, new_person, new_season, new_team, post_load, post_report,
-  refusal, test_keys, with_server,
+  coordinator, new_flight, new_line, new_load, new_person, new_season, new_team, post_load,
+  post_report, refusal, test_keys, with_server,
 }
 import ./trip { Leg }
 
@@ -74,7 +74,7 @@ test "a report can overdraw a team, which then books nothing from the station un
     small = new_team("small", allowance_minutes: 10)
     line = new_line(small, near, 5)
     (first, second) = (new_flight(season.pilot, [near]), new_flight(season.pilot, [near]))
-    load = post_load(first, line, 1).int_at("id")
+    load = new_load(first, line, 1)
     legs = [leg(near, 30, [(load, 1)]), leg(station, 30)]
     expect post_report(season.pilot.client, first, legs).status() == 201
     expect small.leader.get("/teams/{small.id}").int_at("remaining_minutes") == -50
@@ -103,8 +103,8 @@ test "no cargo is kept in the field by an allowance, and its flight is billed as
     (rock, pilot, route) = (season.rock, season.pilot, [near, depot, far])
     line = new_line(rock, far, 3, kind.name)
     (out, onward) = (new_flight(pilot, route), new_flight(pilot, route))
-    delivered = post_load(out, line, 1).int_at("id")
-    left = post_load(out, line, 1, to: errand.planned_to).int_at("id")
+    delivered = new_load(out, line, 1)
+    left = new_load(out, line, 1, to: errand.planned_to)
     legs = [leg(errand.left_at, 40, [(left, 1)]), leg(far, 25, [(delivered, 1)]), leg(station, 60)]
     used = post_report(pilot.client, out, legs).int_at("shares.0.minutes")
     allowance = if is_overdrawn { 0 } else { used }

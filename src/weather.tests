@@ -4,8 +4,8 @@ import server/scenarios
 import ./ids { SiteId, station }
 import ./samples { far, leg, near, turnback }
 import ./scenes {
-  Season, Team, bill_of, new_flight, new_home_line, post_load, post_report, post_request,
-  season_with_detour, set_allowance, test_keys, with_server,
+  Season, Team, new_flight, new_home_line, new_line, new_load, post_load, season_with_detour,
+  set_allowance, test_keys, with_server,
 }
 
 with scenarios
@@ -13,8 +13,7 @@ with Keys, KeyChecks = test_keys()
 
 // Books four drums of 10 kg, and returns the load's id.
 fn book_out(flight: Int, team: Team, camp: SiteId) -> Int {
-  line = post_request(team, camp, 4, unit_kg: 10).int_at("lines.0.id")
-  post_load(flight, line, 4).int_at("id")
+  new_load(flight, new_line(team, camp, 4, unit_kg: 10), 4)
 }
 
 // The rock team has load 1 out to the far camp, 2 home from there, and 3 out to the near one.
@@ -39,7 +38,7 @@ test "a turnback to where cargo was picked up costs its team nothing" {
     }
 
     legs = [leg(far, 60, [(1, 4)]), at_near, turnback(far, 55), leg(station, 60, [(2, 4)])]
-    expect bill_of(post_report(season.pilot.client, flight, legs))
+    expect season.fly(flight, legs)
       == if is_shared {
         "station 85, 1: 42 of 60, 2: 93 of 135"
       } else {
@@ -60,8 +59,7 @@ test "if every call where cargo lay turned back, the first is its pickup" {
       turnback(far, 55),
       leg(station, 60, [(2, 4)]),
     ]
-    expect bill_of(post_report(season.pilot.client, flight_with_pickup(season), legs))
-      == "station 135, 2: 105 of 135"
+    expect season.fly(flight_with_pickup(season), legs) == "station 135, 2: 105 of 135"
   })
 }
 
@@ -83,7 +81,7 @@ test "a turnback in a shared run doesn't move minutes onto the team that had no 
       leg(station, 30),
     ]
     flown = legs.filter(it => turns_back or not it.turned_back)
-    expect bill_of(post_report(season.pilot.client, flight, flown))
+    expect season.fly(flight, flown)
       == if turns_back {
         "station 104, 1: 93 of 135, 2: 93 of 135"
       } else {
@@ -109,8 +107,7 @@ test "a turnback doesn't move minutes onto a team that had nothing on its run" {
       leg(far, 45, [(ice_far, 2)]),
       leg(station, 60),
     ]
-    expect bill_of(post_report(season.pilot.client, flight, legs))
-      == "station 112, 1: 206 of 270, 2: 92 of 120"
+    expect season.fly(flight, legs) == "station 112, 1: 206 of 270, 2: 92 of 120"
   })
 }
 
@@ -127,7 +124,6 @@ test "a bill isn't lowered if no team is over its fair-weather share" {
       leg(far, 60, [(rock_far, 4)]),
       leg(station, 60),
     ]
-    expect bill_of(post_report(season.pilot.client, flight, legs))
-      == "station 95, 1: 42 of 60, 2: 93 of 135"
+    expect season.fly(flight, legs) == "station 95, 1: 42 of 60, 2: 93 of 135"
   })
 }

@@ -5,17 +5,13 @@ import server/scenarios { Reply, TestClient, anonymous }
 import ./ids { SiteId, station }
 import ./samples { depot, far, leg, near, turnback }
 import ./scenes {
-  Team, bill_of, coordinator, flight_body, new_flight, new_home_line, new_person, post_load,
-  post_report, post_request, put_weight, refusal, season_with_detour, set_allowance, tally_of,
-  test_keys, with_server,
+  Team, coordinator, flight_body, new_flight, new_home_line, new_line, new_load, new_person,
+  post_load, post_report, put_quantity, put_weight, refusal, season_with_detour, set_allowance,
+  tally_of, test_keys, with_server,
 }
 
 with scenarios
 with Keys, KeyChecks = test_keys()
-
-fn line_for(team: Team, camp: SiteId, quantity: Int, unit_kg: Int) -> Int {
-  post_request(team, camp, quantity, unit_kg: unit_kg).int_at("lines.0.id")
-}
 
 fn researcher_of(team: Team) -> Team {
   team.through(new_person("researcher {team.id}", "researcher", team.id).client)
@@ -34,8 +30,7 @@ test "a corrected weight is listed at once, and later bookings use it" {
     expect rock.leader.get("/teams/{rock.id}/cargo").json_at("items.0") == corrected.body
     expect coordinator().get("/cargo").json_at("items.0") == corrected.body
 
-    body = flight_body(season.pilot, [far], payload_kg: 300)
-    flight = coordinator().post("/flights", body).int_at("id")
+    flight = new_flight(season.pilot, [far], payload_kg: 300)
     expect refusal(post_load(flight, line, 10, from: far)) == "409 too_heavy"
     expect post_load(flight, line, 9, from: far).status() == 201
   })
@@ -44,7 +39,8 @@ test "a corrected weight is listed at once, and later bookings use it" {
 test "a lighter line stays booked, and leaves room for another" {
   with_server(() => {
     season = season_with_detour()
-    (drums, crate) = (line_for(season.rock, far, 5, 200), line_for(season.ice, far, 1, 100))
+    (drums, crate) =
+      (new_line(season.rock, far, 5, unit_kg: 200), new_line(season.ice, far, 1, unit_kg: 100))
     flight = new_flight(season.pilot, [far])
     expect post_load(flight, drums, 5).status() == 201
     expect refusal(post_load(flight, crate, 1)) == "409 too_heavy"
@@ -59,11 +55,11 @@ test "a lighter line stays booked, and leaves room for another" {
 test "a correction after a flight shows on its load, and changes no bill and no hours" {
   with_server(() => {
     season = season_with_detour()
-    (rock, line) = (season.rock, line_for(season.rock, far, 4, 180))
+    (rock, line) = (season.rock, new_line(season.rock, far, 4, unit_kg: 180))
     set_allowance(rock, 120)
     flight = new_flight(season.pilot, [far])
-    legs = [leg(far, 60, [(post_load(flight, line, 3).int_at("id"), 3)]), leg(station, 60)]
-    expect bill_of(post_report(season.pilot.client, flight, legs)) == "station 0, 2: 120 of 120"
+    legs = [leg(far, 60, [(new_load(flight, line, 3), 3)]), leg(station, 60)]
+    expect season.fly(flight, legs) == "station 0, 2: 120 of 120"
     expect rock.leader.get("/teams/{rock.id}").int_at("remaining_minutes") == 0
 
     paths = ["/flights/{flight}/report", "/teams/{rock.id}/charges", "/teams/{rock.id}"]
@@ -78,8 +74,8 @@ test "a correction after a flight shows on its load, and changes no bill and no 
 test "a coordinator corrects stranded cargo where it lies, and may do so again" {
   with_server(() => {
     season = season_with_detour()
-    (line, flight) = (line_for(season.rock, far, 2, 50), new_flight(season.pilot, [far]))
-    legs = [turnback(depot, 70, [(post_load(flight, line, 2).int_at("id"), 2)]), leg(station, 70)]
+    (line, flight) = (new_line(season.rock, far, 2, unit_kg: 50), new_flight(season.pilot, [far]))
+    legs = [turnback(depot, 70, [(new_load(flight, line, 2), 2)]), leg(station, 70)]
     expect post_report(season.pilot.client, flight, legs).status() == 201
 
     rock = season.rock.through(coordinator())
@@ -99,7 +95,7 @@ test "a withdrawn line can be corrected, and the rest of its request keeps its w
         {"kind":"instruments","description":"Saws","quantity":2,"unit_kg":25}]}
       `
     request = rock.leader.post("/teams/{rock.id}/requests", body)
-    expect rock.leader.put("/teams/{rock.id}/cargo/1/quantity", `{"quantity":0}`).status() == 200
+    expect put_quantity(rock, 1, 0).status() == 200
 
     corrected = put_weight(rock, 1, 30)
     expect corrected.status() == 200
@@ -111,7 +107,7 @@ test "a withdrawn line can be corrected, and the rest of its request keeps its w
 test "a weight is a whole number from 1 to 100,000" {
   with_server(() => {
     season = season_with_detour()
-    (rock, line) = (season.rock, line_for(season.rock, far, 2, 25))
+    (rock, line) = (season.rock, new_line(season.rock, far, 2, unit_kg: 25))
     before = all_cargo().body
     for body in [`{"unit_kg":0}`, `{"unit_kg":100001}`, `{"unit_kg":12.5}`, `{}`] {
       expect rock.leader.put("/teams/{rock.id}/cargo/{line}/weight", body).status() == 400
@@ -128,7 +124,7 @@ test "anyone else is refused, just as they are for the quantity" {
   with_server(() => {
     season = season_with_detour()
     (rock, ice) = (season.rock, researcher_of(season.ice))
-    line = line_for(rock, far, 2, 25)
+    line = new_line(rock, far, 2, unit_kg: 25)
     before = all_cargo().body
     for (caller, id, status) in [
       (rock.through(ice.leader), line, 404),
@@ -139,7 +135,7 @@ test "anyone else is refused, just as they are for the quantity" {
       (rock, 99, 404),
     ] {
       refused = put_weight(caller, id, 30)
-      resized = caller.leader.put("/teams/{caller.id}/cargo/{id}/quantity", `{"quantity":3}`)
+      resized = put_quantity(caller, id, 3)
       expect refused.status() == status and refused.body == resized.body
     }
 
@@ -150,10 +146,11 @@ test "anyone else is refused, just as they are for the quantity" {
 test "a coordinator's correction that would overload a flight is refused, until there's room" {
   with_server(() => {
     season = season_with_detour()
-    (drums, crate) = (line_for(season.rock, far, 5, 160), line_for(season.ice, far, 1, 100))
+    (drums, crate) =
+      (new_line(season.rock, far, 5, unit_kg: 160), new_line(season.ice, far, 1, unit_kg: 100))
     flight = new_flight(season.pilot, [far])
     expect post_load(flight, drums, 5).status() == 201
-    load = post_load(flight, crate, 1).int_at("id")
+    load = new_load(flight, crate, 1)
     (rock, ice) = (season.rock.through(coordinator()), season.ice.through(coordinator()))
     expect put_weight(rock, drums, 180).int_at("booked") == 5
 
@@ -179,7 +176,7 @@ test "a correction has to fit each leg of each planned flight, including the leg
     for _ in 0..2 { expect post_load(tight, boxes, 2, from: far).status() == 201 }
 
     // The fuel is off before the boxes board, and the waste comes home with them.
-    expect post_load(tight, line_for(season.ice, far, 8, 100), 8).status() == 201
+    expect post_load(tight, new_line(season.ice, far, 8, unit_kg: 100), 8).status() == 201
     waste = new_home_line(season.ice, near, 2, "waste")
     expect post_load(tight, waste, 2, from: near).status() == 201
 
@@ -191,16 +188,16 @@ test "a correction has to fit each leg of each planned flight, including the leg
 test "a flight that's flown or canceled doesn't limit a correction" {
   with_server(() => {
     season = season_with_detour()
-    (rock, line) = (season.rock, line_for(season.rock, far, 2, 100))
+    (rock, line) = (season.rock, new_line(season.rock, far, 2, unit_kg: 100))
     (flown, canceled) = (new_flight(season.pilot, [far]), new_flight(season.pilot, [far]))
-    legs = [leg(far, 60, [(post_load(flown, line, 1).int_at("id"), 1)]), leg(station, 60)]
+    legs = [leg(far, 60, [(new_load(flown, line, 1), 1)]), leg(station, 60)]
     expect post_report(season.pilot.client, flown, legs).status() == 201
     expect post_load(canceled, line, 1).status() == 201
     expect coordinator().post("/flights/{canceled}/cancel", "").status() == 204
     expect put_weight(rock, line, 99_999).status() == 200
 
     // Nor does it matter that nothing of the line remains.
-    resized = rock.leader.put("/teams/{rock.id}/cargo/{line}/quantity", `{"quantity":1}`)
+    resized = put_quantity(rock, line, 1)
     expect resized.int_at("remaining") == 0
     expect put_weight(rock, line, 100_000).int_at("delivered") == 1
   })
@@ -210,8 +207,9 @@ test "corrections, a booking and a new plan at the same time can't use the same 
   first = each(0..4)
   with_server(() => {
     season = season_with_detour()
-    (drums, crate) = (line_for(season.rock, far, 1, 400), line_for(season.ice, far, 1, 400))
-    (extra, flight) = (line_for(season.ice, far, 1, 200), new_flight(season.pilot, [far]))
+    (drums, crate) =
+      (new_line(season.rock, far, 1, unit_kg: 400), new_line(season.ice, far, 1, unit_kg: 400))
+    (extra, flight) = (new_line(season.ice, far, 1, unit_kg: 200), new_flight(season.pilot, [far]))
     for line in [drums, crate] { expect post_load(flight, line, 1).status() == 201 }
 
     // Each of these takes all of the spare 200 kg.
@@ -238,7 +236,7 @@ test "a team's heavier weight and a booking at the same time can't both count" {
   first = each(0..2)
   with_server(() => {
     season = season_with_detour()
-    (crate, flight) = (line_for(season.rock, far, 1, 10), new_flight(season.pilot, [far]))
+    (crate, flight) = (new_line(season.rock, far, 1, unit_kg: 10), new_flight(season.pilot, [far]))
     replies = tasks.map_index(2, i => {
       if i == first { put_weight(season.rock, crate, 1001) } else { post_load(flight, crate, 1) }
     })
@@ -253,9 +251,9 @@ test "only a coordinator can raise the weight of a line that's booked" {
   with_server(() => {
     season = season_with_detour()
     (rock, researcher) = (season.rock, researcher_of(season.rock))
-    (crate, flight) = (line_for(rock, far, 1, 10), new_flight(season.pilot, [far]))
-    load = post_load(flight, crate, 1).int_at("id")
-    person = post_request(season.ice, far, 1, "people", unit_kg: 83).int_at("lines.0.id")
+    (crate, flight) = (new_line(rock, far, 1, unit_kg: 10), new_flight(season.pilot, [far]))
+    load = new_load(flight, crate, 1)
+    person = new_line(season.ice, far, 1, "people", unit_kg: 83)
 
     first = put_weight(researcher, crate, 11)
     expect refusal(first) == "409 line_is_booked"
@@ -299,11 +297,10 @@ test "a team's corrections get the same answers, whatever the room" (
     season = season_with_detour()
     researcher = researcher_of(season.rock)
     crates = others.map(other_kg => {
-      body = flight_body(season.pilot, [far], payload_kg: 1200)
-      flight = coordinator().post("/flights", body).int_at("id")
-      crate = line_for(season.rock, far, 2, 200)
+      flight = new_flight(season.pilot, [far], payload_kg: 1200)
+      crate = new_line(season.rock, far, 2, unit_kg: 200)
       expect post_load(flight, crate, 1).status() == 201
-      expect post_load(flight, line_for(season.ice, far, 1, other_kg), 1).status() == 201
+      expect post_load(flight, new_line(season.ice, far, 1, unit_kg: other_kg), 1).status() == 201
       crate
     })
 
