@@ -7,8 +7,8 @@ import ./ids { station }
 import ./main as server
 import ./samples { depot, far, leg, near, turnback }
 import ./scenes {
-  Team, bill_of, coordinator, new_flight, new_home_line, new_line, new_season, post_load,
-  post_report, tally_of, test_keys, with_server, with_token,
+  bill_of, coordinator, new_flight, new_home_line, new_line, new_season, post_load, post_report,
+  tally_of, test_keys, with_new_leader, with_server, with_token,
 }
 
 with scenarios
@@ -192,7 +192,7 @@ test "an upgrade makes stored requests outward, and a flight that was planned ca
   ]
   test_db.run(server.main, Migrations.steps[..21], inserts: inserts, () => {
     expect coordinator().get("/teams/1/bookings").text_at("items.0.direction") == "out"
-    waste = new_home_line(Team { id: 1, leader: coordinator() }, near, 10, "waste")
+    waste = new_home_line(with_new_leader("ice", 1), near, 10, "waste")
     expect post_load(1, waste, 10, from: near).status() == 201
     legs = [leg(near, 30, [(1, 10)]), leg(station, 30, [(2, 10)])]
     expect bill_of(post_report(coordinator(), 1, legs)) == "station 0, 1: 60 of 60"

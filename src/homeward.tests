@@ -11,9 +11,9 @@ import ./ids { SiteId, station }
 import ./main as server
 import ./samples { depot, far, leg, near, turnback }
 import ./scenes {
-  Person, Season, Team, bill_of, coordinator, flight_body, new_flight, new_home_line, new_line,
-  new_load, post_load, post_report, post_request, put_quantity, refusal, season_with_detour,
-  set_allowance, tally_of, test_keys, with_server,
+  Season, bill_of, coordinator, flight_body, new_flight, new_home_line, new_line, new_load,
+  post_load, post_report, post_request, put_quantity, refusal, season_with_detour, set_allowance,
+  sign_in, tally_of, test_keys, with_new_leader, with_server,
 }
 import ./trip { Leg }
 
@@ -212,7 +212,7 @@ test "a line can grow until it's stranded at its own camp, and after that it can
 
     take_back_to_camp(season, line, 1)
     expect put_quantity(rock, line, 6).status() == 200
-    expect refusal(put_quantity(rock.through(coordinator()), line, 7)) == "409 line_is_stranded"
+    expect refusal(put_quantity(rock, line, 7, coordinator())) == "409 line_is_stranded"
     expect tally_of(line) == "1 delivered, 0 booked, 3 at {near.value}, 2 at {far.value}"
 
     // The rest of the line is free too, and no other line is.
@@ -249,11 +249,11 @@ test "a stranding at a line's own camp counts if an older version stored it" {
       """,
   ]
   test_db.run(server.main, Migrations.steps[..29], inserts: inserts, () => {
-    rock = Team { id: 2, leader: coordinator() }
+    rock = with_new_leader("rock", 2)
     expect refusal(put_quantity(rock, 1, 5)) == "409 line_is_stranded"
     expect put_quantity(rock, 1, 4).status() == 200
 
-    flight = new_flight(Person { id: 2, client: coordinator() }, [far], seats: 4)
+    flight = new_flight(sign_in("pat", 2), [far], seats: 4)
     legs = [leg(far, 60), leg(station, 60, [(new_load(flight, 1, 4), 4)])]
     expect bill_of(post_report(coordinator(), flight, legs)) == "station 120"
     expect tally_of(1) == "4 delivered, 0 booked"

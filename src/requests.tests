@@ -38,7 +38,7 @@ test "a request is for a camp, and for one's own team" {
     expect refusal(post_request(ice, station, 1)) == "400 not_a_camp"
     expect refusal(post_request(ice, SiteId(99), 1)) == "400 unknown_site"
     expect post_request(ice, camp, 0).status() == 400
-    expect post_request(scenes.Team { ..ice, leader: rock.leader }, camp, 1).status() == 404
+    expect post_request(ice, camp, 1, caller: rock.leader).status() == 404
 
     line = new_line(ice, camp, 1)
     expect rock.leader.get("/teams/{rock.id}/cargo").int_at("items.size") == 0
@@ -64,11 +64,11 @@ test "a line can be raised, or withdrawn" {
 test "a request that's sent again under its key is added once, for a day" {
   with_server(() => {
     (ice, camp) = (new_team("ice"), new_site("Ridge", "camp", 60))
-    keyed = scenes.Team { ..ice, leader: ice.leader.with_header("idempotency-key", "k") }
-    first = post_request(keyed, camp, 4).int_at("id")
+    keyed = ice.leader.with_header("idempotency-key", "k")
+    first = post_request(ice, camp, 4, caller: keyed).int_at("id")
     scenarios.move_clock(23h)
-    expect post_request(keyed, camp, 4).int_at("id") == first
+    expect post_request(ice, camp, 4, caller: keyed).int_at("id") == first
     scenarios.move_clock(2h)
-    expect post_request(keyed, camp, 4).int_at("id") != first
+    expect post_request(ice, camp, 4, caller: keyed).int_at("id") != first
   })
 }

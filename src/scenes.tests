@@ -34,18 +34,24 @@ pub data Person { id: Int, client: TestClient }
 pub fn new_person(name: Str, role: Str, team_id: Int? = none) -> Person {
   body = json.object().put("name", name).put("role", role).put("team_id", team_id).finish()
   id = coordinator().post("/accounts", body).int_at("id")
+  sign_in(name, id)
+}
+
+// Gives an account that already exists a new token.
+pub fn sign_in(name: Str, id: Int) -> Person {
   token = coordinator().post("/accounts/{id}/token", "").text_at("token")
   Person { id, client: with_token(name, token) }
 }
 
+// The helpers that act for a team call as its leader, unless they're given another `caller`.
 pub data Team { id: Int, leader: TestClient }
-
-// The team, with someone else acting for it.
-pub fn Team.through(self, client: TestClient) -> Team { Team { id: @id, leader: client } }
 
 pub fn new_team(name: Str, allowance_minutes: Int = 600) -> Team {
   body = json.object().put("name", name).put("allowance_minutes", allowance_minutes).finish()
-  id = coordinator().post("/teams", body).int_at("id")
+  with_new_leader(name, coordinator().post("/teams", body).int_at("id"))
+}
+
+pub fn with_new_leader(name: Str, id: Int) -> Team {
   Team { id, leader: new_person("{name} leader", "leader", id).client }
 }
 
@@ -77,10 +83,11 @@ pub fn post_request(
   kind: Str = "fuel",
   unit_kg: Int = 100,
   direction: Str = "out",
+  caller: TestClient? = none,
 ) -> Reply {
   line = RequestLine { kind, description: "supplies", quantity, unit_kg }
   body = json.object().put("camp_id", camp).put("direction", direction).put("lines", [line])
-  team.leader.post("/teams/{team.id}/requests", body.finish())
+  (caller else team.leader).post("/teams/{team.id}/requests", body.finish())
 }
 
 pub fn new_line(
@@ -103,14 +110,14 @@ pub fn new_home_line(
   post_request(team, camp, quantity, kind, unit_kg, direction: "home").int_at("lines.0.id")
 }
 
-pub fn put_quantity(team: Team, line: Int, quantity: Int) -> Reply {
+pub fn put_quantity(team: Team, line: Int, quantity: Int, caller: TestClient? = none) -> Reply {
   body = json.object().put("quantity", quantity).finish()
-  team.leader.put("/teams/{team.id}/cargo/{line}/quantity", body)
+  (caller else team.leader).put("/teams/{team.id}/cargo/{line}/quantity", body)
 }
 
-pub fn put_weight(team: Team, line: Int, unit_kg: Int) -> Reply {
+pub fn put_weight(team: Team, line: Int, unit_kg: Int, caller: TestClient? = none) -> Reply {
   body = json.object().put("unit_kg", unit_kg).finish()
-  team.leader.put("/teams/{team.id}/cargo/{line}/weight", body)
+  (caller else team.leader).put("/teams/{team.id}/cargo/{line}/weight", body)
 }
 
 pub fn flight_body(pilot: Person, stops: [SiteId], payload_kg: Int = 1000, seats: Int = 2) -> Text {

@@ -142,8 +142,8 @@ fn Scene.reweigh(edit self, line: Line, reweighing: Reweighing, by_coordinator: 
   }
 
   team = @teams[line.team - 1]
-  reply =
-    put_weight(if by_coordinator { team.through(coordinator()) } else { team }, line.id, unit_kg)
+  caller = if by_coordinator { coordinator() } else { team.leader }
+  reply = put_weight(team, line.id, unit_kg, caller)
   expect_answer(reply, 200, @model.reweigh(line, unit_kg, by_coordinator))
 }
 

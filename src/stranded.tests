@@ -11,8 +11,9 @@ import ./ids { SiteId, station }
 import ./main as server
 import ./samples { depot, far, leg, near, turnback }
 import ./scenes {
-  Person, Season, bill_of, coordinator, new_flight, new_line, new_load, post_load, post_report,
-  put_quantity, refusal, season_with_detour, set_allowance, tally_of, test_keys, with_server,
+  Season, bill_of, coordinator, new_flight, new_line, new_load, post_load, post_report,
+  put_quantity, refusal, season_with_detour, set_allowance, sign_in, tally_of, test_keys,
+  with_server,
 }
 import ./trip { Leg }
 
@@ -92,7 +93,7 @@ test "a stranding that an older version stored counts, and its bills stay as the
       """,
   ]
   test_db.run(server.main, Migrations.steps[..21], inserts: inserts, () => {
-    flight = new_flight(Person { id: 2, client: coordinator() }, [depot, far])
+    flight = new_flight(sign_in("pat", 2), [depot, far])
     load = new_load(flight, 1, 4, from: depot)
     legs = [leg(depot, 70), leg(far, 90, [(load, 4)]), leg(station, 60)]
     expect bill_of(post_report(coordinator(), flight, legs)) == "station 100, 2: 120 of 120"

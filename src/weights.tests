@@ -13,8 +13,8 @@ import ./scenes {
 with scenarios
 with Keys, KeyChecks = test_keys()
 
-fn researcher_of(team: Team) -> Team {
-  team.through(new_person("researcher {team.id}", "researcher", team.id).client)
+fn researcher_of(team: Team) -> TestClient {
+  new_person("researcher {team.id}", "researcher", team.id).client
 }
 
 fn all_cargo() -> Reply { coordinator().get("/cargo?all=true") }
@@ -23,7 +23,7 @@ test "a corrected weight is listed at once, and later bookings use it" {
   with_server(() => {
     season = season_with_detour()
     (rock, line) = (season.rock, new_home_line(season.rock, far, 10, unit_kg: 25))
-    corrected = put_weight(researcher_of(rock), line, 31)
+    corrected = put_weight(rock, line, 31, researcher_of(rock))
     expect corrected.status() == 200
     expect corrected.int_at("unit_kg") == 31 and corrected.int_at("requested") == 10
     expect corrected.json_at("waiting") == `[{"site_id":3,"quantity":10}]`
@@ -64,7 +64,7 @@ test "a correction after a flight shows on its load, and changes no bill and no 
 
     paths = ["/flights/{flight}/report", "/teams/{rock.id}/charges", "/teams/{rock.id}"]
     before = paths.map(path => coordinator().get(path).body)
-    expect put_weight(researcher_of(rock), line, 200).status() == 200
+    expect put_weight(rock, line, 200, researcher_of(rock)).status() == 200
     expect tally_of(line) == "3 delivered, 0 booked, 1 at 1"
     expect coordinator().get("/flights/{flight}/loads").int_at("items.0.unit_kg") == 200
     expect paths.map(path => coordinator().get(path).body) == before
@@ -78,8 +78,8 @@ test "a coordinator corrects stranded cargo where it lies, and may do so again" 
     legs = [turnback(depot, 70, [(new_load(flight, line, 2), 2)]), leg(station, 70)]
     expect post_report(season.pilot.client, flight, legs).status() == 201
 
-    rock = season.rock.through(coordinator())
-    (first, again) = (put_weight(rock, line, 70), put_weight(rock, line, 70))
+    first = put_weight(season.rock, line, 70, coordinator())
+    again = put_weight(season.rock, line, 70, coordinator())
     expect first.int_at("unit_kg") == 70
     expect tally_of(line) == "0 delivered, 0 booked, 2 at {depot.value}"
     expect again.status() == 200 and again.body == first.body
@@ -123,19 +123,19 @@ test "a weight is a whole number from 1 to 100,000" {
 test "anyone else is refused, just as they are for the quantity" {
   with_server(() => {
     season = season_with_detour()
-    (rock, ice) = (season.rock, researcher_of(season.ice))
+    (rock, ice, outsider) = (season.rock, season.ice, researcher_of(season.ice))
     line = new_line(rock, far, 2, unit_kg: 25)
     before = all_cargo().body
-    for (caller, id, status) in [
-      (rock.through(ice.leader), line, 404),
-      (ice, line, 404),
-      (ice.through(coordinator()), line, 404),
-      (rock.through(season.pilot.client), line, 404),
-      (rock.through(anonymous()), line, 401),
-      (rock, 99, 404),
+    for (team, id, caller, status) in [
+      (rock, line, outsider, 404),
+      (ice, line, outsider, 404),
+      (ice, line, coordinator(), 404),
+      (rock, line, season.pilot.client, 404),
+      (rock, line, anonymous(), 401),
+      (rock, 99, rock.leader, 404),
     ] {
-      refused = put_weight(caller, id, 30)
-      resized = put_quantity(caller, id, 3)
+      refused = put_weight(team, id, 30, caller)
+      resized = put_quantity(team, id, 3, caller)
       expect refused.status() == status and refused.body == resized.body
     }
 
@@ -151,16 +151,16 @@ test "a coordinator's correction that would overload a flight is refused, until 
     flight = new_flight(season.pilot, [far])
     expect post_load(flight, drums, 5).status() == 201
     load = new_load(flight, crate, 1)
-    (rock, ice) = (season.rock.through(coordinator()), season.ice.through(coordinator()))
-    expect put_weight(rock, drums, 180).int_at("booked") == 5
+    (rock, ice) = (season.rock, season.ice)
+    expect put_weight(rock, drums, 180, coordinator()).int_at("booked") == 5
 
     before = all_cargo().body
-    expect refusal(put_weight(rock, drums, 181)) == "409 too_heavy"
-    expect refusal(put_weight(ice, crate, 101)) == "409 too_heavy"
+    expect refusal(put_weight(rock, drums, 181, coordinator())) == "409 too_heavy"
+    expect refusal(put_weight(ice, crate, 101, coordinator())) == "409 too_heavy"
     expect all_cargo().body == before
 
     expect coordinator().delete("/flights/{flight}/loads/{load}").status() == 204
-    expect put_weight(rock, drums, 181).status() == 200
+    expect put_weight(rock, drums, 181, coordinator()).status() == 200
   })
 }
 
@@ -168,7 +168,7 @@ test "a correction has to fit each leg of each planned flight, including the leg
   is_tight_one_first = each(true, false)
   with_server(() => {
     season = season_with_detour()
-    (rock, stops) = (season.rock.through(coordinator()), [near, far])
+    (rock, stops) = (season.rock, [near, far])
     boxes = new_home_line(rock, far, 5, unit_kg: 10)
     (first, second) = (new_flight(season.pilot, stops), new_flight(season.pilot, stops))
     (tight, roomy) = if is_tight_one_first { (first, second) } else { (second, first) }
@@ -180,8 +180,8 @@ test "a correction has to fit each leg of each planned flight, including the leg
     waste = new_home_line(season.ice, near, 2, "waste")
     expect post_load(tight, waste, 2, from: near).status() == 201
 
-    expect put_weight(rock, boxes, 200).status() == 200
-    expect refusal(put_weight(rock, boxes, 201)) == "409 too_heavy"
+    expect put_weight(rock, boxes, 200, coordinator()).status() == 200
+    expect refusal(put_weight(rock, boxes, 201, coordinator())) == "409 too_heavy"
   })
 }
 
@@ -215,8 +215,8 @@ test "corrections, a booking and a new plan at the same time can't use the same 
     // Each of these takes all of the spare 200 kg.
     smaller = flight_body(season.pilot, [far], payload_kg: 800)
     replies = tasks.map_index(4, i => match (first + i) % 4 {
-      0 => put_weight(season.rock.through(coordinator()), drums, 600)
-      1 => put_weight(season.ice.through(coordinator()), crate, 600)
+      0 => put_weight(season.rock, drums, 600, coordinator())
+      1 => put_weight(season.ice, crate, 600, coordinator())
       2 => post_load(flight, extra, 1)
       else => coordinator().put("/flights/{flight}", smaller)
     })
@@ -255,15 +255,15 @@ test "only a coordinator can raise the weight of a line that's booked" {
     load = new_load(flight, crate, 1)
     person = new_line(season.ice, far, 1, "people", unit_kg: 83)
 
-    first = put_weight(researcher, crate, 11)
+    first = put_weight(rock, crate, 11, researcher)
     expect refusal(first) == "409 line_is_booked"
     expect first.text_at("error").contains("Ask a coordinator")
     for is_person_booked in [false, true] {
       if is_person_booked { expect post_load(flight, person, 1).status() == 201 }
       before = all_cargo().body
-      for caller in [researcher, rock] {
+      for caller in [researcher, rock.leader] {
         for unit_kg in [11, 950, 100_000] {
-          refused = put_weight(caller, crate, unit_kg)
+          refused = put_weight(rock, crate, unit_kg, caller)
           expect refused.status() == 409 and refused.body == first.body
         }
       }
@@ -272,15 +272,15 @@ test "only a coordinator can raise the weight of a line that's booked" {
     }
 
     for unit_kg in [10, 9] {
-      expect put_weight(researcher, crate, unit_kg).status() == 200
+      expect put_weight(rock, crate, unit_kg, researcher).status() == 200
     }
 
-    expect put_weight(rock.through(coordinator()), crate, 917).status() == 200
-    expect refusal(put_weight(rock.through(coordinator()), crate, 918)) == "409 too_heavy"
+    expect put_weight(rock, crate, 917, coordinator()).status() == 200
+    expect refusal(put_weight(rock, crate, 918, coordinator())) == "409 too_heavy"
     expect tally_of(crate) == "0 delivered, 1 booked"
 
     expect coordinator().delete("/flights/{flight}/loads/{load}").status() == 204
-    expect put_weight(researcher, crate, 2000).status() == 200
+    expect put_weight(rock, crate, 2000, researcher).status() == 200
   })
 }
 
@@ -305,10 +305,10 @@ test "a team's corrections get the same answers, whatever the room" (
     })
 
     for attempt in attempts {
-      caller = if attempt.by_leader { season.rock } else { researcher }
+      caller = if attempt.by_leader { season.rock.leader } else { researcher }
       (a, b) = (
-        put_weight(caller, crates[0], attempt.unit_kg),
-        put_weight(caller, crates[1], attempt.unit_kg),
+        put_weight(season.rock, crates[0], attempt.unit_kg, caller),
+        put_weight(season.rock, crates[1], attempt.unit_kg, caller),
       )
       expect a.status() == b.status() and (a.status() == 200 or a.body == b.body)
     }
