@@ -1,7 +1,7 @@
 import ./cargo
 import ./chart { FlightTime }
 import ./plain_bill { Landing }
-import ./samples { depot, far, home_load, leg, load, near, turnback }
+import ./samples { AnySite, FieldSite, depot, far, home_load, leg, load, mend_legs, near, turnback }
 
 fn sample_chart() -> Chart {
   Chart([
@@ -168,27 +168,34 @@ test "a homeward load that takes two runs needs both of its pickups" {
   expect billed([home_load(1, 1, far, from: far)], run + run) == "station 0, 1: 240 of 240"
 }
 
-type Place = Int where 1 <= it <= 4
 type SmallId = Int where 1 <= it <= 4
-data Hop { to: Place, minutes: chart.LegMinutes, turned_back: Bool, left: SmallId? }
-type Hops = List<Hop> where it.size <= 8
+data DrawnLeg { to: AnySite, minutes: chart.LegMinutes, turned_back: Bool, left: SmallId? }
+type DrawnLegs = List<DrawnLeg> where it.size <= 8
 
-test "a longer turnback costs only the station" (hops: Hops, longer: chart.LegMinutes) {
+// It leaves one unit of the load that it names, if that's among the first `load_count`.
+fn DrawnLeg.flown(self, load_count: Int) -> Leg {
+  Leg {
+    ..leg(
+      SiteId(@to),
+      @minutes,
+      if @left is some(id) and id <= load_count { [(id, 1)] } else { [] },
+    ),
+    turned_back: @turned_back,
+  }
+}
+
+test "a longer turnback costs only the station" (drawn: DrawnLegs, longer: chart.LegMinutes) {
   loads = two_camps() + [load(3, 3, far, to: depot), load(4, 2, near)]
-  legs = hops.map(hop => Leg {
-    ..leg(SiteId(hop.to), hop.minutes, if hop.left is some(id) { [(id, 1)] } else { [] }),
-    turned_back: hop.turned_back,
-  })
-
+  legs = drawn.map(it => it.flown(loads.size))
   changed =
     legs.map(it => Leg { ..copy it, minutes: if it.turned_back { longer } else { it.minutes } })
   expect divide(changed, loads, sample_chart()).shares == divide(legs, loads, sample_chart()).shares
 }
 
 // Load 4 is the recovery, which a team that has other loads may own too. Every site is called at
-// first, so that any of the hops could be true.
+// first, so that any of the drawn legs could be true.
 test "fetching stranded cargo to the station changes nobody's share" (
-  hops: Hops,
+  drawn: DrawnLegs,
   owner: SmallId,
   is_homeward: Bool,
 ) {
@@ -203,23 +210,15 @@ test "fetching stranded cargo to the station changes nobody's share" (
     load(4, owner, far, from: near, to: station)
   }
 
-  var out: List<Leg> = [leg(near, 30), leg(far, 45), leg(depot, 25)]
-  for hop in hops {
-    flown =
-      leg(SiteId(hop.to), hop.minutes, if hop.left is some(id) and id < 4 { [(id, 1)] } else { [] })
-    out.push(Leg {
-      ..flown,
-      turned_back: hop.turned_back or flown.landed_at == out[out.size - 1].landed_at,
-    })
-  }
-
-  home = Leg { ..leg(station, 40, [(4, 10)]), turned_back: out[out.size - 1].landed_at == station }
-  expect for_report(out + [home], others + [stranded], Set.of([stranded.id]), sample_chart())
-    == for_report(out + [Leg { ..home, left: [] }], others, Set(), sample_chart())
+  tour: List<Leg> = [leg(near, 30), leg(far, 45), leg(depot, 25)]
+  out = tour + drawn.map(it => it.flown(others.size))
+  fetching = mend_legs(out + [leg(station, 40, [(4, 10)])])
+  without = mend_legs(out + [leg(station, 40)])
+  expect for_report(fetching, others + [stranded], Set.of([stranded.id]), sample_chart())
+    == for_report(without, others, Set(), sample_chart())
 }
 
-type Camps = List<Camp> where 1 <= it.size <= 8
-type Camp = Int where 2 <= it <= 4
+type Camps = List<FieldSite> where 1 <= it.size <= 8
 
 // Team n has load n. The loads are listed newest team first, so their order can't settle a tie.
 test "odd minutes go where a plain model puts them" (camps: Camps, minutes: chart.LegMinutes) {
@@ -236,7 +235,7 @@ test "odd minutes go where a plain model puts them" (camps: Camps, minutes: char
 }
 
 // A run serves one team's camp. Before it, a try may have turned back to the station.
-data Run { team: SmallId, camp: Camp, failed_try: chart.LegMinutes? }
+data Run { team: SmallId, camp: FieldSite, failed_try: chart.LegMinutes? }
 type Runs = List<Run> where 1 <= it.size <= 12
 
 test "teams that share no run pay for just their own, if those take the standard time" (
@@ -257,7 +256,7 @@ test "teams that share no run pay for just their own, if those take the standard
 
 // The plane calls at a site, and leaves a unit of some of the loads that are due there. In bad
 // weather it first turns back to somewhere in the field, and leaves nothing.
-data Call { site: Place, leaves: [Bool; 8], turns_back_to: Camp? }
+data Call { site: AnySite, leaves: [Bool; 8], turns_back_to: FieldSite? }
 
 fn mixed_loads() -> List<Load> {
   [
@@ -272,7 +271,8 @@ fn mixed_loads() -> List<Load> {
   ]
 }
 
-// Bills these calls and the way home. Legs that don't turn back take the standard time.
+// Bills these calls and the way home. Legs that don't turn back take the standard time. A call
+// where the plane already is gets skipped, since good weather has no turnbacks.
 fn bill_for(calls: [Call], is_weather_bad: Bool) -> Bill {
   home = Call { site: 1, leaves: [true; 8], turns_back_to: none }
   var legs = List<Leg>(), visited = [station] + List<SiteId>()

@@ -9,7 +9,7 @@ import ./cargo { Count }
 import ./database { Migrations }
 import ./ids { SiteId, station }
 import ./main as server
-import ./samples { depot, far, leg, near, turnback }
+import ./samples { FieldSite, depot, far, leg, mend_legs, near, turnback }
 import ./scenes {
   Season, bill_of, coordinator, flight_body, new_flight, new_home_line, new_line, new_load,
   post_load, post_report, post_request, put_quantity, refusal, season_with_detour, set_allowance,
@@ -297,8 +297,7 @@ test "a turnback to the station delivers homeward cargo, and the trip alone goes
   })
 }
 
-type Refuge = Int where 2 <= it <= 4
-data Mishap { left_at: Refuge, was_weather: Bool }
+data Mishap { left_at: FieldSite, was_weather: Bool }
 
 test "a team pays for one flight of a pull-out, wherever its party is left on the way" (
   mishaps: [Mishap; 4],
@@ -311,8 +310,8 @@ test "a team pays for one flight of a pull-out, wherever its party is left on th
     for mishap in mishaps {
       (flight, refuge) = (new_flight(season.pilot, [here]), SiteId(mishap.left_at))
       onward = leg(refuge, 70, [(new_load(flight, line, 2, here), 2)])
-      diverted = Leg { ..onward, turned_back: mishap.was_weather or refuge == here }
-      _ = season.fly(flight, [leg(here, 60), diverted, leg(station, 60)])
+      diverted = Leg { ..onward, turned_back: mishap.was_weather }
+      _ = season.fly(flight, mend_legs([leg(here, 60), diverted, leg(station, 60)]))
       here = refuge
     }
 

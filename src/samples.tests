@@ -10,6 +10,10 @@ pub const near = SiteId(2)
 pub const far = SiteId(3)
 pub const depot = SiteId(4)
 
+// For drawing a site: any of the four, or one that isn't the station.
+pub type AnySite = Int where 1 <= it <= 4
+pub type FieldSite = Int where 2 <= it <= 4
+
 // Ten drums.
 pub fn load(id: Int, team: Int, camp: SiteId, from: SiteId = station, to: SiteId? = none) -> Load {
   Load {
@@ -42,4 +46,15 @@ pub fn leg(landed_at: SiteId, minutes: LegMinutes, left: [(Int, Count)] = []) ->
 
 pub fn turnback(landed_at: SiteId, minutes: LegMinutes, left: [(Int, Count)] = []) -> Leg {
   Leg { ..leg(landed_at, minutes, left), turned_back: true }
+}
+
+// A drawn leg may land where it took off, which is only true of a turnback. This makes it one.
+pub fn mend_legs(take legs: List<Leg>) -> List<Leg> {
+  var mended = legs, here = station
+  for edit next in mended {
+    if next.landed_at == here { next.turned_back = true }
+    here = next.landed_at
+  }
+
+  mended
 }

@@ -2,22 +2,20 @@
 import json
 import keys { KeyChecks }
 import server/scenarios { Reply }
-import ./cargo
-import ./ids { SiteId }
+import ./ids { LoadId, SiteId }
 import ./plain_bill
 import ./plain_station { Flight, Hop, Hours, Leave, Line, Load, Station, depot, station }
-import ./samples
+import ./samples { AnySite, leg, mend_legs }
 import ./scenes {
   Person, Team, coordinator, flight_body, new_season, new_team, post_load, post_report,
   post_request, put_quantity, put_time, put_weight, refusal, set_allowance, tally_of, test_keys,
   with_server,
 }
-import ./trip { Leg }
+import ./trip { Drop, Leg }
 
 with scenarios
 with Keys, KeyChecks = test_keys()
 
-type Site = Int where 1 <= it <= 4
 type Few = Int where 1 <= it <= 3
 type Requested = Int where 0 <= it <= 8
 
@@ -32,7 +30,7 @@ table Margin | extra: Int {
   spare      | 1
 }
 
-type Path = whole_way | to_depot | from_depot | from_where_left | back | between(Site, Site)
+type Path = whole_way | to_depot | from_depot | from_where_left | back | between(AnySite, AnySite)
 data Wish { line: Line, quantity: Few, path: Path }
 
 // By a kilogram, which tips a flight that's just full, or by enough to change what else fits.
@@ -41,13 +39,13 @@ type Reweighing = same | heavier | lighter | doubled | halved
 type Change =
   | book(Slot, Wish)
   | remove_load(Slot, Few)
-  | replan(Slot, [Site; 4], Margin, Margin)
+  | replan(Slot, [AnySite; 4], Margin, Margin)
   | resize(Line, Requested)
   | reweigh(Line, Reweighing, by_coordinator: Bool)
   | allow(Line, Margin)
-  | set_time(Site, Site, u8)
+  | set_time(AnySite, AnySite, u8)
 
-data Turn { to: Site, minutes: u8, turned_back: Bool, leaves: [Leave; 6] }
+data Turn { to: AnySite, minutes: u8, turned_back: Bool, leaves: [Leave; 6] }
 type Turns = List<Turn> where it.size <= 6
 type Ending = as_planned(u8) | diverted(Turns) | delayed(u8, Turn) | canceled
 
@@ -118,7 +116,7 @@ fn Scene.book(edit self, slot: Slot, wish: Wish) {
   expect_answer(reply, 201, @model.book(slot, Load { id, line, quantity, from, to }))
 }
 
-fn Scene.replan(edit self, slot: Slot, sites: [Site], payload: Margin, seats: Margin) {
+fn Scene.replan(edit self, slot: Slot, sites: [AnySite], payload: Margin, seats: Margin) {
   // Sites that aren't named go last, unless the station is named first.
   var flight = copy @model.flights[slot]
   named = sites.map(site => Int(site)) + if sites[0] == station { [2] } else { [depot, 2, 3] }
@@ -176,19 +174,14 @@ fn Scene.change(edit self, change: Change) {
 }
 
 // Makes the turns into a trip that could be true.
-fn round_trip(turns: [Turn]) -> List<Hop> {
-  var hops = List<Hop>(), here = station
-  for turn in turns {
-    Turn { to, minutes, turned_back, leaves } = turn
-    hops.push(Hop { to, minutes: Int(minutes) + 1, turned_back: turned_back or to == here, leaves })
-    here = to
-  }
+fn round_trip(turns: [Turn]) -> List<Leg> {
+  var legs = turns.map(turn => Leg {
+    ..leg(SiteId(turn.to), Int(turn.minutes) + 1),
+    turned_back: turn.turned_back,
+  })
 
-  if here != station or hops.is_empty() {
-    hops.push(Hop { to: station, minutes: 30, turned_back: here == station, leaves: [:nothing; 6] })
-  }
-
-  hops
+  if legs.last()?.landed_at != SiteId(station) { legs.push(leg(SiteId(station), 30)) }
+  mend_legs(legs)
 }
 
 fn planned_turns(flight: Flight, minutes: u8) -> List<Turn> {
@@ -197,14 +190,19 @@ fn planned_turns(flight: Flight, minutes: u8) -> List<Turn> {
 }
 
 fn Scene.fly(edit self, slot: Slot, turns: [Turn]) {
-  (flight, hops) = (@model.flights[slot].id, round_trip(turns))
+  (flight, route) = (@model.flights[slot].id, round_trip(turns))
+  hops = List.filled_by(route.size, at => Hop {
+    to: route[at].landed_at.value,
+    minutes: route[at].minutes,
+    turned_back: route[at].turned_back,
+    leaves: if at < turns.size { turns[at].leaves } else { [:nothing; 6] },
+  })
+
+  // The model works out what the pilot can leave after each leg.
   flown = @model.fly(slot, hops)
-  legs = List.filled_by(hops.size, at => {
-    left = flown.left[at].map(((load, quantity)) => (load, cargo.Count(quantity)))
-    Leg {
-      ..samples.leg(SiteId(hops[at].to), hops[at].minutes, left),
-      turned_back: hops[at].turned_back,
-    }
+  legs = List.filled_by(route.size, at => Leg {
+    ..route[at],
+    left: flown.left[at].map(((load, quantity)) => Drop { load_id: LoadId(load), quantity }),
   })
 
   report = post_report(@pilot.client, flight, legs)

@@ -9,7 +9,7 @@ import ./cargo { Count }
 import ./database { Migrations }
 import ./ids { SiteId, station }
 import ./main as server
-import ./samples { depot, far, leg, near, turnback }
+import ./samples { AnySite, depot, far, leg, mend_legs, near, turnback }
 import ./scenes {
   Season, bill_of, coordinator, new_flight, new_line, new_load, post_load, post_report,
   put_quantity, refusal, season_with_detour, set_allowance, sign_in, tally_of, test_keys,
@@ -240,53 +240,44 @@ test "cargo that's booked back isn't delivered, and its team pays unless it was 
   })
 }
 
-type Site = Int where 1 <= it <= 4
-data Call { site: Site, minutes: u8, turned_back: Bool, leaves_rock: Bool, leaves_ice: Bool }
-type Calls = List<Call> where it.size <= 3
+data SideLeg { site: AnySite, minutes: u8, turned_back: Bool, leaves_rock: Bool, leaves_ice: Bool }
+type SideLegs = List<SideLeg> where it.size <= 3
 
-// Flies one load of the rock team's, and one of the ice team's. The plane makes the calls in
-// `before`, lands where the rock team's cargo was stranded, and makes those in `after`. Then it
+// `rock` is none until that load is aboard.
+fn SideLeg.flown(self, rock: Int?, ice: Int) -> Leg {
+  var left = List<(Int, Count)>()
+  if rock is some(load) and @leaves_rock { left.push((load, 1)) }
+  if @leaves_ice { left.push((ice, 1)) }
+  Leg { ..leg(SiteId(@site), Int(@minutes) + 1, left), turned_back: @turned_back }
+}
+
+// Flies one load of the rock team's, and one of the ice team's. The plane flies the legs in
+// `before`, lands where the rock team's cargo was stranded, and flies those in `after`. Then it
 // leaves a drum at the far camp, and flies home.
 fn fly_with_ice(
   season: Season,
   rock_line: Int,
   from: SiteId,
   stranded_at: SiteId,
-  before: Calls,
-  after: Calls,
+  before: SideLegs,
+  after: SideLegs,
 ) -> Text {
   flight = new_flight(season.pilot, [depot, near, far])
   rock = new_load(flight, rock_line, 4, from)
   ice = new_load(flight, new_line(season.ice, near, 6), 6)
 
-  var legs = List<Leg>()
-  for call in before { add_call(edit legs, call, none, ice) }
-  add_leg(edit legs, leg(stranded_at, 70))
-  for call in after { add_call(edit legs, call, rock, ice) }
-  add_leg(edit legs, leg(far, 90, [(rock, 1)]))
-  add_leg(edit legs, leg(station, 60))
-  season.fly(flight, legs)
-}
-
-fn add_call(edit legs: List<Leg>, call: Call, rock: Int?, ice: Int) {
-  var left = List<(Int, Count)>()
-  if rock is some(load) and call.leaves_rock { left.push((load, 1)) }
-  if call.leaves_ice { left.push((ice, 1)) }
-  flown = leg(SiteId(call.site), Int(call.minutes) + 1, left)
-  add_leg(edit legs, Leg { ..flown, turned_back: call.turned_back })
-}
-
-// A leg that lands where it took off has turned back.
-fn add_leg(edit legs: List<Leg>, take next: Leg) {
-  if next.landed_at == (legs.last()?.landed_at else station) { next.turned_back = true }
-  legs.push(next)
+  legs = before.map(it => it.flown(none, ice))
+    + [leg(stranded_at, 70)]
+    + after.map(it => it.flown(rock, ice))
+    + [leg(far, 90, [(rock, 1)]), leg(station, 60)]
+  season.fly(flight, mend_legs(legs))
 }
 
 test "any flight that fetches stranded cargo is billed as if it had boarded at the station" (
   is_at_camp: Bool,
   was_weather: Bool,
-  before: Calls,
-  after: Calls,
+  before: SideLegs,
+  after: SideLegs,
 ) {
   set_time_limit(2m)
   with_server(() => {
