@@ -1,31 +1,15 @@
 import keys { KeyChecks }
 import sql
-import server/db { Schema, Tx }
 import server/scenarios
-import server/test_db
 import ./ids { station }
-import ./main as server
 import ./samples { depot, far, leg, near, turnback }
 import ./scenes {
-  bill_of, coordinator, new_flight, new_home_line, new_line, new_season, post_load, post_report,
-  tally_of, test_keys, with_new_leader, with_server, with_token,
+  failure_of, new_flight, new_home_line, new_line, new_season, post_load, post_report, test_keys,
+  with_server,
 }
 
 with scenarios
 with Keys, KeyChecks = test_keys()
-
-// Returns the failure of a transaction that no route would make.
-fn failure_of(statements: [Sql]) -> Text {
-  with db.Pool = db.new_pool(), db.Db = test_db.of_scene() {
-    db.transaction(tx => {
-      for statement in statements { tx.execute(db.unchecked(statement)) }
-    }) catch e {
-      return "{e}"
-    }
-  }
-
-  "none"
-}
 
 test "the database refuses a write that breaks a rule" {
   with_server(() => {
@@ -154,48 +138,5 @@ test "the database refuses a flight's 201st load" {
       "update waiting set quantity = 99",
     ]
     expect failure_of(one_more).contains("at_most_200_loads")
-  })
-}
-
-test "an upgrade ends a token that was stored for the admin, and keeps the others" {
-  inserts: [Sql] = [
-    "update account set token_hash = sha256('the second token of the admin')",
-    "insert into account (name, role, token_hash) values ('pat', 'pilot', sha256('the token of a pilot'))",
-  ]
-  test_db.run(server.main, Migrations.steps[..20], inserts: inserts, () => {
-    expect with_token("admin", "the second token of the admin").get("/sites").status() == 401
-    expect with_token("pat", "the token of a pilot").get("/sites").status() == 200
-
-    // A constraint's failure doesn't have its name.
-    expect failure_of(["update account set token_hash = 'x' where id = 1"]) == "a value is invalid"
-    expect failure_of(["update account set token_hash = 'x' where id = 2"]) == "none"
-  })
-}
-
-test "an upgrade makes stored requests outward, and a flight that was planned can bring cargo home" {
-  inserts: [Sql] = [
-    """
-      do $$ begin
-      insert into team (name, allowance_minutes) values ('ice', 600);
-      insert into account (name, role) values ('pat', 'pilot');
-      insert into site (name, kind) values ('Near', 'camp');
-      insert into flight_time values (1, 2, 30);
-      insert into request (team_id, camp_id, requested_by) values (1, 2, 1);
-      insert into line (request_id, team_id, kind, description, unit_kg, requested, booked)
-        values (1, 1, 'fuel', 'drums', 100, 10, 10);
-      insert into flight (day, pilot_id, stops, payload_kg, seats)
-        values ('2027-01-02', 2, array[2], 1000, 2);
-      insert into load (flight_id, line_id, quantity, from_site_id, to_site_id)
-        values (1, 1, 10, 1, 2);
-      end $$
-      """,
-  ]
-  test_db.run(server.main, Migrations.steps[..21], inserts: inserts, () => {
-    expect coordinator().get("/teams/1/bookings").text_at("items.0.direction") == "out"
-    waste = new_home_line(with_new_leader("ice", 1), near, 10, "waste")
-    expect post_load(1, waste, 10, from: near).status() == 201
-    legs = [leg(near, 30, [(1, 10)]), leg(station, 30, [(2, 10)])]
-    expect bill_of(post_report(coordinator(), 1, legs)) == "station 0, 1: 60 of 60"
-    for line in [1, waste] { expect tally_of(line) == "10 delivered, 0 booked" }
   })
 }

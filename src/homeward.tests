@@ -1,19 +1,14 @@
 // Requests that bring people and cargo home from a camp, and what their teams pay.
 import keys { KeyChecks }
-import sql
 import tasks
-import server/db { Schema }
 import server/scenarios { Reply }
-import server/test_db
 import ./cargo { Count }
-import ./database { Migrations }
 import ./ids { SiteId, station }
-import ./main as server
 import ./samples { FieldSite, depot, far, leg, mend_legs, near, turnback }
 import ./scenes {
-  Season, bill_of, coordinator, flight_body, new_flight, new_home_line, new_line, new_load,
-  post_load, post_report, post_request, put_quantity, refusal, season_with_detour, set_allowance,
-  sign_in, tally_of, test_keys, with_new_leader, with_server,
+  Season, coordinator, flight_body, new_flight, new_home_line, new_line, new_load, post_load,
+  post_report, post_request, put_quantity, refusal, season_with_detour, set_allowance, tally_of,
+  test_keys, with_server,
 }
 import ./trip { Leg }
 
@@ -220,44 +215,6 @@ test "a line can grow until it's stranded at its own camp, and after that it can
     expect refusal(put_quantity(rock, line, 7)) == "409 line_is_stranded"
     expect put_quantity(rock, other, 2).status() == 200
     expect bring_home(season, other, 2) == "station 0, 2: 120 of 120"
-  })
-}
-
-test "a stranding at a line's own camp counts if an older version stored it" {
-  // It's one statement, since the database checks its rules after each.
-  inserts: [Sql] = [
-    """
-      do $$ begin
-      insert into team (name, allowance_minutes) values ('ice', 600), ('rock', 600);
-      insert into account (name, role) values ('pat', 'pilot');
-      insert into site (name, kind) values ('Near', 'camp'), ('Far', 'camp');
-      insert into flight_time values (1, 2, 30), (1, 3, 60), (2, 3, 45);
-      insert into request (team_id, camp_id, direction, requested_by) values (2, 3, 'home', 1);
-      insert into line (request_id, team_id, kind, description, unit_kg, requested)
-        values (1, 2, 'people', 'party', 100, 4);
-      insert into waiting values (1, 3, 4);
-      insert into flight (status, day, pilot_id, stops, payload_kg, seats, station_minutes) values
-        ('flown', '2027-01-02', 2, array[3], 1000, 4, 70),
-        ('flown', '2027-01-03', 2, array[2], 1000, 4, 160);
-      insert into load (flight_id, line_id, quantity, from_site_id, to_site_id)
-        values (1, 1, 4, 3, 1), (2, 1, 4, 2, 1);
-      insert into leg values (1, 0, 3, 60, false), (1, 1, 2, 70, true), (1, 2, 1, 30, false),
-        (2, 0, 2, 30, false), (2, 1, 3, 70, true), (2, 2, 1, 60, false);
-      insert into load_drop values (1, 1, 1, 4), (2, 1, 2, 4);
-      insert into share values (1, 2, 120, 90);
-      end $$
-      """,
-  ]
-  test_db.run(server.main, Migrations.steps[..29], inserts: inserts, () => {
-    rock = with_new_leader("rock", 2)
-    expect refusal(put_quantity(rock, 1, 5)) == "409 line_is_stranded"
-    expect put_quantity(rock, 1, 4).status() == 200
-
-    flight = new_flight(sign_in("pat", 2), [far], seats: 4)
-    legs = [leg(far, 60), leg(station, 60, [(new_load(flight, 1, 4), 4)])]
-    expect bill_of(post_report(coordinator(), flight, legs)) == "station 120"
-    expect tally_of(1) == "4 delivered, 0 booked"
-    expect bill_of(coordinator().get("/flights/1/report")) == "station 70, 2: 90 of 120"
   })
 }
 

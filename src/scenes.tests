@@ -2,7 +2,8 @@
 // and clock.
 import json { Json }
 import keys { FakeKeys }
-import server/db { Schema }
+import sql
+import server/db { Schema, Tx }
 import server/scenarios { Reply, TestClient, as_user }
 import server/test_db
 import ./database
@@ -211,4 +212,17 @@ pub fn season_with_detour() -> Season {
 // Has the season's pilot report a flight, and returns its bill.
 pub fn Season.fly(self, flight: Int, legs: [Leg]) -> Text {
   bill_of(post_report(@pilot.client, flight, legs))
+}
+
+// Returns the failure of a transaction that no route would make.
+pub fn failure_of(statements: [Sql]) -> Text {
+  with db.Pool = db.new_pool(), db.Db = test_db.of_scene() {
+    db.transaction(tx => {
+      for statement in statements { tx.execute(db.unchecked(statement)) }
+    }) catch e {
+      return "{e}"
+    }
+  }
+
+  "none"
 }

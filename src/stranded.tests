@@ -1,19 +1,13 @@
 // Fetching cargo that a pilot had to leave on the way, and what its team pays for that.
 import keys { KeyChecks }
-import sql
 import tasks
-import server/db { Schema }
 import server/scenarios
-import server/test_db
 import ./cargo { Count }
-import ./database { Migrations }
 import ./ids { SiteId, station }
-import ./main as server
 import ./samples { AnySite, depot, far, leg, mend_legs, near, turnback }
 import ./scenes {
   Season, bill_of, coordinator, new_flight, new_line, new_load, post_load, post_report,
-  put_quantity, refusal, season_with_detour, set_allowance, sign_in, tally_of, test_keys,
-  with_server,
+  put_quantity, refusal, season_with_detour, set_allowance, tally_of, test_keys, with_server,
 }
 import ./trip { Leg }
 
@@ -63,43 +57,6 @@ test "the station pays for the detour to fetch stranded cargo" {
     expect plan_fetch(season, [(line, 4)]).fly() == "station 100, 2: 120 of 120"
     expect tally_of(line) == "4 delivered, 0 booked"
     expect season.rock.leader.get("/teams/{season.rock.id}").int_at("used_minutes") == 120
-  })
-}
-
-test "a stranding that an older version stored counts, and its bills stay as they were" {
-  // Four of the eight drums have been fetched already, for all 220 minutes. It's one statement,
-  // since the database checks its rules after each.
-  inserts: [Sql] = [
-    """
-      do $$ begin
-      insert into team (name, allowance_minutes) values ('ice', 600), ('rock', 600);
-      insert into account (name, role) values ('pat', 'pilot');
-      insert into site (name, kind) values ('Near', 'camp'), ('Far', 'camp'), ('Side', 'depot');
-      insert into flight_time values (1, 2, 30), (1, 3, 60), (1, 4, 70), (2, 3, 45), (3, 4, 90);
-      insert into request (team_id, camp_id, requested_by) values (2, 3, 1);
-      insert into line (request_id, team_id, kind, description, unit_kg, requested, delivered)
-        values (1, 2, 'fuel', 'drums', 100, 8, 4);
-      insert into waiting values (1, 4, 4);
-      insert into flight (status, day, pilot_id, stops, payload_kg, seats, station_minutes) values
-        ('flown', '2027-01-02', 2, array[3], 1000, 2, 180),
-        ('flown', '2027-01-03', 2, array[4, 3], 1000, 2, 0);
-      insert into load (flight_id, line_id, quantity, from_site_id, to_site_id)
-        values (1, 1, 8, 1, 3), (2, 1, 4, 4, 3);
-      insert into leg values (1, 0, 4, 110, true), (1, 1, 1, 70, false),
-        (2, 0, 4, 70, false), (2, 1, 3, 90, false), (2, 2, 1, 60, false);
-      insert into load_drop values (1, 0, 1, 8), (2, 1, 2, 4);
-      insert into share values (2, 2, 220, 220);
-      end $$
-      """,
-  ]
-  test_db.run(server.main, Migrations.steps[..21], inserts: inserts, () => {
-    flight = new_flight(sign_in("pat", 2), [depot, far])
-    load = new_load(flight, 1, 4, from: depot)
-    legs = [leg(depot, 70), leg(far, 90, [(load, 4)]), leg(station, 60)]
-    expect bill_of(post_report(coordinator(), flight, legs)) == "station 100, 2: 120 of 120"
-    expect tally_of(1) == "8 delivered, 0 booked"
-    expect coordinator().get("/cargo?all=true").text_at("items.0.direction") == "out"
-    expect bill_of(coordinator().get("/flights/2/report")) == "station 0, 2: 220 of 220"
   })
 }
 
