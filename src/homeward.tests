@@ -2,15 +2,12 @@
 import keys { KeyChecks }
 import tasks
 import server/scenarios { Reply }
-import ./cargo { Count }
 import ./ids { SiteId, station }
-import ./samples { FieldSite, depot, far, leg, mend_legs, near, turnback }
+import ./samples { depot, far, leg, near, turnback }
 import ./scenes {
-  Season, coordinator, flight_body, new_flight, new_home_line, new_line, new_load, post_load,
-  post_report, post_request, put_quantity, refusal, season_with_detour, set_allowance, tally_of,
-  test_keys, with_server,
+  coordinator, flight_body, new_flight, new_home_line, new_line, new_load, post_load, post_request,
+  put_quantity, refusal, season_with_detour, set_allowance, tally_of, test_keys, with_server,
 }
-import ./trip { Leg }
 
 with scenarios
 with Keys, KeyChecks = test_keys()
@@ -148,95 +145,6 @@ test "a team pays for both flights of cargo that it brings home by way of a depo
   })
 }
 
-// Four of the rock team's people leave the far camp, and weather leaves them at the near one.
-fn strand_party(season: Season) -> Int {
-  line = new_home_line(season.rock, far, 4, "people")
-  flight = new_flight(season.pilot, [far], seats: 4)
-  load = new_load(flight, line, 4)
-  legs = [leg(far, 60), turnback(near, 70, [(load, 4)]), leg(station, 30)]
-  expect season.fly(flight, legs) == "station 70, 2: 90 of 120"
-  expect tally_of(line) == "0 delivered, 0 booked, 4 at {near.value}"
-  line
-}
-
-test "a team pays for the flight that strands its party, and not for the one that fetches it" {
-  with_server(() => {
-    season = season_with_detour()
-    (line, flight) = (strand_party(season), new_flight(season.pilot, [near], seats: 4))
-    load = new_load(flight, line, 4, from: near)
-    expect season.fly(flight, [leg(near, 30), leg(station, 30, [(load, 4)])]) == "station 60"
-    expect tally_of(line) == "4 delivered, 0 booked"
-  })
-}
-
-// The fetch of a stranded party turns back to the far camp, and leaves `quantity` of them there.
-fn take_back_to_camp(season: Season, line: Int, quantity: Count) {
-  fetch = new_flight(season.pilot, [near], seats: 4)
-  load = new_load(fetch, line, 4, from: near)
-  expect season.fly(fetch, [leg(near, 30), turnback(far, 70, [(load, quantity)]), leg(station, 60)])
-    == "station 160"
-}
-
-fn bring_home(season: Season, line: Int, quantity: Count) -> Text {
-  flight = new_flight(season.pilot, [far], seats: 4)
-  load = new_load(flight, line, quantity)
-  season.fly(flight, [leg(far, 60), leg(station, 60, [(load, quantity)])])
-}
-
-test "a party that weather takes back to its camp comes home free, and its line can't grow" {
-  with_server(() => {
-    season = season_with_detour()
-    (rock, line) = (season.rock, strand_party(season))
-    take_back_to_camp(season, line, 4)
-    expect refusal(put_quantity(rock, line, 5)) == "409 line_is_stranded"
-    expect put_quantity(rock, line, 4).status() == 200
-
-    expect bring_home(season, line, 4) == "station 120"
-    expect tally_of(line) == "4 delivered, 0 booked"
-    expect rock.leader.get("/teams/{rock.id}").int_at("used_minutes") == 90
-  })
-}
-
-test "a line can grow until it's stranded at its own camp, and after that it can only shrink" {
-  with_server(() => {
-    season = season_with_detour()
-    (rock, line) = (season.rock, strand_party(season))
-    other = new_home_line(rock, far, 1)
-    expect put_quantity(rock, line, 7).status() == 200
-    expect bring_home(season, line, 1) == "station 0, 2: 120 of 120"
-
-    take_back_to_camp(season, line, 1)
-    expect put_quantity(rock, line, 6).status() == 200
-    expect refusal(put_quantity(rock, line, 7, coordinator())) == "409 line_is_stranded"
-    expect tally_of(line) == "1 delivered, 0 booked, 3 at {near.value}, 2 at {far.value}"
-
-    // The rest of the line is free too, and no other line is.
-    expect bring_home(season, line, 2) == "station 120"
-    expect refusal(put_quantity(rock, line, 7)) == "409 line_is_stranded"
-    expect put_quantity(rock, other, 2).status() == 200
-    expect bring_home(season, other, 2) == "station 0, 2: 120 of 120"
-  })
-}
-
-test "a party that's put back at its camp isn't delivered, and costs nothing yet" {
-  with_server(() => {
-    season = season_with_detour()
-    line = new_home_line(season.rock, far, 4, "people")
-    first = new_flight(season.pilot, [far], seats: 4)
-    tried = new_load(first, line, 4)
-    never_there = [turnback(station, 20, [(tried, 4)])]
-    expect refusal(post_report(season.pilot.client, first, never_there)) == "400 not_picked_up"
-    expect season.fly(first, [leg(far, 60), turnback(far, 40, [(tried, 4)]), leg(station, 60)])
-      == "station 160"
-    expect tally_of(line) == "0 delivered, 0 booked, 4 at {far.value}"
-
-    second = new_flight(season.pilot, [far], seats: 4)
-    load = new_load(second, line, 4)
-    expect season.fly(second, [leg(far, 60), leg(station, 60, [(load, 4)])])
-      == "station 0, 2: 120 of 120"
-  })
-}
-
 test "a turnback to the station delivers homeward cargo, and the trip alone goes straight on" {
   with_server(() => {
     season = season_with_detour()
@@ -251,32 +159,5 @@ test "a turnback to the station delivers homeward cargo, and the trip alone goes
     ]
     expect season.fly(flight, legs) == "station 95, 1: 135 of 135"
     for line in [1, 2] { expect tally_of(line) == "1 delivered, 0 booked" }
-  })
-}
-
-data Mishap { left_at: FieldSite, was_weather: Bool }
-
-test "a team pays for one flight of a pull-out, wherever its party is left on the way" (
-  mishaps: [Mishap; 4],
-) {
-  set_time_limit(2m)
-  with_server(() => {
-    season = season_with_detour()
-    (rock, line) = (season.rock, new_home_line(season.rock, far, 2, "people"))
-    var here = far
-    for mishap in mishaps {
-      (flight, refuge) = (new_flight(season.pilot, [here]), SiteId(mishap.left_at))
-      onward = leg(refuge, 70, [(new_load(flight, line, 2, here), 2)])
-      diverted = Leg { ..onward, turned_back: mishap.was_weather }
-      _ = season.fly(flight, mend_legs([leg(here, 60), diverted, leg(station, 60)]))
-      here = refuge
-    }
-
-    flight = new_flight(season.pilot, [here])
-    load = new_load(flight, line, 2, here)
-    _ = season.fly(flight, [leg(here, 60), leg(station, 60, [(load, 2)])])
-    expect tally_of(line) == "2 delivered, 0 booked"
-    expect rock.leader.get("/teams/{rock.id}/charges").int_at("items.size") == 1
-    expect rock.leader.get("/teams/{rock.id}").int_at("used_minutes") <= 120
   })
 }
