@@ -3,8 +3,8 @@ import tasks
 import server/scenarios
 import ./samples { depot, far, near }
 import ./scenes {
-  coordinator, flight_body, new_flight, new_line, new_load, new_season, post_load, put_quantity,
-  refusal, tally_of, test_keys, with_server,
+  coordinator, flight_body, new_flight, new_home_line, new_line, new_load, new_season, post_load,
+  put_quantity, refusal, season_with_detour, tally_of, test_keys, with_server,
 }
 
 with scenarios
@@ -88,6 +88,65 @@ test "bookings at the same time can't share the same cargo, or the same room" {
 
     heavy = List.filled_by(3, _ => new_line(season.rock, near, 6))
     expect tasks.map_index(3, i => post_load(planned[0], heavy[i], 6).status()).sorted()
+      == [201, 409, 409]
+  })
+}
+
+test "a homeward load goes from its camp to the station, or to a depot, and never to a camp" {
+  with_server(() => {
+    season = season_with_detour()
+    (rock, line) = (season.rock, new_home_line(season.rock, far, 4))
+    flight = new_flight(season.pilot, [far, near, depot])
+    for camp in [near, far] {
+      expect refusal(post_load(flight, line, 4, far, to: camp)) == "400 wrong_destination"
+    }
+
+    expect refusal(post_load(flight, line, 4, from: station)) == "400 wrong_destination"
+    expect refusal(post_load(flight, line, 4, from: depot)) == "409 not_enough_open"
+    expect refusal(post_load(new_flight(season.pilot, [near]), line, 4)) == "409 off_route"
+
+    // Only the destination may be null.
+    path = "/flights/{flight}/loads"
+    expect coordinator().post(path, `{"line_id":1,"quantity":3,"from_site_id":null}`).status()
+      == 400
+    load = coordinator().post(path, `{"line_id":1,"quantity":3,"to_site_id":null}`)
+    expect load.int_at("from_site_id") == far.value and load.int_at("to_site_id") == 1
+    expect load.text_at("direction") == "home"
+    expect post_load(flight, line, 1, far, to: depot).status() == 201
+    expect post_load(flight, new_line(rock, near, 1), 1).text_at("direction") == "out"
+
+    bookings = rock.leader.get("/teams/{rock.id}/bookings")
+    expect [0, 1, 2].map(at => bookings.text_at("items.{at}.direction")) == ["home", "home", "out"]
+    expect coordinator().post("/flights/{flight}/cancel", "").status() == 204
+    expect tally_of(line) == "0 delivered, 0 booked, 4 at {far.value}"
+  })
+}
+
+test "the leg home has the room that the last stop frees, and no more" {
+  with_server(() => {
+    season = season_with_detour()
+    (rock, route) = (season.rock, [near, far])
+    flight = new_flight(season.pilot, route, seats: 4)
+    out = new_line(rock, far, 4, "people", unit_kg: 90)
+    expect post_load(flight, out, 4).status() == 201
+    expect refusal(post_load(flight, new_home_line(rock, near, 1, "people", 90), 1))
+      == "409 too_few_seats"
+
+    expect post_load(flight, new_home_line(rock, far, 4, "people", 90), 4).status() == 201
+    expect post_load(flight, new_home_line(rock, far, 1, "samples", 640), 1).status() == 201
+    expect refusal(post_load(flight, new_home_line(rock, far, 1, "waste", 1), 1)) == "409 too_heavy"
+    lighter = flight_body(season.pilot, route, payload_kg: 999, seats: 4)
+    expect refusal(coordinator().put("/flights/{flight}", lighter)) == "409 too_heavy"
+  })
+}
+
+test "bookings at the same time can't share the room on the leg home" {
+  with_server(() => {
+    season = season_with_detour()
+    camps = [near, far, far]
+    (flight, lines) =
+      (new_flight(season.pilot, camps[..2]), camps.map(camp => new_home_line(season.rock, camp, 6)))
+    expect tasks.map_index(3, i => post_load(flight, lines[i], 6).status()).sorted()
       == [201, 409, 409]
   })
 }

@@ -4,8 +4,8 @@ import server/scenarios
 import ./ids { station }
 import ./samples { depot, far, leg, near, turnback }
 import ./scenes {
-  Season, coordinator, new_flight, new_line, new_load, new_person, new_season, post_report, refusal,
-  tally_of, test_keys, with_server,
+  Season, coordinator, new_flight, new_home_line, new_line, new_load, new_person, new_season,
+  post_report, refusal, season_with_detour, tally_of, test_keys, with_server,
 }
 
 with scenarios
@@ -109,5 +109,39 @@ test "a report that's sent again after a failure counts once" {
     expect post_report(pilot, flight, smooth_legs()).status() == 201
     expect tally_of(1) == "4 delivered, 0 booked, 2 at 1"
     expect pilot.get("/flights/{flight}/report").int_at("shares.size") == 2
+  })
+}
+
+test "a pull-out shares the bill with a flight out, and costs no more with a load each way" {
+  also_flies_out = each(false, true)
+  with_server(() => {
+    season = season_with_detour()
+    flight = new_flight(season.pilot, [near, far])
+    ice = new_load(flight, new_line(season.ice, near, 1), 1)
+    rock = new_load(flight, new_home_line(season.rock, far, 1), 1)
+    var legs = [leg(near, 30, [(ice, 1)]), leg(far, 45), leg(station, 60, [(rock, 1)])]
+    if also_flies_out {
+      legs[1] = leg(far, 45, [(new_load(flight, new_line(season.rock, far, 1), 1), 1)])
+    }
+
+    expect season.fly(flight, legs) == "station 0, 1: 45 of 60, 2: 90 of 120"
+  })
+}
+
+test "a team pays for both flights of cargo that it brings home by way of a depot" {
+  with_server(() => {
+    season = season_with_detour()
+    line = new_home_line(season.rock, far, 4)
+    first = new_flight(season.pilot, [far, depot])
+    staged = new_load(first, line, 4, far, to: depot)
+    expect season.fly(first, [leg(far, 60), leg(depot, 90, [(staged, 4)]), leg(station, 70)])
+      == "station 0, 2: 220 of 220"
+    expect tally_of(line) == "0 delivered, 0 booked, 4 at {depot.value}"
+
+    second = new_flight(season.pilot, [depot])
+    load = new_load(second, line, 4, from: depot)
+    expect season.fly(second, [leg(depot, 70), leg(station, 70, [(load, 4)])])
+      == "station 0, 2: 140 of 140"
+    expect tally_of(line) == "4 delivered, 0 booked"
   })
 }

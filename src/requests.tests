@@ -1,9 +1,10 @@
 import keys { KeyChecks }
 import server/scenarios
 import ./ids { station }
+import ./samples { depot, far }
 import ./scenes {
-  coordinator, new_line, new_person, new_site, new_team, post_request, put_quantity, refusal,
-  test_keys, with_server,
+  coordinator, new_home_line, new_line, new_person, new_site, new_team, post_request, put_quantity,
+  refusal, season_with_detour, tally_of, test_keys, with_server,
 }
 
 with scenarios
@@ -33,8 +34,8 @@ test "a researcher's request waits at the station, where the leader and coordina
 test "a request is for a camp, and for one's own team" {
   with_server(() => {
     (ice, rock) = (new_team("ice"), new_team("rock"))
-    (camp, depot) = (new_site("Ridge", "camp", 60), new_site("Cache", "depot", 30))
-    expect refusal(post_request(ice, depot, 1)) == "400 not_a_camp"
+    (camp, cache) = (new_site("Ridge", "camp", 60), new_site("Cache", "depot", 30))
+    expect refusal(post_request(ice, cache, 1)) == "400 not_a_camp"
     expect refusal(post_request(ice, station, 1)) == "400 not_a_camp"
     expect refusal(post_request(ice, SiteId(99), 1)) == "400 unknown_site"
     expect post_request(ice, camp, 0).status() == 400
@@ -70,5 +71,27 @@ test "a request that's sent again under its key is added once, for a day" {
     expect post_request(ice, camp, 4, caller: keyed).int_at("id") == first
     scenarios.move_clock(2h)
     expect post_request(ice, camp, 4, caller: keyed).int_at("id") != first
+  })
+}
+
+test "a homeward line starts and grows at its camp, and is listed by its direction" {
+  with_server(() => {
+    season = season_with_detour()
+    rock = season.rock
+    (out, home) = (new_line(rock, far, 1), new_home_line(rock, far, 4, "people"))
+    expect tally_of(home) == "0 delivered, 0 booked, 4 at {far.value}"
+    expect put_quantity(rock, home, 6).json_at("waiting") == `[{"site_id":3,"quantity":6}]`
+    expect post_request(rock, far, 1, direction: "back").status() == 400
+    expect refusal(post_request(rock, depot, 1, direction: "home")) == "400 not_a_camp"
+
+    for path in ["/cargo", "/teams/{rock.id}/cargo"] {
+      expect coordinator().get(path).int_at("items.size") == 2
+      expect coordinator().get("{path}?direction=back").status() == 400
+      for (direction, line) in [("out", out), ("home", home)] {
+        listed = coordinator().get("{path}?direction={direction}")
+        expect listed.int_at("items.size") == 1 and listed.int_at("items.0.id") == line
+        expect listed.text_at("items.0.direction") == direction
+      }
+    }
   })
 }

@@ -4,8 +4,9 @@ import ./cargo
 import ./ids { SiteId, station }
 import ./samples { depot, far, leg, near, turnback }
 import ./scenes {
-  coordinator, new_flight, new_line, new_load, new_person, new_season, new_team, post_load,
-  post_report, refusal, test_keys, with_server,
+  coordinator, new_flight, new_home_line, new_line, new_load, new_person, new_season, new_team,
+  post_load, post_report, put_quantity, refusal, season_with_detour, tally_of, test_keys,
+  with_server,
 }
 import ./trip { Leg }
 
@@ -131,5 +132,23 @@ test "no cargo is kept in the field by an allowance, and its flight is billed as
 
     expect rock.leader.get("/teams/{rock.id}").int_at("remaining_minutes")
       == allowance - used - charged
+  })
+}
+
+test "a party with no hours left comes home, and its team pays for the trip" {
+  with_server(() => {
+    season = season_with_detour()
+    rock = season.rock
+    scenes.set_allowance(rock, 0)
+    line = new_home_line(rock, far, 4, "people")
+    flight = new_flight(season.pilot, [far], seats: 4)
+    load = new_load(flight, line, 4)
+    expect season.fly(flight, [leg(far, 60), leg(station, 60, [(load, 3)])])
+      == "station 0, 2: 120 of 120"
+    expect tally_of(line) == "3 delivered, 0 booked, 1 at {far.value}"
+    expect rock.leader.get("/teams/{rock.id}").int_at("remaining_minutes") == -120
+
+    expect refusal(put_quantity(rock, line, 2)) == "409 not_enough_open"
+    expect put_quantity(rock, line, 3).int_at("remaining") == 0
   })
 }

@@ -1,11 +1,12 @@
-// What teams pay for a flight that turned back, where that once raised their bills.
+// What teams pay for a flight that turned back: which call is a load's pickup, where a trip alone
+// goes next, and the fair-weather limit. Cargo that's left on the way is in stranding.tests.
 import keys { KeyChecks }
 import server/scenarios
 import ./ids { SiteId, station }
 import ./samples { far, leg, near, turnback }
 import ./scenes {
   Season, Team, new_flight, new_home_line, new_line, new_load, post_load, season_with_detour,
-  set_allowance, test_keys, with_server,
+  set_allowance, tally_of, test_keys, with_server,
 }
 
 with scenarios
@@ -63,7 +64,24 @@ test "if every call where cargo lay turned back, the first is its pickup" {
   })
 }
 
-test "a turnback in a shared run doesn't move minutes onto the team that had no other" {
+test "a turnback to the station delivers homeward cargo, and the trip alone goes straight on" {
+  with_server(() => {
+    season = season_with_detour()
+    flight = new_flight(season.pilot, [near, far])
+    home = new_load(flight, new_home_line(season.ice, near, 1), 1)
+    out = new_load(flight, new_line(season.ice, far, 1), 1)
+    legs = [
+      leg(near, 30),
+      turnback(station, 80, [(home, 1)]),
+      leg(far, 60, [(out, 1)]),
+      leg(station, 60),
+    ]
+    expect season.fly(flight, legs) == "station 95, 1: 135 of 135"
+    for line in [1, 2] { expect tally_of(line) == "1 delivered, 0 booked" }
+  })
+}
+
+test "a turnback in a shared run leaves a team with no other run at its fair-weather share" {
   turns_back = each(true, false)
   with_server(() => {
     season = season_with_detour()
@@ -90,7 +108,7 @@ test "a turnback in a shared run doesn't move minutes onto the team that had no 
   })
 }
 
-test "a turnback doesn't move minutes onto a team that had nothing on its run" {
+test "a team that had nothing on a run that turned back pays no more than its fair-weather share" {
   with_server(() => {
     season = season_with_detour()
     flight = new_flight(season.pilot, [near, far])
