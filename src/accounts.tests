@@ -148,3 +148,7 @@ test "researchers and leaders have a team, and nobody else does" {
     expect coordinator().get("/accounts").int_at("items.size") == 2
   })
 }
+
+test "the health check needs no token" {
+  with_server(() => { expect anonymous().get("/healthz").status() == 200 })
+}

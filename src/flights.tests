@@ -1,9 +1,10 @@
 import keys { KeyChecks }
 import server/scenarios
 import ./ids { SiteId, station }
+import ./samples { far, leg }
 import ./scenes {
-  coordinator, flight_body, new_flight, new_person, new_site, new_team, refusal, test_keys,
-  with_server,
+  coordinator, flight_body, new_flight, new_line, new_load, new_person, new_site, new_team,
+  post_report, put_weight, refusal, season_with_detour, test_keys, with_server,
 }
 
 with scenarios
@@ -51,5 +52,25 @@ test "a canceled flight is final" {
     expect refusal(coordinator().put(path, flight_body(pat, [camp]))) == "409 not_planned"
     expect coordinator().get("/flights?status=planned").int_at("items.size") == 0
     expect coordinator().get("/flights?status=canceled").int_at("items.size") == 1
+  })
+}
+
+test "a canceled flight has no report, and still lists its loads, at their weight today" {
+  with_server(() => {
+    season = season_with_detour()
+    (rock, pilot) = (season.rock, season.pilot.client)
+    (line, flight) = (new_line(rock, far, 1, unit_kg: 10), new_flight(season.pilot, [far]))
+    load = new_load(flight, line, 1)
+    expect coordinator().post("/flights/{flight}/cancel", "").status() == 204
+
+    listed = pilot.get("/flights/{flight}/loads")
+    expect listed.int_at("items.size") == 1 and listed.int_at("items.0.id") == load
+    expect pilot.get("/flights/{flight}/report").status() == 404
+    legs = [leg(far, 60, [(load, 1)]), leg(station, 60)]
+    expect refusal(post_report(pilot, flight, legs)) == "409 not_planned"
+
+    researcher = new_person("ann", "researcher", rock.id).client
+    expect put_weight(rock, line, 50, researcher).status() == 200
+    expect pilot.get("/flights/{flight}/loads").int_at("items.0.unit_kg") == 50
   })
 }

@@ -4,7 +4,7 @@ import server/scenarios
 import ./samples { depot, far, near }
 import ./scenes {
   coordinator, flight_body, new_flight, new_home_line, new_line, new_load, new_season, post_load,
-  put_quantity, refusal, season_with_detour, tally_of, test_keys, with_server,
+  put_quantity, refusal, season_with_detour, set_allowance, tally_of, test_keys, with_server,
 }
 
 with scenarios
@@ -148,5 +148,24 @@ test "bookings at the same time can't share the room on the leg home" {
       (new_flight(season.pilot, camps[..2]), camps.map(camp => new_home_line(season.rock, camp, 6)))
     expect tasks.map_index(3, i => post_load(flight, lines[i], 6).status()).sorted()
       == [201, 409, 409]
+  })
+}
+
+test "a booking is judged by its destination, the allowance, what's open, the route and the room" {
+  with_server(() => {
+    season = season_with_detour()
+    (rock, flight) = (season.rock, new_flight(season.pilot, [near]))
+    line = new_line(rock, far, 2, unit_kg: 600)
+    set_allowance(rock, 0)
+    expect refusal(post_load(flight, line, 3, to: near)) == "400 wrong_destination"
+    expect refusal(post_load(flight, line, 3, to: far)) == "409 allowance_used_up"
+
+    set_allowance(rock, 1)
+    expect refusal(post_load(flight, line, 3)) == "409 not_enough_open"
+    expect refusal(post_load(flight, line, 2)) == "409 off_route"
+
+    expect coordinator().put("/flights/{flight}", flight_body(season.pilot, [far])).status() == 200
+    expect refusal(post_load(flight, line, 2)) == "409 too_heavy"
+    expect post_load(flight, line, 1).status() == 201
   })
 }

@@ -4,8 +4,8 @@ import server/scenarios
 import ./ids { station }
 import ./samples { depot, far, leg, near, turnback }
 import ./scenes {
-  Season, coordinator, new_flight, new_home_line, new_line, new_load, new_person, new_season,
-  post_report, refusal, season_with_detour, tally_of, test_keys, with_server,
+  Season, bill_of, coordinator, new_flight, new_home_line, new_line, new_load, new_person,
+  new_season, post_report, refusal, season_with_detour, tally_of, test_keys, with_server,
 }
 
 with scenarios
@@ -143,5 +143,41 @@ test "a team pays for both flights of cargo that it brings home by way of a depo
     expect season.fly(second, [leg(depot, 70), leg(station, 70, [(load, 4)])])
       == "station 0, 2: 140 of 140"
     expect tally_of(line) == "4 delivered, 0 booked"
+  })
+}
+
+test "a report's reply lists what was left as it was sent, and reading it back lists that by load" {
+  with_server(() => {
+    season = season_with_detour()
+    flight = new_flight(season.pilot, [near])
+    ice = new_load(flight, new_line(season.ice, near, 2), 2)
+    rock = new_load(flight, new_line(season.rock, near, 3), 3)
+    legs = [leg(near, 30, [(rock, 3), (ice, 2)]), leg(station, 30)]
+    sent = post_report(season.pilot.client, flight, legs)
+    expect bill_of(sent) == "station 0, 1: 30 of 60, 2: 30 of 60"
+    expect sent.json_at("legs.0.left") == `[{"load_id":2,"quantity":3},{"load_id":1,"quantity":2}]`
+    expect season.pilot.client.get("/flights/{flight}/report").json_at("legs.0.left")
+      == `[{"load_id":1,"quantity":2},{"load_id":2,"quantity":3}]`
+  })
+}
+
+test "a report has up to 60 legs of 1 to 1,440 minutes, in up to 1 MiB" {
+  with_server(() => {
+    season = season_with_detour()
+    (flight, pilot) = (shared_flight(season), season.pilot.client)
+    path = "/flights/{flight}/report"
+    expect post_report(pilot, flight, List.filled(61, turnback(station, 1))).status() == 400
+    for minutes in [0, 1441] {
+      body = "\{\"legs\":[\{\"landed_at\":1,\"minutes\":{minutes},\"turned_back\":true}]}"
+      expect pilot.post(path, body).status() == 400
+    }
+
+    expect refusal(post_report(pilot, flight, [leg(station, 30)])) == "400 went_nowhere"
+    padded = json.object().put("legs", smooth_legs()).finish() + " ".repeat(1 << 20)
+    expect pilot.post(path, padded).status() == 413
+    expect pilot.get("/flights/{flight}").text_at("status") == "planned"
+
+    longest = post_report(pilot, flight, List.filled(60, turnback(station, 1440)))
+    expect longest.status() == 201 and bill_of(longest) == "station 86400"
   })
 }

@@ -74,6 +74,19 @@ test "a request that's sent again under its key is added once, for a day" {
   })
 }
 
+test "a key can't be reused for another request" {
+  with_server(() => {
+    rock = season_with_detour().rock
+    keyed = rock.leader.with_header("idempotency-key", "k")
+    first = post_request(rock, far, 4, caller: keyed).int_at("id")
+    expect refusal(post_request(rock, far, 5, caller: keyed)) == "409 key_reused"
+
+    again = post_request(rock, far, 4, caller: keyed)
+    expect again.status() == 201 and again.int_at("id") == first
+    expect rock.leader.get("/teams/{rock.id}/cargo?all=true").int_at("items.size") == 1
+  })
+}
+
 test "a homeward line starts and grows at its camp, and is listed by its direction" {
   with_server(() => {
     season = season_with_detour()

@@ -121,9 +121,15 @@ pub fn put_weight(team: Team, line: Int, unit_kg: Int, caller: TestClient? = non
   (caller else team.leader).put("/teams/{team.id}/cargo/{line}/weight", body)
 }
 
-pub fn flight_body(pilot: Person, stops: [SiteId], payload_kg: Int = 1000, seats: Int = 2) -> Text {
+pub fn flight_body(
+  pilot: Person,
+  stops: [SiteId],
+  payload_kg: Int = 1000,
+  seats: Int = 2,
+  day: Str = "2027-03-02",
+) -> Text {
   json.object()
-    .put("day", "2027-03-02")
+    .put("day", day)
     .put("pilot_id", pilot.id)
     .put("stops", stops)
     .put("payload_kg", payload_kg)

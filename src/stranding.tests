@@ -120,6 +120,18 @@ test "a line is only stranded where it was left, and not wherever that flight la
   })
 }
 
+test "an outward line isn't stranded at its camp or the station, even if it was planned elsewhere" {
+  with_server(() => {
+    season = season_with_detour()
+    (line, flight) = (new_line(season.rock, far, 4), new_flight(season.pilot, [depot]))
+    load = new_load(flight, line, 4, to: depot)
+    expect season.fly(flight, [leg(far, 60, [(load, 3)]), leg(station, 60, [(load, 1)])])
+      == "station 0, 2: 120 of 120"
+    expect put_quantity(season.rock, line, 6).status() == 200
+    expect tally_of(line) == "3 delivered, 0 booked, 3 at 1"
+  })
+}
+
 test "a stranding counts if it's reported before the fetch is, whenever that was booked" {
   with_server(() => {
     season = season_with_detour()
