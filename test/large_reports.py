@@ -5,8 +5,9 @@ import os
 import subprocess
 import time
 
-from servers import LEGS, LINES, LOADS, STATION
-from servers import call, new_camps, new_lines, new_pilot, new_team, plan, serving
+from servers import LINES, LOADS, STATION
+from servers import book, call, leg, longest_route, new_camps, new_flight, new_lines, new_pilot
+from servers import new_team, report, serving
 
 DATABASE_URL = os.environ["DATABASE_URL"]
 
@@ -25,34 +26,24 @@ def analyze():
     run_sql("analyze")
 
 
-def book(flight, line, quantity):
-    return call("POST", f"/flights/{flight}/loads", {"line_id": line, "quantity": quantity})["id"]
-
-
 def fly_small_flights(pilot, camps, team):
     for _ in range(30):
-        flight = call("POST", "/flights", plan(pilot, camps[:3]))["id"]
-        legs = []
-        for camp in camps[:2]:
-            load = book(flight, new_lines(team, camp, 1, 4)[0], 4)
-            legs.append({"landed_at": camp, "minutes": 30, "left": [{"load_id": load, "quantity": 4}]})
-        legs += [{"landed_at": site, "minutes": 30} for site in (camps[2], STATION)]
-        call("POST", f"/flights/{flight}/report", {"legs": legs})
+        flight = new_flight(pilot, camps[:3])
+        legs = [leg(camp, 30, book(flight, new_lines(team, camp, 1, 4), 4), 4) for camp in camps[:2]]
+        report(flight, legs + [leg(camps[2], 30), leg(STATION, 30)])
 
 
 def book_large_flight(pilot, camps, lines):
-    flight = call("POST", "/flights", plan(pilot, camps))["id"]
-    return flight, [book(flight, line, 100) for line in lines]
+    flight = new_flight(pilot, camps)
+    return flight, book(flight, lines, 100)
 
 
 def report_in_time(camps, flight, loads):
     """Each leg but the last leaves a unit of every load."""
-    left = [{"load_id": load, "quantity": 1} for load in loads]
-    legs = [{"landed_at": camp, "minutes": 30, "left": left} for camp in (camps * 2)[: LEGS - 1]]
-    legs.append({"landed_at": STATION, "minutes": 30})
+    legs = [leg(site, 30, [] if site == STATION else loads) for site in longest_route(camps)]
 
     began = time.monotonic()
-    call("POST", f"/flights/{flight}/report", {"legs": legs})
+    report(flight, legs)
     assert time.monotonic() - began < 10
     assert call("GET", f"/flights/{flight}")["status"] == "flown"
 

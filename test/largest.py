@@ -5,31 +5,30 @@ many flights. Then has them race to book the same cargo and to bill the same tea
 from concurrent.futures import ThreadPoolExecutor
 
 from servers import LEGS, LINES, LOADS, MINUTES, STATION, STOPS
-from servers import call, new_camps, new_lines, new_pilot, new_team, plan, send, serving
+from servers import book, call, leg, longest_route, new_camps, new_flight, new_lines, new_pilot
+from servers import new_team, plan, report, send, serving
 
 
 def fill(flight, lines):
-    loads = f"/flights/{flight}/loads"
-    return [call("POST", loads, {"line_id": line, "quantity": 500})["id"] for line in lines]
+    """The most loads that a flight takes then weigh just its payload."""
+    return book(flight, lines, 500)
 
 
 def largest_flight(pilot, camps):
     """Each load is another team's, and part of each is left after every leg."""
     teams = [new_team(f"team {i}") for i in range(LOADS)]
     lines = [new_lines(team, camps[i % STOPS], 1, 1_000_000)[0] for i, team in enumerate(teams)]
-    flight = call("POST", "/flights", plan(pilot, camps))["id"]
+    flight = new_flight(pilot, camps)
     loads = fill(flight, lines)
     status, refusal = send("POST", f"/flights/{flight}/loads", {"line_id": lines[0], "quantity": 1})
     assert (status, refusal["code"]) == (409, "too_many_loads")
     call("PUT", f"/flights/{flight}", plan(pilot, camps[::-1]))
 
-    left = [{"load_id": load, "quantity": 2} for load in loads]
-    landings = (camps * 2)[: LEGS - 1] + [STATION]
-    legs = [{"landed_at": site, "minutes": MINUTES, "left": left} for site in landings]
-    report = call("POST", f"/flights/{flight}/report", {"legs": legs})
-    assert len(report["shares"]) == LOADS and report["station_minutes"] == 0
-    assert sum(share["minutes"] for share in report["shares"]) == LEGS * MINUTES
-    assert call("GET", f"/flights/{flight}/report", copy=1) == report
+    landings = longest_route(camps)
+    bill = report(flight, [leg(site, MINUTES, loads, 2) for site in landings])
+    assert len(bill["shares"]) == LOADS and bill["station_minutes"] == 0
+    assert sum(share["minutes"] for share in bill["shares"]) == LEGS * MINUTES
+    assert call("GET", f"/flights/{flight}/report", copy=1) == bill
     for line in call("GET", "/cargo")["items"]:
         assert line["delivered"] == 2 * landings.count(line["camp_id"])
         assert sum(pile["quantity"] for pile in line["waiting"]) == line["remaining"]
@@ -37,30 +36,26 @@ def largest_flight(pilot, camps):
     # Each line is now stranded at every camp but its own.
     largest_fetch(pilot, camps, [line for i, line in enumerate(lines) if i % STOPS > 0])
 
-    canceled = call("POST", "/flights", plan(pilot, camps))["id"]
+    canceled = new_flight(pilot, camps)
     fill(canceled, new_lines(teams[0], camps[0], LINES, 500) + lines[LINES:])
     call("POST", f"/flights/{canceled}/cancel")
 
 
 def largest_fetch(pilot, camps, lines):
     """Every load is a recovery from the first camp. Each other camp is served in a run of its own."""
-    flight = call("POST", "/flights", plan(pilot, camps))["id"]
-    recovery = {"quantity": 1, "from_site_id": camps[0]}
-    loads = [
-        call("POST", f"/flights/{flight}/loads", {**recovery, "line_id": line})
-        for line in (lines * 2)[:LOADS]
-    ]
+    flight = new_flight(pilot, camps)
+    book(flight, (lines * 2)[:LOADS], 1, from_site_id=camps[0])
+    loads = call("GET", f"/flights/{flight}/loads")["items"]
 
     legs = []
     for camp in camps:
-        left = [{"load_id": load["id"], "quantity": 1} for load in loads if load["camp_id"] == camp]
-        legs.append({"landed_at": camp, "minutes": MINUTES, "left": left})
-        legs.append({"landed_at": STATION, "minutes": MINUTES})
+        due = [load["id"] for load in loads if load["camp_id"] == camp]
+        legs += [leg(camp, MINUTES, due), leg(STATION, MINUTES)]
 
     # The station pays for the run that only picked the cargo up.
-    report = call("POST", f"/flights/{flight}/report", {"legs": legs}, copy=1)
-    assert len(legs) == LEGS and report["station_minutes"] == 2 * MINUTES
-    assert [share["solo_minutes"] for share in report["shares"]] == [2 * MINUTES] * len(lines)
+    bill = report(flight, legs, copy=1)
+    assert len(legs) == LEGS and bill["station_minutes"] == 2 * MINUTES
+    assert [share["solo_minutes"] for share in bill["shares"]] == [2 * MINUTES] * len(lines)
 
 
 def largest_pull_out(pilot, camps):
@@ -69,30 +64,26 @@ def largest_pull_out(pilot, camps):
     teams = [new_team(f"party {i}") for i in range(LOADS)]
     homes = [camps[i % (STOPS - 1)] for i in range(LOADS)]
     lines = [new_lines(team, camp, 1, 1_000_000, "home")[0] for team, camp in zip(teams, homes)]
-    flight = call("POST", "/flights", plan(pilot, camps))["id"]
+    flight = new_flight(pilot, camps)
     loads = fill(flight, lines)
     status, refusal = send("PUT", f"/flights/{flight}", {**plan(pilot, camps), "payload_kg": 99_999})
     assert (status, refusal["code"]) == (409, "too_heavy")
 
-    landings = (camps * 2)[: LEGS - 1] + [STATION]
+    landings = longest_route(camps)
     legs = []
     for at, site in enumerate(landings):
         aboard = [load for load, camp in zip(loads, homes) if camp in landings[: at + 1]]
-        left = [{"load_id": load, "quantity": 2} for load in aboard]
-        legs.append({"landed_at": site, "minutes": MINUTES, "left": left})
+        legs.append(leg(site, MINUTES, aboard, 2))
 
     # Each team needs both calls at its camp, and nobody needs the last camp.
-    report = call("POST", f"/flights/{flight}/report", {"legs": legs})
-    assert [share["solo_minutes"] for share in report["shares"]] == [2 * MINUTES] * LOADS
-    assert sum(share["minutes"] for share in report["shares"]) == LEGS * MINUTES
+    bill = report(flight, legs)
+    assert [share["solo_minutes"] for share in bill["shares"]] == [2 * MINUTES] * LOADS
+    assert sum(share["minutes"] for share in bill["shares"]) == LEGS * MINUTES
 
-    fetch = call("POST", "/flights", plan(pilot, camps))["id"]
-    recovery = {"quantity": 2, "from_site_id": camps[-1]}
-    fetched = [call("POST", f"/flights/{fetch}/loads", {**recovery, "line_id": line}) for line in lines]
-    left = [{"load_id": load["id"], "quantity": 2} for load in fetched]
-    legs = [{"landed_at": camps[-1], "minutes": 5}, {"landed_at": STATION, "minutes": 5, "left": left}]
-    report = call("POST", f"/flights/{fetch}/report", {"legs": legs}, copy=1)
-    assert report["shares"] == [] and report["station_minutes"] == 10
+    fetch = new_flight(pilot, camps)
+    fetched = book(fetch, lines, 2, from_site_id=camps[-1])
+    bill = report(fetch, [leg(camps[-1], 5), leg(STATION, 5, fetched, 2)], copy=1)
+    assert bill["shares"] == [] and bill["station_minutes"] == 10
 
     listed = call("GET", "/cargo?direction=home")["items"]
     assert [(line["id"], line["delivered"]) for line in listed] == [(line, 4) for line in lines[:100]]
@@ -104,8 +95,8 @@ def largest_correction(pilot, camps):
     [line] = new_lines(team, camps[-1], 1, 1_000_000)
     [other] = new_lines(new_team("neighbors"), camps[-1], 1, 1_000_000)
     for _ in range(LOADS):
-        flight = call("POST", "/flights", plan(pilot, camps))["id"]
-        call("POST", f"/flights/{flight}/loads", {"line_id": line, "quantity": 1})
+        flight = new_flight(pilot, camps)
+        book(flight, [line], 1)
     fill(flight, [other] * (LOADS - 1))
 
     path = f"/teams/{team}/cargo/{line}/weight"
@@ -118,22 +109,21 @@ def largest_correction(pilot, camps):
 def race(pilot, camp):
     team = new_team("racers")
     [line] = new_lines(team, camp, 1, 5)
-    flights = [call("POST", "/flights", plan(pilot, [camp]))["id"] for _ in range(8)]
+    flights = [new_flight(pilot, [camp]) for _ in range(8)]
 
-    def book(i):
+    def try_booking(i):
         return send("POST", f"/flights/{flights[i]}/loads", {"line_id": line, "quantity": 1}, i % 2)
 
-    def report(job):
+    def try_report(job):
         flight, load, copy = job
-        out = {"landed_at": camp, "minutes": 10, "left": [{"load_id": load, "quantity": 1}]}
-        legs = [out, {"landed_at": STATION, "minutes": 10}]
+        legs = [leg(camp, 10, [load]), leg(STATION, 10)]
         return send("POST", f"/flights/{flight}/report", {"legs": legs}, copy)[0]
 
     with ThreadPoolExecutor(10) as pool:
-        booked = list(pool.map(book, range(8)))
+        booked = list(pool.map(try_booking, range(8)))
         assert sorted(status for status, _ in booked) == [201] * 5 + [409] * 3, booked
         loads = [(flights[i], load["id"]) for i, (status, load) in enumerate(booked) if status == 201]
-        statuses = list(pool.map(report, [(*load, copy) for load in loads for copy in (0, 1)]))
+        statuses = list(pool.map(try_report, [(*load, copy) for load in loads for copy in (0, 1)]))
         assert sorted(statuses) == [201] * 5 + [409] * 5, statuses
 
     assert call("GET", f"/teams/{team}")["used_minutes"] == 100

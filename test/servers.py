@@ -1,4 +1,5 @@
-"""Starts copies of the built server for the other scripts, and calls them as the admin."""
+"""Starts copies of the built server for the other scripts, calls them as the admin, and builds the
+largest flight that the limits allow."""
 import json
 import os
 import subprocess
@@ -82,3 +83,28 @@ def new_lines(team, camp, count, quantity, direction="out"):
 
 def plan(pilot, stops):
     return {"day": "2027-03-02", "pilot_id": pilot, "stops": stops, "payload_kg": 100_000, "seats": 100}
+
+
+def new_flight(pilot, stops):
+    return call("POST", "/flights", plan(pilot, stops))["id"]
+
+
+def book(flight, lines, quantity, **sites):
+    """Books a load of each line, and returns their ids."""
+    path, load = f"/flights/{flight}/loads", {"quantity": quantity, **sites}
+    return [call("POST", path, {**load, "line_id": line})["id"] for line in lines]
+
+
+def leg(site, minutes, loads=(), quantity=1):
+    """It leaves that quantity of each of the loads."""
+    left = [{"load_id": load, "quantity": quantity} for load in loads]
+    return {"landed_at": site, "minutes": minutes, **({"left": left} if left else {})}
+
+
+def longest_route(camps):
+    """Where each leg of the longest report lands: every camp, all but the last again, and home."""
+    return (camps * 2)[: LEGS - 1] + [STATION]
+
+
+def report(flight, legs, copy=0):
+    return call("POST", f"/flights/{flight}/report", {"legs": legs}, copy)
