@@ -1,7 +1,10 @@
-// The tables, and the rules that the database checks before every commit.
+// The history of the database: each step that has made its tables and its rules, in order. The
+// rules that are in force are in database_rules.stet. Any that's written out here has since been
+// dropped.
 import server/db
 import server/db_rules
 import server/idempotency_sql
+import ./database_rules as rules
 
 pub type Migrations {}
 
@@ -58,11 +61,7 @@ pub Migrations is db.Schema {
         create index on flight_time (site_b)
         """,
     ),
-    db_rules.always(
-      "site_has_time_from_station",
-      "site",
-      "id = 1 or exists (select 1 from flight_time where site_b = site.id and site_a = 1)",
-    ),
+    rules.site_has_time_from_station,
     db.step(
       "create_request",
       """
@@ -94,14 +93,7 @@ pub Migrations is db.Schema {
           primary key (line_id, site_id))
         """,
     ),
-    db_rules.always(
-      "line_adds_up",
-      "line",
-      """
-        requested = delivered + booked
-          + (select coalesce(sum(quantity), 0) from waiting where line_id = line.id)
-        """,
-    ),
+    rules.line_adds_up,
     db.step(
       "create_flight",
       """
@@ -117,7 +109,7 @@ pub Migrations is db.Schema {
         create index on flight (pilot_id, day, id)
         """,
     ),
-    db_rules.on_update("closed_flight_is_final", "flight", "old.status = 'planned'"),
+    rules.closed_flight_is_final,
     db.step(
       "create_load",
       """
@@ -132,6 +124,8 @@ pub Migrations is db.Schema {
         create index on load (line_id)
         """,
     ),
+
+    // Dropped below. Today's rule is booked_is_on_planned_flights_v2.
     db_rules.always(
       "booked_is_on_planned_flights",
       "line",
@@ -171,6 +165,8 @@ pub Migrations is db.Schema {
         create index on share (team_id, flight_id)
         """,
     ),
+
+    // Dropped below. Today's rule is delivered_only_at_destination_v2.
     db_rules.always(
       "delivered_only_at_camp",
       "line",
@@ -184,24 +180,10 @@ pub Migrations is db.Schema {
           where load.line_id = line.id and leg.landed_at = request.camp_id)
         """,
     ),
-    db_rules.always(
-      "bill_adds_up",
-      "flight",
-      """
-        station_minutes + (select coalesce(sum(minutes), 0) from share where flight_id = flight.id)
-          = (select coalesce(sum(minutes), 0) from leg where flight_id = flight.id)
-        """,
-    ),
-    db_rules.always(
-      "station_pays_for_turnbacks",
-      "flight",
-      """
-        station_minutes
-          >= (select coalesce(sum(minutes), 0) from leg where flight_id = flight.id and turned_back)
-        """,
-    ),
+    rules.bill_adds_up,
+    rules.station_pays_for_turnbacks,
 
-    // These three only look at planned flights, so they don't slow down as a line's history grows.
+    // Dropped below. Today's rule is loads_are_on_route_v2.
     db_rules.always(
       "loads_are_on_route",
       "flight",
@@ -214,6 +196,8 @@ pub Migrations is db.Schema {
             < array_position(flight.stops, load.to_site_id)) is not true)
         """,
     ),
+
+    // Dropped below. Today's rule is every_leg_has_room_v2.
     db_rules.always(
       "every_leg_has_room",
       "flight",
@@ -231,11 +215,7 @@ pub Migrations is db.Schema {
             or sum(case when line.kind = 'people' then load.quantity else 0 end) > flight.seats)
         """,
     ),
-    db_rules.always(
-      "at_most_200_loads",
-      "flight",
-      "status <> 'planned' or (select count(*) from load where flight_id = flight.id) <= 200",
-    ),
+    rules.at_most_200_loads,
 
     // The admin signs in by ADMIN_TOKEN alone. No route could end a second token.
     db.step(
@@ -258,36 +238,8 @@ pub Migrations is db.Schema {
 
     // A flight's last leg lands at the station, and may have loads too. Each new rule is added
     // before the one that it replaces is dropped, so one of them always applies.
-    db_rules.always(
-      "loads_are_on_route_v2",
-      "flight",
-      """
-        status <> 'planned' or not exists (
-          select 1 from load
-          where load.flight_id = flight.id and (
-            load.from_site_id <> load.to_site_id
-            and case when load.from_site_id = 1 then 0
-              else array_position(flight.stops, load.from_site_id) end
-            < array_position(flight.stops || 1::bigint, load.to_site_id)) is not true)
-        """,
-    ),
-    db_rules.always(
-      "every_leg_has_room_v2",
-      "flight",
-      """
-        status <> 'planned' or not exists (
-          select 1
-          from load
-            join line on line.id = load.line_id
-            cross join generate_series(
-              coalesce(array_position(flight.stops, load.from_site_id), 0) + 1,
-              array_position(flight.stops || 1::bigint, load.to_site_id)) as hop (number)
-          where load.flight_id = flight.id
-          group by hop.number
-          having sum(load.quantity * line.unit_kg) > flight.payload_kg
-            or sum(case when line.kind = 'people' then load.quantity else 0 end) > flight.seats)
-        """,
-    ),
+    rules.loads_are_on_route_v2,
+    rules.every_leg_has_room_v2,
     db_rules.drop("loads_are_on_route"),
     db_rules.drop("every_leg_has_room"),
     db.step(
@@ -297,6 +249,8 @@ pub Migrations is db.Schema {
           add direction text not null default 'out' check (direction in ('out', 'home'))
         """,
     ),
+
+    // Dropped below. Today's rule is delivered_only_at_destination_v2.
     db_rules.always(
       "delivered_only_at_destination",
       "line",
@@ -339,17 +293,7 @@ pub Migrations is db.Schema {
         create index on load_drop (line_id, site_id)
         """,
     ).block_rollback(),
-    db_rules.always(
-      "delivered_only_at_destination_v2",
-      "line",
-      """
-        delivered = (
-          select coalesce(sum(quantity), 0) from load_drop
-          where line_id = line.id and site_id = (
-            select case when direction = 'out' then camp_id else 1 end
-            from request where id = line.request_id))
-        """,
-    ),
+    rules.delivered_only_at_destination_v2,
     db_rules.drop("delivered_only_at_destination"),
 
     // For the same reason a load has its flight's status, which follows the flight by itself.
@@ -364,15 +308,7 @@ pub Migrations is db.Schema {
           add foreign key (flight_id, flight_status) references flight (id, status) on update cascade
         """,
     ),
-    db_rules.always(
-      "booked_is_on_planned_flights_v2",
-      "line",
-      """
-        booked = (
-          select coalesce(sum(quantity), 0) from load
-          where line_id = line.id and flight_status = 'planned')
-        """,
-    ),
+    rules.booked_is_on_planned_flights_v2,
     db_rules.drop("booked_is_on_planned_flights"),
   ]
 }
