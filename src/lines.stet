@@ -6,7 +6,7 @@ import time { Date }
 import server/db { Tx }
 import ./access { LineRows }
 import ./cargo { Direction, Kind, Pile, Quantity, Shortage, Tally }
-import ./ids { LineId, LoadId, RequestId, SiteId, TeamId }
+import ./ids { LineId, RequestId, SiteId, TeamId }
 
 pub data Line {
   id: LineId,
@@ -41,19 +41,6 @@ pub fn described(rows: LineRows) -> sql.Rows<Line> {
 }
 
 pub fn find(edit tx: Tx, rows: LineRows, id: LineId) -> Line? { tx.find<Line>(described(rows), id) }
-
-// Whether a stored report left some of one of the line's loads at `site`, where that load neither
-// started nor was planned to go. A line is never stranded at the station or where it's delivered,
-// so don't ask about those.
-pub fn is_stranded_at(edit tx: Tx, rows: LineRows, line: LineId, site: SiteId) -> Bool {
-  tx.one<LoadId>("""
-    select load.id from {rows.drops()} join {rows.loads()} on load.id = load_drop.load_id
-    where load_drop.line_id = {line} and site_id = {site}
-      and site_id not in (from_site_id, to_site_id)
-    limit 1
-    """)
-    is not none
-}
 
 // `line` has to be as it's now stored, so read it again after each change.
 pub fn change_tally(

@@ -6,7 +6,7 @@ import server/db { Tx }
 import server/row
 import ./access { OnFlight }
 import ./cargo { Count, Direction, Kind, Pile, UnitKg }
-import ./ids { LineId, LoadId, SiteId, TeamId, station }
+import ./ids { LineId, LoadId, SiteId, TeamId }
 import ./lines
 import ./plan { Carried, Misfit, Plan }
 
@@ -41,18 +41,6 @@ pub fn read(edit tx: Tx, on: OnFlight) -> List<Load> {
       join {rows.requests()} on request.id = line.request_id
     order by load.id
     """)
-}
-
-// Which of the flight's loads are booked from a site where a stored report stranded their line.
-pub fn recoveries(edit tx: Tx, on: OnFlight, loads: [Load]) -> Set<LoadId> {
-  var found = Set<LoadId>()
-  for (line, site), fetched in loads.group_by(load => (load.line_id, load.from_site_id)) {
-    if site != station and lines.is_stranded_at(edit tx, on.cargo(), line, site) {
-      found.extend(fetched.map(load => load.id))
-    }
-  }
-
-  found
 }
 
 pub fn check_fit(flight_plan: Plan, loads: [Load]) {

@@ -14,6 +14,7 @@ import ./flights
 import ./ids { FlightId, LineId, LoadId, SiteId }
 import ./manifest { Load }
 import ./sites
+import ./stranding
 import ./trip { Leg, Legs }
 
 pub fn add_routes(edit router: http.Router<access.Identity>) {
@@ -60,7 +61,7 @@ fn add_report(on: OnFlight, edit tx: Tx, new: NewReport) -> Created<Report> {
   }
 
   // This comes before the legs are saved, since only earlier reports make a load a recovery.
-  recoveries = manifest.recoveries(edit tx, on, loads)
+  recoveries = stranding.recoveries(edit tx, on, loads)
   divided = bill.for_report(new.legs, loads, recoveries, times)
   save_legs(edit tx, on, new.legs, loads)
   _ = tx.insert_all(

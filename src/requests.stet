@@ -13,6 +13,7 @@ import ./ids { LineId, RequestId, SiteId }
 import ./inputs { Name, Paging }
 import ./lines { Line }
 import ./sites
+import ./stranding
 
 pub fn add_routes(edit router: http.Router<access.Identity>) {
   // The largest request has 100 descriptions, whose characters may all be sent as escapes.
@@ -96,17 +97,7 @@ data NewQuantity is Json { quantity: Quantity }
 fn set_quantity(member: Member, edit tx: Tx, id: LineId, new: NewQuantity) -> Line {
   rows = member.cargo()
   line = error.found(lines.find(edit tx, rows, id))
-
-  // All that's at such a camp comes home free, and so would whatever was added.
-  if new.quantity > line.requested
-      and line.direction == :home
-      and lines.is_stranded_at(edit tx, rows, id, line.camp_id) {
-    fail error.conflict(
-      "That line was stranded at its camp, so it can't grow. Make a new request.",
-      code: "line_is_stranded",
-    )
-  }
-
+  if new.quantity > line.requested { stranding.check_can_grow(edit tx, rows, line) }
   lines.change_tally(edit tx, rows, line, tally => tally.resize(new.quantity))
   row.required(lines.find(edit tx, rows, id))
 }
