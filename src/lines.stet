@@ -1,12 +1,15 @@
-// Request lines as they're stored. Their quantities only change through `change_tally`.
+// Request lines as they're stored. Only this module writes their quantities: `add` opens a line,
+// and every change after that goes through `change_tally`.
 import error
 import json { Json }
 import sql { Row }
 import time { Date }
 import server/db { Tx }
-import ./access { LineRows }
-import ./cargo { Direction, Kind, Pile, Quantity, Shortage, Tally }
+import server/row
+import ./access { LineRows, Member }
+import ./cargo { Count, Direction, Kind, Pile, Quantity, Shortage, Tally, UnitKg }
 import ./ids { LineId, RequestId, SiteId, TeamId }
+import ./inputs { Name }
 
 pub data Line {
   id: LineId,
@@ -17,7 +20,7 @@ pub data Line {
   needed_by: Date?,
   kind: Kind,
   description: Text,
-  unit_kg: cargo.UnitKg,
+  unit_kg: UnitKg,
   requested: Quantity,
   delivered: Quantity,
   remaining: Quantity,  // which is either booked or waiting
@@ -41,6 +44,20 @@ pub fn described(rows: LineRows) -> sql.Rows<Line> {
 }
 
 pub fn find(edit tx: Tx, rows: LineRows, id: LineId) -> Line? { tx.find<Line>(described(rows), id) }
+
+pub data NewLine { kind: Kind, description: Name, quantity: Count, unit_kg: UnitKg }
+pub NewLine is Json
+
+// Adds a line to a request. All of it is open at `origin`.
+pub fn add(edit tx: Tx, member: Member, request: RequestId, origin: SiteId, new: NewLine) {
+  rows = member.cargo()
+  line_id = row.required(tx.execute_one<LineId>("""
+    insert into {rows.lines} (request_id, team_id, kind, description, unit_kg, requested)
+    values ({request}, {member.team}, {new.kind}, {new.description}, {new.unit_kg}, {new.quantity})
+    returning id
+    """))
+  tx.insert(rows.waiting(), PileRow { line_id, site_id: origin, quantity: new.quantity })
+}
 
 // `line` has to be as it's now stored, so read it again after each change.
 pub fn change_tally(
@@ -72,5 +89,5 @@ pub fn change_tally(
   _ = tx.insert_all(rows.waiting(), piles.filter(pile => pile.quantity > 0))
 }
 
-pub data PileRow { line_id: LineId, site_id: SiteId, quantity: Int }
-pub PileRow is Row
+data PileRow { line_id: LineId, site_id: SiteId, quantity: Int }
+PileRow is Row

@@ -7,11 +7,11 @@ import server/http { Created }
 import server/row
 import server/verbs { Verbs }
 import ./access { Coordinator, LineRows, Member }
-import ./cargo { Count, Direction, Kind, Quantity, UnitKg }
+import ./cargo { Direction, Quantity, UnitKg }
 import ./flights
 import ./ids { LineId, RequestId, SiteId }
-import ./inputs { Name, Paging }
-import ./lines { Line }
+import ./inputs { Paging }
+import ./lines { Line, NewLine }
 import ./sites
 import ./stranding
 
@@ -27,7 +27,6 @@ pub fn add_routes(edit router: http.Router<access.Identity>) {
   router.query("GET /cargo", list_all_cargo)
 }
 
-data NewLine is Json { kind: Kind, description: Name, quantity: Count, unit_kg: UnitKg }
 type NewLines = List<NewLine> where 1 <= it.size <= 100
 
 data NewRequest is Json {
@@ -49,18 +48,11 @@ fn add_request(member: Member, edit tx: Tx, new: NewRequest) -> Created<Request>
     returning id
     """))
 
-  rows = member.cargo()
-  for line in new.lines {
-    line_id = row.required(tx.execute_one<LineId>("""
-      insert into {rows.lines} (request_id, team_id, kind, description, unit_kg, requested)
-      values ({id}, {member.team}, {line.kind}, {line.description}, {line.unit_kg}, {line.quantity})
-      returning id
-      """))
-    site_id = new.direction.origin(new.camp_id)
-    tx.insert(rows.waiting(), lines.PileRow { line_id, site_id, quantity: line.quantity })
-  }
+  origin = new.direction.origin(new.camp_id)
+  for line in new.lines { lines.add(edit tx, member, id, origin, line) }
 
-  added = tx.all<Line>("select * from {lines.described(rows)} where request_id = {id} order by id")
+  rows = lines.described(member.cargo())
+  added = tx.all<Line>("select * from {rows} where request_id = {id} order by id")
   Created(Request { id, lines: added })
 }
 
