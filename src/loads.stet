@@ -5,15 +5,14 @@ import sql { Row }
 import time { Date }
 import server/db { Page, Tx }
 import server/http { Created }
-import server/row
 import server/verbs { Verbs }
 import ./access { Coordinator, Member, OnFlight }
 import ./cargo { Count, Direction }
 import ./flights
 import ./ids { FlightId, LineId, LoadId, SiteId, station }
 import ./inputs { Paging }
-import ./lines
-import ./manifest { Load, max_loads }
+import ./lines { Line }
+import ./manifest { Load, Passage }
 import ./sites
 import ./teams
 
@@ -28,6 +27,9 @@ data Loads is Json { items: List<Load> }
 
 fn list_loads(on: OnFlight, edit tx: Tx) -> Loads { Loads { items: manifest.read(edit tx, on) } }
 
+// The API refuses a null `from_site_id`, but takes a null `to_site_id`, and callers may rely on
+// that. `null_is_none = false` refuses null for each field that's optional, and the second `?`
+// allows it again for this one, which then reads as `some(none)`.
 data NewLoad {
   line_id: LineId,
   quantity: Count,
@@ -37,6 +39,41 @@ data NewLoad {
 
 NewLoad is Json { null_is_none = false }
 
+// By default a load goes the whole way.
+fn NewLoad.passage(self, line: Line) -> Passage {
+  Passage {
+    from: @from_site_id else line.direction.origin(line.camp_id),
+    to: if @to_site_id is some(some(site)) {
+      site
+    } else {
+      line.direction.destination(line.camp_id)
+    },
+  }
+}
+
+fn check_destination(edit tx: Tx, line: Line, passage: Passage) {
+  is_allowed = if passage.to == station {
+    passage.from != station
+  } else {
+    passage.to == line.direction.destination(line.camp_id)
+      or sites.kind_of(edit tx, passage.to) == :depot
+  }
+
+  error.check(
+    is_allowed,
+    "A load goes out to its requested camp, to a depot, or back to the station.",
+    code: "wrong_destination",
+  )
+}
+
+// What's already in the field can always be fetched, even if that overdraws its team.
+fn check_allowance(coordinator: Coordinator, edit tx: Tx, line: Line, passage: Passage) {
+  if passage.from == station {
+    teams.check_has_time_left(coordinator, edit tx, line.team_id)
+  }
+}
+
+// A booking that breaks several rules is refused for the first that's checked here.
 fn add_load(
   coordinator: Coordinator,
   edit tx: Tx,
@@ -49,36 +86,14 @@ fn add_load(
   line = lines.find(edit tx, rows, new.line_id)
     else fail error.bad_request("There's no such request line.", code: "unknown_line")
 
-  from = new.from_site_id else line.direction.origin(line.camp_id)
-  destination = line.direction.destination(line.camp_id)
-  to = if new.to_site_id is some(some(site)) { site } else { destination }
-  error.check(
-    if to == station {
-      from != station
-    } else {
-      to == destination or sites.kind_of(edit tx, to) == :depot
-    },
-    "A load goes out to its requested camp, to a depot, or back to the station.",
-    code: "wrong_destination",
-  )
-
-  // What's already in the field can always be fetched, even if that overdraws its team.
-  if from == station {
-    teams.check_has_time_left(coordinator, edit tx, line.team_id)
-  }
-
-  lines.change_tally(edit tx, rows, line, tally => tally.book(from, new.quantity))
-  id = row.required(tx.execute_one<LoadId>("""
-    insert into {on.loads()} (flight_id, line_id, quantity, from_site_id, to_site_id)
-    values ({flight}, {line.id}, {new.quantity}, {from}, {to}) returning id
-    """))
+  passage = new.passage(line)
+  check_destination(edit tx, line, passage)
+  check_allowance(coordinator, edit tx, line, passage)
+  id = manifest.book(edit tx, on, rows, line, new.quantity, passage)
 
   // A refusal from here on rolls the booking back.
   loads = manifest.read(edit tx, on)
-  if loads.size > max_loads {
-    fail error.conflict("A flight has at most {max_loads} loads.", code: "too_many_loads")
-  }
-
+  manifest.check_count(loads)
   manifest.check_fit(planned.plan(), loads)
   Created(loads.first_where(load => load.id == id) else panic("the load was just added"))
 }

@@ -4,10 +4,10 @@ import json { Json }
 import sql { Row }
 import server/db { Tx }
 import server/row
-import ./access { OnFlight }
+import ./access { LineRows, OnFlight }
 import ./cargo { Count, Direction, Kind, Pile, UnitKg }
 import ./ids { LineId, LoadId, SiteId, TeamId }
-import ./lines
+import ./lines { Line }
 import ./plan { Carried, Misfit, Plan }
 
 // A flight's report settles all of its loads in one transaction.
@@ -43,6 +43,12 @@ pub fn read(edit tx: Tx, on: OnFlight) -> List<Load> {
     """)
 }
 
+pub fn check_count(loads: [Load]) {
+  if loads.size > max_loads {
+    fail error.conflict("A flight has at most {max_loads} loads.", code: "too_many_loads")
+  }
+}
+
 pub fn check_fit(flight_plan: Plan, loads: [Load]) {
   carried = loads.map(load => Carried {
     from: load.from_site_id,
@@ -63,6 +69,25 @@ fn refusal(misfit: Misfit) -> error.Error {
     :too_few_seats =>
       error.conflict("A leg would have more people than seats.", code: "too_few_seats")
   }
+}
+
+// Where a load is picked up, and where it's planned to be left.
+pub data Passage { from: SiteId, to: SiteId }
+
+// Sets part of a line aside, and adds it to the flight as a load. It doesn't check that it fits.
+pub fn book(
+  edit tx: Tx,
+  on: OnFlight,
+  rows: LineRows,
+  line: Line,
+  quantity: Count,
+  passage: Passage,
+) -> LoadId {
+  lines.change_tally(edit tx, rows, line, tally => tally.book(passage.from, quantity))
+  row.required(tx.execute_one<LoadId>("""
+    insert into {on.loads()} (flight_id, line_id, quantity, from_site_id, to_site_id)
+    values ({on.flight}, {line.id}, {quantity}, {passage.from}, {passage.to}) returning id
+    """))
 }
 
 // Moves `drops` to where they were left, and reopens the rest of the load.
