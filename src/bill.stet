@@ -1,10 +1,11 @@
 // Divides the minutes of one flight between the teams that it served and the station.
 import json { Json }
 import sql { Row }
-import ./bill_rules as rules { brings_back, serves, was_served }
+import ./bill_rules as rules { leaves_where_wanted, was_served }
 import ./chart { Chart, longest_trip }
 import ./ids { LoadId, SiteId, TeamId, station }
 import ./manifest { Load, max_loads }
+import ./needs { Needs, leaves_station, needs_a_landing_if_served }
 import ./trip { Leg, Weather, max_legs }
 
 pub data Share { team_id: TeamId, solo_minutes: Int, minutes: Int }
@@ -19,119 +20,11 @@ pub fn turnback_minutes(legs: [Leg]) -> Int {
   legs.sum(leg => if leg.turned_back { leg.minutes } else { 0 })
 }
 
-// Whether this leg left some of the load where its team needs the plane to land for that. Outward
-// cargo that the pilot had to leave anywhere else still has to be flown on, at the team's cost. So
-// the team doesn't pay for this flight too.
-fn is_served(load: Load, leg: Leg) -> Bool {
-  claim result == serves(leg, load)
-
-  if leg.landed_at == station or not leg.leaves(load) { return false }
-  if leg.landed_at == load.camp_id {
-    load.direction == :out
-  } else {
-    leg.landed_at == load.to_site_id
-  }
-}
-
-// Whether what this leg left of the load makes its team need the landing where that was picked up.
-// Homeward cargo is paid for when it's lifted, even if that strands it, since fetching it is free.
-fn needs_pickup(load: Load, leg: Leg) -> Bool {
-  claim result == (load.from_site_id != station and (serves(leg, load) or brings_back(leg, load)))
-
-  if load.from_site_id == station or not leg.leaves(load) { return false }
-  is_served(load, leg) or match load.direction {
-    :out => leg.landed_at == station and load.to_site_id == station
-    :home => leg.landed_at != load.from_site_id and leg.landed_at != load.camp_id
-  }
-}
-
 spec fn went_smoothly(legs: [Leg], loads: [Load]) -> Bool {
   every leg in legs {
-    not leg.turned_back and (leg.landed_at == station or any load in loads { serves(leg, load) })
+    not leg.turned_back
+      and (leg.landed_at == station or any load in loads { leaves_where_wanted(leg, load) })
   }
-}
-
-// The positions of the legs whose landing a team needed, to have a load left or picked up.
-fn landings_for(team: TeamId, legs: [Leg], loads: [Load]) -> Set<Int> {
-  proved require every load in loads { trip.is_aboard_when_left(legs, load) }
-
-  claim if was_served(team, legs, loads) {
-    any at, leg in legs { result.has(at) and leg.landed_at != station }
-  }
-
-  claim every at: Int { result.has(at) == rules.team_needs(team, legs, loads, at) }
-
-  var landings = Set<Int>()
-  for load in loads {
-    if load.team_id == team { add_landings(edit landings, legs, load) }
-  }
-
-  proof needs_a_landing_if_served(team, legs, loads)
-  landings
-}
-
-proof fn needs_a_landing_if_served(team: TeamId, legs: [Leg], loads: [Load]) {
-  require every load in loads { trip.is_aboard_when_left(legs, load) }
-
-  claim if was_served(team, legs, loads) {
-    any at, leg in legs {
-      rules.team_needs(team, legs, loads, at) and leg.landed_at != station
-    }
-  }
-
-  prove every load in loads {
-    if any leg in legs { brings_back(leg, load) } {
-      any at, leg in legs {
-        rules.load_needs(load, legs, at) and leg.landed_at != station
-      }
-    }
-  } by {
-    has_pickup(load, legs)
-  }
-}
-
-// The plane called where a load lay before it brought any back, so one of those calls is its
-// pickup.
-proof fn has_pickup(load: Load, legs: [Leg]) {
-  require trip.is_aboard_when_left(legs, load)
-
-  claim if any leg in legs { brings_back(leg, load) } {
-    any at, leg in legs {
-      rules.load_needs(load, legs, at) and leg.landed_at != station
-    }
-  }
-
-  if legs.find_where(leg => brings_back(leg, load)) is some(left) {
-    pickup = pickup_of(load, legs, left)
-    prove rules.is_pickup(legs, load, pickup, left)
-  }
-}
-
-fn add_landings(edit landings: Set<Int>, legs: [Leg], load: Load) {
-  proved require trip.is_aboard_when_left(legs, load)
-
-  claim every at: Int {
-    landings.has(at) == ((old landings).has(at) or rules.load_needs(load, legs, at))
-  }
-
-  for done, leg in legs {
-    if is_served(load, leg) { landings.add(done) }
-    if needs_pickup(load, leg) { landings.add(pickup_of(load, legs, done)) }
-  }
-}
-
-// A turnback to where a load lay is only its pickup if the plane got there no other way.
-fn pickup_of(load: Load, legs: [Leg], left: Size) -> Int {
-  require left < legs.size and load.from_site_id != station
-  proved require legs[left].leaves(load) and trip.is_aboard_when_left(legs, load)
-
-  claim never panics
-  claim every at: Int { rules.is_pickup(legs, load, at, left) == (at == result) }
-
-  so_far = legs[..left + 1]
-  so_far.find_last_where(leg => leg.landed_at == load.from_site_id and not leg.turned_back)
-    else so_far.find_where(leg => leg.landed_at == load.from_site_id)
-    else panic("a report is checked before it's billed")
 }
 
 // The landings as the rules take them.
@@ -165,7 +58,7 @@ fn trip_minutes(chart: Chart, legs: [Leg], landings: Set<Int>, weather: Weather)
   spec needed = in_order(legs, landings)
   claim result == rules.trip_minutes(legs, needed, chart, weather)
   claim 0 <= result <= longest_trip(legs.size)
-  claim if any at, leg in legs { landings.has(at) and leg.landed_at != station } { result > 0 }
+  claim if leaves_station(legs, landings) { result > 0 }
 
   var made = List<Size>()
   for done in 0..legs.size {
@@ -189,28 +82,13 @@ data Service {
   has_idle_stop: Bool,         // whether it made a stop that no team needed
 }
 
-fn served_teams(legs: [Leg], loads: [Load]) -> List<TeamId> {
-  claim every team: TeamId { result.has(team) == was_served(team, legs, loads) }
-  claim every at in 1..result.size { result[at - 1] < result[at] }
-  claim result.size <= loads.size
-
-  var teams = List<TeamId>()
-  for load in loads {
-    invariant teams.all_distinct(team => team)
-
-    if legs.any(leg => is_served(load, leg) or needs_pickup(load, leg)) {
-      teams.push_unique(load.team_id)
-    }
-  }
-
-  teams.sorted()
-}
-
-fn service_of(teams: [TeamId], legs: [Leg], loads: [Load], chart: Chart) -> Service {
+fn service_of(needs: Needs, legs: [Leg], loads: [Load], chart: Chart) -> Service {
   proved require every leg in legs { chart.covers(leg.landed_at) }
-  proved require every load in loads { trip.is_aboard_when_left(legs, load) }
-  proved require every team: TeamId { teams.has(team) == was_served(team, legs, loads) }
+  proved require needs.are_for(legs, loads)
+  proved require every landings in needs.by_team { leaves_station(legs, landings) }
+  proved require needs.teams.is_empty() or leaves_station(legs, needs.by_any)
 
+  spec teams = needs.teams
   claim result.solo_trips.size == teams.size
   claim every at in 0..teams.size { result.solo_trips[at].team_id == teams[at] }
   claim every solo in result.solo_trips {
@@ -229,37 +107,18 @@ fn service_of(teams: [TeamId], legs: [Leg], loads: [Load], chart: Chart) -> Serv
   claim result.joint_minutes == rules.joint_minutes(legs, loads, chart, :as_flown)
   claim result.has_idle_stop == rules.has_idle_stop(legs, loads)
 
-  var solo_trips = List<SoloTrip>(), needed = Set<Int>()
-  for done, team in teams {
-    invariant every at: Int {
-      needed.has(at) == any earlier in teams[..done] { rules.team_needs(earlier, legs, loads, at) }
-    }
+  solo_trips = List.filled_by(needs.teams.size, at => SoloTrip {
+    team_id: needs.teams[at],
+    minutes: trip_minutes(chart, legs, needs.by_team[at], :as_flown),
+    fair_minutes: trip_minutes(chart, legs, needs.by_team[at], :fair),
+  })
 
-    landings = landings_for(team, legs, loads)
-    solo_trips.push(SoloTrip {
-      team_id: team,
-      minutes: trip_minutes(chart, legs, landings, :as_flown),
-      fair_minutes: trip_minutes(chart, legs, landings, :fair),
-    })
-
-    needed.add_all(landings)
-  }
-
-  prove every at: Int { needed.has(at) == rules.is_needed(legs, loads, at) }
   Service {
     solo_trips,
-    joint_minutes: trip_minutes(chart, legs, needed, :as_flown),
-    fair_joint_minutes: trip_minutes(chart, legs, needed, :fair),
-    has_idle_stop: has_other_stop(legs, needed),
+    joint_minutes: trip_minutes(chart, legs, needs.by_any, :as_flown),
+    fair_joint_minutes: trip_minutes(chart, legs, needs.by_any, :fair),
+    has_idle_stop: needs.has_idle_stop(legs),
   }
-}
-
-fn has_other_stop(legs: [Leg], landings: Set<Int>) -> Bool {
-  for at, leg in legs {
-    if leg.landed_at != station and not landings.has(at) { return true }
-  }
-
-  false
 }
 
 // The most that the teams pay between them. Leaving out a turnback's own leg isn't enough, since
@@ -509,7 +368,7 @@ fn divide(legs: [Leg], loads: [Load], chart: Chart) -> Bill {
     needs_a_landing_if_served(team, legs, loads)
   }
 
-  service = service_of(served_teams(legs, loads), legs, loads, chart)
+  service = service_of(Needs.of(legs, loads), legs, loads, chart)
   flown = minutes_flown(legs)
   if service.solo_trips.is_empty() { return Bill { station_minutes: flown, shares: [] } }
 

@@ -6,7 +6,7 @@ import ./manifest { Load }
 import ./trip { Leg, Weather }
 
 // Some of the load was left at its planned depot, or at its camp if it's outward.
-pub spec fn serves(leg: Leg, load: Load) -> Bool {
+pub spec fn leaves_where_wanted(leg: Leg, load: Load) -> Bool {
   leg.landed_at != station
     and (if leg.landed_at == load.camp_id {
       load.direction == :out
@@ -29,7 +29,8 @@ pub spec fn brings_back(leg: Leg, load: Load) -> Bool {
 
 pub spec fn was_served(team: TeamId, legs: [Leg], loads: [Load]) -> Bool {
   any load in loads {
-    load.team_id == team and any leg in legs { serves(leg, load) or brings_back(leg, load) }
+    load.team_id == team
+      and any leg in legs { leaves_where_wanted(leg, load) or brings_back(leg, load) }
   }
 }
 
@@ -48,8 +49,9 @@ pub spec fn is_pickup(legs: [Leg], load: Load, pickup: Int, left: Int) -> Bool {
 
 pub spec fn load_needs(load: Load, legs: [Leg], landing: Int) -> Bool {
   any left, leg in legs {
-    (serves(leg, load) and landing == left)
-      or ((serves(leg, load) or brings_back(leg, load)) and is_pickup(legs, load, landing, left))
+    (leaves_where_wanted(leg, load) and landing == left)
+      or ((leaves_where_wanted(leg, load) or brings_back(leg, load))
+        and is_pickup(legs, load, landing, left))
   }
 }
 
