@@ -3,7 +3,8 @@
 import ./chart { Chart }
 import ./ids { LoadId, SiteId, TeamId, station }
 import ./manifest { Load }
-import ./trip { Leg, Weather }
+import ./prices { Weather }
+import ./trip { Leg }
 
 // Some of the load was left at its planned depot, or at its camp if it's outward.
 pub spec fn leaves_where_wanted(leg: Leg, load: Load) -> Bool {

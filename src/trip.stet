@@ -17,9 +17,6 @@ pub const max_legs = 60
 
 pub type Legs = List<Leg> where 1 <= it.size <= max_legs
 
-// Whether a trip is priced with the report's turnbacks, or as if no run had one.
-pub type Weather = as_flown | fair
-
 pub fn Leg.leaves(self, load: Load) -> Bool { @left.any(drop => drop.load_id == load.id) }
 
 // The spec functions say the rules again for the claims. They mustn't call the code that they
