@@ -2,11 +2,12 @@
 import json { Json }
 import sql { Row }
 import ./bill_rules as rules { leaves_where_wanted, was_served }
-import ./chart { Chart, longest_trip }
-import ./ids { LoadId, SiteId, TeamId, station }
+import ./chart { Chart }
+import ./fair_weather
+import ./ids { LoadId, TeamId, station }
 import ./manifest { Load, max_loads }
-import ./needs { Needs, leaves_station, needs_a_landing_if_served }
-import ./prices { trip_minutes }
+import ./needs { Needs, needs_a_landing_if_served }
+import ./prices { Prices }
 import ./trip { Leg, max_legs }
 
 pub data Share { team_id: TeamId, solo_minutes: Int, minutes: Int }
@@ -28,116 +29,6 @@ spec fn went_smoothly(legs: [Leg], loads: [Load]) -> Bool {
   }
 }
 
-data SoloTrip { team_id: TeamId, minutes: Int, fair_minutes: Int }
-
-// What a flight did for the teams.
-data Service {
-  solo_trips: List<SoloTrip>,  // one for each team that was served
-  joint_minutes: Int,          // the standard time of one trip for all of them
-  fair_joint_minutes: Int,     // the same, in fair weather
-  has_idle_stop: Bool,         // whether it made a stop that no team needed
-}
-
-fn service_of(needs: Needs, legs: [Leg], loads: [Load], chart: Chart) -> Service {
-  proved require every leg in legs { chart.covers(leg.landed_at) }
-  proved require needs.are_for(legs, loads)
-  proved require every landings in needs.by_team { leaves_station(legs, landings) }
-  proved require needs.teams.is_empty() or leaves_station(legs, needs.by_any)
-
-  spec teams = needs.teams
-  claim result.solo_trips.size == teams.size
-  claim every at in 0..teams.size { result.solo_trips[at].team_id == teams[at] }
-  claim every solo in result.solo_trips {
-    solo.minutes == rules.solo_minutes(solo.team_id, legs, loads, chart, :as_flown)
-  }
-
-  claim every solo in result.solo_trips {
-    solo.fair_minutes == rules.solo_minutes(solo.team_id, legs, loads, chart, :fair)
-  }
-
-  claim every solo in result.solo_trips { 0 < solo.minutes <= longest_trip(legs.size) }
-  claim every solo in result.solo_trips { 0 < solo.fair_minutes <= longest_trip(legs.size) }
-  claim teams.is_empty() or result.joint_minutes > 0
-  claim 0 <= result.fair_joint_minutes <= longest_trip(legs.size)
-  claim result.fair_joint_minutes == rules.joint_minutes(legs, loads, chart, :fair)
-  claim result.joint_minutes == rules.joint_minutes(legs, loads, chart, :as_flown)
-  claim result.has_idle_stop == rules.has_idle_stop(legs, loads)
-
-  solo_trips = List.filled_by(needs.teams.size, at => SoloTrip {
-    team_id: needs.teams[at],
-    minutes: trip_minutes(chart, legs, needs.by_team[at], :as_flown),
-    fair_minutes: trip_minutes(chart, legs, needs.by_team[at], :fair),
-  })
-
-  Service {
-    solo_trips,
-    joint_minutes: trip_minutes(chart, legs, needs.by_any, :as_flown),
-    fair_joint_minutes: trip_minutes(chart, legs, needs.by_any, :fair),
-    has_idle_stop: needs.has_idle_stop(legs),
-  }
-}
-
-// The most that the teams pay between them. Leaving out a turnback's own leg isn't enough, since
-// the plane may have flown far to get there, and may have a long way home.
-fn minutes_for_teams(legs: [Leg], service: Service) -> Int {
-  proved require legs.size <= max_legs and service.solo_trips.size <= max_loads
-  proved require every solo in service.solo_trips { 0 < solo.minutes <= longest_trip(legs.size) }
-
-  claim never panics
-
-  spec got_through = legs.sum(leg => if leg.turned_back { 0 } else { leg.minutes })
-  spec all_alone = service.solo_trips.sum(solo => solo.minutes)
-  claim result
-    == if legs.any(leg => leg.turned_back) or service.has_idle_stop {
-      min(got_through, min(service.joint_minutes, all_alone))
-    } else {
-      legs.sum(leg => leg.minutes)
-    }
-
-  landed = minutes_flown(legs) - turnback_minutes(legs)
-  if not legs.any(leg => leg.turned_back) and not service.has_idle_stop { return landed }
-  min(landed, min(service.joint_minutes, service.solo_trips.sum(solo => solo.minutes)))
-}
-
-// If `minutes` were divided by the solo times, no team's part would be over its fair-weather share.
-spec fn Service.is_fair(self, minutes: Int) -> Bool {
-  all_alone = @solo_trips.sum(solo => solo.minutes)
-  fair_alone = @solo_trips.sum(solo => solo.fair_minutes)
-  every solo in @solo_trips {
-    minutes * solo.minutes * fair_alone
-      <= min(@fair_joint_minutes, fair_alone) * solo.fair_minutes * all_alone
-  }
-}
-
-// A turnback can shorten one team's solo time, which moves part of the bill onto the others. So
-// this lowers `minutes` until none of them is over its fair-weather share.
-fn lower_to_fair_shares(minutes: Int, service: Service) -> Int {
-  spec longest = longest_trip(max_legs)
-  proved require service.solo_trips.size <= max_loads and 0 <= service.fair_joint_minutes <= longest
-  proved require every solo in service.solo_trips {
-    0 < solo.minutes <= longest and 0 < solo.fair_minutes <= longest
-  }
-
-  claim never panics
-  claim min(minutes, 0) <= result <= minutes
-  claim service.is_fair(result)
-  claim result == minutes or not service.is_fair(result + 1)
-
-  all_alone = service.solo_trips.sum(solo => solo.minutes)
-  fair_alone = service.solo_trips.sum(solo => solo.fair_minutes)
-  fair_bill = min(service.fair_joint_minutes, fair_alone)
-  var lowered = minutes
-  for done, solo in service.solo_trips {
-    invariant every earlier in service.solo_trips[..done] {
-      lowered * earlier.minutes * fair_alone <= fair_bill * earlier.fair_minutes * all_alone
-    }
-
-    lowered = min(lowered, fair_bill * solo.fair_minutes * all_alone / (solo.minutes * fair_alone))
-  }
-
-  lowered
-}
-
 spec fn is_proportional(share: Share, charged: Int, all_alone: Int) -> Bool {
   (share.minutes - 1) * all_alone < charged * share.solo_minutes < (share.minutes + 1) * all_alone
 }
@@ -145,14 +36,13 @@ spec fn is_proportional(share: Share, charged: Int, all_alone: Int) -> Bool {
 type WholeMinutes = Decimal(0)
 
 // Minutes that are left over from rounding go to the shares that lost the most by it.
-fn split(minutes: Int, trips: [SoloTrip]) -> List<Share> {
-  proved require not trips.is_empty() and every solo in trips { solo.minutes > 0 }
+fn split(minutes: Int, teams: [TeamId], solo_times: [Int]) -> List<Share> {
+  proved require 0 < teams.size == solo_times.size and every solo in solo_times { solo > 0 }
 
-  spec all_alone = trips.sum(solo => solo.minutes)
+  spec all_alone = solo_times.sum()
   claim never panics
-  claim result.size == trips.size
-  claim every at in 0..trips.size { result[at].team_id == trips[at].team_id }
-  claim every at in 0..trips.size { result[at].solo_minutes == trips[at].minutes }
+  claim result.map(share => share.team_id) == teams
+  claim result.map(share => share.solo_minutes) == solo_times
   claim result.sum(share => share.minutes) == minutes
   claim result.sum(share => share.solo_minutes) == all_alone
   claim every share in result { is_proportional(share, minutes, all_alone) }
@@ -161,78 +51,44 @@ fn split(minutes: Int, trips: [SoloTrip]) -> List<Share> {
     not 0 <= minutes <= all_alone or share.minutes <= share.solo_minutes
   }
 
-  parts = WholeMinutes.units(minutes).split_by_weights(trips.map(solo => solo.minutes))
+  parts = WholeMinutes.units(minutes).split_by_weights(solo_times)
     else panic("a trip away from the station takes some time")
-  List.filled_by(trips.size, at => Share {
-    team_id: trips[at].team_id,
-    solo_minutes: trips[at].minutes,
+  List.filled_by(teams.size, at => Share {
+    team_id: teams[at],
+    solo_minutes: solo_times[at],
     minutes: parts[at].units,
   })
 }
 
-// The total of these teams' solo times in fair weather.
-spec fn fair_alone_of(shares: [Share], legs: [Leg], loads: [Load], chart: Chart) -> Int {
-  shares.sum(share => rules.solo_minutes(share.team_id, legs, loads, chart, :fair))
-}
+// What the teams pay between them, unless their fair-weather shares lower it. Leaving out a
+// turnback's own leg isn't enough, since the plane may have flown far to get there, and may have a
+// long way home.
+fn ceiling_for_teams(needs: Needs, legs: [Leg], loads: [Load], prices: Prices) -> Int {
+  proved require legs.size <= max_legs and needs.are_for(legs, loads) and prices.is_in_range()
 
-// If `minutes` were divided by the solo times in `shares`, no team's part would be over its
-// fair-weather share. Both are fractions, so they're compared by multiplying across.
-spec fn is_within_fair_shares(
-  minutes: Int,
-  shares: [Share],
-  legs: [Leg],
-  loads: [Load],
-  chart: Chart,
-) -> Bool {
-  all_alone = shares.sum(share => share.solo_minutes)
-  fair_alone = fair_alone_of(shares, legs, loads, chart)
-  fair_bill = min(rules.joint_minutes(legs, loads, chart, :fair), fair_alone)
-  every share in shares {
-    minutes * share.solo_minutes * fair_alone
-      <= fair_bill * rules.solo_minutes(share.team_id, legs, loads, chart, :fair) * all_alone
-  }
-}
+  claim never panics
+  claim result == rules.teams_pay(legs, loads, prices.times())
+  claim if legs.any(leg => not leg.turned_back) { result > 0 }
 
-// The service has the same times as the rules give, so the two ways of asking agree.
-proof fn fairness_agrees(
-  minutes: Int,
-  service: Service,
-  shares: [Share],
-  legs: [Leg],
-  loads: [Load],
-  chart: Chart,
-) {
-  require shares.size == service.solo_trips.size
-  require service.fair_joint_minutes == rules.joint_minutes(legs, loads, chart, :fair)
-  require every at, solo in service.solo_trips {
-    solo.minutes == shares[at].solo_minutes
-      and solo.fair_minutes == rules.solo_minutes(shares[at].team_id, legs, loads, chart, :fair)
-  }
-
-  claim fair_alone_of(shares, legs, loads, chart)
-    == service.solo_trips.sum(solo => solo.fair_minutes)
-  claim is_within_fair_shares(minutes, shares, legs, loads, chart) == service.is_fair(minutes)
+  landed = minutes_flown(legs) - turnback_minutes(legs)
+  if not legs.any(leg => leg.turned_back) and not needs.has_idle_stop(legs) { return landed }
+  min(landed, min(prices.joint_time, prices.solo_times.sum()))
 }
 
 // Rounding adds less than a minute to a part that's within its fair-weather share.
 proof fn rounds_up_at_most(
   charged: Int,
   shares: [Share],
-  legs: [Leg],
-  loads: [Load],
-  chart: Chart,
+  as_flown: rules.Times,
+  fair: rules.Times,
 ) {
-  spec all_alone = shares.sum(share => share.solo_minutes)
-  spec fair_alone = fair_alone_of(shares, legs, loads, chart)
+  require shares.map(share => share.solo_minutes) == as_flown.solo
+  require as_flown.solo.sum() > 0 and fair.solo.sum() > 0
+  require rules.is_within_fair_shares(charged, as_flown, fair)
+  require every share in shares { is_proportional(share, charged, as_flown.solo.sum()) }
 
-  require all_alone > 0 and fair_alone > 0
-  require is_within_fair_shares(charged, shares, legs, loads, chart)
-  require every share in shares { is_proportional(share, charged, all_alone) }
-
-  spec fair_bill = min(rules.joint_minutes(legs, loads, chart, :fair), fair_alone)
-  claim every share in shares {
-    (share.minutes - 1) * fair_alone
-      < fair_bill * rules.solo_minutes(share.team_id, legs, loads, chart, :fair)
+  claim every at, share in shares {
+    rules.is_at_most_rounded_up(share.minutes, rules.fair_share(at, fair))
   }
 }
 
@@ -245,6 +101,9 @@ fn divide(legs: [Leg], loads: [Load], chart: Chart) -> Bill {
 
   spec charged = result.shares.sum(share => share.minutes)
   spec all_alone = result.shares.sum(share => share.solo_minutes)
+  spec teams = result.shares.map(share => share.team_id)
+  spec as_flown = rules.times(teams, legs, loads, chart, :as_flown)
+  spec fair = rules.times(teams, legs, loads, chart, :fair)
 
   // The shares add up exactly, and nobody is paid to fly.
   claim result.station_minutes + charged == legs.sum(leg => leg.minutes)
@@ -258,29 +117,22 @@ fn divide(legs: [Leg], loads: [Load], chart: Chart) -> Bill {
   claim every share in result.shares { is_proportional(share, charged, all_alone) }
 
   // The teams pay for the whole flight, unless it turned back or made a stop that nobody needed.
-  // Then they pay the least of three amounts.
-  spec usual = rules.teams_pay(legs, loads, chart, all_alone)
+  // Then they pay the least of three amounts, which a turnback may lower to their fair-weather
+  // shares.
+  spec usual = rules.teams_pay(legs, loads, as_flown)
   spec turned_back = legs.any(leg => leg.turned_back)
-  claim if not result.shares.is_empty() {
-    if turned_back { charged <= usual } else { charged == usual }
-  }
-
-  // After a turnback, that's lowered until nobody is over their fair-weather share, and no further.
-  claim if turned_back {
-    is_within_fair_shares(charged, result.shares, legs, loads, chart)
-  }
-
-  claim if not result.shares.is_empty() and charged < usual {
-    not is_within_fair_shares(charged + 1, result.shares, legs, loads, chart)
+  claim if not teams.is_empty() {
+    if turned_back {
+      rules.is_lowered_to_fair_shares(charged, usual, as_flown, fair)
+    } else {
+      charged == usual
+    }
   }
 
   // So after a turnback, no team pays more than its fair-weather share, rounded up.
-  spec fair_alone = fair_alone_of(result.shares, legs, loads, chart)
-  spec fair_bill = min(rules.joint_minutes(legs, loads, chart, :fair), fair_alone)
   claim if turned_back {
-    every share in result.shares {
-      (share.minutes - 1) * fair_alone
-        < fair_bill * rules.solo_minutes(share.team_id, legs, loads, chart, :fair)
+    every at, share in result.shares {
+      rules.is_at_most_rounded_up(share.minutes, rules.fair_share(at, fair))
     }
   }
 
@@ -293,7 +145,7 @@ fn divide(legs: [Leg], loads: [Load], chart: Chart) -> Bill {
   // Bad weather doesn't make the flying free, if a team was served and any leg got through, unless
   // one minute would put a team over its fair-weather share.
   claim if not result.shares.is_empty() and legs.any(leg => not leg.turned_back) {
-    charged > 0 or (turned_back and not is_within_fair_shares(1, result.shares, legs, loads, chart))
+    charged > 0 or (turned_back and not rules.is_within_fair_shares(1, as_flown, fair))
   }
 
   // If nothing turned back and some cargo was served at every stop, the teams pay for all of it.
@@ -324,24 +176,23 @@ fn divide(legs: [Leg], loads: [Load], chart: Chart) -> Bill {
     needs_a_landing_if_served(team, legs, loads)
   }
 
-  service = service_of(Needs.of(legs, loads), legs, loads, chart)
-  flown = minutes_flown(legs)
-  if service.solo_trips.is_empty() { return Bill { station_minutes: flown, shares: [] } }
+  (needs, flown) = (Needs.of(legs, loads), minutes_flown(legs))
+  if needs.teams.is_empty() { return Bill { station_minutes: flown, shares: [] } }
 
-  prove service.solo_trips.sum(solo => solo.minutes) > 0
-  most = minutes_for_teams(legs, service)
-  for_teams = if legs.any(leg => leg.turned_back) {
-    lower_to_fair_shares(most, service)
-  } else {
-    most
+  prices = Prices.of(needs, legs, loads, chart, :as_flown)
+  var for_teams = ceiling_for_teams(needs, legs, loads, prices)
+  if legs.any(leg => leg.turned_back) {
+    for_teams = fair_weather.limit(for_teams, prices, Prices.of(needs, legs, loads, chart, :fair))
   }
 
-  shares = split(for_teams, service.solo_trips)
-  proof fairness_agrees(for_teams, service, shares, legs, loads, chart)
-  proof fairness_agrees(for_teams + 1, service, shares, legs, loads, chart)
-  prove service.solo_trips.sum(solo => solo.fair_minutes) > 0
+  shares = split(for_teams, needs.teams, prices.solo_times)
   proof if legs.any(leg => leg.turned_back) {
-    rounds_up_at_most(for_teams, shares, legs, loads, chart)
+    rounds_up_at_most(
+      for_teams,
+      shares,
+      prices.times(),
+      rules.times(needs.teams, legs, loads, chart, :fair),
+    )
   }
 
   Bill { station_minutes: flown - for_teams, shares }

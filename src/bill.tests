@@ -1,5 +1,6 @@
 import ./cargo
 import ./chart { FlightTime }
+import ./ids { SiteId }
 import ./plain_bill { Landing }
 import ./samples { AnySite, FieldSite, depot, far, home_load, leg, load, mend_legs, near, turnback }
 

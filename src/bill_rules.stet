@@ -114,15 +114,71 @@ pub spec fn has_idle_stop(legs: [Leg], loads: [Load]) -> Bool {
   any at, leg in legs { leg.landed_at != station and not is_needed(legs, loads, at) }
 }
 
+// The standard times of some teams' trips alone, in order, and of one trip for all of the teams.
+pub spec data Times { solo: List<Int>, joint: Int }
+
+pub spec fn times(
+  teams: [TeamId],
+  legs: [Leg],
+  loads: [Load],
+  chart: Chart,
+  weather: Weather,
+) -> Times {
+  Times {
+    solo: teams.map(team => solo_minutes(team, legs, loads, chart, weather)),
+    joint: joint_minutes(legs, loads, chart, weather),
+  }
+}
+
 // What the teams pay between them, if any was served, unless their fair-weather shares lower it.
-// `all_alone` is the total of their solo times.
-pub spec fn teams_pay(legs: [Leg], loads: [Load], chart: Chart, all_alone: Int) -> Int {
+pub spec fn teams_pay(legs: [Leg], loads: [Load], as_flown: Times) -> Int {
   if not legs.any(leg => leg.turned_back) and not has_idle_stop(legs, loads) {
     return legs.sum(leg => leg.minutes)
   }
 
   got_through = legs.sum(leg => if leg.turned_back { 0 } else { leg.minutes })
-  min(got_through, min(joint_minutes(legs, loads, chart, :as_flown), all_alone))
+  min(got_through, min(as_flown.joint, as_flown.solo.sum()))
+}
+
+// Minutes that haven't been rounded. They're compared by multiplying across.
+pub spec data Fraction { numerator: Int, denominator: Int }
+
+// The part of `minutes` that falls to the team at this position, by the solo times.
+pub spec fn Times.part(self, minutes: Int, at: Int) -> Fraction {
+  Fraction { numerator: minutes * (@solo.get(at) else 0), denominator: @solo.sum() }
+}
+
+// A team's part of the lesser of one trip for all and the total of the trips alone, in fair
+// weather.
+pub spec fn fair_share(at: Int, fair: Times) -> Fraction {
+  fair.part(min(fair.joint, fair.solo.sum()), at)
+}
+
+pub spec fn is_within_fair_share(minutes: Int, at: Int, as_flown: Times, fair: Times) -> Bool {
+  (part, most) = (as_flown.part(minutes, at), fair_share(at, fair))
+  part.numerator * most.denominator <= most.numerator * part.denominator
+}
+
+pub spec fn is_within_fair_shares(minutes: Int, as_flown: Times, fair: Times) -> Bool {
+  every at in 0..as_flown.solo.size { is_within_fair_share(minutes, at, as_flown, fair) }
+}
+
+// After a turnback the teams pay the most whole minutes, up to `usual`, at which no team's part is
+// over its fair-weather share.
+pub spec fn is_lowered_to_fair_shares(
+  minutes: Int,
+  usual: Int,
+  as_flown: Times,
+  fair: Times,
+) -> Bool {
+  minutes <= usual
+    and is_within_fair_shares(minutes, as_flown, fair)
+    and (minutes == usual or not is_within_fair_shares(minutes + 1, as_flown, fair))
+}
+
+// Whether whole minutes are at most `exact`, rounded up.
+pub spec fn is_at_most_rounded_up(minutes: Int, exact: Fraction) -> Bool {
+  (minutes - 1) * exact.denominator < exact.numerator
 }
 
 // `boarded` has the same loads, but the recoveries among them are booked from the station.

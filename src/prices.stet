@@ -3,14 +3,53 @@
 import ./bill_rules as rules
 import ./chart { Chart, longest_trip }
 import ./ids { station }
-import ./needs { leaves_station }
-import ./trip { Leg }
+import ./manifest { Load, max_loads }
+import ./needs { Needs, leaves_station }
+import ./trip { Leg, max_legs }
 
 // Whether a trip is priced with the report's turnbacks, or as if no run had one.
 pub type Weather = as_flown | fair
 
+pub data Prices {
+  solo_times: List<Int>,  // in the order of the teams
+  joint_time: Int,
+}
+
+pub spec fn Prices.times(self) -> rules.Times {
+  rules.Times { solo: @solo_times, joint: @joint_time }
+}
+
+// No team's trip is free, and none is so long that a bill's arithmetic could overflow.
+pub spec fn Prices.is_in_range(self) -> Bool {
+  longest = longest_trip(max_legs)
+  0 < @solo_times.size <= max_loads
+    and 0 < @joint_time <= longest
+    and every minutes in @solo_times { 0 < minutes <= longest }
+}
+
+pub fn Prices.of(
+  needs: Needs,
+  legs: [Leg],
+  loads: [Load],
+  chart: Chart,
+  weather: Weather,
+) -> Prices {
+  proved require legs.size <= max_legs and every leg in legs { chart.covers(leg.landed_at) }
+  proved require needs.are_for(legs, loads) and 0 < needs.teams.size <= max_loads
+  proved require every landings in needs.by_team { leaves_station(legs, landings) }
+  proved require leaves_station(legs, needs.by_any)
+
+  claim result.times() == rules.times(needs.teams, legs, loads, chart, weather)
+  claim result.is_in_range()
+
+  Prices {
+    solo_times: needs.by_team.map(landings => trip_minutes(chart, legs, landings, weather)),
+    joint_time: trip_minutes(chart, legs, needs.by_any, weather),
+  }
+}
+
 // The standard time of a trip that makes these landings, in the order that they were flown.
-pub fn trip_minutes(chart: Chart, legs: [Leg], landings: Set<Int>, weather: Weather) -> Int {
+fn trip_minutes(chart: Chart, legs: [Leg], landings: Set<Int>, weather: Weather) -> Int {
   proved require every leg in legs { chart.covers(leg.landed_at) }
 
   spec needed = in_order(legs, landings)
