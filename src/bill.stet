@@ -1,6 +1,4 @@
 // Divides the minutes of one flight between the teams that it served and the station.
-import json { Json }
-import sql { Row }
 import ./bill_rules as rules { leaves_where_wanted, was_served }
 import ./chart { Chart }
 import ./fair_weather
@@ -8,11 +6,8 @@ import ./ids { LoadId, TeamId, station }
 import ./manifest { Load, max_loads }
 import ./needs { Needs, needs_a_landing_if_served }
 import ./prices { Prices }
+import ./shares { Share, rounds_up_at_most, split }
 import ./trip { Leg, max_legs }
-
-pub data Share { team_id: TeamId, solo_minutes: Int, minutes: Int }
-pub Share is Json
-pub Share is Row
 
 pub data Bill { station_minutes: Int, shares: List<Share> }
 
@@ -29,37 +24,6 @@ spec fn went_smoothly(legs: [Leg], loads: [Load]) -> Bool {
   }
 }
 
-spec fn is_proportional(share: Share, charged: Int, all_alone: Int) -> Bool {
-  (share.minutes - 1) * all_alone < charged * share.solo_minutes < (share.minutes + 1) * all_alone
-}
-
-type WholeMinutes = Decimal(0)
-
-// Minutes that are left over from rounding go to the shares that lost the most by it.
-fn split(minutes: Int, teams: [TeamId], solo_times: [Int]) -> List<Share> {
-  proved require 0 < teams.size == solo_times.size and every solo in solo_times { solo > 0 }
-
-  spec all_alone = solo_times.sum()
-  claim never panics
-  claim result.map(share => share.team_id) == teams
-  claim result.map(share => share.solo_minutes) == solo_times
-  claim result.sum(share => share.minutes) == minutes
-  claim result.sum(share => share.solo_minutes) == all_alone
-  claim every share in result { is_proportional(share, minutes, all_alone) }
-  claim every share in result { minutes < 0 or share.minutes >= 0 }
-  claim every share in result {
-    not 0 <= minutes <= all_alone or share.minutes <= share.solo_minutes
-  }
-
-  parts = WholeMinutes.units(minutes).split_by_weights(solo_times)
-    else panic("a trip away from the station takes some time")
-  List.filled_by(teams.size, at => Share {
-    team_id: teams[at],
-    solo_minutes: solo_times[at],
-    minutes: parts[at].units,
-  })
-}
-
 // What the teams pay between them, unless their fair-weather shares lower it. Leaving out a
 // turnback's own leg isn't enough, since the plane may have flown far to get there, and may have a
 // long way home.
@@ -73,23 +37,6 @@ fn ceiling_for_teams(needs: Needs, legs: [Leg], loads: [Load], prices: Prices) -
   landed = minutes_flown(legs) - turnback_minutes(legs)
   if not legs.any(leg => leg.turned_back) and not needs.has_idle_stop(legs) { return landed }
   min(landed, min(prices.joint_time, prices.solo_times.sum()))
-}
-
-// Rounding adds less than a minute to a part that's within its fair-weather share.
-proof fn rounds_up_at_most(
-  charged: Int,
-  shares: [Share],
-  as_flown: rules.Times,
-  fair: rules.Times,
-) {
-  require shares.map(share => share.solo_minutes) == as_flown.solo
-  require as_flown.solo.sum() > 0 and fair.solo.sum() > 0
-  require rules.is_within_fair_shares(charged, as_flown, fair)
-  require every share in shares { is_proportional(share, charged, as_flown.solo.sum()) }
-
-  claim every at, share in shares {
-    rules.is_at_most_rounded_up(share.minutes, rules.fair_share(at, fair))
-  }
 }
 
 fn divide(legs: [Leg], loads: [Load], chart: Chart) -> Bill {
@@ -114,7 +61,9 @@ fn divide(legs: [Leg], loads: [Load], chart: Chart) -> Bill {
     share.solo_minutes == rules.solo_minutes(share.team_id, legs, loads, chart, :as_flown)
   }
 
-  claim every share in result.shares { is_proportional(share, charged, all_alone) }
+  claim every share in result.shares {
+    rules.is_proportional(share.minutes, share.solo_minutes, charged, all_alone)
+  }
 
   // The teams pay for the whole flight, unless it turned back or made a stop that nobody needed.
   // Then they pay the least of three amounts, which a turnback may lower to their fair-weather

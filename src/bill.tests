@@ -1,3 +1,4 @@
+import json
 import ./cargo
 import ./chart { FlightTime }
 import ./ids { SiteId }

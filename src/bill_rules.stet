@@ -176,6 +176,11 @@ pub spec fn is_lowered_to_fair_shares(
     and (minutes == usual or not is_within_fair_shares(minutes + 1, as_flown, fair))
 }
 
+// Whether a share is less than a minute from its exact part of what's `charged`.
+pub spec fn is_proportional(minutes: Int, solo: Int, charged: Int, all_alone: Int) -> Bool {
+  (minutes - 1) * all_alone < charged * solo < (minutes + 1) * all_alone
+}
+
 // Whether whole minutes are at most `exact`, rounded up.
 pub spec fn is_at_most_rounded_up(minutes: Int, exact: Fraction) -> Bool {
   (minutes - 1) * exact.denominator < exact.numerator

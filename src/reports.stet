@@ -7,12 +7,13 @@ import server/db { Tx }
 import server/http { Created }
 import server/verbs { Verbs }
 import ./access { OnFlight }
-import ./bill { Share }
+import ./bill
 import ./cargo
 import ./chart
 import ./flights
 import ./ids { FlightId, LineId, LoadId, SiteId }
 import ./manifest { Load }
+import ./shares { Share }
 import ./sites
 import ./stranding
 import ./trip { Leg, Legs }
