@@ -1,5 +1,5 @@
-// The rules of a bill, as NOTES.md gives them, for the claims in bill.stet. None of this runs. It
-// mustn't call the code that it checks, or one slip would change both.
+// The rules of a bill, as NOTES.md gives them, for the claims in bill.stet and the modules that it
+// calls. None of this runs. It mustn't call the code that it checks, or one slip would change both.
 import ./chart { Chart }
 import ./ids { LoadId, SiteId, TeamId, station }
 import ./manifest { Load }
@@ -28,11 +28,18 @@ pub spec fn brings_back(leg: Leg, load: Load) -> Bool {
     and any drop in leg.left { drop.load_id == load.id }
 }
 
+// That's just when the team needs some landing, as `needs.served_means_needing_a_landing` proves.
 pub spec fn was_served(team: TeamId, legs: [Leg], loads: [Load]) -> Bool {
   any load in loads {
     load.team_id == team
       and any leg in legs { leaves_where_wanted(leg, load) or brings_back(leg, load) }
   }
+}
+
+// Each team that was served is listed once, and older teams come first.
+pub spec fn are_served_teams(teams: [TeamId], legs: [Leg], loads: [Load]) -> Bool {
+  (every team: TeamId { teams.has(team) == was_served(team, legs, loads) })
+    and every at in 1..teams.size { teams[at - 1] < teams[at] }
 }
 
 // Of the calls where a load lay, before it's left, its pickup is the last that didn't turn back. If
@@ -130,14 +137,18 @@ pub spec fn times(
   }
 }
 
-// What the teams pay between them, if any was served, unless their fair-weather shares lower it.
-pub spec fn teams_pay(legs: [Leg], loads: [Load], as_flown: Times) -> Int {
+pub spec fn got_through(legs: [Leg]) -> Int {
+  legs.sum(leg => if leg.turned_back { 0 } else { leg.minutes })
+}
+
+// The most that the teams pay between them. It's the whole flight, unless that turned back or made
+// a stop that nobody needed.
+pub spec fn ceiling(legs: [Leg], loads: [Load], as_flown: Times) -> Int {
   if not legs.any(leg => leg.turned_back) and not has_idle_stop(legs, loads) {
     return legs.sum(leg => leg.minutes)
   }
 
-  got_through = legs.sum(leg => if leg.turned_back { 0 } else { leg.minutes })
-  min(got_through, min(as_flown.joint, as_flown.solo.sum()))
+  min(got_through(legs), min(as_flown.joint, as_flown.solo.sum()))
 }
 
 // Minutes that haven't been rounded. They're compared by multiplying across.
@@ -163,17 +174,33 @@ pub spec fn is_within_fair_shares(minutes: Int, as_flown: Times, fair: Times) ->
   every at in 0..as_flown.solo.size { is_within_fair_share(minutes, at, as_flown, fair) }
 }
 
-// After a turnback the teams pay the most whole minutes, up to `usual`, at which no team's part is
+// After a turnback the teams pay the most whole minutes, up to `most`, at which no team's part is
 // over its fair-weather share.
 pub spec fn is_lowered_to_fair_shares(
   minutes: Int,
-  usual: Int,
+  most: Int,
   as_flown: Times,
   fair: Times,
 ) -> Bool {
-  minutes <= usual
+  minutes <= most
     and is_within_fair_shares(minutes, as_flown, fair)
-    and (minutes == usual or not is_within_fair_shares(minutes + 1, as_flown, fair))
+    and (minutes == most or not is_within_fair_shares(minutes + 1, as_flown, fair))
+}
+
+// What the teams pay between them, if any was served.
+pub spec fn is_what_teams_pay(
+  minutes: Int,
+  legs: [Leg],
+  loads: [Load],
+  as_flown: Times,
+  fair: Times,
+) -> Bool {
+  most = ceiling(legs, loads, as_flown)
+  if legs.any(leg => leg.turned_back) {
+    is_lowered_to_fair_shares(minutes, most, as_flown, fair)
+  } else {
+    minutes == most
+  }
 }
 
 // Whether a share is less than a minute from its exact part of what's `charged`.

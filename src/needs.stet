@@ -25,8 +25,7 @@ pub fn Needs.of(legs: [Leg], loads: [Load]) -> Needs {
   proved require every load in loads { trip.is_aboard_when_left(legs, load) }
 
   claim result.are_for(legs, loads)
-  claim every team: TeamId { result.teams.has(team) == was_served(team, legs, loads) }
-  claim every at in 1..result.teams.size { result.teams[at - 1] < result.teams[at] }
+  claim rules.are_served_teams(result.teams, legs, loads)
   claim result.teams.size <= loads.size
 
   // So no trip that's priced stays at the station.
@@ -63,8 +62,7 @@ pub fn Needs.has_idle_stop(self, legs: [Leg]) -> Bool {
 }
 
 fn served_teams(legs: [Leg], loads: [Load]) -> List<TeamId> {
-  claim every team: TeamId { result.has(team) == was_served(team, legs, loads) }
-  claim every at in 1..result.size { result[at - 1] < result[at] }
+  claim rules.are_served_teams(result, legs, loads)
   claim result.size <= loads.size
 
   var teams = List<TeamId>()
@@ -149,7 +147,16 @@ fn pickup_of(load: Load, legs: [Leg], left: Size) -> Int {
     else panic("a report is checked before it's billed")
 }
 
-pub proof fn needs_a_landing_if_served(team: TeamId, legs: [Leg], loads: [Load]) {
+pub proof fn served_means_needing_a_landing(team: TeamId, legs: [Leg], loads: [Load]) {
+  require every load in loads { trip.is_aboard_when_left(legs, load) }
+
+  claim was_served(team, legs, loads)
+    == any at, _ in legs { rules.team_needs(team, legs, loads, at) }
+
+  needs_a_landing_if_served(team, legs, loads)
+}
+
+proof fn needs_a_landing_if_served(team: TeamId, legs: [Leg], loads: [Load]) {
   require every load in loads { trip.is_aboard_when_left(legs, load) }
 
   claim if was_served(team, legs, loads) {
