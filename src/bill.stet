@@ -1,12 +1,15 @@
-// Divides the minutes of one flight between the teams that it served and the station.
+// Divides the minutes of one flight between the teams that it served and the station. needs.stet
+// finds the landings that each team needed, prices.stet prices trips for those, fair_weather.stet
+// limits the bill after a turnback, and shares.stet rounds it. bill_rules.stet has their rules.
 import ./bill_rules as rules
 import ./chart { Chart }
 import ./fair_weather
-import ./ids { LoadId, station }
+import ./ids { LoadId }
 import ./manifest { Load, max_loads }
 import ./needs { Needs }
 import ./prices { Prices }
 import ./shares { Share, rounds_up_at_most, split }
+import ./stranding
 import ./trip { Leg, max_legs }
 
 pub data Bill { station_minutes: Int, shares: List<Share> }
@@ -17,9 +20,8 @@ pub fn turnback_minutes(legs: [Leg]) -> Int {
   legs.sum(leg => if leg.turned_back { leg.minutes } else { 0 })
 }
 
-// What the teams pay between them, unless their fair-weather shares lower it. Leaving out a
-// turnback's own leg isn't enough, since the plane may have flown far to get there, and may have a
-// long way home.
+// The most that the teams pay between them. Leaving out a turnback's own leg isn't enough, since
+// the plane may have flown far to get there, and may have a long way home.
 fn ceiling_for_teams(needs: Needs, legs: [Leg], loads: [Load], prices: Prices) -> Int {
   proved require legs.size <= max_legs and needs.are_for(legs, loads) and prices.is_in_range()
 
@@ -89,8 +91,7 @@ fn divide(legs: [Leg], loads: [Load], chart: Chart) -> Bill {
   Bill { station_minutes: flown - for_teams, shares }
 }
 
-// `recoveries` has the loads that fetch stranded cargo. It isn't the team's doing that they lie
-// away from the station, so it doesn't pay for that.
+// `recoveries` has the loads that fetch stranded cargo.
 pub fn for_report(legs: [Leg], loads: [Load], recoveries: Set<LoadId>, chart: Chart) -> Bill {
   proved require legs.size <= max_legs and trip.could_be_true(legs, loads)
   require loads.size <= max_loads and legs.all(leg => chart.covers(leg.landed_at))
@@ -124,11 +125,7 @@ pub fn for_report(legs: [Leg], loads: [Load], recoveries: Set<LoadId>, chart: Ch
     }
   }
 
-  as_billed = loads.map(load => Load {
-    ..copy load,
-    from_site_id: if recoveries.has(load.id) { station } else { load.from_site_id },
-  })
-
+  as_billed = stranding.as_billed(loads, recoveries)
   prove every load in loads {
     if not recoveries.has(load.id) and rules.came_home(load, legs) {
       rules.was_served(load.team_id, legs, as_billed)

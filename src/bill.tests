@@ -1,7 +1,7 @@
 import json
 import ./cargo
 import ./chart { FlightTime }
-import ./ids { SiteId }
+import ./ids { SiteId, station }
 import ./plain_bill { Landing }
 import ./samples { AnySite, FieldSite, depot, far, home_load, leg, load, mend_legs, near, turnback }
 

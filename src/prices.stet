@@ -27,6 +27,7 @@ pub spec fn Prices.is_in_range(self) -> Bool {
     and every minutes in @solo_times { 0 < minutes <= longest }
 }
 
+// Only the claims read `loads`, to say which flight these are the prices of.
 pub fn Prices.of(
   needs: Needs,
   legs: [Leg],

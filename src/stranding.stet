@@ -1,5 +1,5 @@
-// When a line is stranded at a site, and the two things that follow: a load that's booked from
-// there is a recovery, and a line that's stranded at its own camp can't grow.
+// When a line is stranded at a site, and the two things that follow. A load that's booked from
+// there is a recovery, whose pickup is free, and a line that's stranded at its own camp can't grow.
 import error
 import server/db { Tx }
 import ./access { LineRows, OnFlight }
@@ -38,6 +38,15 @@ pub fn recoveries(edit tx: Tx, on: OnFlight, loads: [Load]) -> Set<LoadId> {
   }
 
   found
+}
+
+// It isn't a team's doing that its recoveries lie away from the station, so they're billed as if
+// they had been booked from there.
+pub fn as_billed(loads: [Load], recovered: Set<LoadId>) -> List<Load> {
+  loads.map(load => Load {
+    ..copy load,
+    from_site_id: if recovered.has(load.id) { station } else { load.from_site_id },
+  })
 }
 
 // All of a line that's stranded at its own camp comes home free, and so would whatever was added.
