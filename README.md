@@ -1,28 +1,46 @@
 # Shared Antarctic Flights
 
-A field station's HTTP service, on Postgres. Researchers request people and cargo, out to a camp or
-home from it. Coordinators assign those lines to shared flights, and pilots report what they flew and
-left. The service reopens what wasn't delivered, and divides the minutes flown in proportion to what
-each team's trip would have cost alone. NOTES.md has the rules.
+This is a field station's HTTP service, which keeps its data in Postgres. One small plane serves
+several research teams' camps on each flight, and the service keeps track of their cargo and divides
+the flying time between them.
 
-## Running it
-Postgres 14 or later has to be installed.
+A team requests *lines* of people or cargo, such as three drums of fuel. An *outward* line goes from
+the station to a camp, and a *homeward* one from a camp to the station. A coordinator books all or
+part of a line on a flight as a *load*. Afterward the pilot *reports* each leg that was flown, and
+what was left where. The service then reopens whatever wasn't delivered, and takes each team's
+*share* of the minutes out of its *allowance*.
+
+## How a flight is billed
+A team is *served* if it needed one of the flight's landings, to have cargo left or picked up. Its
+*solo time* is what a trip for just those landings would take, by the station's standard flying
+times. The teams that were served divide the bill in proportion to their solo times. They pay for
+the whole flight, unless it turned back or made a stop that nobody needed, and the station pays the
+rest.
+
+A *turnback* is a leg on which weather forced the plane back, and the station pays for it. A team's
+*fair-weather share* is its part of the standard time for the same landings, priced as if nothing
+had turned back. After a turnback no team pays more than that, rounded up.
+
+Cargo that the pilot left on the way, where it wasn't planned to go, is *stranded* there. A later
+load that fetches it is a *recovery*, and is billed as if it had boarded at the station, so its team
+doesn't pay for the detour. NOTES.md has the exact rules.
+
+## Trying it
+You need Stet, curl, openssl, and Postgres 14 or later. Run all of this in one bash shell, from the
+top of the project. It builds the server, starts it on port 8080, and waits for it. Each new `DATA`
+folder gets the empty database that the example needs, whereas `stet run` would keep the last one's
+rows.
 
     export ADMIN_TOKEN=$(openssl rand -hex 16)
-    stet run        # serves http://127.0.0.1:8080, on a development database
+    stet build
+    DATA=$(mktemp -d) DATABASE_URL= kit/bin/with-database tmp/main > tmp/server.log 2>&1 &
+    server=$!
+    until curl -sf -o /dev/null 127.0.0.1:8080/healthz || ! kill -0 $server; do sleep 1; done
+    api() { curl -s -X "$1" "127.0.0.1:8080$2" -H "Authorization: Bearer $ADMIN_TOKEN" -H 'Content-Type: application/json' -d "$3"; echo; }
 
-`stet release` writes a build to out/, which uses the database in `DATABASE_URL`. It also reads
-`ADMIN_TOKEN`, `HOST`, `PORT` and `HOSTS`. Any number of copies can share a database. Stop them all
-when you upgrade. Copies from before fair-weather shares can't save a report that leaves any cargo,
-and won't start on a database that's been upgraded.
+This flies fuel for two teams, Ice and Rock. The plane turns back before Rock's camp, and leaves
+Rock's drums at a depot.
 
-`ADMIN_TOKEN` signs in the first coordinator, who may also act for any team or pilot. That's account
-1, which has no other token. No route can end this one, so if it leaks, change it and restart.
-
-In another shell that has it, this flies two teams' fuel on a new database, and turns back before the
-second camp:
-
-    api() { curl -s -X "$1" "127.0.0.1:8080$2" -H "Authorization: Bearer $ADMIN_TOKEN" ${3:+--json "$3"}; echo; }
     api POST /sites '{"name":"Near","kind":"camp","minutes_from_station":30}'    # site 2
     api POST /sites '{"name":"Far","kind":"camp","minutes_from_station":60}'     # site 3
     api POST /sites '{"name":"Cache","kind":"depot","minutes_from_station":40}'  # site 4
@@ -40,14 +58,9 @@ second camp:
       {"landed_at":4,"minutes":70,"turned_back":true,"left":[{"load_id":2,"quantity":3}]},
       {"landed_at":1,"minutes":40}]}'   # Ice pays 60 minutes, the station 80 and Rock none
     api GET /teams/1                    # 9 hours remain
-    api GET /teams/2/cargo              # 3 drums remain, and are waiting at site 4
+    api GET /teams/2/cargo              # 3 drums remain, and are stranded at site 4
 
-Those drums are now *stranded* at site 4, and the flight that fetches them is billed as if they had
-boarded at the station. **Units of a line can't be told apart,** so a line that was once stranded at a
-site stays so, even for units that are taken there on purpose.
-
-A pull-out is a request with the direction `home`. Going on in the same shell, this flies more fuel to
-Ice, and brings Rock's party back from Far:
+The next flight takes more fuel to Ice, and brings Rock's party and its samples home from Far.
 
     api POST /teams/1/requests '{"camp_id":2,"lines":[{"kind":"fuel","description":"Drums","quantity":2,"unit_kg":180}]}'
     api POST /teams/2/requests '{"camp_id":3,"direction":"home","lines":[
@@ -63,20 +76,17 @@ Ice, and brings Rock's party back from Far:
       {"landed_at":1,"minutes":60,"left":[{"load_id":4,"quantity":4},{"load_id":5,"quantity":5}]}]}'
     api GET /teams/2/charges                  # Rock pays 90 of the 135 minutes, and Ice the other 45
     api GET '/teams/2/cargo?direction=home'   # the party is home, and 1 box still waits at Far
+    api PUT /teams/2/cargo/5/weight '{"unit_kg":31}'   # corrects the weight of all 6 boxes
+    kill $server
 
-A homeward line is stranded at its own camp too, if some of it is taken back there from elsewhere.
-**All the rest of that line then comes home free,** even units that never left, so it can't grow.
-Raising its quantity is refused as `line_is_stranded`, and anything more needs a new request.
+## Deploying it
+`stet release` writes a build to out/, which uses the database in `DATABASE_URL`. It also reads
+`ADMIN_TOKEN`, `HOST`, `PORT` and `HOSTS`. Any number of copies can share a database. **Stop every
+copy before you upgrade.** A new build may change the tables as it starts, and an older one may then
+fail to save a report, or refuse to start.
 
-Outward cargo that's waiting on the way can come back too. Book it with `"to_site_id":1`, and it
-reopens at the station once the pilot leaves it there.
-
-A line's weight can be corrected once it's been on the scale:
-
-    api PUT /teams/2/cargo/5/weight '{"unit_kg":31}'   # all 6 boxes, including the 5 that are home
-
-While any of a line is booked on a planned flight, only a coordinator can raise its weight. If that
-would overload the flight, it's refused, and they have to remove a load or raise the payload first.
+`ADMIN_TOKEN` signs in the first coordinator, who may also act for any team or pilot. That's account
+1, which has no other token. No route can end this one, so if it leaks, change it and restart.
 
 ## Routes
 Send `Authorization: Bearer TOKEN`. A coordinator may call every route. Site 1 is the station, and
@@ -84,6 +94,7 @@ Send `Authorization: Bearer TOKEN`. A coordinator may call every route. Site 1 i
 
 | Route | Also open to | Body or query |
 |-|-|-|
+| `GET /healthz` | anyone, with no token | Answers 200 while the server is up |
 | `GET`, `POST /accounts` | | `name`, `role` (researcher, leader, pilot or coordinator), and `team_id` for the first two |
 | `POST`, `DELETE /accounts/:id/token` | | Gives out a new token, or revokes it. Either ends the last one |
 | `GET /sites`, `GET /flight-times` | any account | |
@@ -95,8 +106,8 @@ Send `Authorization: Bearer TOKEN`. A coordinator may call every route. Site 1 i
 | `GET /teams/:team/charges` | its leader | Shows its share of each flight |
 | `POST /teams/:team/requests` | the team | `camp_id`, `direction?` (out, the default, or home), `needed_by?`, and `lines` of `kind` (people, fuel, instruments, samples or waste), `description`, `quantity`, `unit_kg` |
 | `GET /teams/:team/cargo` | the team | Shows what remains, and where it is. Takes `?all=true`, `?camp_id=` and `?direction=` |
-| `PUT /teams/:team/cargo/:id/quantity` | the team | `quantity`, which is 0 to withdraw the line. Raising it is refused as `line_is_stranded` if the line was stranded at its own camp |
-| `PUT /teams/:team/cargo/:id/weight` | the team | `unit_kg`, for all of the line's units. Raising a booked line's is refused as `line_is_booked`, or for a coordinator as `too_heavy` if it doesn't fit |
+| `PUT /teams/:team/cargo/:id/quantity` | the team | `quantity`, which is 0 to withdraw the line |
+| `PUT /teams/:team/cargo/:id/weight` | the team | `unit_kg`, for all of the line's units |
 | `GET /teams/:team/bookings` | the team | Shows its loads on planned flights |
 | `GET /cargo` | | Shows every team's cargo, with the same filters |
 | `POST /flights`, `PUT /flights/:flight` | | `day`, `pilot_id`, `stops`, `payload_kg`, `seats` |
@@ -107,90 +118,101 @@ Send `Authorization: Bearer TOKEN`. A coordinator may call every route. Site 1 i
 | `DELETE /flights/:flight/loads/:id` | | Reopens that load |
 | `POST /flights/:flight/report` | its pilot | `legs` of `landed_at`, `minutes`, `turned_back?`, and `left?` of `load_id`, `quantity` |
 
-A list is `{"items": […], "next": "…"}`, with up to 100 items, and `?after=` takes `next`. A flight's
-loads all come at once. A refusal is `{"error": "…"}`, with a `code` if it broke one of the service's
-rules. A write that's repeated within a day, with the same `Idempotency-Key` header, is done only
-once. After that it's a new write, so look before sending it again. A request for a token always
-makes a new one.
+A list is `{"items": […], "next": "…"}`. A page has up to 100 items, or fewer with `?limit=`, which
+takes 1 to 100. Pass `next` as `?after=` for the following page, until there's no `next`. Flights,
+bookings and charges are listed by their flight's day and then by id, flying times by their sites,
+and all else by id. A flight's loads all come at once.
 
-## What's proved, checked and tested
-**Proved,** for every call of these functions that returns. The claims state the rules by
-themselves, and not through the code's helpers.
-- A line's delivered, booked and waiting units always add up to what was requested. When a booking
-  ends, only what was left at an outward line's camp, or at the station for a homeward line, is
-  delivered, and the rest is open where it lies. A line grows and shrinks only where it starts
-  (src/cargo.stet).
-- A flight's loads pass the capacity check just when they're all on its route, and no leg is over the
-  payload or the seats, including the leg home (src/plan.stet).
-- A report passes its check just when it could be true. That means that it ends at the station, only
-  a turnback lands where it took off, each stop lists only this flight's loads and each once, and
-  nothing is left beyond what was booked or before the plane has been where it lay. Each site gets
-  just what the pilot left there (src/trip.stet). The check doesn't judge the minutes, or the weight
-  on a route that wasn't planned.
-- A team has one share if it was *served*, meaning that it needed one of the landings that NOTES.md
-  lists, and otherwise has none. Its *solo time* is the standard time of a trip for just those
-  landings. If the plane went out more than once, that trip also goes home after each run in which the
-  team needed a landing, unless the run turned back (src/bill.stet, whose rules are in
-  src/bill_rules.stet and src/chart.stet).
-- The teams' shares and the station's add up exactly to the minutes flown, and none is negative.
-  What the teams pay is divided by their solo times, each share to within a minute.
-- If any team was served, the teams pay for the whole flight, unless it turned back or made a stop
-  that nobody needed. Then they pay the least of three amounts: the legs that didn't turn back, the
-  standard time of one trip for them all, and the total of their solo times. After a turnback, that's
-  lowered if need be, to the most whole minutes at which no team's unrounded share is over its
-  *fair-weather share*. That's its part of the standard time for the same landings, if every trip
-  went home after each run that it needed, turnback or not. NOTES.md says how it's worked out.
-- The station's share covers every leg that turned back. After a turnback, no team pays more than its
-  solo time, or more than its fair-weather share, rounded up. **That's the whole promise about
-  weather,** since a report can't show what the weather changed. A team may still pay more than on the
-  planned flight, as when weather reorders the stops or leaves it nobody to share with.
-- A flight that fetches stranded cargo is billed exactly as if that cargo had boarded at the station,
-  and the points above are about that bill. Finding which loads fetch stranded cargo, the
-  *recoveries*, is only tested.
-- A team has no share if all its loads are recoveries that are booked to the station, unless an
-  outward one is delivered to its camp after all. It does have a share if a load that's booked to the
-  station, and isn't a recovery, gets there.
+A refusal is `{"error": "…"}`, with a `code` if it broke one of the service's rules. A write that's
+repeated within a day, with the same `Idempotency-Key` header, is done only once, and that key with
+another body is refused as `key_reused`. A request for a token always makes a new one.
 
-It's also proved that no bill is worked out for a report that hasn't passed its check, and that
-neither the check nor the bill can panic.
+## Limits
+**Weather and bills**
+- A report can't show what the weather changed, so a team may still pay more than on the planned
+  flight, as when weather reorders the stops or leaves it nobody to share with. In the example Ice
+  pays 60 minutes, and not the 45 of a smooth flight.
+- On a flight with no turnback and no needless stop, the teams share every delay, even one that came
+  while the plane was out for another team.
+- Two sites with no flying time of their own are priced by way of the station, with no warning, and
+  entering the time later doesn't change a bill.
+- Bookings hold none of an allowance, so a team with a minute left can be booked on many flights,
+  and end up far overdrawn.
 
-**Where the proofs stop:** they don't see SQL, so they say nothing of what a route reads, saves or
-shows. These are checked on every call, and would fail it with a 500: that a flight being billed has
-at most 200 loads and a flying time for each site, that a stored line adds up, and that a booking
-being ended is counted in its line and didn't start where it would be delivered.
+**Reports**
+- A report is final, even one with a typo or for a flight whose day hasn't come. A coordinator can
+  make up for wrong minutes by changing the allowance, and for wrong loads only by a new request.
+- Cargo that a report doesn't mention reopens where it lay, with no warning, so a pilot has to list
+  all that came home as left at the station.
+- A report needn't follow the plan, and isn't checked for weight or seats if it doesn't.
 
-**Checked by the database** before every commit:
-- Each line adds up, its booked units are those on planned flights, and its delivered units are those
-  that pilots left at its camp, or at the station if it's homeward.
-- A planned flight has at most 200 loads, all on its route, and no leg is over the payload or the
-  seats, including the leg home.
-- Each bill adds up, the station's share covers the turnbacks, and a flown or canceled flight can't
-  change its status or its plan.
-- Each site has a flying time from the station, and the admin has no stored token.
+**Cargo**
+- Units of a line can't be told apart. So once one is stranded at a site, every fetch of that line
+  from there is a recovery, even of units that are taken there on purpose.
+- A homeward line is stranded at its own camp if some of it is taken back there from elsewhere. All
+  the rest of it then comes home free, even units that never left, so it can't grow. Raising its
+  quantity is refused as `line_is_stranded`, even for a coordinator, and anything more needs a new
+  request.
+- Cargo that's lost or used up on the way can't be written off, and is listed as remaining until a
+  report moves it.
+- While any of a line is on a planned flight, only a coordinator can raise its weight, even to undo
+  a slip. Anyone else gets `line_is_booked`.
+- A coordinator's correction that would overload a planned flight is refused as `too_heavy`, until
+  they remove a load or raise the payload. Only the caller hears of a refused correction, so the
+  pilot's list still shows the old weight.
 
-**Only tested:**
-- Who gets a bill's odd minutes, the allowance, where a new line starts, where a load may be booked
-  to, which code a refusal has, and that the routes pass the right rows to the proved functions and
-  save their answers. Generated seasons compare these with a plain model, up to the limits of the
-  payload, the seats and the hours (src/season.tests).
-- That teams which share no run pay for just their own, if those take the standard time, and that
-  also carrying stranded cargo to the station changes nobody's share. And that on a flight in standard
-  times, a turnback in the field that moves no cargo costs no team more than an odd minute
-  (src/bill.tests).
-- Which loads are recoveries and which lines can't grow, including after a stranding that an older
-  version stored. And that a party which stays together is billed for one flight of its way home,
-  wherever it has to be left (src/stranded.tests, src/homeward.tests, and the generated seasons).
-- That only a coordinator can raise a booked line's weight, which then goes through the capacity check
-  on each of its planned flights. And that a correction changes no other line, no quantity, no bill
-  and no allowance (src/weights.tests, and the generated seasons).
-- Who may see and change what (src/access.tests), and that a token stops working once it's revoked
-  or replaced (src/accounts.tests).
-- That a team's replies and refusals don't depend on another team's cargo, apart from its own share of
-  a flight that they both used, and that a pilot's don't depend on another's flights
-  (src/privacy.tests). **There are two exceptions.** The gaps in ids count other teams' rows, as
-  NOTES.md allows. A pilot can tell from a bill that a line which they fetched was stranded, perhaps
-  by another's flight. No route tells a team the room on a flight. How long a reply takes isn't tested.
-- Races, crashes, and the largest flight, pull-out and fetches on two real servers, with a correction
-  to a line that's on 200 flights (test/largest.py).
-- That a report of 200 loads and 60 legs is accepted within 10 seconds, on databases that have held
-  small flights, large ones, or 40,000 loads of the same line (test/large_reports.py).
+**Privacy and access**
+- Requests, lines, loads and flights are numbered across all teams, so the gaps in a team's ids
+  count the others' rows, though they don't show whose those are or what's in them.
+- A pilot can tell from a bill that a line which they fetched was stranded, perhaps by another
+  pilot.
+- Revoking a coordinator's token doesn't end the tokens that they handed out, and no list shows who
+  issued one.
+- A write that's retried after more than a day is done again, even with its key, so look before you
+  send it.
+
+## What's proved, and what's only tested
+These are **proved** of the functions that do the calculations:
+- A line's delivered, booked and waiting units always add up to what was requested, and only what's
+  left at its destination is delivered (src/cargo.stet).
+- A flight's loads pass the capacity check just when they're all on its route, and no leg is over
+  the payload or the seats (src/plan.stet).
+- A report passes its check just when it could be true. For instance, it has to end at the station,
+  and leave no more than was booked. Its minutes aren't judged (src/trip.stet).
+- Only a report that has passed is billed, and working out its bill can't crash (src/bill.stet).
+- The shares add up exactly to the minutes flown, and none is negative. Just the teams that were
+  served have one. They pay the total that NOTES.md gives, divided by their solo times to within a
+  minute.
+- The station pays for every turnback. After one, no team pays more than its solo time, or more than
+  its fair-weather share, rounded up. That's the whole promise about weather.
+- A recovery is billed exactly as if it had boarded at the station, and the two points above are
+  about that bill. Finding which loads are recoveries is only tested.
+
+The proofs don't see SQL, so they say nothing of what a route reads, saves or shows. They also
+assume a few things that are **checked on every call**, and would fail it with a 500, such as that a
+stored line adds up and that each site has a flying time.
+
+**The database checks** before every commit that each line agrees with its loads and reports, that
+each planned flight's loads fit, that each bill adds up and leaves the turnbacks to the station, and
+that a flown or canceled flight stays as it is (src/database_rules.stet).
+
+These are **only tested**:
+- The routes pass the right rows to the proved functions, save their answers and give the right
+  refusals. Generated seasons compare them with a plain model, which also covers allowances and who
+  gets a bill's odd minutes (src/season.tests).
+- The right lines are stranded, and a party that stays together pays for one flight of its way home,
+  wherever it has to be left (src/stranding.tests).
+- On a flight in standard times, a turnback in the field that moves no cargo costs no team more than
+  an odd minute (src/bill.tests).
+- A corrected weight has to fit every planned flight, and changes nothing else (src/weights.tests).
+- Each role sees and changes only what it may, and a token stops working once it's revoked or
+  replaced (src/access.tests, src/accounts.tests).
+- Apart from the limits above and its own share, a team learns nothing of another's cargo or of the
+  room on a flight, and a pilot nothing of another's flights. How long a reply takes isn't tested
+  (src/privacy.tests).
+- Older databases are upgraded correctly (src/upgrades.tests), and a report that's sent again after
+  a simulated failure counts once (src/reports.tests).
+- Two real servers handle the largest flights, and race for the same cargo (test/largest.py). The
+  largest report is accepted within 10 seconds on a well-used database (test/large_reports.py).
+
+To check all of it, run `stet prove --thorough` and `stet test --thorough --scripts`.
