@@ -1,5 +1,6 @@
-// The rules of a bill, as NOTES.md gives them, for the claims in bill.stet and the modules that it
-// calls. None of this runs. It mustn't call the code that it checks, or one slip would change both.
+// The rules of a bill, as NOTES.md and README.md give them, for the claims in bill.stet and the
+// modules that it calls. None of this runs. It mustn't call the code that it checks, or one slip
+// would change both.
 import ./chart { Chart }
 import ./ids { LoadId, SiteId, TeamId, station }
 import ./manifest { Load }

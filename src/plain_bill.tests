@@ -1,4 +1,5 @@
-// A slow model of a flight's bill, written from NOTES.md. It uses none of the program's code.
+// A slow model of a flight's bill, written from NOTES.md and README.md. It uses none of the
+// program's code.
 import json { Json }
 
 // The station is site 1. Each time is listed with the lower site first.

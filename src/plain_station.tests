@@ -1,5 +1,6 @@
-// A slow model of the station, written from NOTES.md, which follows each drum and each person. It
-// uses none of the program's code. A change returns the code of its refusal, if it's refused.
+// A slow model of the station, written from NOTES.md and README.md, which follows each drum and
+// each person. It uses none of the program's code. A change returns the code of its refusal, if
+// it's refused.
 import ./plain_bill { Charge, Landing, Times }
 
 // The camps are sites 2 and 3.

@@ -43,7 +43,7 @@ fn fly_for_rock(season: Season, pilot: Person) -> Reply {
 }
 
 // Ids are numbered across the whole station, so a gap in one's own shows how many rows others have
-// added, as NOTES.md allows. This gives both worlds the same gap, and changes nothing else.
+// added, as README.md says. This gives both worlds the same gap, and changes nothing else.
 fn skip_ids_to_100() {
   with db.Pool = db.new_pool(), db.Db = test_db.of_scene() {
     db.transaction(tx => tx.execute(db.unchecked("""
